@@ -1,0 +1,72 @@
+// Character classes. Every character has exactly one kind, and a class is a set of kinds.
+
+import unicode
+
+// The sign that stands for each kind in a mask. The space and each ASCII punctuation mark are a
+// kind of their own, and these stand for many characters:
+//
+//     A  A to Z       U  any other capital letter      S  a visible symbol outside ASCII
+//     a  a to z       u  any other letter, or a mark   I  an invisible character, such as a tab
+//     9  0 to 9       N  any other digit or number
+//
+// ASCII is kept apart from the rest so that a Cyrillic А in a column of Latin codes stands out.
+const signs = "Aa9UuNSI !\"#$%&'()*+,-./:;<=>?@[\\]^_`\{|}~"
+
+// A position in `signs`.
+pub type Kind = u8 where it <= 40
+
+const ascii_kinds: List<Kind> = List.filled_by(128, code => kind_of_sign(ascii_sign(u8(code))))
+
+fn ascii_sign(byte: u8) -> u8 {
+  match byte {
+    'A'..='Z' => 'A'
+    'a'..='z' => 'a'
+    '0'..='9' => '9'
+    0..=31 | 127 => 'I'
+    else => byte
+  }
+}
+
+fn non_ascii_sign(c: Char) -> u8 {
+  if not unicode.is_printable(c) or unicode.is_default_ignorable(c) { return 'I' }
+
+  match unicode.category(c) {
+    :uppercase_letter | :titlecase_letter => 'U'
+    :lowercase_letter | :modifier_letter | :other_letter => 'u'
+    :nonspacing_mark | :spacing_mark | :enclosing_mark => 'u'
+    :decimal_number | :letter_number | :other_number => 'N'
+    else => 'S'
+  }
+}
+
+fn kind_of_sign(sign: u8) -> Kind {
+  Kind(signs.bytes.find(sign) else panic("every sign is listed"))
+}
+
+pub fn kind_of(c: Char) -> Kind {
+  if Int(c) < 128 { ascii_kinds[Int(c)] } else { kind_of_sign(non_ascii_sign(c)) }
+}
+
+pub data Class { kinds: u64 }
+
+pub fn Class.of_kind(kind: Kind) -> Class { Class { kinds: u64(1) << kind } }
+pub fn Class.of_char(c: Char) -> Class { Class.of_kind(kind_of(c)) }
+
+// Returns none if the character isn't the sign of a kind.
+pub fn Class.of_sign(sign: Char) -> Class? {
+  Class.of_kind(Kind(try signs.bytes.find(try u8.of(Int(sign)))))
+}
+
+pub fn Class.union(self, other: Class) -> Class { Class { kinds: @kinds | other.kinds } }
+pub fn Class.overlaps(self, other: Class) -> Bool { (@kinds & other.kinds) != 0 }
+pub fn Class.has(self, c: Char) -> Bool { @overlaps(Class.of_char(c)) }
+
+// The signs of the class's kinds, always in the same order.
+pub fn Class.sign_list(self) -> List<Char> {
+  var found = List<Char>()
+  for kind, sign in signs.bytes {
+    if @overlaps(Class.of_kind(Kind(kind))) { found.push(Char(sign)) }
+  }
+
+  found
+}

@@ -1,0 +1,56 @@
+// With so few characters and lengths, generated masks often fit, and often in several ways.
+table Letter | char: Char {
+  x          | 'x'
+  y          | 'y'
+  one        | '1'
+}
+
+type Short = Int where 0 <= it <= 2
+data Drawn { first: Letter, second: Letter?, min: Short, extra: Short }
+type DrawnMask = List<Drawn> where it.size <= 4
+
+fn part_of(drawn: Drawn) -> Part {
+  symbol: Symbol = match drawn.second {
+    none => :literal(drawn.first.char)
+    some(second) => :one_of(Class.of_char(drawn.first.char).union(Class.of_char(second.char)))
+  }
+
+  Part { symbol, min: drawn.min, max: drawn.min + drawn.extra }
+}
+
+// Tries each length for the first part in turn.
+fn fits_by_backtracking(parts: [Part], chars: [Char]) -> Bool {
+  part = parts.first() else return chars.is_empty()
+  for length in part.min..=min(part.max, chars.size) {
+    is_allowed = chars[..length].all(c => part.symbol.allows(c))
+    if is_allowed and fits_by_backtracking(parts[1..], chars[length..]) { return true }
+  }
+
+  false
+}
+
+fn all_values(max_length: Int) -> List<Text> {
+  if max_length == 0 { return [""] }
+  [""] + all_values(max_length - 1).flat_map(rest => Letter.all.map(first => "{first.char}{rest}"))
+}
+
+const short_values = all_values(4)
+
+test "fits agrees with backtracking on every short value" (drawn: DrawnMask) {
+  parts = drawn.map(part_of)
+  mask = mask_of(parts)
+  for value in short_values {
+    expect mask.fits(value) == fits_by_backtracking(parts, value.char_list())
+  }
+}
+
+test "a mask that would make backtracking take forever is quick" {
+  letters = Part { symbol: :one_of(Class.of_char('x')), min: 0, max: 1000 }
+  mask = mask_of([letters, Part { symbol: :literal('x'), min: 0, max: 1000 }].repeat(20))
+  expect mask.fits("x".repeat(2000)) and not mask.fits("x".repeat(2000) + "1")
+}
+
+test "lengths count characters, and not bytes" {
+  mask = mask_of([Part { symbol: :one_of(Class.of_char('é')), min: 2, max: 2 }])
+  expect mask.fits("éß") and not mask.fits("é")
+}
