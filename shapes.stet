@@ -5,3 +5,4 @@ pub module
 import ./src/masks
 
 pub type Mask = masks.Mask
+pub type BadMask = masks.BadMask

@@ -49,6 +49,14 @@ pub fn kind_of(c: Char) -> Kind {
 
 pub data Class { kinds: u64 }
 
+const broad = class_of_signs("Aa9UuNSI")
+
+fn class_of_signs(text: Str) -> Class {
+  var class = Class { kinds: 0 }
+  for sign in text.bytes { class = class.union(Class.of_kind(kind_of_sign(sign))) }
+  class
+}
+
 pub fn Class.of_kind(kind: Kind) -> Class { Class { kinds: u64(1) << kind } }
 pub fn Class.of_char(c: Char) -> Class { Class.of_kind(kind_of(c)) }
 
@@ -60,6 +68,9 @@ pub fn Class.of_sign(sign: Char) -> Class? {
 pub fn Class.union(self, other: Class) -> Class { Class { kinds: @kinds | other.kinds } }
 pub fn Class.overlaps(self, other: Class) -> Bool { (@kinds & other.kinds) != 0 }
 pub fn Class.has(self, c: Char) -> Bool { @overlaps(Class.of_char(c)) }
+
+// Whether the class has nothing but the space and ASCII punctuation.
+pub fn Class.is_punctuation(self) -> Bool { not @overlaps(broad) }
 
 // The signs of the class's kinds, always in the same order.
 pub fn Class.sign_list(self) -> List<Char> {

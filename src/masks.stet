@@ -1,8 +1,16 @@
 // Masks, and the test of whether a value fits one.
 
+part notation
+
 import ./classes { Class }
 
 pub type Symbol = literal(Char) | one_of(Class)
+
+// ASCII punctuation is never a literal, since each mark is a class of its own.
+pub fn Symbol.exactly(c: Char) -> Symbol {
+  class = Class.of_char(c)
+  if class.is_punctuation() { :one_of(class) } else { :literal(c) }
+}
 
 pub fn Symbol.allows(self, c: Char) -> Bool {
   match self {

@@ -54,3 +54,53 @@ test "lengths count characters, and not bytes" {
   mask = mask_of([Part { symbol: :one_of(Class.of_char('é')), min: 2, max: 2 }])
   expect mask.fits("éß") and not mask.fits("é")
 }
+
+fn rewritten(text: Str) -> Text { Mask.parse(text).text() }
+
+test rewritten {
+  "A\{2}-9\{4}"   => "AA-9999"
+  "99999"         => "9\{5}"
+  "99\{0,2}"      => "9\{1,3}"
+  "'IN''V-'9"     => "'INV'-9"
+  "[.9a][.9a]"    => "[a9.]\{2}"
+  " A  a "        => "' 'A' '\{2}a' '"
+  "'0'\{1,3}'€'"  => "'0'\{1,3}'€'"
+  `\[A\'[\]\\]\{` => `\[A\'[\\\]]\{`
+  ""              => "''"
+  "''"            => "''"
+}
+
+fn error_in(text: Str) -> Text {
+  _ = Mask.parse(text) catch e { return "{e}" }
+  "none"
+}
+
+test error_in {
+  "AB"       => "expected a class, such as A or 9, at character 2 of the mask"
+  "[]"       => "expected a class, such as A or 9, at character 2 of the mask"
+  "[A9"      => "expected a class, such as A or 9, at character 4 of the mask"
+  "'ab'\{2}" => "expected a class, such as A or 9, at character 5 of the mask"
+  "'ab"      => "expected a closing quote at character 4 of the mask"
+  "9\{}"     => "expected a length at character 3 of the mask"
+  "9\{3,2}"  => "expected a length of at least 3 at character 5 of the mask"
+  "9\{3"     => "expected } at character 4 of the mask"
+  `\A`       => `expected one of '[]{}\ at character 2 of the mask`
+}
+
+test "lengths that add up to more than any text could hold are refused" {
+  expect Mask.parse("9\{50000000000000000}".repeat(2)) fails BadMask { .. }
+  expect Mask.parse("9\{5000000000000000000}") fails BadMask { .. }
+}
+
+test "a mask reads back from its text" (drawn: [(Char, Char?, Short, Short)]) {
+  mask = mask_of(drawn.map(((first, second, min, extra)) => {
+    symbol: Symbol = match second {
+      none => Symbol.exactly(first)
+      some(other) => :one_of(Class.of_char(first).union(Class.of_char(other)))
+    }
+
+    Part { symbol, min, max: min + extra }
+  }))
+
+  expect Mask.parse(mask.text()) == mask
+}

@@ -1,0 +1,149 @@
+// Writes a mask as text, such as 'INV'-9{4,6}, and reads it back. README.md has the notation.
+
+part of masks
+
+// Punctuation that means something in the notation, and so needs a backslash to stand for itself.
+const reserved = "'[]\{}\\"
+
+// A run that's longer than this is easier to read as a number than to count.
+const longest_spelled_out = 4
+
+pub Mask is Shown {
+  fn text(self) -> Text {
+    if @parts.is_empty() { return "''" }
+
+    var out = "", quoted = ""
+    for at, part in @parts {
+      is_at_edge = at == 0 or at == @parts.size - 1
+      if quotable_char(part, is_at_edge) is some(c) and part.min == part.max {
+        quoted.add("{c}".repeat(part.min))
+      } else {
+        if not quoted.is_empty() { out.add("'{replace(edit quoted, "")}'") }
+        out.add(part_text(part))
+      }
+    }
+
+    if quoted.is_empty() { out } else { "{out}'{quoted}'" }
+  }
+}
+
+// A space is quoted too where it would be hard to see.
+fn quotable_char(part: Part, is_at_edge: Bool) -> Char? {
+  match part.symbol {
+    :literal(c) => c
+    :one_of(class) => if class == Class.of_char(' ') and is_at_edge { ' ' } else { none }
+  }
+}
+
+fn part_text(part: Part) -> Text {
+  once = symbol_text(part.symbol)
+  if part.min == part.max == 1 { return once }
+
+  if part.min == part.max and part.max <= longest_spelled_out and once.size == 1 and once != " " {
+    return once.repeat(part.max)
+  }
+
+  repeated = if once == " " { "' '" } else { once }
+  counts = if part.min == part.max { "{part.min}" } else { "{part.min},{part.max}" }
+  "{repeated}\{{counts}}"
+}
+
+fn symbol_text(symbol: Symbol) -> Text {
+  match symbol {
+    :literal(c) => "'{c}'"
+    :one_of(class) => {
+      signs = class.sign_list().map(sign => if is_reserved(sign) { "\\{sign}" } else { "{sign}" })
+      if signs.size == 1 { signs.join("") } else { "[{signs.join("")}]" }
+    }
+  }
+}
+
+fn is_reserved(c: Char) -> Bool { reserved.chars.any(each => each == c) }
+
+// Why a mask's text couldn't be read. `position` counts characters from 1.
+pub data BadMask { position: Int, expected: Text }
+
+pub BadMask is Shown {
+  fn text(self) -> Text { "expected {@expected} at character {@position} of the mask" }
+}
+
+// Reads what `text` wrote, or a mask that was written by hand.
+pub fn Mask.parse(text: Str) -> Mask fails BadMask {
+  var reader = Reader { chars: text.char_list() }, parts = List<Part>(), longest = 0
+  while not reader.is_done() {
+    decreases reader.chars.size - reader.at
+
+    for part in reader.read_parts() {
+      longest += part.max
+      if Size.of(longest) is none { fail reader.error("a shorter mask") }
+      parts.push(part)
+    }
+  }
+
+  mask_of(parts)
+}
+
+type Reader { chars: List<Char>, at: Size = 0 }
+
+fn Reader.is_done(self) -> Bool { @at >= @chars.size }
+fn Reader.error(self, expected: Str) -> BadMask { BadMask { position: @at + 1, expected } }
+
+fn Reader.skip(edit self, c: Char) -> Bool {
+  if @chars.get(@at) != c { return false }
+  @at += 1
+  true
+}
+
+// Reads a class or some quoted text, and the count that may follow it.
+fn Reader.read_parts(edit self) -> List<Part> {
+  symbols: List<Symbol> = if @skip('\'') { @read_quoted() } else { [:one_of(@read_class())] }
+
+  // A count after longer text could mean all of it or only its last character, so it's refused.
+  if symbols is [symbol] and @skip('{') {
+    min = @read_number(least: 0)
+    max = if @skip(',') { @read_number(least: min) } else { min }
+    if not @skip('}') { fail @error("}") }
+    return [Part { symbol, min, max }]
+  }
+
+  symbols.map(each => Part { symbol: each, min: 1, max: 1 })
+}
+
+fn Reader.read_quoted(edit self) -> List<Symbol> {
+  var symbols = List<Symbol>()
+  while not @skip('\'') {
+    c = @chars.get(@at) else fail @error("a closing quote")
+    symbols.push(Symbol.exactly(c))
+    @at += 1
+  }
+
+  symbols
+}
+
+fn Reader.read_class(edit self) -> Class {
+  if not @skip('[') { return @read_sign() }
+
+  var class = @read_sign()
+  while not @skip(']') { class = class.union(@read_sign()) }
+  class
+}
+
+fn Reader.read_sign(edit self) -> Class {
+  is_escaped = @skip('\\')
+  expected = if is_escaped { "one of {reserved}" } else { "a class, such as A or 9," }
+  sign = @chars.get(@at) else fail @error(expected)
+  if is_reserved(sign) != is_escaped { fail @error(expected) }
+  class = Class.of_sign(sign) else fail @error(expected)
+  @at += 1
+  class
+}
+
+fn Reader.read_number(edit self, least: Size) -> Size {
+  rest = @chars[@at..]
+  digits = rest[..rest.find_where(c => c is not '0'..='9') else rest.size]
+  written = Text.from_chars(digits).to_int() else fail @error("a length")
+  number = Size.of(written) else fail @error("a shorter length")
+  if number < least { fail @error("a length of at least {least}") }
+  @at += digits.size
+  number
+}
