@@ -50,13 +50,19 @@ pub fn kind_of(c: Char) -> Kind {
 pub data Class { kinds: u64 }
 
 const broad = class_of_signs("Aa9UuNSI")
+const word_kinds = class_of_signs("Aa9UuN")
+
+// Roughly how many characters of each broad kind one column uses, in the order of `signs`. These
+// only rank one merge against another.
+const broad_sizes: [Int; 8] = [26, 26, 10, 40, 40, 10, 20, 5]
 
 fn class_of_signs(text: Str) -> Class {
-  var class = Class { kinds: 0 }
+  var class = Class.empty()
   for sign in text.bytes { class = class.union(Class.of_kind(kind_of_sign(sign))) }
   class
 }
 
+pub fn Class.empty() -> Class { Class { kinds: 0 } }
 pub fn Class.of_kind(kind: Kind) -> Class { Class { kinds: u64(1) << kind } }
 pub fn Class.of_char(c: Char) -> Class { Class.of_kind(kind_of(c)) }
 
@@ -68,6 +74,21 @@ pub fn Class.of_sign(sign: Char) -> Class? {
 pub fn Class.union(self, other: Class) -> Class { Class { kinds: @kinds | other.kinds } }
 pub fn Class.overlaps(self, other: Class) -> Bool { (@kinds & other.kinds) != 0 }
 pub fn Class.has(self, c: Char) -> Bool { @overlaps(Class.of_char(c)) }
+
+pub fn Class.is_within(self, other: Class) -> Bool { @union(other) == other }
+
+// Whether the class has nothing but letters and digits. Any other character separates words.
+pub fn Class.is_word(self) -> Bool { @is_within(word_kinds) }
+pub fn Class.is_separator(self) -> Bool { not @overlaps(word_kinds) }
+
+pub fn Class.rough_size(self) -> Int {
+  var size = (@kinds & ~broad.kinds).count_ones()
+  for kind, kind_size in broad_sizes {
+    if @overlaps(Class.of_kind(Kind(kind))) { size += kind_size }
+  }
+
+  size
+}
 
 // Whether the class has nothing but the space and ASCII punctuation.
 pub fn Class.is_punctuation(self) -> Bool { not @overlaps(broad) }
