@@ -3,13 +3,24 @@
 pub module
 
 import ./src/counting
+import ./src/learning
 import ./src/masks
+import ./src/options as settings
 
 pub type Mask = masks.Mask
 pub type BadMask = masks.BadMask
 pub type Summary = counting.Summary
 pub type Format = counting.Format
 pub type Entry = counting.Entry
+pub type Options = settings.Options
+pub type Positive = settings.Positive
+
+// Finds a few masks that describe the values, and counts the values under them.
+pub fn summarize(values: [Str], options: Options = Options {}) -> Summary {
+  entries = counting.entries_of(values)
+  found = learning.learn_masks(entries, settings.Limits.new(options, values.size))
+  counting.count_under(found, entries)
+}
 
 // Counts each value under the first of the masks that it fits, and lists those that fit none. The
 // result has a format for each mask, in the same order, even if its count is 0.

@@ -12,3 +12,60 @@ test "a value is counted under the first mask that it fits" {
 test "with no masks, every value is an outlier" {
   expect apply([], ["b", "a"]).outliers.map(outlier => outlier.value) == ["a", "b"]
 }
+
+// Makes different values from a template, with a capital for each @, a small letter for each ~ and
+// a digit for each #. Neighboring values differ in all of those places.
+fn column(template: Str, count: Size) -> List<Text> {
+  List.filled_by(count, row => {
+    var value = "", left = row
+    for at, c in template.char_list() {
+      choices = match c {
+        '@' => "ABCDEFGHIJKLMNOPQRSTUVWXYZ"
+        '~' => "abcdefghijklmnopqrstuvwxyz"
+        '#' => "0123456789"
+        else => {
+          value.push_char(c)
+          continue
+        }
+      }
+
+      value.push_char(Char(choices[(row + left / choices.size + at) % choices.size]))
+      left /= choices.size
+    }
+
+    value
+  })
+}
+
+fn outline(values: [Str], options: Options = Options {}) -> Text {
+  summary = summarize(values, options)
+  lines = summary.formats.map(format => "{format.mask} x{format.count}")
+  (lines + summary.outliers.map(outlier => "not {outlier.value}")).join(", ")
+}
+
+test "shapes are merged only until the requested number remain, closest first" {
+  values = column("@@-####", 50) + column("@@-#####", 30) + column("##/##", 20)
+  expect outline(values) == "AA-9999 x50, AA-9\{5} x30, 99/99 x20"
+  expect outline(values, Options { max_masks: 2 }) == "AA-9\{4,5} x80, 99/99 x20"
+  expect outline(values, Options { max_masks: 1 }) == "[A9]\{2}[-/]9\{2,5} x100"
+}
+
+test "rare values are listed, and don't widen a mask" {
+  values = column("@@-####", 50) + ["AB-123", "n/a", ""]
+  expect outline(values) == "AA-9999 x50, not , not AB-123, not n/a"
+  expect outline(values, Options { max_masks: 1 }) == outline(values)
+}
+
+test "the caller says what's rare, and how many outliers there may be" {
+  values = column("@@-####", 50) + column("@@-###", 2)
+  expect outline(values, Options { min_count: 2 }) == "AA-9999 x50, AA-999 x2"
+  expect summarize(values, Options { min_count: 3, max_outliers: 2 }).outliers.size == 2
+  expect summarize(values, Options { min_count: 3, max_outliers: 1 }).outliers.is_empty()
+}
+
+test "a column with no common shape still gets masks" {
+  expect outline([]) == ""
+  expect outline(["x"]) == "a x1"
+  expect outline(["1", "22", "333"]) == "9 x1, 99 x1, 999 x1"
+  expect outline(["1", "22", "333"], Options { max_masks: 1, max_outliers: 0 }) == "9\{1,3} x3"
+}

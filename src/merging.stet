@@ -1,0 +1,53 @@
+// Merges the two closest shapes, again and again, until few enough remain.
+
+import ./joining { bits_lost, join }
+import ./options { Limits }
+import ./runs { Shape }
+
+// Leaves out the rare shapes as soon as the limits allow, so that they don't widen the others.
+pub fn merge_closest(shapes: [Shape], edit limits: Limits) -> List<Shape> {
+  var pool = Pool { shapes: [], distances: [] }
+  for shape in shapes { pool.add(shape) }
+
+  loop {
+    decreases pool.shapes.size
+
+    if limits.can_set_aside(pool.shapes.map(shape => shape.count)) {
+      for at in reverse 0..pool.shapes.size {
+        if limits.is_rare(pool.shapes[at].count) { limits.set_aside(pool.remove(at).count) }
+      }
+    }
+
+    if pool.shapes.size <= limits.max_masks { return pool.shapes }
+
+    (earlier, later) = pool.closest_pair()
+    second = pool.remove(later)
+    pool.add(join(pool.remove(earlier), second))
+  }
+}
+
+// Row i of `distances` has the distance from shape i to each shape before it.
+type Pool { shapes: List<Shape>, distances: List<List<F64>> }
+
+fn Pool.add(edit self, take shape: Shape) {
+  @distances.push(@shapes.map(earlier => bits_lost(earlier, shape)))
+  @shapes.push(shape)
+}
+
+fn Pool.remove(edit self, at: Size) -> Shape {
+  @distances.remove(at)
+  for edit row in @distances[at..] { row.remove(at) }
+  @shapes.remove(at)
+}
+
+// A tie goes to the pair that comes first.
+fn Pool.closest_pair(self) -> (Size, Size) {
+  var closest: (Size, Size) = (0, 1), least = F64.infinity()
+  for later, row in @distances {
+    for earlier, distance in row {
+      if distance < least { (closest, least) = ((earlier, later), distance) }
+    }
+  }
+
+  closest
+}

@@ -1,0 +1,36 @@
+// What the caller asks of a summary.
+
+pub type Positive = Int where it >= 1
+
+pub data Options {
+  // The most masks to return.
+  max_masks: Positive = 5,
+  // A shape with fewer values than this is rare. The default is 1% of the column, and at least 2.
+  min_count: Positive? = none,
+  // The most values to list as outliers, counting repeats. The default is 10% of the column,
+  // rounded up.
+  max_outliers: Size? = none,
+}
+
+// The options, with their defaults worked out for one column.
+pub data Limits { max_masks: Positive, min_count: Positive, max_outliers: Size }
+
+pub fn Limits.new(options: Options, column_size: Size) -> Limits {
+  Limits {
+    max_masks: options.max_masks,
+    min_count: options.min_count else max(column_size.ceil_div(100), 2),
+    max_outliers: options.max_outliers else column_size.ceil_div(10),
+  }
+}
+
+pub fn Limits.is_rare(self, count: Size) -> Bool { count < @min_count }
+
+// Whether the rare ones, among shapes with these counts, can all be outliers. If they can't, they
+// may be one format that varies a lot, such as e-mail addresses, and so they have to be merged.
+pub fn Limits.can_set_aside(self, counts: [Size]) -> Bool {
+  rare = counts.filter(count => @is_rare(count))
+  0 < rare.size < counts.size and rare.sum(count => Int(count)) <= @max_outliers
+}
+
+// Uses up some of the allowance for outliers.
+pub fn Limits.set_aside(edit self, count: Size) { @max_outliers -= count }
