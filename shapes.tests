@@ -69,3 +69,28 @@ test "a column with no common shape still gets masks" {
   expect outline(["1", "22", "333"]) == "9 x1, 99 x1, 999 x1"
   expect outline(["1", "22", "333"], Options { max_masks: 1, max_outliers: 0 }) == "9\{1,3} x3"
 }
+
+test "text that a mask's values all share stays literal" {
+  expect outline(column("INV-20##-###", 40)) == "'INV'-'20'99-999 x40"
+  expect outline(column("#7#€", 40)) == "9'7'9'€' x40"
+
+  names = column("img~~x.png", 20) + column("img~~~~x.png", 20)
+  expect outline(names, Options { max_masks: 1 }) == "'img'a\{2,4}'x'.'png' x40"
+}
+
+test "a literal needs enough different values, and repeats don't count" {
+  values = ["ID-1", "ID-2", "ID-3"].repeat(100)
+  expect outline(values, Options { min_distinct: 3 }) == "'ID'-9 x300"
+  expect outline(values, Options { min_distinct: 4 }) == "AA-9 x300"
+  expect outline(["secret"].repeat(100)) == "a\{6} x100"
+  expect outline(["secret"].repeat(100), Options { min_distinct: 1 }) == "'secret' x100"
+}
+
+test "an invisible character is never a literal" {
+  expect outline(column("#\t#\u{a0}", 20)) == "9I9I x20"
+}
+
+test "a narrow mask stays ahead of a commoner one that its values also fit" {
+  values = column("###", 80) + ["@#@", "#@@", "@@#"].flat_map(template => column(template, 30))
+  expect outline(values, Options { max_masks: 2 }) == "999 x80, [A9]\{3} x90"
+}

@@ -50,6 +50,7 @@ pub fn kind_of(c: Char) -> Kind {
 pub data Class { kinds: u64 }
 
 const broad = class_of_signs("Aa9UuNSI")
+const invisible = class_of_signs("I")
 const word_kinds = class_of_signs("Aa9UuN")
 
 // Roughly how many characters of each broad kind one column uses, in the order of `signs`. These
@@ -80,6 +81,8 @@ pub fn Class.is_within(self, other: Class) -> Bool { @union(other) == other }
 // Whether the class has nothing but letters and digits. Any other character separates words.
 pub fn Class.is_word(self) -> Bool { @is_within(word_kinds) }
 pub fn Class.is_separator(self) -> Bool { not @overlaps(word_kinds) }
+
+pub fn Class.is_invisible(self) -> Bool { @is_within(invisible) }
 
 pub fn Class.rough_size(self) -> Int {
   var size = (@kinds & ~broad.kinds).count_ones()

@@ -57,6 +57,23 @@ pub fn fits_chars(parts: [Part], chars: [Char]) -> Bool {
   reached.has(chars.size)
 }
 
+// Divides a value that fits into a piece for each part. If there are several ways, the later parts
+// get as few characters as they can.
+pub fn pieces_of(parts: [Part], chars: [Char]) -> List<[Char]> {
+  var reached: List<List<Size>> = [[0]]
+  for at, part in parts { reached.push(ends_of(part, chars, reached[at])) }
+
+  var pieces = List<[Char]>(), end = chars.size
+  for at, part in reverse parts {
+    start = reached[at].last_where(each => each + part.min <= end) else panic("the value fits")
+    pieces.push(chars[start..end])
+    end = start
+  }
+
+  pieces.reverse()
+  pieces
+}
+
 // The positions where the part can end, if it begins at one of `starts`. Both lists ascend, which
 // lets each character be looked at about once.
 fn ends_of(part: Part, chars: [Char], starts: [Size]) -> List<Size> {

@@ -104,3 +104,14 @@ test "a mask reads back from its text" (drawn: [(Char, Char?, Short, Short)]) {
 
   expect Mask.parse(mask.text()) == mask
 }
+
+test "a value's pieces add up to it, and each fits its part" (drawn: DrawnMask) {
+  parts = drawn.map(part_of)
+  for value in short_values {
+    chars = value.char_list()
+    if not fits_by_backtracking(parts, chars) { continue }
+    pieces = pieces_of(parts, chars)
+    expect pieces.flat_map(piece => piece.list()) == chars
+    for at, part in parts { expect fits_by_backtracking([part], pieces[at]) }
+  }
+}

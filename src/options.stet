@@ -5,6 +5,8 @@ pub type Positive = Int where it >= 1
 pub data Options {
   // The most masks to return.
   max_masks: Positive = 5,
+  // A letter or digit is only kept as a literal if at least this many different values share it.
+  min_distinct: Positive = 3,
   // A shape with fewer values than this is rare. The default is 1% of the column, and at least 2.
   min_count: Positive? = none,
   // The most values to list as outliers, counting repeats. The default is 10% of the column,
@@ -13,11 +15,17 @@ pub data Options {
 }
 
 // The options, with their defaults worked out for one column.
-pub data Limits { max_masks: Positive, min_count: Positive, max_outliers: Size }
+pub data Limits {
+  max_masks: Positive,
+  min_distinct: Positive,
+  min_count: Positive,
+  max_outliers: Size,
+}
 
 pub fn Limits.new(options: Options, column_size: Size) -> Limits {
   Limits {
     max_masks: options.max_masks,
+    min_distinct: options.min_distinct,
     min_count: options.min_count else max(column_size.ceil_div(100), 2),
     max_outliers: options.max_outliers else column_size.ceil_div(10),
   }
