@@ -18,7 +18,7 @@ pub type Positive = settings.Positive
 // Finds a few masks that describe the values, and counts the values under them.
 pub fn summarize(values: [Str], options: Options = Options {}) -> Summary {
   entries = counting.entries_of(values)
-  found = learning.learn_masks(entries, settings.Limits.new(options, values.size))
+  found = learning.learn_masks(entries, options)
   counting.count_under(found, entries)
 }
 

@@ -1,3 +1,5 @@
+import random
+
 test "a value is counted under the first mask that it fits" {
   known = ["'AB'-99", "AA-99", "a"].map(text => Mask.parse(text))
   summary = apply(known, ["CD-12", "AB-34", "n/a", "AB-56", "", "AB-34", "n/a"])
@@ -93,4 +95,36 @@ test "an invisible character is never a literal" {
 test "a narrow mask stays ahead of a commoner one that its values also fit" {
   values = column("###", 80) + ["@#@", "#@@", "@@#"].flat_map(template => column(template, 30))
   expect outline(values, Options { max_masks: 2 }) == "999 x80, [A9]\{3} x90"
+}
+
+// Makes values from a template, with a random hexadecimal digit for each #.
+fn hashes(template: Str, count: Size) -> List<Text> {
+  var rng = random.new(7)
+  List.filled_by(count, _ => {
+    template.char_list().map(c => if c == '#' { rng.below(16).hex(1) } else { "{c}" }).join("")
+  })
+}
+
+test "values that nearly all have different shapes can still be one format" {
+  values = hashes("########-####-4###-############", 500) + ["0a1b2c3d-0a1b-40a1-0a1b2c3d4e5"]
+  expect outline(values)
+    == "[a9]\{8}-[a9]\{4}-'4'[a9]\{3}-[a9]\{12} x500, not 0a1b2c3d-0a1b-40a1-0a1b2c3d4e5"
+}
+
+test "merging in bulk keeps common shapes, and the runs inside words" {
+  var values = column("@@-####", 100)
+  for first in 1..=15 {
+    for last in 1..=15 {
+      values.extend(column("@{"~".repeat(first)} @{"~".repeat(last)}", 2))
+    }
+  }
+
+  expect outline(values) == "Aa\{1,15} Aa\{1,15} x450, AA-9999 x100"
+}
+
+test "values with too many layouts keep the fields that they begin with" {
+  tails = List.filled_by(300, n => n.to_radix(2, 1).replace("0", "-a").replace("1", " 1"))
+  values = tails.flat_map(tail => column("##:##{tail}", 1))
+  expect outline(values, Options { max_masks: 1, min_distinct: 1000, max_outliers: 0 })
+    == "99:99[ -][a9 -]\{1,17} x300"
 }

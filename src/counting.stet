@@ -5,6 +5,8 @@ import ./masks { Mask }
 // A value, and how many times it's in the column.
 pub data Entry { value: Text, count: Size }
 
+pub fn total_count(entries: [Entry]) -> Size { entries.sum(entry => Int(entry.count)) }
+
 // A mask, with how many values were counted under it, and how many of those were different.
 pub data Format { mask: Mask, count: Size, distinct: Size }
 

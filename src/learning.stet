@@ -1,20 +1,22 @@
 // Works out a column's masks.
 
-import ./counting { Entry }
+import ./counting { Entry, total_count }
 import ./grouping { starting_shapes }
 import ./joining { bits }
 import ./masks { Mask }
 import ./merging { merge_closest }
-import ./options { Limits }
+import ./options { Limits, Options }
 import ./tightening { narrowed, with_shared_text }
 
 // A mask, and the values that are counted under it.
 data Group { mask: Mask, members: List<Entry> }
 
-fn Group.count(self) -> Int { @members.sum(member => Int(member.count)) }
+fn Group.count(self) -> Size { total_count(@members) }
 
-pub fn learn_masks(entries: [Entry], take limits: Limits) -> List<Mask> {
-  shapes = merge_closest(starting_shapes(entries), edit limits)
+pub fn learn_masks(entries: [Entry], options: Options) -> List<Mask> {
+  var limits = Limits.new(options, total_count(entries))
+  starting = starting_shapes(entries, edit limits)
+  shapes = merge_closest(starting, edit limits)
 
   // Shapes can overlap, so the narrowest gets the first pick of the values.
   by_width = shapes.sorted_by(shape => bits(shape) / F64(shape.count))

@@ -14,7 +14,7 @@ pub fn merge_closest(shapes: [Shape], edit limits: Limits) -> List<Shape> {
 
     if limits.can_set_aside(pool.shapes.map(shape => shape.count)) {
       for at in reverse 0..pool.shapes.size {
-        if limits.is_rare(pool.shapes[at].count) { limits.set_aside(pool.remove(at).count) }
+        if limits.set_aside_if_rare(pool.shapes[at].count) { _ = pool.remove(at) }
       }
     }
 

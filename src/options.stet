@@ -40,5 +40,8 @@ pub fn Limits.can_set_aside(self, counts: [Size]) -> Bool {
   0 < rare.size < counts.size and rare.sum(count => Int(count)) <= @max_outliers
 }
 
-// Uses up some of the allowance for outliers.
-pub fn Limits.set_aside(edit self, count: Size) { @max_outliers -= count }
+// If this many values are rare, takes them out of the allowance for outliers, and returns true.
+pub fn Limits.set_aside_if_rare(edit self, count: Size) -> Bool {
+  if @is_rare(count) { @max_outliers -= count }
+  @is_rare(count)
+}
