@@ -49,7 +49,7 @@ test "shapes are merged only until the requested number remain, closest first" {
   values = column("@@-####", 50) + column("@@-#####", 30) + column("##/##", 20)
   expect outline(values) == "AA-9999 x50, AA-9\{5} x30, 99/99 x20"
   expect outline(values, Options { max_masks: 2 }) == "AA-9\{4,5} x80, 99/99 x20"
-  expect outline(values, Options { max_masks: 1 }) == "[A9]\{2}[-/]9\{2,5} x100"
+  expect outline(values, Options { max_masks: 1 }) == "[A9]\{2}[/-]9\{2,5} x100"
 }
 
 test "rare values are listed, and don't widen a mask" {

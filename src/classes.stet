@@ -9,8 +9,9 @@ import unicode
 //     a  a to z       u  any other letter, or a mark   I  an invisible character, such as a tab
 //     9  0 to 9       N  any other digit or number
 //
-// ASCII is kept apart from the rest so that a Cyrillic А in a column of Latin codes stands out.
-const signs = "Aa9UuNSI !\"#$%&'()*+,-./:;<=>?@[\\]^_`\{|}~"
+// ASCII is kept apart from the rest so that a Cyrillic А in a column of Latin codes stands out. The
+// hyphen comes last so that a class such as [ /-] can't be mistaken for a range.
+const signs = "Aa9UuNSI !\"#$%&'()*+,./:;<=>?@[\\]^_`\{|}~-"
 
 // A position in `signs`.
 pub type Kind = u8 where it <= 40

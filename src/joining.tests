@@ -7,7 +7,7 @@ test joined {
   "AB-1234", "CD-5678"               => "AA-9999"
   "AB-1234", "ABC-12"                => "A\{2,3}-9\{2,4}"
   "AB-1234", "ab-1234"               => "[Aa]\{2}-9999"
-  "12/31/2020", "1-2-2021"           => "9\{1,2}[-/]9\{1,2}[-/]9999"
+  "12/31/2020", "1-2-2021"           => "9\{1,2}[/-]9\{1,2}[/-]9999"
   "-12.50", "3.75"                   => "-\{0,1}9\{1,2}.99"
   "3f2a9c-77", "ab12e4-01"           => "[a9]\{6}-99"
   "ann.lee@ab.org", "robert@xyz.com" => "[a.]\{6,7}@a\{2,3}.aaa"
