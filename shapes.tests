@@ -128,3 +128,8 @@ test "values with too many layouts keep the fields that they begin with" {
   expect outline(values, Options { max_masks: 1, min_distinct: 1000, max_outliers: 0 })
     == "99:99[ -][a9 -]\{1,17} x300"
 }
+
+test "patterns that hashes have by chance don't get masks" {
+  expect outline(hashes("########", 60)) == "[a9]\{8} x60"
+  expect outline(hashes("########", 2000)) == "[a9]\{8} x2000"
+}

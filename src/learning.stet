@@ -3,7 +3,7 @@
 import ./counting { Entry, total_count }
 import ./grouping { starting_shapes }
 import ./joining { bits }
-import ./masks { Mask }
+import ./masks { Mask, is_fixed_width }
 import ./merging { merge_closest }
 import ./options { Limits, Options }
 import ./tightening { narrowed, with_shared_text }
@@ -24,11 +24,18 @@ pub fn learn_masks(entries: [Entry], options: Options) -> List<Mask> {
   for shape in by_width {
     mask = shape.mask()
     members = claim_fitting(mask, edit unclaimed)
-    if not members.is_empty() {
+
+    // Narrower masks may have left this one with too few values to be worth showing.
+    count = total_count(members)
+    if count == 0 or (not limits.is_rare(shape.count) and limits.can_list(count)) {
+      limits.max_outliers -= count
+      unclaimed.append(members)
+    } else {
       groups.push(Group { mask: tightened(mask, members, limits), members })
     }
   }
 
+  drop_chance_patterns(edit groups)
   sort_commonest_first(edit groups)
   groups.map(group => group.mask)
 }
@@ -46,6 +53,26 @@ fn claim_fitting(mask: Mask, edit entries: List<Entry>) -> List<Entry> {
 fn tightened(mask: Mask, members: [Entry], limits: Limits) -> Mask {
   if members.size < limits.min_distinct { return narrowed(mask, members) }
   narrowed(with_shared_text(mask, members), members)
+}
+
+// Some hashes happen to fit 9{1,6}a9{1,6}, which says nothing that [a9]{8} doesn't. So a mask whose
+// runs vary gives way to a later one of fixed width that fits all its values, and has as many.
+fn drop_chance_patterns(edit groups: List<Group>) {
+  for at in reverse 0..groups.size {
+    if not groups[at + 1..].any(later => is_chance_pattern(groups[at], later)) { continue }
+
+    var unclaimed = groups.remove(at).members
+    for edit later in groups[at..] {
+      later.members.append(claim_fitting(later.mask, edit unclaimed))
+    }
+  }
+}
+
+fn is_chance_pattern(group: Group, wider: Group) -> Bool {
+  not is_fixed_width(group.mask)
+    and is_fixed_width(wider.mask)
+    and group.count() <= wider.count()
+    and group.members.all(member => wider.mask.fits(member.value))
 }
 
 // A mask never moves ahead of one whose values it would take, since that could leave a literal

@@ -43,6 +43,8 @@ pub fn mask_of(parts: [Part]) -> Mask {
   Mask { parts: joined }
 }
 
+pub fn is_fixed_width(mask: Mask) -> Bool { mask.parts.all(part => part.min == part.max) }
+
 // Whether the whole value has this format.
 pub fn Mask.fits(self, value: Str) -> Bool { fits_chars(@parts, value.char_list()) }
 

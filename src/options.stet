@@ -33,6 +33,9 @@ pub fn Limits.new(options: Options, column_size: Size) -> Limits {
 
 pub fn Limits.is_rare(self, count: Size) -> Bool { count < @min_count }
 
+// Whether this many values are rare, and there's still room to list them as outliers.
+pub fn Limits.can_list(self, count: Size) -> Bool { @is_rare(count) and count <= @max_outliers }
+
 // Whether the rare ones, among shapes with these counts, can all be outliers. If they can't, they
 // may be one format that varies a lot, such as e-mail addresses, and so they have to be merged.
 pub fn Limits.can_set_aside(self, counts: [Size]) -> Bool {
