@@ -1,0 +1,104 @@
+// The rules in NOTES.md, tried on generated columns as a user of the package sees them.
+
+import random
+import shapes { Mask, Options }
+
+type Few = Int where 1 <= it <= 4
+type Allowance = Int where 0 <= it <= 30
+
+data Request { max_masks: Few, min_distinct: Few, min_count: Few?, max_outliers: Allowance? }
+
+fn options_of(request: Request) -> Options {
+  Options {
+    max_masks: request.max_masks,
+    min_distinct: request.min_distinct,
+    min_count: request.min_count,
+    max_outliers: request.max_outliers,
+  }
+}
+
+// Values are made of few pieces, so that they often repeat, share text and overlap in shape.
+const pieces: List<List<Text>> = [
+  ["INV", "INV", "ORD", "ORD", "ORD", "IMV"],
+  ["A", "B", "AB"],
+  ["a", "b", "ab", "é"],
+  ["1", "2", "3", "4", "5", "12"],
+  ["1", "a", "2", "B"],
+  ["-"],
+  ["-", " ", ".", "€", "\t", ""],
+]
+
+// A column that mixes a few formats, each with its own share of the values.
+fn random_column(edit rng: random.Rng, size: Size, longest: Int) -> List<Text> {
+  formats = List.filled_by(1 + rng.below(5), _ => {
+    List.filled_by(rng.below(longest + 1), _ => rng.below(pieces.size))
+  })
+
+  List.filled_by(size, _ => {
+    format = formats[rng.below(1 + rng.below(formats.size))]
+    format.map(at => pieces[at][rng.below(pieces[at].size)]).join("")
+  })
+}
+
+// The letters and digits that a mask's text shows in quotes.
+fn quoted_chars(mask: Mask) -> List<Char> {
+  var found = List<Char>(), is_quoted = false, is_escaped = false
+  for c in mask.text().chars {
+    if c == '\'' and not is_escaped {
+      is_quoted = not is_quoted
+    } else if is_quoted and c != ' ' {
+      found.push(c)
+    }
+
+    is_escaped = c == '\\' and not is_escaped
+  }
+
+  found
+}
+
+fn check_rules(values: [Str], options: Options, seed: u32) {
+  summary = shapes.summarize(values, options)
+  masks = summary.masks()
+  first_fits = values.map(value => (value, masks.find_where(mask => mask.fits(value))))
+
+  for at, format in summary.formats {
+    counted = first_fits.filter(((_, first)) => first == at).map(((value, _)) => value)
+    distinct = Set.of(counted).keys()
+    expect format.count == counted.size and format.distinct == distinct.size and format.count > 0
+    for c in quoted_chars(format.mask) {
+      expect distinct.count(value => value.char_list().has(c)) >= options.min_distinct
+    }
+
+    expect Mask.parse(format.mask.text()) == format.mask
+  }
+
+  unfitting = first_fits.filter(((_, first)) => first is none).map(((value, _)) => value)
+  listed = summary.outliers.flat_map(outlier => List.filled(outlier.count, outlier.value))
+  expect listed == unfitting.sorted().map(value => copy value)
+
+  expect masks.size <= options.max_masks and masks.is_empty() == values.is_empty()
+  expect listed.size <= (options.max_outliers else values.size.ceil_div(10))
+  expect shapes.apply(masks, values) == summary
+
+  var shuffled = values.list(), rng = random.new(seed)
+  rng.shuffle(edit shuffled)
+  expect shapes.summarize(shuffled, options) == summary
+}
+
+test "the rules hold for any text" (values: [Text], request: Request, seed: u32) {
+  check_rules(values, options_of(request), seed)
+}
+
+test "the rules hold for a mix of formats" (request: Request, seed: u32) {
+  var rng = random.new(seed)
+  size = rng.below(120)
+  check_rules(random_column(edit rng, size, longest: 4), options_of(request), seed)
+}
+
+test "the rules hold when there are too many shapes to compare in pairs" {
+  set_time_limit(120s)
+  seed = u32(each(0..8))
+  var rng = random.new(seed)
+  values = List.filled_by(12, _ => random_column(edit rng, 25, longest: 9)).flatten()
+  check_rules(values, Options { max_masks: 1 + rng.below(4), max_outliers: rng.below(40) }, seed)
+}
