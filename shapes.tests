@@ -133,3 +133,21 @@ test "patterns that hashes have by chance don't get masks" {
   expect outline(hashes("########", 60)) == "[a9]\{8} x60"
   expect outline(hashes("########", 2000)) == "[a9]\{8} x2000"
 }
+
+test "a few common words each get a mask, if there are masks to spare" {
+  values = column("INV-###", 60) + column("ORD-###", 40)
+  expect outline(values) == "'INV'-999 x60, 'ORD'-999 x40"
+  expect outline(values, Options { max_masks: 1 }) == "AAA-999 x100"
+  expect outline(values, Options { min_distinct: 41 }) == "'INV'-999 x60, AAA-999 x40"
+  expect outline(values, Options { min_distinct: 101 }) == "AAA-999 x100"
+}
+
+test "one mistyped prefix is an outlier, and doesn't cost the others their literal" {
+  values = column("Inv-###", 60) + ["Imv-123"]
+  expect outline(values, Options { max_masks: 1 }) == "'Inv'-999 x60, not Imv-123"
+  expect outline(values, Options { max_masks: 1, max_outliers: 0 }) == "'I'a'v'-999 x61"
+}
+
+test "a word that few of the values have doesn't split a mask" {
+  expect outline(column("@@-####", 100) + column("AB-####", 10)) == "AA-9999 x110"
+}

@@ -52,6 +52,7 @@ pub data Class { kinds: u64 }
 
 const broad = class_of_signs("Aa9UuNSI")
 const invisible = class_of_signs("I")
+const letters = class_of_signs("AaUu")
 const word_kinds = class_of_signs("Aa9UuN")
 
 // Roughly how many characters of each broad kind one column uses, in the order of `signs`. These
@@ -83,6 +84,7 @@ pub fn Class.is_within(self, other: Class) -> Bool { @union(other) == other }
 pub fn Class.is_word(self) -> Bool { @is_within(word_kinds) }
 pub fn Class.is_separator(self) -> Bool { not @overlaps(word_kinds) }
 
+pub fn Class.is_letters(self) -> Bool { @is_within(letters) }
 pub fn Class.is_invisible(self) -> Bool { @is_within(invisible) }
 
 pub fn Class.rough_size(self) -> Int {

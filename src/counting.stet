@@ -7,6 +7,16 @@ pub data Entry { value: Text, count: Size }
 
 pub fn total_count(entries: [Entry]) -> Size { entries.sum(entry => Int(entry.count)) }
 
+// Removes the entries that fit the mask, and returns them.
+pub fn claim_fitting(mask: Mask, edit entries: List<Entry>) -> List<Entry> {
+  var fitting = List<Entry>()
+  for entry in entries.take() {
+    if mask.fits(entry.value) { fitting.push(entry) } else { entries.push(entry) }
+  }
+
+  fitting
+}
+
 // A mask, with how many values were counted under it, and how many of those were different.
 pub data Format { mask: Mask, count: Size, distinct: Size }
 

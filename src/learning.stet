@@ -1,11 +1,13 @@
 // Works out a column's masks.
 
-import ./counting { Entry, total_count }
+import ./counting { Entry, claim_fitting, total_count }
 import ./grouping { starting_shapes }
 import ./joining { bits }
+import ./keywords { split_by_keyword }
 import ./masks { Mask, is_fixed_width }
 import ./merging { merge_closest }
 import ./options { Limits, Options }
+import ./runs { Shape }
 import ./tightening { narrowed, with_shared_text }
 
 // A mask, and the values that are counted under it.
@@ -18,36 +20,42 @@ pub fn learn_masks(entries: [Entry], options: Options) -> List<Mask> {
   starting = starting_shapes(entries, edit limits)
   shapes = merge_closest(starting, edit limits)
 
-  // Shapes can overlap, so the narrowest gets the first pick of the values.
-  by_width = shapes.sorted_by(shape => bits(shape) / F64(shape.count))
-  var groups = List<Group>(), unclaimed = entries.list()
-  for shape in by_width {
-    mask = shape.mask()
-    members = claim_fitting(mask, edit unclaimed)
-
-    // Narrower masks may have left this one with too few values to be worth showing.
-    count = total_count(members)
-    if count == 0 or (not limits.is_rare(shape.count) and limits.can_list(count)) {
-      limits.max_outliers -= count
-      unclaimed.append(members)
-    } else {
-      groups.push(Group { mask: tightened(mask, members, limits), members })
-    }
-  }
-
+  var groups = groups_for(shapes, entries, edit limits)
   drop_chance_patterns(edit groups)
   sort_commonest_first(edit groups)
   groups.map(group => group.mask)
 }
 
-// Removes the entries that fit the mask, and returns them.
-fn claim_fitting(mask: Mask, edit entries: List<Entry>) -> List<Entry> {
-  var fitting = List<Entry>()
-  for entry in entries.take() {
-    if mask.fits(entry.value) { fitting.push(entry) } else { entries.push(entry) }
+// A mask that's waiting for its pick of the values.
+data Candidate { mask: Mask, was_common: Bool }
+
+fn groups_for(shapes: [Shape], entries: [Entry], edit limits: Limits) -> List<Group> {
+  // Shapes can overlap, so the narrowest picks first. The next to pick is at the end of the list.
+  widest_first = shapes.sorted_by(shape => bits(shape) / F64(shape.count)).reversed()
+  var waiting = widest_first.map(shape => {
+    Candidate { mask: shape.mask(), was_common: not limits.is_rare(shape.count) }
+  })
+
+  var groups = List<Group>(), unclaimed = entries.list()
+  while waiting.pop() is some(Candidate { mask, was_common }) {
+    members = claim_fitting(mask, edit unclaimed)
+    count = total_count(members)
+    spare = limits.max_masks - groups.size - waiting.size - 1
+
+    if count == 0 or (was_common and limits.can_list(count)) {
+      // Narrower masks have left this one with too few values to be worth showing.
+      limits.max_outliers -= count
+      unclaimed.append(members)
+    } else if split_by_keyword(mask, members, limits, spare) is some(split) {
+      limits.max_outliers -= split.left_out
+      unclaimed.append(members)
+      for each in reverse split.masks { waiting.push(Candidate { mask: each, was_common: false }) }
+    } else {
+      groups.push(Group { mask: tightened(mask, members, limits), members })
+    }
   }
 
-  fitting
+  groups
 }
 
 fn tightened(mask: Mask, members: [Entry], limits: Limits) -> Mask {

@@ -1,0 +1,84 @@
+// Finds the fixed words in a mask's values when they don't all have the same one, as with INV-1234
+// and ORD-5678, or a prefix that's mistyped once.
+
+import ./counting { Entry, claim_fitting, total_count }
+import ./masks { Mask, Part, Symbol, mask_of, pieces_of }
+import ./options { Limits }
+
+// The masks that replace one mask, and how many of its values fit none of them.
+pub data Split { masks: List<Mask>, left_out: Size }
+
+// Splits the mask by the first word where that takes at most `spare` more masks.
+pub fn split_by_keyword(mask: Mask, members: [Entry], limits: Limits, spare: Int) -> Split? {
+  for word in words_of(mask.parts) {
+    keywords = keywords_at(word, mask, members, limits)
+    if not 1 <= keywords.size <= spare + 1 { continue }
+
+    masks = keywords.map(keyword => with_keyword(mask, word, keyword))
+    left_out = count_left_out(masks, members, limits) else continue
+    if left_out == 0 or limits.can_list(left_out) { return Split { masks, left_out } }
+    if masks.size <= spare { return Split { masks: masks + [mask], left_out: 0 } }
+  }
+
+  none
+}
+
+// A stretch of a mask's parts that holds only letters. Digits aren't looked at, since they're
+// mostly amounts or dates, which would be no easier to read with a mask for each year.
+data Word { start: Size, end: Size }
+
+fn words_of(parts: [Part]) -> List<Word> {
+  var words = List<Word>()
+  for at, part in parts {
+    if not (part.symbol is :one_of(class) and class.is_letters()) { continue }
+    if edit words.last() is some(last) and last.end == at {
+      last.end += 1
+    } else {
+      words.push(Word { start: at, end: at + 1 })
+    }
+  }
+
+  words
+}
+
+data Tally { count: Size = 0, distinct: Size = 0 }
+
+fn Tally.earns_mask(self, limits: Limits) -> Bool {
+  @distinct >= limits.min_distinct and not limits.is_rare(@count)
+}
+
+// The common spellings of a word. There are none unless it has several spellings, and the common
+// ones cover most of the values.
+fn keywords_at(word: Word, mask: Mask, members: [Entry], limits: Limits) -> List<List<Char>> {
+  var spellings = Map<List<Char>, Tally>()
+  for member in members {
+    chars = member.value.char_list()
+    spelling = pieces_of(mask.parts, chars)[word.start..word.end].flat_map(piece => piece.list())
+    edit tally = spellings.get_or_insert(spelling, Tally {})
+    tally.count += member.count
+    tally.distinct += 1
+  }
+
+  common =
+    spellings.filter((spelling, tally) => not spelling.is_empty() and tally.earns_mask(limits))
+  covered = common.values().sum(tally => Int(tally.count))
+  if spellings.size > 1 and covered * 2 > total_count(members) { common.keys() } else { [] }
+}
+
+fn with_keyword(mask: Mask, word: Word, keyword: [Char]) -> Mask {
+  literals = keyword.map(c => Part { symbol: Symbol.exactly(c), min: 1, max: 1 })
+  mask_of(mask.parts[..word.start] + literals + mask.parts[word.end..])
+}
+
+// How many values fit none of the masks. A value may fit several, so this returns none if the
+// earlier masks leave a later one without enough values for its keyword.
+fn count_left_out(masks: [Mask], members: [Entry], limits: Limits) -> Size? {
+  var unclaimed = members.list()
+  for mask in masks {
+    claimed = claim_fitting(mask, edit unclaimed)
+    tally = Tally { count: total_count(claimed), distinct: claimed.size }
+    if not tally.earns_mask(limits) { return none }
+  }
+
+  total_count(unclaimed)
+}

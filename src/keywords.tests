@@ -1,0 +1,8 @@
+test "a keyword is refused if an earlier one takes its values" {
+  members = ["ab", "abc", "abd"].map(value => Entry { value, count: 1 })
+  limits = Limits { max_masks: 5, min_distinct: 2, min_count: 1, max_outliers: 0 }
+  (shorter, longer) = (Mask.parse("'a'a\{1,2}"), Mask.parse("'ab'a\{0,1}"))
+  expect count_left_out([longer], members, limits) == 0
+  expect count_left_out([Mask.parse("'ab'a")], members, limits) == 1
+  expect count_left_out([longer, shorter], members, limits) is none
+}
