@@ -151,3 +151,9 @@ test "one mistyped prefix is an outlier, and doesn't cost the others their liter
 test "a word that few of the values have doesn't split a mask" {
   expect outline(column("@@-####", 100) + column("AB-####", 10)) == "AA-9999 x110"
 }
+
+test "with no real limit on masks, no time goes into comparing shapes" {
+  values = hashes("#".repeat(32), 400)
+  summary = summarize(values, Options { max_masks: Int.max_value(), max_outliers: 0 })
+  expect summary.formats.size == 400
+}

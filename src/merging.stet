@@ -6,9 +6,7 @@ import ./runs { Shape }
 
 // Leaves out the rare shapes as soon as the limits allow, so that they don't widen the others.
 pub fn merge_closest(shapes: [Shape], edit limits: Limits) -> List<Shape> {
-  var pool = Pool { shapes: [], distances: [] }
-  for shape in shapes { pool.add(shape) }
-
+  var pool = Pool { shapes: shapes.list(), distances: [] }
   loop {
     decreases pool.shapes.size
 
@@ -22,26 +20,30 @@ pub fn merge_closest(shapes: [Shape], edit limits: Limits) -> List<Shape> {
 
     (earlier, later) = pool.closest_pair()
     second = pool.remove(later)
-    pool.add(join(pool.remove(earlier), second))
+    merged = join(pool.remove(earlier), second)
+    pool.shapes.push(merged)
   }
 }
 
-// Row i of `distances` has the distance from shape i to each shape before it.
+// Row i of `distances` has the distance from shape i to each shape before it. Rows are only added
+// when a merge needs them.
 type Pool { shapes: List<Shape>, distances: List<List<F64>> }
 
-fn Pool.add(edit self, take shape: Shape) {
-  @distances.push(@shapes.map(earlier => bits_lost(earlier, shape)))
-  @shapes.push(shape)
-}
-
 fn Pool.remove(edit self, at: Size) -> Shape {
-  @distances.remove(at)
-  for edit row in @distances[at..] { row.remove(at) }
+  if at < @distances.size {
+    @distances.remove(at)
+    for edit row in @distances[at..] { row.remove(at) }
+  }
+
   @shapes.remove(at)
 }
 
 // A tie goes to the pair that comes first.
-fn Pool.closest_pair(self) -> (Size, Size) {
+fn Pool.closest_pair(edit self) -> (Size, Size) {
+  for at in @distances.size..@shapes.size {
+    @distances.push(@shapes[..at].map(earlier => bits_lost(earlier, @shapes[at])))
+  }
+
   var closest: (Size, Size) = (0, 1), least = F64.infinity()
   for later, row in @distances {
     for earlier, distance in row {
