@@ -157,3 +157,10 @@ test "with no real limit on masks, no time goes into comparing shapes" {
   summary = summarize(values, Options { max_masks: Int.max_value(), max_outliers: 0 })
   expect summary.formats.size == 400
 }
+
+test "only the ends of a very long shared text are literal" {
+  repeating = "ab".repeat(5000)
+  values = ["c{repeating}", "dd{repeating}", "e{repeating}{repeating}"]
+  expect outline(values, Options { max_masks: 1, max_outliers: 0 })
+    == "a\{9901,19901}'{"ab".repeat(50)}' x3"
+}

@@ -2,7 +2,7 @@
 // and ORD-5678, or a prefix that's mistyped once.
 
 import ./counting { Entry, claim_fitting, total_count }
-import ./masks { Mask, Part, Symbol, mask_of, pieces_of }
+import ./masks { Mask, Part, Symbol, longest_literal, mask_of, pieces_of }
 import ./options { Limits }
 
 // The masks that replace one mask, and how many of its values fit none of them.
@@ -59,8 +59,9 @@ fn keywords_at(word: Word, mask: Mask, members: [Entry], limits: Limits) -> List
     tally.distinct += 1
   }
 
-  common =
-    spellings.filter((spelling, tally) => not spelling.is_empty() and tally.earns_mask(limits))
+  common = spellings.filter(
+    (spelling, tally) => 1 <= spelling.size <= longest_literal and tally.earns_mask(limits)
+  )
   covered = common.values().sum(tally => Int(tally.count))
   if spellings.size > 1 and covered * 2 > total_count(members) { common.keys() } else { [] }
 }

@@ -19,6 +19,10 @@ pub fn Symbol.allows(self, c: Char) -> Bool {
   }
 }
 
+// The most characters of a word, or of each end of a run, that are looked at for fixed text. More
+// wouldn't be readable, and matching a long literal that repeats itself takes quadratic time.
+pub const longest_literal = 100
+
 // From `min` to `max` characters, each of which the symbol allows.
 pub data Part { symbol: Symbol, min: Size, max: Size }
 

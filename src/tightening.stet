@@ -2,7 +2,7 @@
 
 import ./classes { Class }
 import ./counting { Entry }
-import ./masks { Mask, Part, Symbol, mask_of, pieces_of }
+import ./masks { Mask, Part, Symbol, longest_literal, mask_of, pieces_of }
 
 // Drops the kinds and the lengths that none of the members has.
 pub fn narrowed(mask: Mask, members: [Entry]) -> Mask {
@@ -46,10 +46,18 @@ pub fn with_shared_text(mask: Mask, members: [Entry]) -> Mask {
 type Shared { head: List<Char?>, tail: List<Char?>, longest: Size }
 
 fn Shared.new(piece: [Char]) -> Shared {
-  // An invisible literal would make a mask's text misleading, or break it across lines.
-  visible: List<Char?> =
-    piece.map(c => if Class.of_char(c).is_invisible() { none } else { some(c) })
-  Shared { head: visible, tail: visible, longest: piece.size }
+  eligible: List<Char?> = List.filled_by(piece.size, at => {
+    is_near_an_end = at < longest_literal or piece.size - at <= longest_literal
+
+    // An invisible literal would make a mask's text misleading, or break it across lines.
+    if is_near_an_end and not Class.of_char(piece[at]).is_invisible() {
+      some(piece[at])
+    } else {
+      none
+    }
+  })
+
+  Shared { head: eligible, tail: eligible, longest: piece.size }
 }
 
 fn Shared.add(edit self, piece: [Char]) {
