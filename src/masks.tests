@@ -115,3 +115,7 @@ test "a value's pieces add up to it, and each fits its part" (drawn: DrawnMask) 
     for at, part in parts { expect fits_by_backtracking([part], pieces[at]) }
   }
 }
+
+test "a huge count on a literal is written as a number" {
+  expect rewritten("'ab''c'\{50000000000}'d'") == "'ab''c'\{50000000000}'d'"
+}

@@ -15,7 +15,7 @@ pub Mask is Shown {
     var out = "", quoted = ""
     for at, part in @parts {
       is_at_edge = at == 0 or at == @parts.size - 1
-      if quotable_char(part, is_at_edge) is some(c) and part.min == part.max {
+      if quotable_char(part, is_at_edge) is some(c) and part.min == part.max <= longest_literal {
         quoted.add("{c}".repeat(part.min))
       } else {
         if not quoted.is_empty() { out.add("'{replace(edit quoted, "")}'") }
