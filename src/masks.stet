@@ -1,6 +1,6 @@
-// Masks, and the test of whether a value fits one.
+// Masks, and the parts that they're made of.
 
-part notation
+part matching, notation
 
 import ./classes { Class }
 
@@ -48,53 +48,3 @@ pub fn mask_of(parts: [Part]) -> Mask {
 }
 
 pub fn is_fixed_width(mask: Mask) -> Bool { mask.parts.all(part => part.min == part.max) }
-
-// Whether the whole value has this format.
-pub fn Mask.fits(self, value: Str) -> Bool { fits_chars(@parts, value.char_list()) }
-
-// Follows every way of dividing the value among the parts at once, so it never backtracks.
-pub fn fits_chars(parts: [Part], chars: [Char]) -> Bool {
-  var reached: List<Size> = [0]
-  for part in parts {
-    reached = ends_of(part, chars, reached)
-    if reached.is_empty() { return false }
-  }
-
-  reached.has(chars.size)
-}
-
-// Divides a value that fits into a piece for each part. If there are several ways, the later parts
-// get as few characters as they can.
-pub fn pieces_of(parts: [Part], chars: [Char]) -> List<[Char]> {
-  var reached: List<List<Size>> = [[0]]
-  for at, part in parts { reached.push(ends_of(part, chars, reached[at])) }
-
-  var pieces = List<[Char]>(), end = chars.size
-  for at, part in reverse parts {
-    start = reached[at].last_where(each => each + part.min <= end) else panic("the value fits")
-    pieces.push(chars[start..end])
-    end = start
-  }
-
-  pieces.reverse()
-  pieces
-}
-
-// The positions where the part can end, if it begins at one of `starts`. Both lists ascend, which
-// lets each character be looked at about once.
-fn ends_of(part: Part, chars: [Char], starts: [Size]) -> List<Size> {
-  var ends = List<Size>(), scanned = 0, unlisted = 0
-  for start in starts {
-    scanned = max(scanned, start)
-    while scanned < chars.size
-        and scanned - start < part.max
-        and part.symbol.allows(chars[scanned]) {
-      scanned += 1
-    }
-
-    for end in max(unlisted, start + part.min)..scanned + 1 { ends.push(end) }
-    unlisted = scanned + 1
-  }
-
-  ends
-}

@@ -1,0 +1,177 @@
+// Tests whether a value fits a mask, and finds which of its characters belong to each part.
+
+part of masks
+
+// What it means to fit: the value's characters can be divided into a piece for each part, in order.
+pub spec fn has_format(value: Str, mask: Mask) -> Bool {
+  chars = value.chars.remaining()
+  reaches(mask.parts, chars, chars.size)
+}
+
+// Whether chars[..end] can be divided among the parts.
+spec fn reaches(parts: [Part], chars: [Char], end: Int) -> Bool {
+  last = parts.last() else return end == 0
+  any start in 0..end + 1 {
+    spans(last, chars, start, end) and reaches(parts[..parts.size - 1], chars, start)
+  }
+}
+
+// Whether chars[start..end] is a piece that the part allows.
+spec fn spans(part: Part, chars: [Char], start: Int, end: Int) -> Bool {
+  0 <= start
+    and end <= chars.size
+    and part.min <= end - start <= part.max
+    and every at in start..end { part.symbol.allows(chars[at]) }
+}
+
+// Whether the whole value has this format.
+pub fn Mask.fits(self, value: Str) -> Bool {
+  claim result == has_format(value, self)
+
+  fits_chars(@parts, value.char_list())
+}
+
+// Follows every way of dividing the value among the parts at once, so it never backtracks.
+fn fits_chars(parts: [Part], chars: [Char]) -> Bool {
+  claim result == reaches(parts, chars, chars.size)
+
+  var reached: List<Size> = [0]
+  for at, part in parts {
+    invariant ascends_within(reached, chars.size)
+    invariant every end in 0..chars.size + 1 {
+      reached.has(end) == reaches(parts[..at], chars, end)
+    }
+
+    if reached.is_empty() {
+      proof dead_end(parts, chars, at, chars.size)
+      return false
+    }
+
+    reached = ends_of(part, chars, reached)
+  }
+
+  reached.has(chars.size)
+}
+
+spec fn ascends_within(positions: [Size], last: Int) -> Bool {
+  every i, position in positions {
+    position <= last and every j in 0..i { positions[j] < position }
+  }
+}
+
+// Divides a value that fits into a piece for each part. If there are several ways, the later parts
+// get as few characters as they can.
+pub fn pieces_of(parts: [Part], chars: [Char]) -> List<[Char]> {
+  var reached: List<List<Size>> = [[0]]
+  for at, part in parts { reached.push(ends_of(part, chars, reached[at])) }
+
+  var pieces = List<[Char]>(), end = chars.size
+  for at, part in reverse parts {
+    start = reached[at].last_where(each => each + part.min <= end) else panic("the value fits")
+    pieces.push(chars[start..end])
+    end = start
+  }
+
+  pieces.reverse()
+  pieces
+}
+
+// The positions where the part can end, if it begins at one of `starts`. Both lists ascend, which
+// lets each character be looked at about once.
+fn ends_of(part: Part, chars: [Char], starts: [Size]) -> List<Size> {
+  spec is_ordered = ascends_within(starts, chars.size)
+
+  claim if is_ordered { ascends_within(result, chars.size) }
+  claim if is_ordered {
+    every end in 0..chars.size + 1 { result.has(end) == can_end_at(part, chars, starts, end) }
+  }
+
+  var ends = List<Size>(), scanned = 0, unlisted = 0
+  for index, start in starts {
+    invariant 0 <= scanned and unlisted == if index == 0 { 0 } else { scanned + 1 }
+    invariant if index == 0 { scanned == 0 }
+    invariant if is_ordered and index > 0 { is_furthest(part, chars, starts[index - 1], scanned) }
+    invariant if is_ordered { ascends_within(ends, unlisted - 1) }
+    invariant if is_ordered {
+      every end in 0..chars.size + 1 {
+        ends.has(end) == can_end_at(part, chars, starts[..index], end)
+      }
+    }
+
+    scanned = furthest_end(part, chars, start, max(scanned, start))
+    spec before = ends
+    first = max(unlisted, start + part.min)
+    for end in first..scanned + 1 {
+      invariant if is_ordered { ascends_within(ends, end - 1) }
+      invariant every each in 0..chars.size + 1 {
+        ends.has(each) == (before.has(each) or first <= each < end)
+      }
+
+      ends.push(end)
+    }
+
+    prove if is_ordered {
+      every end in 0..chars.size + 1 {
+        spans(part, chars, start, end) == (start + part.min <= end <= scanned)
+      }
+    }
+
+    prove if is_ordered and index > 0 {
+      every end in start + part.min..unlisted { spans(part, chars, starts[index - 1], end) }
+    }
+
+    prove every end in 0..chars.size + 1 {
+      can_end_at(part, chars, starts[..index + 1], end)
+        == (can_end_at(part, chars, starts[..index], end) or spans(part, chars, start, end))
+    }
+
+    unlisted = scanned + 1
+  }
+
+  ends
+}
+
+// Where the longest piece from `start` ends. The characters before `from` are known to be allowed.
+fn furthest_end(part: Part, chars: [Char], start: Size, from: Size) -> Size {
+  claim result >= from
+  claim if could_reach(part, chars, start, from) { is_furthest(part, chars, start, result) }
+
+  var end = from
+  while end < chars.size and end - start < part.max and part.symbol.allows(chars[end]) {
+    invariant end >= from
+    invariant if could_reach(part, chars, start, from) { could_reach(part, chars, start, end) }
+
+    end += 1
+  }
+
+  end
+}
+
+spec fn can_end_at(part: Part, chars: [Char], starts: [Size], end: Int) -> Bool {
+  any start in starts { spans(part, chars, start, end) }
+}
+
+spec fn could_reach(part: Part, chars: [Char], start: Int, end: Int) -> Bool {
+  0 <= start <= end <= chars.size
+    and end - start <= part.max
+    and every at in start..end { part.symbol.allows(chars[at]) }
+}
+
+spec fn is_furthest(part: Part, chars: [Char], start: Int, end: Int) -> Bool {
+  could_reach(part, chars, start, end)
+    and (end == chars.size or end - start == part.max or not part.symbol.allows(chars[end]))
+}
+
+// If the first parts can't end anywhere, then nor can all of them.
+proof fn dead_end(parts: [Part], chars: [Char], count: Int, end: Int) {
+  require 0 <= count <= parts.size, 0 <= end <= chars.size
+  require every each in 0..chars.size + 1 { not reaches(parts[..count], chars, each) }
+  claim not reaches(parts, chars, end)
+
+  if count < parts.size {
+    prove parts[..parts.size - 1][..count] == parts[..count]
+    prove every start in 0..end + 1 { not reaches(parts[..parts.size - 1], chars, start) } by {
+      dead_end(parts[..parts.size - 1], chars, count, start)
+    }
+  }
+}
