@@ -17,13 +17,23 @@ pub type Positive = settings.Positive
 
 // Finds a few masks that describe the values, and counts the values under them.
 pub fn summarize(values: [Str], options: Options = Options {}) -> Summary {
+  claim counting.accounts_for(result, values)
+
   entries = counting.entries_of(values)
   found = learning.learn_masks(entries, options)
-  counting.count_under(found, entries)
+  summary = counting.count_under(found, entries)
+  proof counting.count_accounts_for(summary, found, entries, values)
+  summary
 }
 
 // Counts each value under the first of the masks that it fits, and lists those that fit none. The
 // result has a format for each mask, in the same order, even if its count is 0.
 pub fn apply(known: [Mask], values: [Str]) -> Summary {
-  counting.count_under(known, counting.entries_of(values))
+  claim counting.accounts_for(result, values)
+  claim result.formats.map(format => format.mask) == known
+
+  entries = counting.entries_of(values)
+  summary = counting.count_under(known, entries)
+  proof counting.count_accounts_for(summary, known, entries, values)
+  summary
 }

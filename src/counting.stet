@@ -1,6 +1,8 @@
 // Counts a column's values under a list of masks.
 
-import ./masks { Mask }
+part counting_lemmas
+
+import ./masks { Mask, has_format }
 
 // A value, and how many times it's in the column.
 pub data Entry { value: Text, count: Size }
@@ -31,13 +33,46 @@ pub fn Summary.masks(self) -> List<Mask> { @formats.map(format => format.mask) }
 
 // The position in `formats` of the first mask that the value fits, or none for an outlier.
 pub fn Summary.classify(self, value: Str) -> Int? {
+  claim result == first_fit(@formats.map(format => format.mask), value)
+
   @formats.find_where(format => format.mask.fits(value))
+}
+
+pub spec fn first_fit(masks: [Mask], value: Str) -> Int? {
+  masks.find_where(mask => has_format(value, mask))
 }
 
 // Sorting comes first, so nothing that's worked out from the entries depends on the column's order.
 pub fn entries_of(values: [Str]) -> List<Entry> {
+  claim stand_for(result, values)
+
+  entries_of_sorted(values.sorted())
+}
+
+// The entries have each of the values once, with its count.
+pub spec fn stand_for(entries: [Entry], values: [Str]) -> Bool {
+  is_permutation(expanded(entries), values)
+    and is_ascending(entries)
+    and every entry in entries { entry.count > 0 }
+}
+
+fn entries_of_sorted(values: [Str]) -> List<Entry> {
+  claim expanded(result) == values
+  claim every entry in result { entry.count > 0 }
+  claim if values.is_sorted() { is_ascending(result) }
+
   var entries = List<Entry>()
-  for value in values.sorted() {
+  for at, value in values {
+    invariant expanded(entries) == values[..at]
+    invariant every entry in entries { entry.count > 0 }
+    invariant if at == 0 {
+      entries.is_empty()
+    } else {
+      entries.size > 0 and entries[entries.size - 1].value == values[at - 1]
+    }
+
+    invariant if values.is_sorted() { is_ascending(entries) }
+
     if edit entries.last() is some(last) and last.value == value {
       last.count += 1
     } else {
@@ -48,13 +83,33 @@ pub fn entries_of(values: [Str]) -> List<Entry> {
   entries
 }
 
+// The column that the entries stand for.
+spec fn expanded(entries: [Entry]) -> [Str] {
+  last = entries.last() else return []
+  expanded(entries[..entries.size - 1]) + copies(last.value, last.count)
+}
+
+spec fn copies(value: Str, count: Int) -> [Str] {
+  if count <= 0 { [] } else { copies(value, count - 1) + [value] }
+}
+
+spec fn is_ascending(entries: [Entry]) -> Bool {
+  every i, entry in entries {
+    every j in 0..i { entries[j].value < entry.value }
+  }
+}
+
 pub fn count_under(masks: [Mask], entries: [Entry]) -> Summary {
+  claim is_count_of(result, masks, entries)
+
   var summary = Summary {
     formats: masks.map(mask => Format { mask, count: 0, distinct: 0 }),
     outliers: [],
   }
 
-  for entry in entries {
+  for index, entry in entries {
+    invariant is_count_of(summary, masks, entries[..index])
+
     if summary.classify(entry.value) is some(at) {
       summary.formats[at].count += entry.count
       summary.formats[at].distinct += 1
@@ -64,4 +119,37 @@ pub fn count_under(masks: [Mask], entries: [Entry]) -> Summary {
   }
 
   summary
+}
+
+// Each value is counted under the first mask that it fits, or else it's listed once as an outlier.
+pub spec fn accounts_for(summary: Summary, values: [Str]) -> Bool {
+  masks = summary.formats.map(format => format.mask)
+
+  (every at, format in summary.formats {
+    format.count == values.count(value => first_fit(masks, value) == at)
+  })
+    and (every value in values {
+      if first_fit(masks, value) is none {
+        any outlier in summary.outliers { outlier.value == value }
+      }
+    })
+    and (every outlier in summary.outliers {
+      first_fit(masks, outlier.value) is none
+        and outlier.count == values.count(value => value == outlier.value)
+        and outlier.count > 0
+    })
+    and is_ascending(summary.outliers)
+}
+
+// The same as `accounts_for`, in terms of the entries.
+pub spec fn is_count_of(summary: Summary, masks: [Mask], entries: [Entry]) -> Bool {
+  summary.formats.map(format => format.mask) == masks
+    and summary.outliers == entries.filter(entry => first_fit(masks, entry.value) is none)
+    and every at, format in summary.formats {
+      format.count == entries.sum(entry => if first_fit(masks, entry.value) == at {
+        Int(entry.count)
+      } else {
+        0
+      }) and format.distinct == entries.count(entry => first_fit(masks, entry.value) == at)
+    }
 }

@@ -1,0 +1,27 @@
+// Laws about several calls. This file is only here for its proofs, and users can't import it.
+
+import ./shapes { Mask, Options, apply, summarize }
+
+// The order of the values never changes a summary.
+pub fn summaries_agree(a: [Str], b: [Str], options: Options) -> Bool {
+  claim if is_permutation(a, b) { result }
+
+  prove if is_permutation(a, b) { a.sorted() == b.sorted() }
+  summarize(a, options) == summarize(b, options)
+}
+
+// Nor does it change what applying masks gives.
+pub fn applications_agree(known: [Mask], a: [Str], b: [Str]) -> Bool {
+  claim if is_permutation(a, b) { result }
+
+  prove if is_permutation(a, b) { a.sorted() == b.sorted() }
+  apply(known, a) == apply(known, b)
+}
+
+// Applying a summary's masks to its own column gives the same summary.
+pub fn reapplying_agrees(values: [Str], options: Options) -> Bool {
+  claim result
+
+  summary = summarize(values, options)
+  apply(summary.masks(), values) == summary
+}

@@ -1,0 +1,63 @@
+// Shows that counting a column's entries is the same as counting its values.
+
+part of counting
+
+pub proof fn count_accounts_for(summary: Summary, masks: [Mask], entries: [Entry], values: [Str]) {
+  require stand_for(entries, values), is_count_of(summary, masks, entries)
+  claim accounts_for(summary, values)
+
+  prove every at, format in summary.formats {
+    format.count == values.count(value => first_fit(masks, value) == at)
+  } by {
+    expanded_fitting(entries, masks, at)
+  }
+
+  prove every value in values {
+    any entry in entries { entry.value == value }
+  } by {
+    expanded_has(entries, value)
+  }
+
+  prove every at, entry in entries {
+    entry.count == values.count(value => value == entry.value)
+  } by {
+    expanded_count(entries, at)
+  }
+}
+
+proof fn copies_count(value: Str, count: Int, test: fn(Str) -> Bool) {
+  require count >= 0
+  claim copies(value, count).count(test) == if test(value) { count } else { 0 }
+}
+
+proof fn expanded_fitting(entries: [Entry], masks: [Mask], at: Int) {
+  claim expanded(entries).count(value => first_fit(masks, value) == at)
+    == entries.sum(entry => if first_fit(masks, entry.value) == at { Int(entry.count) } else { 0 })
+
+  if entries.last() is some(last) {
+    expanded_fitting(entries[..entries.size - 1], masks, at)
+    copies_count(last.value, last.count, value => first_fit(masks, value) == at)
+  }
+}
+
+proof fn expanded_has(entries: [Entry], wanted: Str) {
+  claim if expanded(entries).count(value => value == wanted) > 0 {
+    any entry in entries { entry.value == wanted }
+  }
+
+  if entries.last() is some(last) {
+    expanded_has(entries[..entries.size - 1], wanted)
+    copies_count(last.value, last.count, value => value == wanted)
+  }
+}
+
+proof fn expanded_count(entries: [Entry], at: Int) {
+  require is_ascending(entries), 0 <= at < entries.size
+  claim expanded(entries).count(value => value == entries[at].value) == entries[at].count
+
+  last = entries[entries.size - 1]
+  earlier = entries[..entries.size - 1]
+  wanted = entries[at].value
+  copies_count(last.value, last.count, value => value == wanted)
+  if at < earlier.size { expanded_count(earlier, at) } else { expanded_has(earlier, last.value) }
+}
