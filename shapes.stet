@@ -18,11 +18,19 @@ pub type Positive = settings.Positive
 // Finds a few masks that describe the values, and counts the values under them.
 pub fn summarize(values: [Str], options: Options = Options {}) -> Summary {
   claim counting.accounts_for(result, values)
+  claim result.formats.size <= options.max_masks
+  claim result.formats.all(format => counting.shares_literals(format, options.min_distinct))
 
   entries = counting.entries_of(values)
   found = learning.learn_masks(entries, options)
   summary = counting.count_under(found, entries)
   proof counting.count_accounts_for(summary, found, entries, values)
+
+  // A literal that too few values share could give one of them away, so a bug mustn't let it out.
+  if not summary.formats.all(format => counting.shares_literals(format, options.min_distinct)) {
+    panic("a mask has a literal that too few values share")
+  }
+
   summary
 }
 

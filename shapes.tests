@@ -164,3 +164,11 @@ test "only the ends of a very long shared text are literal" {
   expect outline(values, Options { max_masks: 1, max_outliers: 0 })
     == "a\{9901,19901}'{"ab".repeat(50)}' x3"
 }
+
+test "the last check refuses a literal that too few values share" {
+  format = apply([Mask.parse("'ID'-9")], ["ID-1", "ID-1", "ID-2"]).formats[0]
+  expect counting.shares_literals(format, 2) and not counting.shares_literals(format, 3)
+
+  optional = apply([Mask.parse("'X'\{0,1}9")], ["X1", "2", "3"]).formats[0]
+  expect not counting.shares_literals(optional, 2)
+}

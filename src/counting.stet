@@ -22,6 +22,13 @@ pub fn claim_fitting(mask: Mask, edit entries: List<Entry>) -> List<Entry> {
 // A mask, with how many values were counted under it, and how many of those were different.
 pub data Format { mask: Mask, count: Size, distinct: Size }
 
+// Whether each literal in the format's mask is in at least this many different values.
+pub fn shares_literals(format: Format, min_distinct: Int) -> Bool {
+  format.mask.parts.all(part => {
+    part.symbol is not :literal(_) or (part.min > 0 and format.distinct >= min_distinct)
+  })
+}
+
 pub data Summary {
   // A value is counted under the first of these that it fits.
   formats: List<Format>,

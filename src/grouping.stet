@@ -20,6 +20,8 @@ const loosening: List<Likeness> = [:exact_shape, :field_lengths, :run_classes]
   + [Size.max_items(), 16, 8, 4, 2, 1, 0].map(count => Likeness.first_fields(count))
 
 pub fn starting_shapes(entries: [Entry], edit limits: Limits) -> List<Shape> {
+  claim limits.max_masks == old limits.max_masks
+
   column_size = total_count(entries)
   var shapes = List<Shape>(), crowd = entries.list()
   for likeness in loosening {

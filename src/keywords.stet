@@ -10,6 +10,8 @@ pub data Split { masks: List<Mask>, left_out: Size }
 
 // Splits the mask by the first word where that takes at most `spare` more masks.
 pub fn split_by_keyword(mask: Mask, members: [Entry], limits: Limits, spare: Int) -> Split? {
+  claim if result is some(split) { split.masks.size <= spare + 1 }
+
   for word in words_of(mask.parts) {
     keywords = keywords_at(word, mask, members, limits)
     if not 1 <= keywords.size <= spare + 1 { continue }

@@ -16,6 +16,8 @@ data Group { mask: Mask, members: List<Entry> }
 fn Group.count(self) -> Size { total_count(@members) }
 
 pub fn learn_masks(entries: [Entry], options: Options) -> List<Mask> {
+  claim result.size <= options.max_masks
+
   var limits = Limits.new(options, total_count(entries))
   starting = starting_shapes(entries, edit limits)
   shapes = merge_closest(starting, edit limits)
@@ -30,6 +32,8 @@ pub fn learn_masks(entries: [Entry], options: Options) -> List<Mask> {
 data Candidate { mask: Mask, was_common: Bool }
 
 fn groups_for(shapes: [Shape], entries: [Entry], edit limits: Limits) -> List<Group> {
+  claim result.size <= max(shapes.size, old limits.max_masks)
+
   // Shapes can overlap, so the narrowest picks first. The next to pick is at the end of the list.
   widest_first = shapes.sorted_by(shape => bits(shape) / F64(shape.count)).reversed()
   var waiting = widest_first.map(shape => {
@@ -38,6 +42,9 @@ fn groups_for(shapes: [Shape], entries: [Entry], edit limits: Limits) -> List<Gr
 
   var groups = List<Group>(), unclaimed = entries.list()
   while waiting.pop() is some(Candidate { mask, was_common }) {
+    invariant limits.max_masks == old limits.max_masks
+    invariant groups.size + waiting.size <= max(shapes.size, limits.max_masks)
+
     members = claim_fitting(mask, edit unclaimed)
     count = total_count(members)
     spare = limits.max_masks - groups.size - waiting.size - 1
@@ -66,6 +73,8 @@ fn tightened(mask: Mask, members: [Entry], limits: Limits) -> Mask {
 // Some hashes happen to fit 9{1,6}a9{1,6}, which says nothing that [a9]{8} doesn't. So a mask whose
 // runs vary gives way to a later one of fixed width that fits all its values, and has as many.
 fn drop_chance_patterns(edit groups: List<Group>) {
+  claim groups.size <= old groups.size
+
   for at in reverse 0..groups.size {
     if not groups[at + 1..].any(later => is_chance_pattern(groups[at], later)) { continue }
 

@@ -6,6 +6,8 @@ import ./runs { Shape }
 
 // Leaves out the rare shapes as soon as the limits allow, so that they don't widen the others.
 pub fn merge_closest(shapes: [Shape], edit limits: Limits) -> List<Shape> {
+  claim result.size <= limits.max_masks and limits.max_masks == old limits.max_masks
+
   var pool = Pool { shapes: shapes.list(), distances: [] }
   loop {
     decreases pool.shapes.size
