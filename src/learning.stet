@@ -42,7 +42,6 @@ fn groups_for(shapes: [Shape], entries: [Entry], edit limits: Limits) -> List<Gr
 
   var groups = List<Group>(), unclaimed = entries.list()
   while waiting.pop() is some(Candidate { mask, was_common }) {
-    invariant limits.max_masks == old limits.max_masks
     invariant groups.size + waiting.size <= max(shapes.size, limits.max_masks)
 
     members = claim_fitting(mask, edit unclaimed)

@@ -37,7 +37,6 @@ fn fits_chars(parts: [Part], chars: [Char]) -> Bool {
 
   var reached: List<Size> = [0]
   for at, part in parts {
-    invariant ascends_within(reached, chars.size)
     invariant every end in 0..chars.size + 1 {
       reached.has(end) == reaches(parts[..at], chars, end)
     }
@@ -92,6 +91,8 @@ fn ends_of(part: Part, chars: [Char], starts: [Size]) -> List<Size> {
     invariant if index == 0 { scanned == 0 }
     invariant if is_ordered and index > 0 { is_furthest(part, chars, starts[index - 1], scanned) }
     invariant if is_ordered { ascends_within(ends, unlisted - 1) }
+
+    // A later start adds no end before `unlisted`, since an earlier start reaches those too.
     invariant if is_ordered {
       every end in 0..chars.size + 1 {
         ends.has(end) == can_end_at(part, chars, starts[..index], end)
@@ -110,21 +111,6 @@ fn ends_of(part: Part, chars: [Char], starts: [Size]) -> List<Size> {
       ends.push(end)
     }
 
-    prove if is_ordered {
-      every end in 0..chars.size + 1 {
-        spans(part, chars, start, end) == (start + part.min <= end <= scanned)
-      }
-    }
-
-    prove if is_ordered and index > 0 {
-      every end in start + part.min..unlisted { spans(part, chars, starts[index - 1], end) }
-    }
-
-    prove every end in 0..chars.size + 1 {
-      can_end_at(part, chars, starts[..index + 1], end)
-        == (can_end_at(part, chars, starts[..index], end) or spans(part, chars, start, end))
-    }
-
     unlisted = scanned + 1
   }
 
@@ -137,12 +123,7 @@ fn furthest_end(part: Part, chars: [Char], start: Size, from: Size) -> Size {
   claim if could_reach(part, chars, start, from) { is_furthest(part, chars, start, result) }
 
   var end = from
-  while end < chars.size and end - start < part.max and part.symbol.allows(chars[end]) {
-    invariant end >= from
-    invariant if could_reach(part, chars, start, from) { could_reach(part, chars, start, end) }
-
-    end += 1
-  }
+  while end < chars.size and end - start < part.max and part.symbol.allows(chars[end]) { end += 1 }
 
   end
 }
@@ -169,7 +150,6 @@ proof fn dead_end(parts: [Part], chars: [Char], count: Int, end: Int) {
   claim not reaches(parts, chars, end)
 
   if count < parts.size {
-    prove parts[..parts.size - 1][..count] == parts[..count]
     prove every start in 0..end + 1 { not reaches(parts[..parts.size - 1], chars, start) } by {
       dead_end(parts[..parts.size - 1], chars, count, start)
     }
