@@ -172,3 +172,11 @@ test "the last check refuses a literal that too few values share" {
   optional = apply([Mask.parse("'X'\{0,1}9")], ["X1", "2", "3"]).formats[0]
   expect not counting.shares_literals(optional, 2)
 }
+
+test "splitting by a second word doesn't leave the first with too few values" {
+  values = column("INV-eu-##", 20)
+    + column("INV-us-##", 20)
+    + column("INV-uk-01", 5)
+    + column("ORD-~~-##", 30)
+  expect outline(values, Options { min_count: 4 }) == "'INV'-aa-99 x45, 'ORD'-aa-99 x30"
+}

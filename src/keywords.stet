@@ -2,13 +2,14 @@
 // and ORD-5678, or a prefix that's mistyped once.
 
 import ./counting { Entry, claim_fitting, total_count }
-import ./masks { Mask, Part, Symbol, longest_literal, mask_of, pieces_of }
+import ./masks { Mask, Part, Symbol, has_literal, longest_literal, mask_of, pieces_of }
 import ./options { Limits }
 
 // The masks that replace one mask, and how many of its values fit none of them.
 pub data Split { masks: List<Mask>, left_out: Size }
 
-// Splits the mask by the first word where that takes at most `spare` more masks.
+// Splits the mask by the first word where that takes at most `spare` more masks. The members all
+// have to fit the mask.
 pub fn split_by_keyword(mask: Mask, members: [Entry], limits: Limits, spare: Int) -> Split? {
   claim if result is some(split) { split.masks.size <= spare + 1 }
 
@@ -17,9 +18,14 @@ pub fn split_by_keyword(mask: Mask, members: [Entry], limits: Limits, spare: Int
     if not 1 <= keywords.size <= spare + 1 { continue }
 
     masks = keywords.map(keyword => with_keyword(mask, word, keyword))
-    left_out = count_left_out(masks, members, limits) else continue
-    if left_out == 0 or limits.can_list(left_out) { return Split { masks, left_out } }
-    if masks.size <= spare { return Split { masks: masks + [mask], left_out: 0 } }
+    rest = left_over(masks, members, limits) else continue
+    if rest.count == 0 or limits.can_list(rest.count) {
+      return Split { masks, left_out: rest.count }
+    }
+
+    // The mask stays for the other values, which have to support any keyword that it already has.
+    is_supported = rest.distinct >= limits.min_distinct or not has_literal(mask)
+    if is_supported and masks.size <= spare { return Split { masks: masks + [mask], left_out: 0 } }
   }
 
   none
@@ -44,6 +50,10 @@ fn words_of(parts: [Part]) -> List<Word> {
 }
 
 data Tally { count: Size = 0, distinct: Size = 0 }
+
+fn Tally.of(entries: [Entry]) -> Tally {
+  Tally { count: total_count(entries), distinct: entries.size }
+}
 
 fn Tally.earns_mask(self, limits: Limits) -> Bool {
   @distinct >= limits.min_distinct and not limits.is_rare(@count)
@@ -75,13 +85,11 @@ fn with_keyword(mask: Mask, word: Word, keyword: [Char]) -> Mask {
 
 // How many values fit none of the masks. A value may fit several, so this returns none if the
 // earlier masks leave a later one without enough values for its keyword.
-fn count_left_out(masks: [Mask], members: [Entry], limits: Limits) -> Size? {
+fn left_over(masks: [Mask], members: [Entry], limits: Limits) -> Tally? {
   var unclaimed = members.list()
   for mask in masks {
-    claimed = claim_fitting(mask, edit unclaimed)
-    tally = Tally { count: total_count(claimed), distinct: claimed.size }
-    if not tally.earns_mask(limits) { return none }
+    if not Tally.of(claim_fitting(mask, edit unclaimed)).earns_mask(limits) { return none }
   }
 
-  total_count(unclaimed)
+  Tally.of(unclaimed)
 }

@@ -48,3 +48,4 @@ pub fn mask_of(parts: [Part]) -> Mask {
 }
 
 pub fn is_fixed_width(mask: Mask) -> Bool { mask.parts.all(part => part.min == part.max) }
+pub fn has_literal(mask: Mask) -> Bool { mask.parts.any(part => part.symbol is :literal(_)) }

@@ -95,10 +95,21 @@ test "the rules hold for a mix of formats" (request: Request, seed: u32) {
   check_rules(random_column(edit rng, size, longest: 4), options_of(request), seed)
 }
 
-test "the rules hold when there are too many shapes to compare in pairs" {
+test "the rules hold when there are too many shapes to compare in pairs" (seed: u32) {
   set_time_limit(120s)
-  seed = u32(each(0..8))
   var rng = random.new(seed)
   values = List.filled_by(12, _ => random_column(edit rng, 25, longest: 9)).flatten()
-  check_rules(values, Options { max_masks: 1 + rng.below(4), max_outliers: rng.below(40) }, seed)
+  options = Options {
+    max_masks: 1 + rng.below(4),
+    min_count: 1 + rng.below(8),
+    max_outliers: rng.below(200),
+  }
+
+  check_rules(values, options, seed)
+}
+
+test "the rules hold for a column that once left a literal with too few values" {
+  var rng = random.new(5046350)
+  size = rng.below(120)
+  check_rules(random_column(edit rng, size, longest: 4), Options { max_masks: 4 }, 0)
 }
