@@ -9,6 +9,8 @@ SPEC.md leaves these open. Each says what the package does today.
 - **Does "exactly one mask" mean that masks never overlap?** No. A narrow mask and a wide one may
   both fit a value, and it's counted under the first in the list.
 - **Which values have to share a literal?** Those that are counted under the mask that shows it.
+- **Can there be fewer masks than were requested?** Yes. The column may have fewer shapes, and the
+  rules below on bulk merging and on dropped masks can leave fewer too.
 
 ## Rules that always hold
 1. Every value is counted under exactly one mask that it fits, or is listed as an outlier.
@@ -17,3 +19,20 @@ SPEC.md leaves these open. Each says what the package does today.
 4. A letter or digit stays literal only when my minimum number of distinct values share it.
 5. I never get more masks, or more outliers, than I allowed.
 6. Applying the masks to the column that they came from gives the same counts and outliers.
+
+## Other rules
+- Values are taken as they are, with no trimming or Unicode normalizing. Lengths count code points.
+- An empty value has a shape like any other, so it can be a mask or an outlier.
+- Counts include repeats, and so do `min_count` and `max_outliers`. Only `min_distinct` doesn't.
+- Outliers are sorted by their bytes. A column that has any values gets at least one mask.
+- A symbol outside ASCII needs `min_distinct` values to be literal, as a letter does. An invisible
+  character is never made a literal.
+- While there are over 100 more shapes than `max_masks`, those with under 1% of the column are merged
+  in bulk: by the lengths of their fields, then by their classes, and then by their separators.
+- A mask is split by a word only if the word's common spellings cover more than half of its values.
+  Its other values keep a general mask, or are outliers if they're rare. Digits never split a mask.
+- A mask is dropped if narrower ones take all its values, or leave a common shape with a rare few.
+- A mask whose runs vary in length is dropped if a wider one of fixed width fits all its values and
+  has at least as many, so that hashes don't get masks for their chance patterns.
+- After 39 runs, the rest of a shape is one run. Fixed text is only looked for in words of up to 100
+  letters, and within 100 characters of each end of a run.

@@ -1,3 +1,96 @@
 # shapes
 
-Turns a column of strings into a few readable format masks, and lists the values that fit none.
+A Stet package that turns a column of strings into a few readable format masks. It generalizes only
+as far as it has to, and lists the values that fit none of the masks.
+
+Add it to your project with `stet add PATH/TO/THIS/FOLDER local/shapes`, and then:
+
+```stet
+import local/shapes
+
+fn main() {
+  column = ["KD-4821", "QB-1937", "MX-5502", "KD-4821", "INV/17", "INV/203", "INV/88", "INV/451", "?"]
+  summary = shapes.summarize(column, shapes.Options { max_masks: 2 })
+
+  for format in summary.formats { Console.print("{format.count} like {format.mask}") }
+  for outlier in summary.outliers { Console.print("outlier: {outlier.value}") }
+
+  if summary.classify("RS-118O") is none { Console.print("RS-118O fits no mask") }
+}
+```
+
+```text
+4 like AA-9999
+4 like 'INV'/9{2,3}
+outlier: ?
+RS-118O fits no mask
+```
+
+demo/main.stet also saves masks as text, and checks a new column against them.
+
+## Calls
+
+| Call | What it does |
+|-|-|
+| `summarize(values, options)` | Finds the masks, and returns a `Summary`. |
+| `apply(masks, values)` | Returns a `Summary` of new values under masks that you already have. |
+| `summary.formats` | Each `mask`, with its `count` of values and how many of those are `distinct`. |
+| `summary.outliers` | Each `value` that fits no mask, with its `count`. |
+| `summary.classify(value)` | The position in `formats` of the first mask that the value fits, or none. |
+| `summary.masks()` | Just the masks, in order. |
+| `mask.fits(value)` | Whether the whole value fits the mask. |
+| `mask.text()`, `Mask.parse(text)` | Write a mask, and read it back. Bad text fails with `BadMask`. |
+
+A value is counted under the first mask that it fits, so keep saved masks in their order. The
+commonest come first, except that a wide mask stays behind a narrow one whose values it would take.
+
+| Option | Default | Meaning |
+|-|-|-|
+| `max_masks` | 5 | The most masks to return. Ask for fewer to get more general ones. |
+| `min_distinct` | 3 | How many different values have to share a letter or digit for it to stay literal. |
+| `min_count` | 1% of the column, and at least 2 | A shape with fewer values than this is rare. |
+| `max_outliers` | 10% of the column | The most values to list as outliers. With 0, every value gets a mask. |
+
+Both percentages are rounded up. An outlier is unusual, and needn't be wrong: in a column of names,
+it may just be the longest.
+
+## Reading a mask
+
+| Written | Stands for |
+|-|-|
+| `A`, `a`, `9` | A to Z, a to z, 0 to 9 |
+| `U`, `u`, `N`, `S` | Outside ASCII: a capital, any other letter or mark, a number, a symbol |
+| `I` | An invisible character, such as a tab or a non-breaking space |
+| `'INV'` | Exactly that text. `''` is the empty value. |
+| A space or ASCII punctuation | Itself. Each of `' [ ] { } \` has a backslash before it. |
+| `[a9.-]` | One character that's any of those. There are no ranges. |
+| `9{5}`, `9{1,3}` | Five digits, and one to three digits |
+
+## How it works
+
+1. Each value becomes a shape: its runs of character classes, with their lengths.
+2. The two closest shapes are merged until `max_masks` remain. Rare shapes are set aside as soon as
+   they all fit within `max_outliers`, so that they don't widen the others.
+3. Each mask is narrowed to its own values, and keeps the text that they all share. A few common
+   words, as in `'INV'-999` and `'ORD'-999`, get a mask each if there are masks to spare.
+
+It's all done in memory. A million values took from 1 second (short codes) to 9 (URLs), and up to
+650 MB. The time grows with `max_masks`, which is meant to be small.
+
+## What's proved, and what's tested
+
+Proved, for every call that returns:
+
+- Every value is counted under the first mask that it fits, or else is listed as an outlier, once
+  and with its count. No outlier fits a mask.
+- `fits` is true exactly when the value can be divided into the mask's parts. Which characters are in
+  each class is only tested.
+- The order of the values never changes the result of `summarize` or `apply`.
+- There are never more than `max_masks` masks.
+- Applying a summary's masks to its own column gives the same summary.
+
+Checked on every call of `summarize`, which would panic rather than break it: a letter or digit is
+only literal if `min_distinct` different values under that mask share it.
+
+Only tested, on examples and generated columns: that the masks are good ones, that there are at most
+`max_outliers` outliers, that a mask reads back from its text, and that calls finish without a panic.
