@@ -128,12 +128,20 @@ pub fn count_under(masks: [Mask], entries: [Entry]) -> Summary {
   summary
 }
 
+// How many of the values pass the test, leaving out repeats.
+pub spec fn count_different(values: [Str], test: fn(Str) -> Bool) -> Int {
+  last = values.last() else return 0
+  earlier = values[..values.size - 1]
+  count_different(earlier, test) + Int(test(last) and not earlier.has(last))
+}
+
 // Each value is counted under the first mask that it fits, or else it's listed once as an outlier.
 pub spec fn accounts_for(summary: Summary, values: [Str]) -> Bool {
   masks = summary.formats.map(format => format.mask)
 
   (every at, format in summary.formats {
     format.count == values.count(value => first_fit(masks, value) == at)
+      and format.distinct == count_different(values, value => first_fit(masks, value) == at)
   })
     and (every value in values {
       if first_fit(masks, value) is none {

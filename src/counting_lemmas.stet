@@ -12,6 +12,12 @@ pub proof fn count_accounts_for(summary: Summary, masks: [Mask], entries: [Entry
     expanded_fitting(entries, masks, at)
   }
 
+  prove every at, format in summary.formats {
+    format.distinct == count_different(values, value => first_fit(masks, value) == at)
+  } by {
+    one_entry_each(entries, values, value => first_fit(masks, value) == at)
+  }
+
   prove every value in values {
     any entry in entries { entry.value == value }
   } by {
@@ -22,6 +28,48 @@ pub proof fn count_accounts_for(summary: Summary, masks: [Mask], entries: [Entry
     entry.count == values.count(value => value == entry.value)
   } by {
     expanded_count(entries, at)
+  }
+}
+
+proof fn one_entry_each(entries: [Entry], values: [Str], test: fn(Str) -> Bool) {
+  require stand_for(entries, values)
+  claim count_different(values, test) == entries.count(entry => test(entry.value))
+
+  prove every at, entry in entries { values.has(entry.value) } by { expanded_count(entries, at) }
+  prove every value in values {
+    any entry in entries { entry.value == value }
+  } by {
+    expanded_has(entries, value)
+  }
+
+  count_seen(entries, values, test)
+  count_same(
+    entries,
+    entry => values.has(entry.value) and test(entry.value),
+    entry => test(entry.value),
+  )
+}
+
+proof fn count_seen(entries: [Entry], values: [Str], test: fn(Str) -> Bool) {
+  require is_ascending(entries)
+  require every value in values {
+    any entry in entries { entry.value == value }
+  }
+
+  claim count_different(values, test)
+    == entries.count(entry => values.has(entry.value) and test(entry.value))
+
+  if values.last() is some(last) {
+    earlier = values[..values.size - 1]
+    count_seen(entries, earlier, test)
+    if entries.find_where(entry => entry.value == last) is some(at) {
+      count_differs_at(
+        entries,
+        at,
+        entry => values.has(entry.value) and test(entry.value),
+        entry => earlier.has(entry.value) and test(entry.value),
+      )
+    }
   }
 }
 
