@@ -74,7 +74,12 @@ pub fn Class.of_sign(sign: Char) -> Class? {
   Class.of_kind(Kind(try signs.bytes.find(try u8.of(Int(sign)))))
 }
 
-pub fn Class.union(self, other: Class) -> Class { Class { kinds: @kinds | other.kinds } }
+pub fn Class.union(self, other: Class) -> Class {
+  claim every c: Char { result.has(c) == (@has(c) or other.has(c)) }
+
+  Class { kinds: @kinds | other.kinds }
+}
+
 pub fn Class.overlaps(self, other: Class) -> Bool { (@kinds & other.kinds) != 0 }
 pub fn Class.has(self, c: Char) -> Bool { @overlaps(Class.of_char(c)) }
 

@@ -1,6 +1,6 @@
 // Masks, and the parts that they're made of.
 
-part matching, notation
+part inclusion, matching, notation
 
 import ./classes { Class }
 
@@ -24,7 +24,13 @@ pub fn Symbol.allows(self, c: Char) -> Bool {
 pub const longest_literal = 100
 
 // From `min` to `max` characters, each of which the symbol allows.
-pub data Part { symbol: Symbol, min: Size, max: Size }
+pub data Part { symbol: Symbol, min: Size, max: Size } where min <= max
+
+// One part for this one and the next, which has the same symbol. The lengths stop at the largest
+// Size, which no text reaches, so that doesn't change what fits.
+fn Part.followed_by(self, next: Part) -> Part {
+  Part { symbol: @symbol, min: @min.plus_capped(next.min), max: @max.plus_capped(next.max) }
+}
 
 // A format, such as two capital letters, a hyphen and four digits.
 pub type Mask { internal parts: List<Part> }
@@ -33,18 +39,34 @@ Mask is Equal
 
 // Joins neighbors that have the same symbol, so that a format is only written one way.
 pub fn mask_of(parts: [Part]) -> Mask {
-  var joined = List<Part>()
-  for part in parts {
+  claim result.parts == joined(parts)
+  claim is_within(parts, result.parts) and is_within(result.parts, parts)
+
+  var kept = List<Part>()
+  for at, part in parts {
+    invariant kept == joined(parts[..at])
+
     if part.max == 0 { continue }
-    if edit joined.last() is some(last) and last.symbol == part.symbol {
-      last.min += part.min
-      last.max += part.max
+    if edit kept.last() is some(last) and last.symbol == part.symbol {
+      last = last.followed_by(part)
     } else {
-      joined.push(part)
+      kept.push(part)
     }
   }
 
-  Mask { parts: joined }
+  proof joined_fits_the_same(parts)
+  Mask { parts: kept }
+}
+
+pub spec fn joined(parts: [Part]) -> [Part] {
+  part = parts.last() else return []
+  earlier = joined(parts[..parts.size - 1])
+  if part.max == 0 { return earlier }
+  if earlier.last() is some(last) and last.symbol == part.symbol {
+    earlier[..earlier.size - 1] + [last.followed_by(part)]
+  } else {
+    earlier + [part]
+  }
 }
 
 pub fn is_fixed_width(mask: Mask) -> Bool { mask.parts.all(part => part.min == part.max) }

@@ -3,21 +3,25 @@
 part of masks
 
 // What it means to fit: the value's characters can be divided into a piece for each part, in order.
-pub spec fn has_format(value: Str, mask: Mask) -> Bool {
+pub spec fn has_format(value: Str, mask: Mask) -> Bool { has_parts(value, mask.parts) }
+
+pub spec fn has_parts(value: Str, parts: [Part]) -> Bool {
   chars = value.chars.remaining()
-  reaches(mask.parts, chars, chars.size)
+  reaches(parts, chars, 0, chars.size)
 }
 
-// Whether chars[..end] can be divided among the parts.
-spec fn reaches(parts: [Part], chars: [Char], end: Int) -> Bool {
-  last = parts.last() else return end == 0
-  any start in 0..end + 1 {
-    spans(last, chars, start, end) and reaches(parts[..parts.size - 1], chars, start)
+// Whether chars[from..end] can be divided among the parts.
+pub spec fn reaches(parts: [Part], chars: [Char], from: Int, end: Int) -> Bool {
+  claim if result { from <= end }
+
+  last = parts.last() else return end == from
+  any start in from..end + 1 {
+    spans(last, chars, start, end) and reaches(parts[..parts.size - 1], chars, from, start)
   }
 }
 
 // Whether chars[start..end] is a piece that the part allows.
-spec fn spans(part: Part, chars: [Char], start: Int, end: Int) -> Bool {
+pub spec fn spans(part: Part, chars: [Char], start: Int, end: Int) -> Bool {
   0 <= start
     and end <= chars.size
     and part.min <= end - start <= part.max
@@ -33,12 +37,12 @@ pub fn Mask.fits(self, value: Str) -> Bool {
 
 // Follows every way of dividing the value among the parts at once, so it never backtracks.
 fn fits_chars(parts: [Part], chars: [Char]) -> Bool {
-  claim result == reaches(parts, chars, chars.size)
+  claim result == reaches(parts, chars, 0, chars.size)
 
   var reached: List<Size> = [0]
   for at, part in parts {
     invariant every end in 0..chars.size + 1 {
-      reached.has(end) == reaches(parts[..at], chars, end)
+      reached.has(end) == reaches(parts[..at], chars, 0, end)
     }
 
     if reached.is_empty() {
@@ -146,11 +150,11 @@ spec fn is_furthest(part: Part, chars: [Char], start: Int, end: Int) -> Bool {
 // If the first parts can't end anywhere, then nor can all of them.
 proof fn dead_end(parts: [Part], chars: [Char], count: Int, end: Int) {
   require 0 <= count <= parts.size, 0 <= end <= chars.size
-  require every each in 0..chars.size + 1 { not reaches(parts[..count], chars, each) }
-  claim not reaches(parts, chars, end)
+  require every each in 0..chars.size + 1 { not reaches(parts[..count], chars, 0, each) }
+  claim not reaches(parts, chars, 0, end)
 
   if count < parts.size {
-    prove every start in 0..end + 1 { not reaches(parts[..parts.size - 1], chars, start) } by {
+    prove every start in 0..end + 1 { not reaches(parts[..parts.size - 1], chars, 0, start) } by {
       dead_end(parts[..parts.size - 1], chars, count, start)
     }
   }

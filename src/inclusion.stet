@@ -1,0 +1,243 @@
+// When one list of parts accepts all that another does. Each step that widens or narrows a format
+// is proved from these few rules.
+
+part of masks
+
+// Whether all text that fits `narrow` also fits `wide`.
+pub spec fn is_within(narrow: [Part], wide: [Part]) -> Bool {
+  opaque
+  every chars: List<Char> {
+    every from in 0..chars.size + 1 {
+      every end in 0..chars.size + 1 {
+        if reaches(narrow, chars, from, end) { reaches(wide, chars, from, end) }
+      }
+    }
+  }
+}
+
+pub spec fn Symbol.is_within(self, wide: Symbol) -> Bool {
+  every c: Char {
+    if @allows(c) { wide.allows(c) }
+  }
+}
+
+pub spec fn Part.is_within(self, wide: Part) -> Bool {
+  wide.min <= @min and @max <= wide.max and @symbol.is_within(wide.symbol)
+}
+
+pub proof fn within_reaches(narrow: [Part], wide: [Part], chars: [Char], from: Int, end: Int) {
+  require is_within(narrow, wide), 0 <= from, end <= chars.size <= Size.max_items()
+  require reaches(narrow, chars, from, end)
+  claim reaches(wide, chars, from, end)
+
+  unfold is_within(narrow, wide)
+}
+
+pub proof fn within_fits(narrow: [Part], wide: [Part], value: Str) {
+  require is_within(narrow, wide)
+  claim if has_parts(value, narrow) { has_parts(value, wide) }
+
+  chars = value.chars.remaining()
+  if has_parts(value, narrow) { within_reaches(narrow, wide, chars, 0, chars.size) }
+}
+
+pub proof fn within_itself(parts: [Part]) {
+  claim is_within(parts, parts)
+
+  unfold is_within(parts, parts)
+}
+
+pub proof fn within_chain(narrow: [Part], between: [Part], wide: [Part]) {
+  require is_within(narrow, between), is_within(between, wide)
+  claim is_within(narrow, wide)
+
+  unfold is_within(narrow, between)
+  unfold is_within(between, wide)
+  unfold is_within(narrow, wide)
+}
+
+pub proof fn within_join(head: [Part], wide_head: [Part], tail: [Part], wide_tail: [Part]) {
+  require is_within(head, wide_head), is_within(tail, wide_tail)
+  claim is_within(head + tail, wide_head + wide_tail)
+
+  prove every chars: List<Char> {
+    every from in 0..chars.size + 1 {
+      every end in 0..chars.size + 1 {
+        if reaches(head + tail, chars, from, end) {
+          reaches(wide_head + wide_tail, chars, from, end)
+        }
+      }
+    }
+  } by {
+    middle = boundary(head, tail, chars, from, end)
+    within_reaches(head, wide_head, chars, from, middle)
+    within_reaches(tail, wide_tail, chars, middle, end)
+    reaches_join(wide_head, wide_tail, chars, from, middle, end)
+  }
+}
+
+pub proof fn within_each(narrow: [Part], wide: [Part]) {
+  require narrow.size == wide.size, every at, part in narrow { part.is_within(wide[at]) }
+  claim is_within(narrow, wide)
+
+  if narrow.last() is some(last) {
+    rest = narrow.size - 1
+    within_each(narrow[..rest], wide[..rest])
+    within_part(last, wide[rest])
+    within_join(narrow[..rest], wide[..rest], [last], [wide[rest]])
+  } else {
+    within_itself(narrow)
+  }
+}
+
+pub proof fn within_part(narrow: Part, wide: Part) {
+  require narrow.is_within(wide)
+  claim is_within([narrow], [wide])
+
+  unfold is_within([narrow], [wide])
+}
+
+pub proof fn within_optional(part: Part) {
+  require part.min == 0
+  claim is_within([], [part])
+  claim if part.max == 0 { is_within([part], []) }
+
+  unfold is_within([], [part])
+  unfold is_within([part], [])
+}
+
+pub proof fn within_fused(first: Part, second: Part, both: Part) {
+  require first.symbol.is_within(both.symbol), second.symbol.is_within(both.symbol)
+  require both.min <= first.min + second.min, first.max.plus_capped(second.max) <= both.max
+  claim is_within([first, second], [both])
+
+  prove every chars: List<Char> {
+    every from in 0..chars.size + 1 {
+      every end in 0..chars.size + 1 {
+        if reaches([first, second], chars, from, end) { reaches([both], chars, from, end) }
+      }
+    }
+  } by {
+    middle = boundary([first], [second], chars, from, end)
+    reaches_one(first, chars, from, middle)
+    reaches_one(second, chars, middle, end)
+    reaches_one(both, chars, from, end)
+  }
+}
+
+proof fn within_divided(first: Part, second: Part) {
+  require first.symbol == second.symbol
+  claim is_within([first.followed_by(second)], [first, second])
+
+  both = first.followed_by(second)
+  prove every chars: List<Char> {
+    every from in 0..chars.size + 1 {
+      every end in 0..chars.size + 1 {
+        if reaches([both], chars, from, end) { reaches([first, second], chars, from, end) }
+      }
+    }
+  } by {
+    middle = min(from + first.max, end - second.min)
+    reaches_one(both, chars, from, end)
+    reaches_one(first, chars, from, middle)
+    reaches_one(second, chars, middle, end)
+    reaches_join([first], [second], chars, from, middle, end)
+  }
+}
+
+pub proof fn reaches_one(part: Part, chars: [Char], from: Int, end: Int) {
+  claim reaches([part], chars, from, end) == spans(part, chars, from, end)
+}
+
+pub proof fn reaches_join(
+  head: [Part],
+  tail: [Part],
+  chars: [Char],
+  from: Int,
+  middle: Int,
+  end: Int,
+) {
+  require reaches(head, chars, from, middle), reaches(tail, chars, middle, end)
+  claim reaches(head + tail, chars, from, end)
+
+  if tail.size > 0 {
+    start = last_start(tail, chars, middle, end, end)
+    reaches_join(head, tail[..tail.size - 1], chars, from, middle, start)
+    prove (head + tail)[..head.size + tail.size - 1] == head + tail[..tail.size - 1]
+  }
+}
+
+// A place where the head's characters can end, and the tail's begin.
+pub spec fn boundary(head: [Part], tail: [Part], chars: [Char], from: Int, end: Int) -> Int {
+  require reaches(head + tail, chars, from, end)
+  decreases tail.size
+  claim reaches(head, chars, from, result) and reaches(tail, chars, result, end)
+
+  if tail.size == 0 { return end }
+  start = last_start(head + tail, chars, from, end, end)
+  prove (head + tail)[..head.size + tail.size - 1] == head + tail[..tail.size - 1]
+  boundary(head, tail[..tail.size - 1], chars, from, start)
+}
+
+// A place where the last part's characters can begin. There's one at or before `latest`.
+spec fn last_start(parts: [Part], chars: [Char], from: Int, end: Int, latest: Int) -> Int {
+  opaque
+
+  require parts.size > 0,
+    any start in from..latest + 1 { can_start(parts, chars, from, start, end) }
+  decreases latest - from
+  claim can_start(parts, chars, from, result, end)
+
+  if can_start(parts, chars, from, latest, end) { return latest }
+  last_start(parts, chars, from, end, latest - 1)
+}
+
+spec fn can_start(parts: [Part], chars: [Char], from: Int, start: Int, end: Int) -> Bool {
+  parts.last() is some(last)
+    and spans(last, chars, start, end)
+    and reaches(parts[..parts.size - 1], chars, from, start)
+}
+
+proof fn joined_fits_the_same(parts: [Part]) {
+  claim is_within(parts, joined(parts)) and is_within(joined(parts), parts)
+
+  if parts.last() is some(part) {
+    before = parts[..parts.size - 1]
+    earlier = joined(before)
+    joined_fits_the_same(before)
+    within_itself([part])
+    within_join(before, earlier, [part], [part])
+    within_join(earlier, before, [part], [part])
+    prove before + [part] == parts
+
+    if part.max == 0 {
+      within_optional(part)
+      within_ending(parts, earlier, [part], [])
+      within_itself(earlier)
+      within_join(earlier, earlier, [], [part])
+      within_chain(earlier, earlier + [part], parts)
+    } else if earlier.last() is some(last) and last.symbol == part.symbol {
+      rest = earlier[..earlier.size - 1]
+      both = last.followed_by(part)
+      prove earlier + [part] == rest + [last, part]
+      within_fused(last, part, both)
+      within_ending(parts, rest, [last, part], [both])
+      within_divided(last, part)
+      within_itself(rest)
+      within_join(rest, rest, [both], [last, part])
+      within_chain(rest + [both], earlier + [part], parts)
+    }
+  } else {
+    within_itself(parts)
+  }
+}
+
+// Widening the last parts keeps all that fitted.
+pub proof fn within_ending(narrow: [Part], head: [Part], tail: [Part], wide_tail: [Part]) {
+  require is_within(narrow, head + tail), is_within(tail, wide_tail)
+  claim is_within(narrow, head + wide_tail)
+
+  within_itself(head)
+  within_join(head, head, tail, wide_tail)
+  within_chain(narrow, head + tail, head + wide_tail)
+}
