@@ -113,3 +113,17 @@ pub fn Class.sign_list(self) -> List<Char> {
 
   found
 }
+
+// Each punctuation mark is the only character of its kind.
+pub proof fn punctuation_is_alone(mark: Char, other: Char) {
+  require Class.of_char(mark).is_punctuation()
+  claim Class.of_char(mark).has(other) == (other == mark)
+
+  punctuation_is_its_sign(mark)
+  if Class.of_char(mark).has(other) { punctuation_is_its_sign(other) }
+}
+
+proof fn punctuation_is_its_sign(c: Char) {
+  require Class.of_char(c).is_punctuation()
+  claim Int(c) == signs.bytes[kind_of(c)]
+}

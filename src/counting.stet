@@ -2,15 +2,22 @@
 
 part counting_lemmas
 
-import ./masks { Mask, has_format }
+import ./masks { Mask, Part, has_format, has_parts, is_within, within_fits }
 
 // A value, and how many times it's in the column.
 pub data Entry { value: Text, count: Size }
 
 pub fn total_count(entries: [Entry]) -> Size { entries.sum(entry => Int(entry.count)) }
 
+pub spec fn all_fit(entries: [Entry], parts: [Part]) -> Bool {
+  every entry in entries { has_parts(entry.value, parts) }
+}
+
 // Removes the entries that fit the mask, and returns them.
 pub fn claim_fitting(mask: Mask, edit entries: List<Entry>) -> List<Entry> {
+  claim result == (old entries).filter(entry => has_format(entry.value, mask))
+  claim entries == (old entries).filter(entry => not has_format(entry.value, mask))
+
   var fitting = List<Entry>()
   for entry in entries.take() {
     if mask.fits(entry.value) { fitting.push(entry) } else { entries.push(entry) }

@@ -109,3 +109,12 @@ proof fn expanded_count(entries: [Entry], at: Int) {
   copies_count(last.value, last.count, value => value == wanted)
   if at < earlier.size { expanded_count(earlier, at) } else { expanded_has(earlier, last.value) }
 }
+
+pub proof fn all_fit_wider(entries: [Entry], narrow: [Part], wide: [Part]) {
+  require all_fit(entries, narrow), is_within(narrow, wide)
+  claim all_fit(entries, wide)
+
+  prove every entry in entries { has_parts(entry.value, wide) } by {
+    within_fits(narrow, wide, entry.value)
+  }
+}

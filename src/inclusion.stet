@@ -241,3 +241,64 @@ pub proof fn within_ending(narrow: [Part], head: [Part], tail: [Part], wide_tail
   within_join(head, head, tail, wide_tail)
   within_chain(narrow, head + tail, head + wide_tail)
 }
+
+// Parts that divide up one part's characters accept nothing that it doesn't.
+pub proof fn within_run(parts: [Part], whole: Part) {
+  require every part in parts { part.symbol.is_within(whole.symbol) }
+  require whole.min <= parts.sum(part => part.min), parts.sum(part => part.max) <= whole.max
+  claim is_within(parts, [whole])
+
+  prove every chars: List<Char> {
+    every from in 0..chars.size + 1 {
+      every end in 0..chars.size + 1 {
+        if reaches(parts, chars, from, end) { reaches([whole], chars, from, end) }
+      }
+    }
+  } by {
+    reaches_run(parts, whole.symbol, chars, from, end)
+    reaches_one(whole, chars, from, end)
+  }
+}
+
+proof fn reaches_run(parts: [Part], symbol: Symbol, chars: [Char], from: Int, end: Int) {
+  require every part in parts { part.symbol.is_within(symbol) }
+  require 0 <= from, end <= chars.size, reaches(parts, chars, from, end)
+  claim parts.sum(part => part.min) <= end - from <= parts.sum(part => part.max)
+  claim every at in from..end { symbol.allows(chars[at]) }
+
+  if parts.size > 0 {
+    reaches_run(
+      parts[..parts.size - 1],
+      symbol,
+      chars,
+      from,
+      last_start(parts, chars, from, end, end),
+    )
+  }
+}
+
+// Text fits some parts if each of them allows its piece.
+pub proof fn reaches_cuts(parts: [Part], chars: [Char], cuts: [Size]) {
+  require cuts.size == parts.size + 1
+  require every at, part in parts { spans(part, chars, cuts[at], cuts[at + 1]) }
+  claim reaches(parts, chars, cuts[0], cuts[parts.size])
+
+  if parts.size > 0 {
+    reaches_cuts(parts[..parts.size - 1], chars, cuts[..parts.size])
+  }
+}
+
+// The same, for parts of one character each.
+pub proof fn reaches_singles(parts: [Part], chars: [Char], from: Int) {
+  require 0 <= from, from + parts.size <= chars.size
+  require every at, part in parts {
+    part.min == part.max == 1 and part.symbol.allows(chars[from + at])
+  }
+
+  claim reaches(parts, chars, from, from + parts.size)
+
+  if parts.last() is some(last) {
+    reaches_singles(parts[..parts.size - 1], chars, from)
+    prove spans(last, chars, from + parts.size - 1, from + parts.size)
+  }
+}

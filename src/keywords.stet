@@ -1,8 +1,8 @@
 // Finds the fixed words in a mask's values when they don't all have the same one, as with INV-1234
 // and ORD-5678, or a prefix that's mistyped once.
 
-import ./counting { Entry, claim_fitting, total_count }
-import ./masks { Mask, Part, Symbol, has_literal, longest_literal, mask_of, pieces_of }
+import ./counting { Entry, all_fit, claim_fitting, total_count }
+import ./masks { Mask, Part, Symbol, has_literal, longest_literal, mask_of, cuts_of }
 import ./options { Limits }
 
 // The masks that replace one mask, and how many of its values fit none of them.
@@ -11,6 +11,7 @@ pub data Split { masks: List<Mask>, left_out: Size }
 // Splits the mask by the first word where that takes at most `spare` more masks. The members all
 // have to fit the mask.
 pub fn split_by_keyword(mask: Mask, members: [Entry], limits: Limits, spare: Int) -> Split? {
+  proved require all_fit(members, mask.parts)
   claim if result is some(split) { split.masks.size <= spare + 1 }
 
   for word in words_of(mask.parts) {
@@ -62,10 +63,13 @@ fn Tally.earns_mask(self, limits: Limits) -> Bool {
 // The common spellings of a word. There are none unless it has several spellings, and the common
 // ones cover most of the values.
 fn keywords_at(word: Word, mask: Mask, members: [Entry], limits: Limits) -> List<List<Char>> {
+  proved require all_fit(members, mask.parts)
+
   var spellings = Map<List<Char>, Tally>()
   for member in members {
     chars = member.value.char_list()
-    spelling = pieces_of(mask.parts, chars)[word.start..word.end].flat_map(piece => piece.list())
+    cuts = cuts_of(mask.parts, chars)
+    spelling = chars[cuts[word.start]..cuts[word.end]].list()
     edit tally = spellings.get_or_insert(spelling, Tally {})
     tally.count += member.count
     tally.distinct += 1

@@ -1,6 +1,6 @@
 // Works out a column's masks.
 
-import ./counting { Entry, claim_fitting, total_count }
+import ./counting { Entry, all_fit, claim_fitting, total_count }
 import ./grouping { starting_shapes }
 import ./joining { bits }
 import ./keywords { split_by_keyword }
@@ -65,6 +65,8 @@ fn groups_for(shapes: [Shape], entries: [Entry], edit limits: Limits) -> List<Gr
 }
 
 fn tightened(mask: Mask, members: [Entry], limits: Limits) -> Mask {
+  proved require members.size > 0, all_fit(members, mask.parts)
+
   if members.size < limits.min_distinct { return narrowed(mask, members) }
   narrowed(with_shared_text(mask, members), members)
 }

@@ -8,7 +8,15 @@ pub type Symbol = literal(Char) | one_of(Class)
 
 // ASCII punctuation is never a literal, since each mark is a class of its own.
 pub fn Symbol.exactly(c: Char) -> Symbol {
+  claim every other: Char { result.allows(other) == (other == c) }
+
   class = Class.of_char(c)
+  prove every other: Char {
+    if class.is_punctuation() { class.has(other) == (other == c) }
+  } by {
+    classes.punctuation_is_alone(c, other)
+  }
+
   if class.is_punctuation() { :one_of(class) } else { :literal(c) }
 }
 
@@ -41,6 +49,8 @@ Mask is Equal
 pub fn mask_of(parts: [Part]) -> Mask {
   claim result.parts == joined(parts)
   claim is_within(parts, result.parts) and is_within(result.parts, parts)
+  claim if has_fixed_literals(parts) { has_fixed_literals(result.parts) }
+  claim if has_no_literal(parts) { has_no_literal(result.parts) }
 
   var kept = List<Part>()
   for at, part in parts {
@@ -71,3 +81,14 @@ pub spec fn joined(parts: [Part]) -> [Part] {
 
 pub fn is_fixed_width(mask: Mask) -> Bool { mask.parts.all(part => part.min == part.max) }
 pub fn has_literal(mask: Mask) -> Bool { mask.parts.any(part => part.symbol is :literal(_)) }
+
+pub spec fn has_no_literal(parts: [Part]) -> Bool {
+  every part in parts { part.symbol is not :literal(_) }
+}
+
+// A literal that was optional wouldn't have to be in any of the values that fit.
+pub spec fn has_fixed_literals(parts: [Part]) -> Bool {
+  every part in parts {
+    if part.symbol is :literal(_) { 0 < part.min == part.max }
+  }
+}

@@ -110,7 +110,8 @@ test "a value's pieces add up to it, and each fits its part" (drawn: DrawnMask) 
   for value in short_values {
     chars = value.char_list()
     if not fits_by_backtracking(parts, chars) { continue }
-    pieces = pieces_of(parts, chars)
+    cuts = cuts_of(parts, chars)
+    pieces = List.filled_by(parts.size, at => chars[cuts[at]..cuts[at + 1]])
     expect pieces.flat_map(piece => piece.list()) == chars
     for at, part in parts { expect fits_by_backtracking([part], pieces[at]) }
   }

@@ -64,19 +64,51 @@ spec fn ascends_within(positions: [Size], last: Int) -> Bool {
 
 // Divides a value that fits into a piece for each part. If there are several ways, the later parts
 // get as few characters as they can.
-pub fn pieces_of(parts: [Part], chars: [Char]) -> List<[Char]> {
-  var reached: List<List<Size>> = [[0]]
-  for at, part in parts { reached.push(ends_of(part, chars, reached[at])) }
+pub fn cuts_of(parts: [Part], chars: [Char]) -> List<Size> {
+  proved require reaches(parts, chars, 0, chars.size)
+  claim divides(result, parts, chars)
+  claim never panics
 
-  var pieces = List<[Char]>(), end = chars.size
-  for at, part in reverse parts {
-    start = reached[at].last_where(each => each + part.min <= end) else panic("the value fits")
-    pieces.push(chars[start..end])
-    end = start
+  var reached: List<List<Size>> = [[0]]
+  for at, part in parts {
+    invariant reached.size == at + 1
+    invariant every count, ends in reached { are_ends(ends, parts[..count], chars) }
+
+    reached.push(ends_of(part, chars, reached[at]))
   }
 
-  pieces.reverse()
-  pieces
+  var cuts: List<Size> = List.filled(parts.size + 1, chars.size)
+  for at, part in reverse parts {
+    invariant cuts.size == parts.size + 1 and cuts[parts.size] == chars.size
+    invariant cuts[at] <= chars.size and reaches(parts[..at], chars, 0, cuts[at])
+    invariant every i in at..parts.size { spans(parts[i], chars, cuts[i], cuts[i + 1]) }
+
+    cuts[at] = last_start_of(part, chars, reached[at], cuts[at + 1])
+  }
+
+  cuts
+}
+
+fn last_start_of(part: Part, chars: [Char], starts: [Size], end: Size) -> Size {
+  proved require ascends_within(starts, chars.size), can_end_at(part, chars, starts, end)
+  claim starts.has(result) and spans(part, chars, result, end)
+  claim never panics
+
+  starts[starts.find_last_where(start => start + part.min <= end) else panic("the value fits")]
+}
+
+// Part i allows the characters from cuts[i] to cuts[i + 1], and no character is left over.
+pub spec fn divides(cuts: [Size], parts: [Part], chars: [Char]) -> Bool {
+  cuts.size == parts.size + 1
+    and cuts[0] == 0
+    and cuts[parts.size] == chars.size
+    and every at, part in parts { spans(part, chars, cuts[at], cuts[at + 1]) }
+}
+
+// Whether these are all the positions where the parts can end, in order.
+spec fn are_ends(ends: [Size], parts: [Part], chars: [Char]) -> Bool {
+  ascends_within(ends, chars.size)
+    and every end in 0..chars.size + 1 { ends.has(end) == reaches(parts, chars, 0, end) }
 }
 
 // The positions where the part can end, if it begins at one of `starts`. Both lists ascend, which
