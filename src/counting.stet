@@ -7,7 +7,13 @@ import ./masks { Mask, Part, has_format, has_parts, is_within, within_fits }
 // A value, and how many times it's in the column.
 pub data Entry { value: Text, count: Size }
 
-pub fn total_count(entries: [Entry]) -> Size { entries.sum(entry => Int(entry.count)) }
+pub spec fn total(entries: [Entry]) -> Int { entries.sum(entry => Int(entry.count)) }
+
+pub fn total_count(entries: [Entry]) -> Size {
+  claim result == total(entries)
+
+  entries.sum(entry => Int(entry.count))
+}
 
 pub spec fn all_fit(entries: [Entry], parts: [Part]) -> Bool {
   every entry in entries { has_parts(entry.value, parts) }

@@ -5,9 +5,10 @@
 // and looser tests of what's alike.
 
 import ./classes { Class, Kind, kind_of }
-import ./counting { Entry, total_count }
+import ./counting { Entry, all_fit, all_fit_wider, total_count }
+import ./masks { Part, has_parts, is_within }
 import ./options { Limits }
-import ./runs { Run, Shape, fused, runs_of }
+import ./runs { Run, Shape, fused, parts_of, runs_of }
 
 // How many more uncommon shapes than masks there can be before they're merged in bulk.
 const max_surplus = 100
@@ -65,28 +66,157 @@ fn key_of(value: Str, likeness: Likeness) -> List<Kind> {
 }
 
 fn shape_of(pile: [Entry], likeness: Likeness) -> Shape {
-  var fields = fields_of(pile[0], likeness)
-  for entry in pile[1..] {
-    for at, field in fields_of(entry, likeness) { widen(edit fields[at], field) }
+  proved require pile.size > 0
+  claim result.members == pile
+
+  var fields = fields_of(pile[0])
+  covered = if likeness is :first_fields(count) { min(count, fields.size) } else { fields.size }
+  fields = with_rest(fields, covered)
+  for at in 1..pile.size {
+    invariant fields.size == covered + 1 and all_fit(pile[..at], parts_in(fields))
+
+    other = with_rest(fields_of(pile[at]), covered)
+    spec before = parts_in(fields)
+    widen_each(edit fields, other)
+    proof {
+      all_fit_wider(pile[..at], before, parts_in(fields))
+      masks.within_fits(parts_in(other), parts_in(fields), pile[at].value)
+    }
   }
 
-  Shape.new(fields.flatten().filter(run => run.max > 0), total_count(pile))
+  all = fields.flatten()
+  runs = all.filter(run => run.max > 0)
+  proof {
+    without_absent(all)
+    all_fit_wider(pile, parts_in(fields), parts_of(runs))
+  }
+
+  Shape.new(runs, pile)
 }
 
-// The runs of each field that the likeness covers, and then all the rest. So the values in a pile
-// all have the same number of lists.
-fn fields_of(entry: Entry, likeness: Likeness) -> List<List<Run>> {
+spec fn parts_in(fields: [List<Run>]) -> [Part] { parts_of(fields.flat_map(field => field)) }
+
+proof fn without_absent(runs: [Run]) {
+  claim is_within(parts_of(runs), parts_of(runs.filter(run => run.max > 0)))
+
+  if runs.last() is some(last) {
+    earlier = runs[..runs.size - 1]
+    kept = parts_of(earlier.filter(run => run.max > 0))
+    without_absent(earlier)
+    prove parts_of(runs) == parts_of(earlier) + [last.part()]
+    if last.max > 0 {
+      masks.within_itself([last.part()])
+      masks.within_join(parts_of(earlier), kept, [last.part()], [last.part()])
+      prove parts_of(runs.filter(run => run.max > 0)) == kept + [last.part()]
+    } else {
+      masks.within_optional(last.part())
+      masks.within_join(parts_of(earlier), kept, [last.part()], [])
+    }
+  } else {
+    masks.within_itself([])
+  }
+}
+
+// The runs of each of the value's fields.
+fn fields_of(entry: Entry) -> List<List<Run>> {
+  claim has_parts(entry.value, parts_in(result))
+
   runs = runs_of(entry.value, entry.count)
-  fields = runs.chunks_by(run => if run.class.is_word() { Class.empty() } else { run.class })
-  covered = if likeness is :first_fields(count) { min(count, fields.size) } else { fields.size }
-  fields[..covered].map(field => field.list()) + [fields[covered..].flat_map(field => field.list())]
+  chunks = runs.chunks_by(run => if run.class.is_word() { Class.empty() } else { run.class })
+  fields = chunks.map(field => field.list())
+  prove identical(fields.flat_map(field => field), runs)
+  fields
+}
+
+// That many fields, and then all the other runs as one more. So the values in a pile all have the
+// same number of lists.
+fn with_rest(take fields: List<List<Run>>, count: Size) -> List<List<Run>> {
+  claim result.size == count + 1 and parts_in(result) == parts_in(old fields)
+
+  rest = fields.split_off(min(count, fields.size)).flatten()
+  fields.push(rest)
+  while fields.size <= count {
+    invariant parts_in(fields) == parts_in(old fields) and fields.size <= count + 1
+
+    fields.push([])
+  }
+
+  fields
+}
+
+fn widen_each(edit fields: [List<Run>], other: [List<Run>]) {
+  proved require fields.size == other.size
+  claim is_within(parts_in(old fields), parts_in(fields))
+    and is_within(parts_in(other), parts_in(fields))
+
+  for at, field in other {
+    invariant every i in 0..at {
+      is_within(parts_of((old fields)[i]), parts_of(fields[i]))
+        and is_within(parts_of(other[i]), parts_of(fields[i]))
+    }
+
+    invariant every i in at..other.size { identical(fields[i], (old fields)[i]) }
+
+    widen(edit fields[at], field)
+  }
+
+  proof {
+    within_fields(old fields, fields)
+    within_fields(other, fields)
+  }
+}
+
+proof fn within_fields(narrow: [List<Run>], wide: [List<Run>]) {
+  require narrow.size == wide.size
+  require every at, field in narrow { is_within(parts_of(field), parts_of(wide[at])) }
+  claim is_within(parts_in(narrow), parts_in(wide))
+
+  if narrow.last() is some(last) {
+    rest = narrow.size - 1
+    within_fields(narrow[..rest], wide[..rest])
+    masks.within_join(
+      parts_in(narrow[..rest]),
+      parts_in(wide[..rest]),
+      parts_of(last),
+      parts_of(wide[rest]),
+    )
+  } else {
+    masks.within_itself([])
+  }
 }
 
 // A field keeps its separate runs for as long as every value has the same classes there.
 fn widen(edit field: List<Run>, other: [Run]) {
+  claim is_within(parts_of(old field), parts_of(field))
+    and is_within(parts_of(other), parts_of(field))
+
   if field.map(run => run.class) == other.map(run => run.class) {
-    for at, run in other { field[at] = field[at].union(run) }
+    for at, run in other {
+      invariant field.size == other.size
+      invariant every i in 0..at {
+        (old field)[i].part().is_within(field[i].part())
+          and other[i].part().is_within(field[i].part())
+      }
+
+      invariant every i in at..other.size { identical(field[i], (old field)[i]) }
+
+      field[at] = field[at].union(run)
+    }
+
+    proof {
+      masks.within_each(parts_of(old field), parts_of(field))
+      masks.within_each(parts_of(other), parts_of(field))
+    }
   } else {
-    field = [fused(field).union(fused(other))]
+    (first, second) = (fused(field), fused(other))
+    both = first.union(second)
+    field = [both]
+    proof {
+      prove parts_of(field) == [both.part()]
+      masks.within_part(first.part(), both.part())
+      masks.within_part(second.part(), both.part())
+      masks.within_chain(parts_of(old field), [first.part()], [both.part()])
+      masks.within_chain(parts_of(other), [second.part()], [both.part()])
+    }
   }
 }

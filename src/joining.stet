@@ -4,7 +4,8 @@
 // class or a wider range of lengths takes more bits for every value, so a common shape is slow to
 // give way.
 
-import ./runs { Run, Shape }
+import ./masks { Part, is_within }
+import ./runs { Run, Shape, max_runs, parts_of }
 
 // Extra bits for each value, to steer away from runs that make a mask hard to read.
 const optional_run_bits = 3.0
@@ -16,7 +17,7 @@ fn bits_for(run: Run, following: Run, count: Size) -> F64 {
   if run.min == 0 { per_value += optional_run_bits }
   if not run.class.is_word() and not run.class.is_separator() { per_value += hidden_separator_bits }
   if run.class.overlaps(following.class) { per_value += blurred_boundary_bits }
-  per_value * F64(count) + F64(run.class.rough_size()).log2() * F64(run.total)
+  per_value * F64(count) + F64(run.class.rough_size()).log2() * run.total
 }
 
 pub fn bits(shape: Shape) -> F64 {
@@ -33,18 +34,31 @@ pub fn bits(shape: Shape) -> F64 {
 pub fn bits_lost(a: Shape, b: Shape) -> F64 { bits(join(a, b)) - bits(a) - bits(b) }
 
 pub fn join(a: Shape, b: Shape) -> Shape {
-  count = a.count + b.count
-  Shape.new(cheapest_runs(align(a.runs, b.runs), count), count)
+  claim result.members == a.members + b.members and result.count == a.count + b.count
+
+  pairs = align(a.runs, b.runs)
+  runs = cheapest_runs(pairs, a.count + b.count)
+  proof {
+    masks.within_chain(parts_of(a.runs), lefts(pairs), parts_of(runs))
+    masks.within_chain(parts_of(b.runs), rights(pairs), parts_of(runs))
+  }
+
+  Shape.of_both(runs, a, b)
 }
 
 // A run from each shape. One of the two may be absent.
 data Pair { left: Run, right: Run }
 
+spec fn lefts(pairs: [Pair]) -> [Part] { pairs.map(pair => pair.left.part()) }
+spec fn rights(pairs: [Pair]) -> [Part] { pairs.map(pair => pair.right.part()) }
+
+const best_likeness = 12
+
 // How strongly two runs suggest that they're the same part of a format. Shared punctuation counts
 // for most, since it's what divides a value into fields.
 fn likeness(a: Run, b: Run) -> Int {
   if a.class.is_separator() and b.class.is_separator() {
-    return if a.class.overlaps(b.class) { 12 } else { 3 }
+    return if a.class.overlaps(b.class) { best_likeness } else { 3 }
   }
 
   if not a.class.overlaps(b.class) { return Int(a.class.is_word() and b.class.is_word()) }
@@ -53,66 +67,159 @@ fn likeness(a: Run, b: Run) -> Int {
 
 // Lines up the runs, in order, for the greatest total likeness.
 fn align(left: [Run], right: [Run]) -> List<Pair> {
+  proved require left.size <= max_runs, right.size <= max_runs
+  claim is_within(parts_of(left), lefts(result)) and is_within(parts_of(right), rights(result))
+  claim never panics
+
   // best[i * width + j] is the score for left[i..] and right[j..].
   width = right.size + 1
   var best = List.filled((left.size + 1) * width, 0)
   for i, a in reverse left {
+    invariant every score in best { 0 <= score <= best_likeness * (left.size - i) * width }
+
     for j, b in reverse right {
+      invariant every score in best {
+        0 <= score <= best_likeness * ((left.size - i - 1) * width + right.size - j)
+      }
+
       at = i * width + j
       best[at] = max(likeness(a, b) + best[at + width + 1], max(best[at + width], best[at + 1]))
     }
   }
 
   var pairs = List<Pair>(), row = 0, column = 0
-  while row < left.size and column < right.size {
+  proof masks.within_itself([])
+  while row < left.size or column < right.size {
+    invariant 0 <= row <= left.size and 0 <= column <= right.size
+    invariant is_within(parts_of(left[..row]), lefts(pairs))
+    invariant is_within(parts_of(right[..column]), rights(pairs))
     decreases left.size - row + right.size - column
 
-    at = row * width + column
-    score = likeness(left[row], right[column])
-    if score > 0 and best[at] == score + best[at + width + 1] {
-      pairs.push(Pair { left: left[row], right: right[column] })
-      row += 1
-      column += 1
-    } else if best[at] == best[at + width] {
-      pairs.push(Pair { left: left[row], right: Run.absent() })
-      row += 1
-    } else {
-      pairs.push(Pair { left: Run.absent(), right: right[column] })
-      column += 1
+    var has_left = row < left.size, has_right = column < right.size
+    if has_left and has_right {
+      at = row * width + column
+      score = likeness(left[row], right[column])
+      if score == 0 or best[at] != score + best[at + width + 1] {
+        has_left = best[at] == best[at + width]
+        has_right = not has_left
+      }
     }
+
+    pair = Pair {
+      left: if has_left { left[row] } else { Run.absent() },
+      right: if has_right { right[column] } else { Run.absent() },
+    }
+
+    proof {
+      lined_up(left, row, has_left, lefts(pairs))
+      lined_up(right, column, has_right, rights(pairs))
+      prove lefts(pairs + [pair]) == lefts(pairs) + [pair.left.part()]
+      prove rights(pairs + [pair]) == rights(pairs) + [pair.right.part()]
+    }
+
+    pairs.push(pair)
+    row += Int(has_left)
+    column += Int(has_right)
   }
 
-  for run in left[row..] { pairs.push(Pair { left: run, right: Run.absent() }) }
-  for run in right[column..] { pairs.push(Pair { left: Run.absent(), right: run }) }
   pairs
+}
+
+// Putting an absent run among a shape's runs loses nothing that fitted.
+proof fn lined_up(runs: [Run], at: Int, is_present: Bool, side: [Part]) {
+  require 0 <= at, at + Int(is_present) <= runs.size, is_within(parts_of(runs[..at]), side)
+
+  spec next = if is_present { runs[at] } else { Run.absent() }
+  claim is_within(parts_of(runs[..at + Int(is_present)]), side + [next.part()])
+
+  if is_present {
+    masks.within_itself([next.part()])
+    masks.within_join(parts_of(runs[..at]), side, [next.part()], [next.part()])
+    prove parts_of(runs[..at + 1]) == parts_of(runs[..at]) + [next.part()]
+  } else {
+    masks.within_optional(next.part())
+    masks.within_join(parts_of(runs[..at]), side, [], [next.part()])
+  }
 }
 
 // The cheapest way to cover the pairs from some position on. Its first run stops before `next`.
 data Choice { bits: F64, run: Run, next: Size }
 
+spec fn Choice.covers(self, pairs: [Pair], from: Int) -> Bool {
+  0 <= from < @next <= pairs.size and covers_both([@run], pairs[from..@next])
+}
+
+spec fn covers_both(runs: [Run], pairs: [Pair]) -> Bool {
+  is_within(lefts(pairs), parts_of(runs)) and is_within(rights(pairs), parts_of(runs))
+}
+
 // Makes a run of each pair, or of several neighbors where that takes fewer bits.
 fn cheapest_runs(pairs: [Pair], count: Size) -> List<Run> {
+  claim covers_both(result, pairs)
+  claim never panics
+
   var best = List.filled(pairs.size + 1, Choice { bits: 0.0, run: Run.absent(), next: pairs.size })
   for from in reverse 0..pairs.size {
-    var left = Run.absent(), right = Run.absent()
-    for next in from + 1..=pairs.size {
-      left = left.followed_by(pairs[next - 1].left)
-      right = right.followed_by(pairs[next - 1].right)
-      run = left.union(right)
-      total = bits_for(run, best[next].run, count) + best[next].bits
-      if next == from + 1 or total < best[from].bits {
-        best[from] = Choice { bits: total, run, next }
-      }
-    }
+    invariant best.size == pairs.size + 1
+    invariant every at in from..pairs.size { best[at].covers(pairs, at) }
+
+    choice = cheapest_choice(pairs, from, best, count)
+    best[from] = choice
   }
 
   var chosen = List<Run>(), start = 0
-  for at, choice in best[..pairs.size] {
-    if at == start {
-      chosen.push(choice.run)
-      start = choice.next
-    }
+  proof masks.within_itself([])
+  while start < pairs.size {
+    invariant 0 <= start <= pairs.size and covers_both(chosen, pairs[..start])
+    decreases pairs.size - start
+
+    choice = best[start]
+    proof covers_joined(chosen, pairs[..start], [choice.run], pairs[start..choice.next])
+    chosen.push(choice.run)
+    start = choice.next
   }
 
   chosen
+}
+
+// `best` has the choices for the positions after `from`.
+fn cheapest_choice(pairs: [Pair], from: Size, best: [Choice], count: Size) -> Choice {
+  proved require from < pairs.size, best.size == pairs.size + 1
+  claim result.covers(pairs, from)
+  claim never panics
+
+  var left = Run.absent(), right = Run.absent(), cheapest = best[from]
+  proof masks.within_optional(left.part())
+  for at in from..pairs.size {
+    invariant is_within(lefts(pairs[from..at]), [left.part()])
+    invariant is_within(rights(pairs[from..at]), [right.part()])
+    invariant at == from or cheapest.covers(pairs, from)
+
+    left.absorb(pairs[at].left, proof_only(lefts(pairs[from..at])))
+    right.absorb(pairs[at].right, proof_only(rights(pairs[from..at])))
+    run = left.union(right)
+    proof {
+      covered = pairs[from..at + 1]
+      prove lefts(covered) == lefts(pairs[from..at]) + [pairs[at].left.part()]
+      prove rights(covered) == rights(pairs[from..at]) + [pairs[at].right.part()]
+      masks.within_part(left.part(), run.part())
+      masks.within_part(right.part(), run.part())
+      masks.within_chain(lefts(covered), [left.part()], [run.part()])
+      masks.within_chain(rights(covered), [right.part()], [run.part()])
+      prove parts_of([run]) == [run.part()]
+    }
+
+    total = bits_for(run, best[at + 1].run, count) + best[at + 1].bits
+    if at == from or total < cheapest.bits { cheapest = Choice { bits: total, run, next: at + 1 } }
+  }
+
+  cheapest
+}
+
+proof fn covers_joined(runs: [Run], pairs: [Pair], more_runs: [Run], more_pairs: [Pair]) {
+  require covers_both(runs, pairs), covers_both(more_runs, more_pairs)
+  claim covers_both(runs + more_runs, pairs + more_pairs)
+
+  masks.within_join(lefts(pairs), parts_of(runs), lefts(more_pairs), parts_of(more_runs))
+  masks.within_join(rights(pairs), parts_of(runs), rights(more_pairs), parts_of(more_runs))
 }

@@ -1,6 +1,7 @@
+import ./counting { Entry }
 import ./runs { runs_of }
 
-fn shape_of(value: Str) -> Shape { Shape.new(runs_of(value, 1), 1) }
+fn shape_of(value: Str) -> Shape { Shape.new(runs_of(value, 1), [Entry { value, count: 1 }]) }
 fn joined(a: Str, b: Str) -> Text { join(shape_of(a), shape_of(b)).mask().text() }
 
 test joined {

@@ -1,30 +1,44 @@
 // The shape of a group of values, as a list of runs.
 
 import ./classes { Class }
-import ./masks { Mask, Part, mask_of }
+import ./counting { Entry, all_fit, all_fit_wider, total, total_count }
+import ./masks { Mask, Part, has_no_literal, has_parts, is_within, mask_of, reaches }
 
 // Nobody reads a mask with more runs than this, and joining two shapes takes time that grows with
 // the square of their runs. So the rest of a longer shape becomes one run.
 pub const max_runs = 40
 
 // Each value has from `min` to `max` characters of the class here, and together they have `total`.
-pub data Run { class: Class, min: Size, max: Size, total: Size }
+// That only ranks merges, and it's a float so that no column can overflow it.
+pub data Run { class: Class, min: Size, max: Size, total: F64 }
+  where min <= max and (max == 0 or class.kinds != 0)
+
+pub fn Run.part(self) -> Part { Part { symbol: :one_of(@class), min: @min, max: @max } }
+pub spec fn parts_of(runs: [Run]) -> [Part] { runs.map(run => run.part()) }
 
 // What a group has in a place where only another group has a run.
-pub fn Run.absent() -> Run { Run { class: Class.empty(), min: 0, max: 0, total: 0 } }
+pub fn Run.absent() -> Run { Run { class: Class.empty(), min: 0, max: 0, total: 0.0 } }
 
-// One run for this one and the next, in the same values.
+// One run for this one and the next, in the same values. As in a mask, the lengths stop at the
+// largest Size.
 pub fn Run.followed_by(self, next: Run) -> Run {
-  Run {
+  claim is_within([@part(), next.part()], [result.part()])
+
+  both = Run {
     class: @class.union(next.class),
-    min: @min + next.min,
-    max: @max + next.max,
+    min: @min.plus_capped(next.min),
+    max: @max.plus_capped(next.max),
     total: @total + next.total,
   }
+
+  proof masks.within_fused(@part(), next.part(), both.part())
+  both
 }
 
 // One run for this one and its counterpart in other values.
 pub fn Run.union(self, other: Run) -> Run {
+  claim @part().is_within(result.part()) and other.part().is_within(result.part())
+
   Run {
     class: @class.union(other.class),
     min: min(@min, other.min),
@@ -33,40 +47,147 @@ pub fn Run.union(self, other: Run) -> Run {
   }
 }
 
+// Takes one more run into a run that stands for the parts before it.
+pub fn Run.absorb(edit self, next: Run, earlier: ProofOnly<[Part]>) {
+  proved require is_within(earlier, [@part()])
+  claim is_within(earlier + [next.part()], [@part()])
+
+  both = @followed_by(next)
+  proof {
+    masks.within_itself([next.part()])
+    masks.within_join(earlier, [@part()], [next.part()], [next.part()])
+    masks.within_chain(earlier + [next.part()], [@part(), next.part()], [both.part()])
+  }
+
+  self = both
+}
+
 pub fn fused(runs: [Run]) -> Run {
+  claim is_within(parts_of(runs), [result.part()])
+
   var all = Run.absent()
-  for run in runs { all = all.followed_by(run) }
+  proof masks.within_optional(all.part())
+  for at, run in runs {
+    invariant is_within(parts_of(runs[..at]), [all.part()])
+
+    prove parts_of(runs[..at + 1]) == parts_of(runs[..at]) + [run.part()]
+    all.absorb(run, proof_only(parts_of(runs[..at])))
+  }
+
   all
 }
 
 // The runs of a value that occurs `count` times.
 pub fn runs_of(value: Str, count: Size) -> List<Run> {
+  claim has_parts(value, parts_of(result))
+
+  spec chars = value.chars.remaining()
+  spec var done = 0
   var runs = List<Run>()
   for c in value.chars {
-    extend_runs(edit runs, Run { class: Class.of_char(c), min: 1, max: 1, total: count })
+    invariant 0 <= done <= chars.size and chars[done..] == _rest.chars.remaining()
+    invariant reaches(parts_of(runs), chars, 0, done)
+
+    run = Run { class: Class.of_char(c), min: 1, max: 1, total: F64(count) }
+    spec before = parts_of(runs)
+    extend_runs(edit runs, run)
+    proof {
+      masks.reaches_singles([run.part()], chars, done)
+      masks.reaches_join(before, [run.part()], chars, 0, done, done + 1)
+      masks.within_reaches(before + [run.part()], parts_of(runs), chars, 0, done + 1)
+    }
+
+    spec done += 1
   }
 
   runs
 }
 
 fn extend_runs(edit runs: List<Run>, run: Run) {
-  if edit runs.last() is some(last) and last.class == run.class {
-    last = last.followed_by(run)
+  claim is_within(parts_of(old runs) + [run.part()], parts_of(runs))
+  claim runs.size <= old runs.size + 1
+
+  spec all = parts_of(runs) + [run.part()]
+  proof masks.within_itself(all)
+  if runs.last() is some(last) and last.class == run.class {
+    both = last.followed_by(run)
+    spec earlier = parts_of(runs[..runs.size - 1])
+    prove all == earlier + [last.part(), run.part()]
+    proof masks.within_ending(all, earlier, [last.part(), run.part()], [both.part()])
+    runs[runs.size - 1] = both
+    prove parts_of(runs) == earlier + [both.part()]
   } else {
     runs.push(run)
+    prove parts_of(runs) == all
   }
 }
 
-// A shape that `count` values have.
-pub data Shape { runs: List<Run>, count: Size }
+// Joins neighbors of the same class, and makes one run of those past the limit.
+fn shortened(runs: [Run]) -> List<Run> {
+  claim is_within(parts_of(runs), parts_of(result)) and result.size <= max_runs
 
-pub fn Shape.new(runs: [Run], count: Size) -> Shape {
+  separate = min(runs.size, max_runs - 1)
   var kept = List<Run>()
-  for run in runs.first_items(max_runs - 1) { extend_runs(edit kept, run) }
-  if runs.size >= max_runs { extend_runs(edit kept, fused(runs[max_runs - 1..])) }
-  Shape { runs: kept, count }
+  proof masks.within_itself([])
+  for at in 0..min(runs.size, max_runs) {
+    spec done = if at == max_runs { runs.size } else { at }
+
+    invariant is_within(parts_of(runs[..done]), parts_of(kept)) and kept.size <= at
+
+    next = if at < separate { runs[at..at + 1] } else { runs[at..] }
+    run = fused(next)
+    spec before = parts_of(kept)
+    extend_runs(edit kept, run)
+    proof {
+      prove parts_of(runs[..at + next.size]) == parts_of(runs[..at]) + parts_of(next)
+      masks.within_join(parts_of(runs[..at]), before, parts_of(next), [run.part()])
+      masks.within_chain(parts_of(runs[..at + next.size]), before + [run.part()], parts_of(kept))
+    }
+  }
+
+  kept
+}
+
+// A shape that `count` values have.
+pub type Shape {
+  pub readonly runs: List<Run>,
+  pub readonly count: Size,
+  pub readonly members: ProofOnly<[Entry]>,
+}
+  // However often a shape is joined with others, it fits all the values that it came from.
+  claim all_fit(@members, parts_of(@runs))
+  claim @count == total(@members)
+  claim @runs.size <= max_runs
+
+pub fn Shape.new(runs: [Run], members: [Entry]) -> Shape {
+  proved require all_fit(members, parts_of(runs))
+  claim result.members == members
+
+  kept = shortened(runs)
+  proof all_fit_wider(members, parts_of(runs), parts_of(kept))
+  Shape { runs: kept, count: total_count(members), members: proof_only(members) }
+}
+
+// One shape for the values of two, given runs that cover both.
+pub fn Shape.of_both(runs: [Run], a: Shape, b: Shape) -> Shape {
+  proved require is_within(parts_of(a.runs), parts_of(runs)),
+    is_within(parts_of(b.runs), parts_of(runs))
+  claim result.members == a.members + b.members and result.count == a.count + b.count
+
+  kept = shortened(runs)
+  proof {
+    all_fit_wider(a.members, parts_of(a.runs), parts_of(runs))
+    all_fit_wider(b.members, parts_of(b.runs), parts_of(runs))
+    all_fit_wider(a.members + b.members, parts_of(runs), parts_of(kept))
+  }
+
+  Shape { runs: kept, count: a.count + b.count, members: proof_only(a.members + b.members) }
 }
 
 pub fn Shape.mask(self) -> Mask {
-  mask_of(@runs.map(run => Part { symbol: :one_of(run.class), min: run.min, max: run.max }))
+  claim all_fit(@members, result.parts) and has_no_literal(result.parts)
+
+  mask = mask_of(@runs.map(run => run.part()))
+  proof all_fit_wider(@members, parts_of(@runs), mask.parts)
+  mask
 }
