@@ -5,10 +5,10 @@
 // and looser tests of what's alike.
 
 import ./classes { Class, Kind, kind_of }
-import ./counting { Entry, all_fit, all_fit_wider, total_count }
+import ./counting { Entry, all_fit, all_fit_wider, total, total_count }
 import ./masks { Part, has_parts, is_within }
 import ./options { Limits }
-import ./runs { Run, Shape, fused, parts_of, runs_of }
+import ./runs { Run, Shape, count_in, fused, parts_of, runs_of, times_in }
 
 // How many more uncommon shapes than masks there can be before they're merged in bulk.
 const max_surplus = 100
@@ -21,36 +21,154 @@ const loosening: List<Likeness> = [:exact_shape, :field_lengths, :run_classes]
   + [Size.max_items(), 16, 8, 4, 2, 1, 0].map(count => Likeness.first_fields(count))
 
 pub fn starting_shapes(entries: [Entry], edit limits: Limits) -> List<Shape> {
-  claim limits.max_masks == old limits.max_masks
+  claim limits == Limits { ..old limits, max_outliers: limits.max_outliers }
+
+  // No value is in two shapes, and each that's in none was taken out of the allowance.
+  claim every entry: Entry { times_in(result, entry) <= entries.count_of(entry) }
+  claim total(entries) - count_in(result) == old limits.max_outliers - limits.max_outliers
 
   column_size = total_count(entries)
   var shapes = List<Shape>(), crowd = entries.list()
-  for likeness in loosening {
-    var piles = crowd.group_by(entry => key_of(entry.value, likeness)).values()
-
-    if limits.can_set_aside(
-      shapes.map(shape => shape.count) + piles.map(pile => total_count(pile))
-    ) {
-      shapes.retain(shape => not limits.set_aside_if_rare(shape.count))
-      piles.retain(pile => not limits.set_aside_if_rare(total_count(pile)))
+  for step, likeness in loosening {
+    invariant limits == Limits { ..old limits, max_outliers: limits.max_outliers }
+    invariant every entry: Entry {
+      times_in(shapes, entry) + crowd.count_of(entry) <= entries.count_of(entry)
     }
 
+    invariant column_size - count_in(shapes) - total(crowd)
+      == old limits.max_outliers - limits.max_outliers
+    invariant count_in(shapes) + total(crowd) <= column_size
+    invariant if step == loosening.size { crowd.is_empty() }
+
+    var piles = piles_of(crowd, likeness)
+    set_aside_rare(edit shapes, edit piles, edit limits)
     is_crowded = piles.size - limits.max_masks > max_surplus
-    crowd.clear()
-    for pile in take piles {
-      is_uncommon = total_count(pile) < column_size.ceil_div(100)
-      if is_crowded and is_uncommon {
-        crowd.append(pile)
-      } else {
-        shapes.push(shape_of(pile, likeness))
-      }
-    }
+    crowd = add_shapes(
+      edit shapes,
+      piles,
+      likeness,
+      least: if is_crowded { column_size.ceil_div(100) } else { 0 },
+    )
   }
 
   shapes
 }
 
+spec fn total_in(piles: [List<Entry>]) -> Int { piles.sum(pile => total(pile)) }
+
+spec fn times_among(piles: [List<Entry>], entry: Entry) -> Int {
+  piles.sum(pile => pile.count_of(entry))
+}
+
+fn piles_of(entries: [Entry], likeness: Likeness) -> List<List<Entry>> {
+  claim every pile in result { pile.size > 0 }
+  claim total_in(result) == total(entries)
+  claim every entry: Entry { times_among(result, entry) == entries.count_of(entry) }
+  claim if likeness == :first_fields(0) { result.size <= 1 }
+
+  groups = entries.group_by(entry => key_of(entry.value, likeness))
+  proof sum_by_groups(
+    entries,
+    entry => key_of(entry.value, likeness),
+    groups,
+    entry => Int(entry.count),
+  )
+  prove every wanted: Entry {
+    times_among(groups.values(), wanted) == entries.count_of(wanted)
+  } by {
+    sum_by_groups(
+      entries,
+      entry => key_of(entry.value, likeness),
+      groups,
+      entry => Int(entry == wanted),
+    )
+  }
+
+  prove if likeness == :first_fields(0) { groups.size <= 1 } by {
+    rows = groups.entry_list()
+    if rows.size > 1 {
+      prove rows[0].key == key_of(rows[0].value[0].value, likeness)
+      prove rows[1].key == key_of(rows[1].value[0].value, likeness)
+      prove rows[0].key == rows[1].key
+    }
+  }
+
+  groups.values()
+}
+
+fn set_aside_rare(edit shapes: List<Shape>, edit piles: List<List<Entry>>, edit limits: Limits) {
+  claim limits == Limits { ..old limits, max_outliers: limits.max_outliers }
+  claim every pile in piles { (old piles).has(pile) }
+  claim piles.size <= old piles.size and limits.max_outliers <= old limits.max_outliers
+  claim every entry: Entry {
+    times_in(shapes, entry) <= times_in(old shapes, entry)
+      and times_among(piles, entry) <= times_among(old piles, entry)
+  }
+
+  claim count_in(old shapes) + total_in(old piles) - count_in(shapes) - total_in(piles)
+    == old limits.max_outliers - limits.max_outliers
+
+  pile_counts = piles.map(pile => total_count(pile))
+  proof {
+    options.without_rare(shapes, shape => shape.count, limits)
+    piles_without_rare(piles, pile_counts, limits)
+  }
+
+  if limits.set_aside_rare(shapes.map(shape => shape.count) + pile_counts) {
+    shapes.retain(shape => not limits.is_rare(shape.count))
+    spec before = piles
+    piles.retain(pile => not limits.is_rare(total_count(pile)))
+    prove piles == before.filter(pile => total(pile) >= limits.min_count)
+  }
+}
+
+proof fn piles_without_rare(piles: [List<Entry>], counts: [Size], limits: Limits) {
+  require counts.size == piles.size, every at, pile in piles { counts[at] == total(pile) }
+  claim total_in(piles.filter(pile => total(pile) >= limits.min_count))
+    == total_in(piles) - options.rare_total(counts, limits.min_count)
+
+  if piles.size > 0 {
+    piles_without_rare(piles[..piles.size - 1], counts[..piles.size - 1], limits)
+  }
+}
+
+// Makes a shape of each pile that has at least so many values, and returns the other values.
+fn add_shapes(
+  edit shapes: List<Shape>,
+  take piles: List<List<Entry>>,
+  likeness: Likeness,
+  least: Size,
+) -> List<Entry> {
+  proved require every pile in piles { pile.size > 0 }
+  claim if least == 0 { result.is_empty() }
+  claim count_in(shapes) + total(result) == count_in(old shapes) + total_in(old piles)
+  claim every entry: Entry {
+    times_in(shapes, entry) + result.count_of(entry)
+      == times_in(old shapes, entry) + times_among(old piles, entry)
+  }
+
+  var others = List<Entry>()
+  for at, pile in take piles {
+    invariant if least == 0 { others.is_empty() }
+    invariant count_in(shapes) + total(others) == count_in(old shapes) + total_in((old piles)[..at])
+    invariant every entry: Entry {
+      times_in(shapes, entry) + others.count_of(entry)
+        == times_in(old shapes, entry) + times_among((old piles)[..at], entry)
+    }
+
+    if total_count(pile) < least {
+      others.append(pile)
+    } else {
+      shapes.push(shape_of(pile, likeness))
+    }
+  }
+
+  others
+}
+
 fn key_of(value: Str, likeness: Likeness) -> List<Kind> {
+  claim if likeness is :first_fields(count) { result.size <= count }
+
   var key = List<Kind>()
   for c in value.chars { key.push(kind_of(c)) }
 

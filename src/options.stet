@@ -36,15 +36,28 @@ pub fn Limits.is_rare(self, count: Size) -> Bool { count < @min_count }
 // Whether this many values are rare, and there's still room to list them as outliers.
 pub fn Limits.can_list(self, count: Size) -> Bool { @is_rare(count) and count <= @max_outliers }
 
-// Whether the rare ones, among shapes with these counts, can all be outliers. If they can't, they
-// may be one format that varies a lot, such as e-mail addresses, and so they have to be merged.
-pub fn Limits.can_set_aside(self, counts: [Size]) -> Bool {
+// If the rare ones, among shapes with these counts, can all be outliers, takes them out of the
+// allowance and returns true. If they can't, they may be one format that varies a lot, such as
+// e-mail addresses, and so they have to be merged.
+pub fn Limits.set_aside_rare(edit self, counts: [Size]) -> Bool {
+  claim self == Limits { ..old self, max_outliers: @max_outliers }
+  claim old @max_outliers - @max_outliers == if result { rare_total(counts, @min_count) } else { 0 }
+
   rare = counts.filter(count => @is_rare(count))
-  0 < rare.size < counts.size and rare.sum(count => Int(count)) <= @max_outliers
+  needed = rare.sum(count => Int(count))
+  if not (0 < rare.size < counts.size and needed <= @max_outliers) { return false }
+  @max_outliers -= needed
+  true
 }
 
-// If this many values are rare, takes them out of the allowance for outliers, and returns true.
-pub fn Limits.set_aside_if_rare(edit self, count: Size) -> Bool {
-  if @is_rare(count) { @max_outliers -= count }
-  @is_rare(count)
+pub spec fn rare_total(counts: [Size], min_count: Int) -> Int {
+  counts.sum(count => if count < min_count { Int(count) } else { 0 })
+}
+
+// What's left of a total, once the rare items are gone.
+pub proof fn without_rare<T: Exact>(items: [T], count_of: fn(T) -> Size, limits: Limits) {
+  claim items.filter(item => not limits.is_rare(count_of(item))).sum(item => Int(count_of(item)))
+    == items.sum(item => Int(count_of(item))) - rare_total(items.map(count_of), limits.min_count)
+
+  if items.size > 0 { without_rare(items[..items.size - 1], count_of, limits) }
 }

@@ -191,3 +191,10 @@ pub fn Shape.mask(self) -> Mask {
   proof all_fit_wider(@members, parts_of(@runs), mask.parts)
   mask
 }
+
+pub spec fn count_in(shapes: [Shape]) -> Int { shapes.sum(shape => Int(shape.count)) }
+
+// How many times the entry is among the shapes' members.
+pub spec fn times_in(shapes: [Shape], entry: Entry) -> Int {
+  shapes.sum(shape => shape.members.count_of(entry))
+}
