@@ -19,16 +19,21 @@ pub type Positive = settings.Positive
 pub fn summarize(values: [Str], options: Options = Options {}) -> Summary {
   claim counting.accounts_for(result, values)
   claim result.formats.size <= options.max_masks
+  claim result.outliers.sum(outlier => Int(outlier.count))
+    <= (options.max_outliers else (values.size + 9) / 10)
   claim result.formats.all(format => counting.shares_literals(format, options.min_distinct))
+  claim counting.hold_their_literals(result, values)
+
+  // A literal that too few values share could give one of them away.
+  claim counting.gives_nothing_away(result, values, options.min_distinct)
 
   entries = counting.entries_of(values)
-  found = learning.learn_masks(entries, options)
+  found = learning.learn_masks(entries, settings.Limits.new(options, values.size))
   summary = counting.count_under(found, entries)
-  proof counting.count_accounts_for(summary, found, entries, values)
-
-  // A literal that too few values share could give one of them away, so a bug mustn't let it out.
-  if not summary.formats.all(format => counting.shares_literals(format, options.min_distinct)) {
-    panic("a mask has a literal that too few values share")
+  proof {
+    counting.count_accounts_for(summary, found, entries, values)
+    counting.literals_are_held(summary, values)
+    counting.literals_are_shared(summary, found, entries, values, options.min_distinct)
   }
 
   summary
@@ -39,9 +44,14 @@ pub fn summarize(values: [Str], options: Options = Options {}) -> Summary {
 pub fn apply(known: [Mask], values: [Str]) -> Summary {
   claim counting.accounts_for(result, values)
   claim result.formats.map(format => format.mask) == known
+  claim counting.hold_their_literals(result, values)
 
   entries = counting.entries_of(values)
   summary = counting.count_under(known, entries)
-  proof counting.count_accounts_for(summary, known, entries, values)
+  proof {
+    counting.count_accounts_for(summary, known, entries, values)
+    counting.literals_are_held(summary, values)
+  }
+
   summary
 }

@@ -165,7 +165,7 @@ test "only the ends of a very long shared text are literal" {
     == "a\{9901,19901}'{"ab".repeat(50)}' x3"
 }
 
-test "the last check refuses a literal that too few values share" {
+test "the rule on literals refuses one that's optional, or that too few values share" {
   format = apply([Mask.parse("'ID'-9")], ["ID-1", "ID-1", "ID-2"]).formats[0]
   expect counting.shares_literals(format, 2) and not counting.shares_literals(format, 3)
 

@@ -2,7 +2,10 @@
 
 part counting_lemmas
 
-import ./masks { Mask, Part, has_format, has_parts, is_within, within_fits }
+import ./masks {
+  Mask, Part, has_fixed_literals, has_format, has_no_literal, has_parts, is_within, literals_appear,
+  within_fits,
+}
 
 // A value, and how many times it's in the column.
 pub data Entry { value: Text, count: Size }
@@ -23,6 +26,11 @@ pub spec fn all_fit(entries: [Entry], parts: [Part]) -> Bool {
 pub fn claim_fitting(mask: Mask, edit entries: List<Entry>) -> List<Entry> {
   claim result == (old entries).filter(entry => has_format(entry.value, mask))
   claim entries == (old entries).filter(entry => not has_format(entry.value, mask))
+
+  claim total(result) + total(entries) == total(old entries)
+  claim every entry: Entry {
+    result.count_of(entry) + entries.count_of(entry) == (old entries).count_of(entry)
+  }
 
   var fitting = List<Entry>()
   for entry in entries.take() {
@@ -60,6 +68,24 @@ pub fn Summary.classify(self, value: Str) -> Int? {
 
 pub spec fn first_fit(masks: [Mask], value: Str) -> Int? {
   masks.find_where(mask => has_format(value, mask))
+}
+
+// How many of the entries are counted under the mask at this position.
+pub spec fn taken_by(masks: [Mask], at: Int, entries: [Entry]) -> Int {
+  entries.count(entry => first_fit(masks, entry.value) == at)
+}
+
+// Whether each mask that has literals takes enough of the entries, all of which then have them.
+pub spec fn are_supported(masks: [Mask], entries: [Entry], min_distinct: Int) -> Bool {
+  every at, mask in masks {
+    has_fixed_literals(mask.parts)
+      and (has_no_literal(mask.parts) or taken_by(masks, at, entries) >= min_distinct)
+  }
+}
+
+// How many values fit none of the masks, counting repeats.
+pub spec fn missed_by(masks: [Mask], entries: [Entry]) -> Int {
+  entries.sum(entry => if first_fit(masks, entry.value) is none { Int(entry.count) } else { 0 })
 }
 
 // Sorting comes first, so nothing that's worked out from the entries depends on the column's order.
@@ -167,6 +193,36 @@ pub spec fn accounts_for(summary: Summary, values: [Str]) -> Bool {
         and outlier.count > 0
     })
     and is_ascending(summary.outliers)
+}
+
+// Each value has every literal that's required by the mask that it's counted under.
+pub spec fn hold_their_literals(summary: Summary, values: [Str]) -> Bool {
+  masks = summary.formats.map(format => format.mask)
+
+  every value in values {
+    if first_fit(masks, value) is some(at) {
+      every part in masks[at].parts {
+        if part.symbol is :literal(c) and part.min > 0 { value.chars.remaining().has(c) }
+      }
+    }
+  }
+}
+
+// Each literal that a mask shows is in enough different values of those counted under it. This
+// looks at the column itself, and not at the summary's numbers.
+pub spec fn gives_nothing_away(summary: Summary, values: [Str], min_distinct: Int) -> Bool {
+  masks = summary.formats.map(format => format.mask)
+
+  every at, mask in masks {
+    every part in mask.parts {
+      if part.symbol is :literal(c) {
+        count_different(
+          values,
+          value => first_fit(masks, value) == at and value.chars.remaining().has(c),
+        ) >= min_distinct
+      }
+    }
+  }
 }
 
 // The same as `accounts_for`, in terms of the entries.

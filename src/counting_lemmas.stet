@@ -31,6 +31,66 @@ pub proof fn count_accounts_for(summary: Summary, masks: [Mask], entries: [Entry
   }
 }
 
+pub proof fn literals_are_held(summary: Summary, values: [Str]) {
+  claim hold_their_literals(summary, values)
+
+  found = summary.formats.map(format => format.mask)
+  prove every value in values {
+    if first_fit(found, value) is some(at) {
+      every part in found[at].parts {
+        if part.symbol is :literal(c) and part.min > 0 { value.chars.remaining().has(c) }
+      }
+    }
+  } by {
+    chars = value.chars.remaining()
+    if first_fit(found, value) is some(at) { literals_appear(found[at].parts, chars, chars.size) }
+  }
+}
+
+pub proof fn literals_are_shared(
+  summary: Summary,
+  masks: [Mask],
+  entries: [Entry],
+  values: [Str],
+  min_distinct: Int,
+) {
+  require stand_for(entries, values),
+    is_count_of(summary, masks, entries),
+    are_supported(masks, entries, min_distinct)
+  claim gives_nothing_away(summary, values, min_distinct)
+
+  prove every at, mask in masks {
+    every part in mask.parts {
+      if part.symbol is :literal(c) {
+        count_different(
+          values,
+          value => first_fit(masks, value) == at and value.chars.remaining().has(c),
+        ) >= min_distinct
+      }
+    }
+  } by {
+    if part.symbol is :literal(c) {
+      one_entry_each(
+        entries,
+        values,
+        value => first_fit(masks, value) == at and value.chars.remaining().has(c),
+      )
+      prove every entry in entries {
+        if first_fit(masks, entry.value) == at { entry.value.chars.remaining().has(c) }
+      } by {
+        chars = entry.value.chars.remaining()
+        literals_appear(mask.parts, chars, chars.size)
+      }
+
+      count_same(
+        entries,
+        entry => first_fit(masks, entry.value) == at,
+        entry => first_fit(masks, entry.value) == at and entry.value.chars.remaining().has(c),
+      )
+    }
+  }
+}
+
 proof fn one_entry_each(entries: [Entry], values: [Str], test: fn(Str) -> Bool) {
   require stand_for(entries, values)
   claim count_different(values, test) == entries.count(entry => test(entry.value))

@@ -302,3 +302,78 @@ pub proof fn reaches_singles(parts: [Part], chars: [Char], from: Int) {
     prove spans(last, chars, from + parts.size - 1, from + parts.size)
   }
 }
+
+// Text that fits in one place also fits wherever else it appears.
+pub proof fn reaches_elsewhere(
+  parts: [Part],
+  chars: [Char],
+  from: Int,
+  end: Int,
+  other: [Char],
+  at: Int,
+) {
+  require reaches(parts, chars, from, end),
+    0 <= from,
+    end <= chars.size,
+    0 <= at,
+    at + end - from <= other.size
+  require every i in from..end { other[at + i - from] == chars[i] }
+  claim reaches(parts, other, at, at + end - from)
+
+  if parts.last() is some(last) {
+    start = last_start(parts, chars, from, end, end)
+    reaches_elsewhere(parts[..parts.size - 1], chars, from, start, other, at)
+    prove every i in at + start - from..at + end - from { other[i] == chars[i - at + from] }
+    prove spans(last, other, at + start - from, at + end - from)
+  }
+}
+
+// Parts that spell out some text accept nothing that others don't, if the text fits those.
+pub proof fn within_spelled(literals: [Part], text: [Char], parts: [Part]) {
+  require reaches(parts, text, 0, text.size), are_spelling(literals, text)
+  claim is_within(literals, parts)
+
+  prove every chars: List<Char> {
+    every from in 0..chars.size + 1 {
+      every end in 0..chars.size + 1 {
+        if reaches(literals, chars, from, end) { reaches(parts, chars, from, end) }
+      }
+    }
+  } by {
+    only_spelling_fits(literals, text, chars, from, end)
+    reaches_elsewhere(parts, text, 0, text.size, chars, from)
+  }
+}
+
+pub spec fn are_spelling(literals: [Part], text: [Char]) -> Bool {
+  literals.size == text.size and every at, part in literals {
+    part.min == part.max == 1 and part.symbol == Symbol.exactly(text[at])
+  }
+}
+
+proof fn only_spelling_fits(literals: [Part], text: [Char], chars: [Char], from: Int, end: Int) {
+  require are_spelling(literals, text),
+    reaches(literals, chars, from, end),
+    0 <= from,
+    end <= chars.size
+  claim end == from + text.size and every at, c in text { chars[from + at] == c }
+
+  if literals.size > 0 {
+    start = last_start(literals, chars, from, end, end)
+    only_spelling_fits(literals[..text.size - 1], text[..text.size - 1], chars, from, start)
+  }
+}
+
+// Text that fits has each literal that isn't optional.
+pub proof fn literals_appear(parts: [Part], chars: [Char], end: Int) {
+  require reaches(parts, chars, 0, end)
+  claim every part in parts {
+    if part.symbol is :literal(c) and part.min > 0 { chars.has(c) }
+  }
+
+  if parts.last() is some(last) {
+    start = last_start(parts, chars, 0, end, end)
+    literals_appear(parts[..parts.size - 1], chars, start)
+    prove if last.min > 0 { last.symbol.allows(chars[start]) }
+  }
+}

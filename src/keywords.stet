@@ -1,8 +1,13 @@
 // Finds the fixed words in a mask's values when they don't all have the same one, as with INV-1234
 // and ORD-5678, or a prefix that's mistyped once.
 
-import ./counting { Entry, all_fit, claim_fitting, total_count }
-import ./masks { Mask, Part, Symbol, has_literal, longest_literal, mask_of, cuts_of }
+import ./counting {
+  Entry, all_fit, are_supported, claim_fitting, first_fit, missed_by, taken_by, total, total_count,
+}
+import ./masks {
+  Mask, Part, Symbol, cuts_of, divides, has_fixed_literals, has_literal, has_no_literal, is_letters,
+  is_within, longest_literal, mask_of, reaches,
+}
 import ./options { Limits }
 
 // The masks that replace one mask, and how many of its values fit none of them.
@@ -12,34 +17,85 @@ pub data Split { masks: List<Mask>, left_out: Size }
 // have to fit the mask.
 pub fn split_by_keyword(mask: Mask, members: [Entry], limits: Limits, spare: Int) -> Split? {
   proved require all_fit(members, mask.parts)
-  claim if result is some(split) { split.masks.size <= spare + 1 }
+  proved require has_fixed_literals(mask.parts)
+  claim if result is some(split) {
+    1 <= split.masks.size <= spare + 1
+      and is_sharper(split.masks[0], mask)
+      and taken_by(split.masks, 0, members) > 0
+      and (every each in split.masks { is_within(each.parts, mask.parts) })
+      and are_supported(split.masks, members, limits.min_distinct)
+      and missed_by(split.masks, members) == split.left_out <= limits.max_outliers
+  }
 
   for word in words_of(mask.parts) {
     keywords = keywords_at(word, mask, members, limits)
     if not 1 <= keywords.size <= spare + 1 { continue }
 
-    masks = keywords.map(keyword => with_keyword(mask, word, keyword))
-    rest = left_over(masks, members, limits) else continue
+    narrow = keywords.map(keyword => with_keyword(mask, word, keyword))
+    rest = left_over(narrow, members, limits) else continue
     if rest.count == 0 or limits.can_list(rest.count) {
-      return Split { masks, left_out: rest.count }
+      return Split { masks: narrow, left_out: rest.count }
     }
 
     // The mask stays for the other values, which have to support any keyword that it already has.
     is_supported = rest.distinct >= limits.min_distinct or not has_literal(mask)
-    if is_supported and masks.size <= spare { return Split { masks: masks + [mask], left_out: 0 } }
+    if is_supported and narrow.size <= spare {
+      proof {
+        masks.within_itself(mask.parts)
+        prove every at in 0..narrow.size + 1 {
+          taken_by(narrow + [mask], at, members)
+            == if at < narrow.size { taken_by(narrow, at, members) } else { Int(rest.distinct) }
+        } by {
+          last_takes_the_rest(narrow, mask, members, at)
+        }
+
+        last_takes_the_rest(narrow, mask, members, 0)
+      }
+
+      return Split { masks: narrow + [mask], left_out: 0 }
+    }
   }
 
   none
+}
+
+proof fn last_takes_the_rest(narrow: [Mask], mask: Mask, members: [Entry], at: Int) {
+  require all_fit(members, mask.parts), 0 <= at <= narrow.size
+  claim missed_by(narrow + [mask], members) == 0
+  claim taken_by(narrow + [mask], at, members)
+    == if at < narrow.size {
+      taken_by(narrow, at, members)
+    } else {
+      members.count(member => first_fit(narrow, member.value) is none)
+    }
+
+  if members.size > 0 {
+    last_takes_the_rest(narrow, mask, members[..members.size - 1], at)
+  }
+}
+
+// Whether the first mask has fewer parts that could still become keywords. This is why splitting
+// ends.
+pub spec fn is_sharper(sharp: Mask, mask: Mask) -> Bool {
+  sharp.parts.count(is_letters) < mask.parts.count(is_letters)
 }
 
 // A stretch of a mask's parts that holds only letters. Digits aren't looked at, since they're
 // mostly amounts or dates, which would be no easier to read with a mask for each year.
 data Word { start: Size, end: Size }
 
+spec fn Word.is_in(self, parts: [Part]) -> Bool {
+  @start < @end <= parts.size and every at in @start..@end { is_letters(parts[at]) }
+}
+
 fn words_of(parts: [Part]) -> List<Word> {
+  claim every word in result { word.is_in(parts) }
+
   var words = List<Word>()
   for at, part in parts {
-    if not (part.symbol is :one_of(class) and class.is_letters()) { continue }
+    invariant every word in words { word.is_in(parts) }
+
+    if not is_letters(part) { continue }
     if edit words.last() is some(last) and last.end == at {
       last.end += 1
     } else {
@@ -63,13 +119,14 @@ fn Tally.earns_mask(self, limits: Limits) -> Bool {
 // The common spellings of a word. There are none unless it has several spellings, and the common
 // ones cover most of the values.
 fn keywords_at(word: Word, mask: Mask, members: [Entry], limits: Limits) -> List<List<Char>> {
-  proved require all_fit(members, mask.parts)
+  proved require all_fit(members, mask.parts), word.is_in(mask.parts)
+  claim every keyword in result { spells(keyword, mask.parts[word.start..word.end]) }
 
   var spellings = Map<List<Char>, Tally>()
   for member in members {
-    chars = member.value.char_list()
-    cuts = cuts_of(mask.parts, chars)
-    spelling = chars[cuts[word.start]..cuts[word.end]].list()
+    invariant every spelling, _ in spellings { spells(spelling, mask.parts[word.start..word.end]) }
+
+    spelling = spelling_of(word, mask.parts, member.value.char_list())
     edit tally = spellings.get_or_insert(spelling, Tally {})
     tally.count += member.count
     tally.distinct += 1
@@ -82,18 +139,86 @@ fn keywords_at(word: Word, mask: Mask, members: [Entry], limits: Limits) -> List
   if spellings.size > 1 and covered * 2 > total_count(members) { common.keys() } else { [] }
 }
 
+// Whether the text fits the parts.
+spec fn spells(text: [Char], parts: [Part]) -> Bool { reaches(parts, text, 0, text.size) }
+
+fn spelling_of(word: Word, parts: [Part], chars: [Char]) -> List<Char> {
+  proved require spells(chars, parts), word.is_in(parts)
+  claim spells(result, parts[word.start..word.end])
+
+  cuts = cuts_of(parts, chars)
+  proof {
+    masks.reaches_cuts(parts[..word.start], chars, cuts[..word.start + 1])
+    masks.reaches_cuts(parts[word.start..word.end], chars, cuts[word.start..word.end + 1])
+    masks.reaches_cuts(parts[word.end..], chars, cuts[word.end..])
+  }
+
+  spelling = chars[cuts[word.start]..cuts[word.end]].list()
+  proof masks.reaches_elsewhere(
+    parts[word.start..word.end],
+    chars,
+    cuts[word.start],
+    cuts[word.end],
+    spelling,
+    0,
+  )
+  spelling
+}
+
 fn with_keyword(mask: Mask, word: Word, keyword: [Char]) -> Mask {
+  proved require word.is_in(mask.parts), spells(keyword, mask.parts[word.start..word.end])
+  claim is_within(result.parts, mask.parts) and is_sharper(result, mask)
+  claim if has_fixed_literals(mask.parts) { has_fixed_literals(result.parts) }
+
+  (before, after) = (mask.parts[..word.start], mask.parts[word.end..])
   literals = keyword.map(c => Part { symbol: Symbol.exactly(c), min: 1, max: 1 })
-  mask_of(mask.parts[..word.start] + literals + mask.parts[word.end..])
+  spec spelled = literals
+  sharp = mask_of(before + literals + after)
+  proof {
+    replaced = mask.parts[word.start..word.end]
+    prove before + replaced + after == mask.parts
+    masks.within_spelled(spelled, keyword, replaced)
+    masks.within_itself(before)
+    masks.within_itself(after)
+    masks.within_join(before, before, spelled, replaced)
+    masks.within_join(before + spelled, before + replaced, after, after)
+    masks.within_chain(sharp.parts, before + spelled + after, mask.parts)
+    prove every part in spelled { not is_letters(part) }
+    prove spelled.count(is_letters) == 0 and replaced.count(is_letters) > 0
+  }
+
+  sharp
 }
 
 // How many values fit none of the masks. A value may fit several, so this returns none if the
 // earlier masks leave a later one without enough values for its keyword.
-fn left_over(masks: [Mask], members: [Entry], limits: Limits) -> Tally? {
+fn left_over(narrow: [Mask], members: [Entry], limits: Limits) -> Tally? {
+  claim if result is some(rest) {
+    rest.count == missed_by(narrow, members)
+      and rest.distinct == members.count(member => first_fit(narrow, member.value) is none)
+      and every at in 0..narrow.size { taken_by(narrow, at, members) >= limits.min_distinct }
+  }
+
   var unclaimed = members.list()
-  for mask in masks {
+  for at, mask in narrow {
+    invariant unclaimed == members.filter(member => first_fit(narrow[..at], member.value) is none)
+    invariant every i in 0..at { taken_by(narrow, i, members) >= limits.min_distinct }
+
+    proof next_pick(narrow, at, members)
     if not Tally.of(claim_fitting(mask, edit unclaimed)).earns_mask(limits) { return none }
   }
 
   Tally.of(unclaimed)
+}
+
+proof fn next_pick(narrow: [Mask], at: Int, members: [Entry]) {
+  require 0 <= at < narrow.size
+
+  spec unclaimed = members.filter(member => first_fit(narrow[..at], member.value) is none)
+  claim unclaimed.filter(entry => masks.has_format(entry.value, narrow[at])).size
+    == taken_by(narrow, at, members)
+  claim unclaimed.filter(entry => not masks.has_format(entry.value, narrow[at]))
+    == members.filter(member => first_fit(narrow[..at + 1], member.value) is none)
+
+  if members.size > 0 { next_pick(narrow, at, members[..members.size - 1]) }
 }

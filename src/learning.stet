@@ -1,89 +1,231 @@
 // Works out a column's masks.
 
-import ./counting { Entry, all_fit, claim_fitting, total_count }
+part learning_lemmas
+
+import ./counting {
+  Entry, all_fit, all_fit_wider, are_supported, claim_fitting, first_fit, missed_by, taken_by,
+  total, total_count,
+}
 import ./grouping { starting_shapes }
 import ./joining { bits }
-import ./keywords { split_by_keyword }
-import ./masks { Mask, is_fixed_width }
+import ./keywords { is_sharper, split_by_keyword }
+import ./masks {
+  Mask, has_fixed_literals, has_format, has_no_literal, is_fixed_width, is_letters, is_within,
+}
 import ./merging { merge_closest }
-import ./options { Limits, Options }
-import ./runs { Shape }
-import ./tightening { narrowed, with_shared_text }
+import ./options { Limits }
+import ./runs { Shape, count_in, times_in }
+import ./tightening { is_tightening, narrowed, with_shared_text }
 
 // A mask, and the values that are counted under it.
 data Group { mask: Mask, members: List<Entry> }
 
 fn Group.count(self) -> Size { total_count(@members) }
 
-pub fn learn_masks(entries: [Entry], options: Options) -> List<Mask> {
-  claim result.size <= options.max_masks
+// Each group's members fit its mask and no earlier one, and there are enough for its literals.
+spec fn are_sound(groups: [Group], min_distinct: Int) -> Bool {
+  every at, group in groups {
+    all_fit(group.members, group.mask.parts)
+      and (every i in 0..at { none_fit(group.members, groups[i].mask) })
+      and has_fixed_literals(group.mask.parts)
+      and (has_no_literal(group.mask.parts) or group.members.size >= min_distinct)
+  }
+}
 
-  var limits = Limits.new(options, total_count(entries))
+spec fn none_fit(entries: [Entry], mask: Mask) -> Bool {
+  every entry in entries { not has_format(entry.value, mask) }
+}
+
+spec fn total_held(groups: [Group]) -> Int { groups.sum(group => total(group.members)) }
+
+spec fn times_held(groups: [Group], entry: Entry) -> Int {
+  groups.sum(group => group.members.count_of(entry))
+}
+
+pub fn learn_masks(entries: [Entry], allowed: Limits) -> List<Mask> {
+  claim result.size <= allowed.max_masks
+  claim are_supported(result, entries, allowed.min_distinct)
+  claim missed_by(result, entries) <= allowed.max_outliers
+
+  var limits = allowed
   starting = starting_shapes(entries, edit limits)
   shapes = merge_closest(starting, edit limits)
 
   var groups = groups_for(shapes, entries, edit limits)
-  drop_chance_patterns(edit groups)
-  sort_commonest_first(edit groups)
+  drop_chance_patterns(edit groups, proof_only(limits.min_distinct))
+  sort_commonest_first(edit groups, proof_only(limits.min_distinct))
+  proof groups_are_counted(groups, entries, limits.min_distinct)
   groups.map(group => group.mask)
 }
 
 // A mask that's waiting for its pick of the values.
 data Candidate { mask: Mask, was_common: Bool }
 
-fn groups_for(shapes: [Shape], entries: [Entry], edit limits: Limits) -> List<Group> {
-  claim result.size <= max(shapes.size, old limits.max_masks)
+spec fn masks_of(waiting: [Candidate]) -> [Mask] { waiting.map(candidate => candidate.mask) }
 
-  // Shapes can overlap, so the narrowest picks first. The next to pick is at the end of the list.
-  widest_first = shapes.sorted_by(shape => bits(shape) / F64(shape.count)).reversed()
-  var waiting = widest_first.map(shape => {
+// Shapes can overlap, so the narrowest picks first.
+fn candidates_for(shapes: [Shape], entries: ProofOnly<[Entry]>, limits: Limits) -> List<Candidate> {
+  proved require every entry: Entry { times_in(shapes, entry) <= entries.count_of(entry) }
+  claim result.size == shapes.size
+    and every candidate in result { has_no_literal(candidate.mask.parts) }
+  claim missed_by(masks_of(result), entries) <= total(entries) - count_in(shapes)
+
+  sorted = shapes.sorted_by(shape => bits(shape) / F64(shape.count))
+  waiting = sorted.map(shape => {
     Candidate { mask: shape.mask(), was_common: not limits.is_rare(shape.count) }
   })
 
-  var groups = List<Group>(), unclaimed = entries.list()
-  while waiting.pop() is some(Candidate { mask, was_common }) {
-    invariant groups.size + waiting.size <= max(shapes.size, limits.max_masks)
+  proof {
+    prove is_permutation(sorted, shapes)
+    piles = sorted.map(shape => shape.members)
+    prove every entry: Entry {
+      piles.sum(pile => pile.count_of(entry)) == times_in(shapes, entry)
+    }
 
+    prove piles.sum(pile => total(pile)) == count_in(sorted)
+    few_are_missed(masks_of(waiting), piles, entries)
+  }
+
+  waiting
+}
+
+fn groups_for(shapes: [Shape], entries: [Entry], edit limits: Limits) -> List<Group> {
+  proved require shapes.size <= limits.max_masks
+  proved require every entry: Entry { times_in(shapes, entry) <= entries.count_of(entry) }
+  spec allowed = total(entries) - count_in(shapes) + old limits.max_outliers
+  claim limits == Limits { ..old limits, max_outliers: limits.max_outliers }
+  claim result.size <= limits.max_masks and are_sound(result, limits.min_distinct)
+  claim every entry: Entry { times_held(result, entry) <= entries.count_of(entry) }
+  claim total(entries) - total_held(result) <= allowed
+
+  var waiting = candidates_for(shapes, proof_only(entries), limits)
+  var groups = List<Group>(), unclaimed = entries.list()
+  spec var was_split = false
+  while not waiting.is_empty() {
+    invariant limits == Limits { ..old limits, max_outliers: limits.max_outliers }
+    invariant groups.size + waiting.size <= limits.max_masks
+    invariant are_sound(groups, limits.min_distinct)
+    invariant every group in groups { none_fit(unclaimed, group.mask) }
+    invariant every entry: Entry {
+      times_held(groups, entry) + unclaimed.count_of(entry) == entries.count_of(entry)
+    }
+
+    invariant total_held(groups) + total(unclaimed) == total(entries)
+
+    // The waiting masks will get enough values for their literals, and miss no more than was paid
+    // for.
+    invariant are_supported(masks_of(waiting), unclaimed, limits.min_distinct)
+    invariant missed_by(masks_of(waiting), unclaimed) + limits.max_outliers <= allowed
+
+    // After a split, the first mask is either kept or split again, by another word.
+    invariant if was_split {
+      waiting.size > 0
+        and not waiting[0].was_common
+        and taken_by(masks_of(waiting), 0, unclaimed) > 0
+    }
+
+    decreases (
+      limits.max_masks - groups.size,
+      if was_split { 0 } else { waiting.size },
+      if waiting.size > 0 { waiting[0].mask.parts.count(is_letters) } else { 0 },
+    )
+
+    spec all = unclaimed
+    spec queue = masks_of(waiting)
+    Candidate { mask, was_common } = waiting.remove(0)
     members = claim_fitting(mask, edit unclaimed)
     count = total_count(members)
     spare = limits.max_masks - groups.size - waiting.size - 1
+    spec later = masks_of(waiting)
+    prove queue == [mask] + later
+    proof after_pick(mask, later, all, limits.min_distinct)
+    spec was_split = false
 
-    if count == 0 or (was_common and limits.can_list(count)) {
+    if members.is_empty() or (was_common and limits.can_list(count)) {
       // Narrower masks have left this one with too few values to be worth showing.
       limits.max_outliers -= count
+      proof after_drop(later, unclaimed, members, limits.min_distinct)
       unclaimed.append(members)
     } else if split_by_keyword(mask, members, limits, spare) is some(split) {
       limits.max_outliers -= split.left_out
+      proof after_split(mask, split.masks, later, unclaimed, members, limits.min_distinct)
       unclaimed.append(members)
-      for each in reverse split.masks { waiting.push(Candidate { mask: each, was_common: false }) }
+      waiting = split.masks.map(each => Candidate { mask: each, was_common: false }) + waiting
+      prove masks_of(waiting) == split.masks + later
+      spec was_split = true
     } else {
-      groups.push(Group { mask: tightened(mask, members, limits), members })
+      tight = tightened(mask, members, limits)
+      proof none_fit_narrower(unclaimed, mask, tight)
+      groups.push(Group { mask: tight, members })
     }
   }
 
+  prove missed_by([], unclaimed) == total(unclaimed)
   groups
 }
 
 fn tightened(mask: Mask, members: [Entry], limits: Limits) -> Mask {
   proved require members.size > 0, all_fit(members, mask.parts)
+  claim is_tightening(result, mask, members)
+  claim if has_no_literal(mask.parts) and members.size < limits.min_distinct {
+    has_no_literal(result.parts)
+  }
 
   if members.size < limits.min_distinct { return narrowed(mask, members) }
-  narrowed(with_shared_text(mask, members), members)
+
+  with_text = with_shared_text(mask, members)
+  tight = narrowed(with_text, members)
+  proof masks.within_chain(tight.parts, with_text.parts, mask.parts)
+  tight
 }
 
 // Some hashes happen to fit 9{1,6}a9{1,6}, which says nothing that [a9]{8} doesn't. So a mask whose
 // runs vary gives way to a later one of fixed width that fits all its values, and has as many.
-fn drop_chance_patterns(edit groups: List<Group>) {
+fn drop_chance_patterns(edit groups: List<Group>, min_distinct: ProofOnly<Int>) {
+  proved require are_sound(groups, min_distinct)
   claim groups.size <= old groups.size
+    and are_sound(groups, min_distinct)
+    and hold_the_same(groups, old groups)
 
   for at in reverse 0..groups.size {
-    if not groups[at + 1..].any(later => is_chance_pattern(groups[at], later)) { continue }
+    invariant at <= groups.size <= old groups.size
+    invariant are_sound(groups, min_distinct) and hold_the_same(groups, old groups)
 
-    var unclaimed = groups.remove(at).members
-    for edit later in groups[at..] {
-      later.members.append(claim_fitting(later.mask, edit unclaimed))
+    if groups[at + 1..].any(later => is_chance_pattern(groups[at], later)) {
+      dissolve(edit groups, at, min_distinct)
     }
   }
+}
+
+spec fn hold_the_same(groups: [Group], others: [Group]) -> Bool {
+  total_held(groups) == total_held(others)
+    and every entry: Entry { times_held(groups, entry) == times_held(others, entry) }
+}
+
+// Removes a group, and gives each of its members to the first later one that it fits.
+fn dissolve(edit groups: List<Group>, at: Size, min_distinct: ProofOnly<Int>) {
+  proved require at < groups.size, are_sound(groups, min_distinct)
+  proved require any i in at + 1..groups.size { all_fit(groups[at].members, groups[i].mask.parts) }
+  claim groups.size == old groups.size - 1
+    and are_sound(groups, min_distinct)
+    and hold_the_same(groups, old groups)
+
+  var unclaimed = groups.remove(at).members
+  for later in at..groups.size {
+    invariant groups.size == old groups.size - 1 and are_sound(groups, min_distinct)
+    invariant every i in 0..later { none_fit(unclaimed, groups[i].mask) }
+    invariant any i in at..groups.size { all_fit(unclaimed, groups[i].mask.parts) }
+    invariant total_held(groups) + total(unclaimed) == total_held(old groups)
+    invariant every entry: Entry {
+      times_held(groups, entry) + unclaimed.count_of(entry) == times_held(old groups, entry)
+    }
+
+    spec all = unclaimed
+    fitting = claim_fitting(groups[later].mask, edit unclaimed)
+    groups[later].members.append(fitting)
+  }
+
+  prove unclaimed.is_empty()
 }
 
 fn is_chance_pattern(group: Group, wider: Group) -> Bool {
@@ -95,10 +237,19 @@ fn is_chance_pattern(group: Group, wider: Group) -> Bool {
 
 // A mask never moves ahead of one whose values it would take, since that could leave a literal
 // with too few values to support it.
-fn sort_commonest_first(edit groups: [Group]) {
+fn sort_commonest_first(edit groups: [Group], min_distinct: ProofOnly<Int>) {
+  proved require are_sound(groups, min_distinct)
+  claim are_sound(groups, min_distinct) and hold_the_same(groups, old groups)
+
   for next in 1..groups.size {
+    invariant are_sound(groups, min_distinct) and hold_the_same(groups, old groups)
+
     var at = next
     while at > 0 and should_overtake(groups[at], groups[at - 1]) {
+      invariant 0 <= at <= next
+        and are_sound(groups, min_distinct)
+        and hold_the_same(groups, old groups)
+
       groups.swap(at - 1, at)
       at -= 1
     }

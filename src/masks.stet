@@ -51,6 +51,7 @@ pub fn mask_of(parts: [Part]) -> Mask {
   claim is_within(parts, result.parts) and is_within(result.parts, parts)
   claim if has_fixed_literals(parts) { has_fixed_literals(result.parts) }
   claim if has_no_literal(parts) { has_no_literal(result.parts) }
+  claim result.parts.count(is_letters) <= parts.count(is_letters)
 
   var kept = List<Part>()
   for at, part in parts {
@@ -79,6 +80,7 @@ pub spec fn joined(parts: [Part]) -> [Part] {
   }
 }
 
+pub fn is_letters(part: Part) -> Bool { part.symbol is :one_of(class) and class.is_letters() }
 pub fn is_fixed_width(mask: Mask) -> Bool { mask.parts.all(part => part.min == part.max) }
 pub fn has_literal(mask: Mask) -> Bool { mask.parts.any(part => part.symbol is :literal(_)) }
 

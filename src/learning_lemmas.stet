@@ -1,0 +1,194 @@
+// Follows how many values each mask takes, and how many are missed, through each step of learning.
+
+part of learning
+
+// The first mask takes the entries that fit it, and the later ones share the rest.
+proof fn after_pick(mask: Mask, later: [Mask], entries: [Entry], min_distinct: Int) {
+  require are_supported([mask] + later, entries, min_distinct)
+
+  spec others = entries.filter(entry => not has_format(entry.value, mask))
+  claim are_supported(later, others, min_distinct)
+  claim missed_by(later, others) == missed_by([mask] + later, entries)
+  claim taken_by([mask] + later, 0, entries)
+    == entries.filter(entry => has_format(entry.value, mask)).size
+
+  pick_counts(mask, later, entries, 0)
+  prove every at in 0..later.size {
+    taken_by(later, at, others) == taken_by([mask] + later, at + 1, entries)
+  } by {
+    pick_counts(mask, later, entries, at)
+  }
+}
+
+proof fn pick_counts(mask: Mask, later: [Mask], entries: [Entry], at: Int) {
+  require 0 <= at
+
+  spec others = entries.filter(entry => not has_format(entry.value, mask))
+  claim taken_by(later, at, others) == taken_by([mask] + later, at + 1, entries)
+  claim missed_by(later, others) == missed_by([mask] + later, entries)
+  claim taken_by([mask] + later, 0, entries)
+    == entries.filter(entry => has_format(entry.value, mask)).size
+
+  if entries.last() is some(last) {
+    pick_counts(mask, later, entries[..entries.size - 1], at)
+    find_join([mask], later, each => has_format(last.value, each))
+  }
+}
+
+// Putting entries back takes none from a mask, and at worst they're all missed.
+proof fn after_drop(later: [Mask], others: [Entry], members: [Entry], min_distinct: Int) {
+  require are_supported(later, others, min_distinct)
+  claim are_supported(later, others + members, min_distinct)
+  claim missed_by(later, others + members) <= missed_by(later, others) + total(members)
+}
+
+// A split's masks fit none of the other entries, so they take none from the later masks.
+proof fn after_split(
+  mask: Mask,
+  split: [Mask],
+  later: [Mask],
+  others: [Entry],
+  members: [Entry],
+  min_distinct: Int,
+) {
+  require split.size > 0,
+    none_fit(others, mask),
+    every each in split { is_within(each.parts, mask.parts) }
+  require are_supported(split, members, min_distinct), are_supported(later, others, min_distinct)
+  claim are_supported(split + later, others + members, min_distinct)
+  claim missed_by(split + later, others + members)
+    <= missed_by(later, others) + missed_by(split, members)
+  claim taken_by(split + later, 0, others + members) >= taken_by(split, 0, members)
+
+  prove every each in split { none_fit(others, each) } by { none_fit_narrower(others, mask, each) }
+  prove every at in 0..split.size {
+    taken_by(split + later, at, members) == taken_by(split, at, members)
+  } by {
+    more_masks_after(split, later, members, at)
+  }
+
+  prove every at in 0..later.size {
+    taken_by(split + later, split.size + at, others) == taken_by(later, at, others)
+  } by {
+    more_masks_before(split, later, others, at)
+  }
+
+  more_masks_after(split, later, members, 0)
+  more_masks_before(split, later, others, 0)
+}
+
+proof fn more_masks_after(first: [Mask], later: [Mask], entries: [Entry], at: Int) {
+  require 0 <= at < first.size
+  claim taken_by(first + later, at, entries) == taken_by(first, at, entries)
+  claim missed_by(first + later, entries) <= missed_by(first, entries)
+
+  if entries.last() is some(last) {
+    more_masks_after(first, later, entries[..entries.size - 1], at)
+    find_join(first, later, each => has_format(last.value, each))
+  }
+}
+
+proof fn more_masks_before(first: [Mask], later: [Mask], entries: [Entry], at: Int) {
+  require 0 <= at, every mask in first { none_fit(entries, mask) }
+  claim taken_by(first + later, first.size + at, entries) == taken_by(later, at, entries)
+  claim missed_by(first + later, entries) == missed_by(later, entries)
+
+  if entries.last() is some(last) {
+    more_masks_before(first, later, entries[..entries.size - 1], at)
+    find_join(first, later, each => has_format(last.value, each))
+  }
+}
+
+proof fn none_fit_narrower(entries: [Entry], mask: Mask, narrow: Mask) {
+  require none_fit(entries, mask), is_within(narrow.parts, mask.parts)
+  claim none_fit(entries, narrow)
+
+  prove every entry in entries { not has_format(entry.value, narrow) } by {
+    masks.within_fits(narrow.parts, mask.parts, entry.value)
+  }
+}
+
+// Counting the column under the groups' masks gives each at least its members.
+proof fn groups_are_counted(groups: [Group], entries: [Entry], min_distinct: Int) {
+  require are_sound(groups, min_distinct)
+  require every entry: Entry { times_held(groups, entry) <= entries.count_of(entry) }
+
+  spec found = groups.map(group => group.mask)
+  claim are_supported(found, entries, min_distinct)
+  claim missed_by(found, entries) <= total(entries) - total_held(groups)
+
+  piles = groups.map(group => group.members)
+  prove every entry: Entry {
+    piles.sum(pile => pile.count_of(entry)) == times_held(groups, entry)
+  }
+
+  few_are_missed(found, piles, entries)
+
+  prove every at, group in groups { group.members.size <= taken_by(found, at, entries) } by {
+    prove every member in group.members { first_fit(found, member.value) == at }
+    prove every entry: Entry { group.members.count_of(entry) <= times_held(groups, entry) }
+    sum_of_some(group.members, entries, entry => Int(first_fit(found, entry.value) == at))
+    prove group.members.sum(entry => Int(first_fit(found, entry.value) == at)) == group.members.size
+  }
+}
+
+// If each mask fits a pile of the entries, only the entries that are in no pile can be missed.
+proof fn few_are_missed(found: [Mask], piles: [[Entry]], entries: [Entry]) {
+  require piles.size == found.size, every at, pile in piles { all_fit(pile, found[at].parts) }
+  require every entry: Entry {
+    piles.sum(pile => pile.count_of(entry)) <= entries.count_of(entry)
+  }
+
+  claim missed_by(found, entries) <= total(entries) - piles.sum(pile => total(pile))
+
+  held = piles.flat_map(pile => pile)
+  prove every entry: Entry {
+    held.count_of(entry) == piles.sum(pile => pile.count_of(entry))
+  } by {
+    count_in_piles(piles, entry)
+  }
+
+  prove every entry in held { first_fit(found, entry.value) is not none }
+  sum_of_some(held, entries, entry => if first_fit(found, entry.value) is none {
+    0
+  } else {
+    Int(entry.count)
+  })
+
+  missed_or_not(found, entries)
+  sum_by_pieces(held, piles, entry => Int(entry.count))
+  sum_same(
+    held,
+    entry => if first_fit(found, entry.value) is none { 0 } else { Int(entry.count) },
+    entry => Int(entry.count),
+  )
+}
+
+proof fn missed_or_not(found: [Mask], entries: [Entry]) {
+  claim missed_by(found, entries) + entries.sum(entry => if first_fit(found, entry.value) is none {
+    0
+  } else {
+    Int(entry.count)
+  }) == total(entries)
+}
+
+proof fn count_in_piles(piles: [[Entry]], entry: Entry) {
+  claim piles.flat_map(pile => pile).count_of(entry) == piles.sum(pile => pile.count_of(entry))
+
+  if piles.size > 0 { count_in_piles(piles[..piles.size - 1], entry) }
+}
+
+// A sum over some of the entries is at most the sum over all of them.
+proof fn sum_of_some(chosen: [Entry], entries: [Entry], amount: fn(Entry) -> Int) {
+  require every entry in chosen { chosen.count_of(entry) <= entries.count_of(entry) }
+  require every entry in entries { amount(entry) >= 0 }
+  decreases chosen.size
+  claim chosen.sum(amount) <= entries.sum(amount)
+
+  if chosen.last() is some(last) {
+    count_of_positive(entries, last)
+    if entries.find_where(entry => entry == last) is some(at) {
+      sum_of_some(chosen[..chosen.size - 1], entries.without(at), amount)
+    }
+  }
+}
