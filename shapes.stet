@@ -2,6 +2,8 @@
 
 pub module
 
+must not panic
+
 import ./src/counting
 import ./src/learning
 import ./src/masks
@@ -17,6 +19,7 @@ pub type Positive = settings.Positive
 
 // Finds a few masks that describe the values, and counts the values under them.
 pub fn summarize(values: [Str], options: Options = Options {}) -> Summary {
+  claim terminates
   claim counting.accounts_for(result, values)
   claim result.formats.size <= options.max_masks
   claim result.outliers.sum(outlier => Int(outlier.count))
@@ -42,6 +45,7 @@ pub fn summarize(values: [Str], options: Options = Options {}) -> Summary {
 // Counts each value under the first of the masks that it fits, and lists those that fit none. The
 // result has a format for each mask, in the same order, even if its count is 0.
 pub fn apply(known: [Mask], values: [Str]) -> Summary {
+  claim terminates
   claim counting.accounts_for(result, values)
   claim result.formats.map(format => format.mask) == known
   claim counting.hold_their_literals(result, values)

@@ -41,6 +41,8 @@ fn non_ascii_sign(c: Char) -> u8 {
 }
 
 fn kind_of_sign(sign: u8) -> Kind {
+  proved require signs.bytes.has(sign)
+
   Kind(signs.bytes.find(sign) else panic("every sign is listed"))
 }
 
@@ -60,6 +62,8 @@ const word_kinds = class_of_signs("Aa9UuN")
 const broad_sizes: [Int; 8] = [26, 26, 10, 40, 40, 10, 20, 5]
 
 fn class_of_signs(text: Str) -> Class {
+  proved require every sign in text.bytes { signs.bytes.has(sign) }
+
   var class = Class.empty()
   for sign in text.bytes { class = class.union(Class.of_kind(kind_of_sign(sign))) }
   class

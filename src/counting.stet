@@ -12,10 +12,21 @@ pub data Entry { value: Text, count: Size }
 
 pub spec fn total(entries: [Entry]) -> Int { entries.sum(entry => Int(entry.count)) }
 
+// Whether the entries could stand for a column, so that adding up their counts can't overflow.
+pub spec fn are_countable(entries: [Entry]) -> Bool { total(entries) <= Size.max_items() }
+
 pub fn total_count(entries: [Entry]) -> Size {
+  proved require are_countable(entries)
   claim result == total(entries)
 
-  entries.sum(entry => Int(entry.count))
+  var sum = 0
+  for at, entry in entries {
+    invariant sum == total(entries[..at])
+
+    sum += entry.count
+  }
+
+  sum
 }
 
 pub spec fn all_fit(entries: [Entry], parts: [Part]) -> Bool {
@@ -90,7 +101,7 @@ pub spec fn missed_by(masks: [Mask], entries: [Entry]) -> Int {
 
 // Sorting comes first, so nothing that's worked out from the entries depends on the column's order.
 pub fn entries_of(values: [Str]) -> List<Entry> {
-  claim stand_for(result, values)
+  claim stand_for(result, values) and total(result) == values.size
 
   entries_of_sorted(values.sorted())
 }
@@ -103,13 +114,13 @@ pub spec fn stand_for(entries: [Entry], values: [Str]) -> Bool {
 }
 
 fn entries_of_sorted(values: [Str]) -> List<Entry> {
-  claim expanded(result) == values
+  claim expanded(result) == values and total(result) == values.size
   claim every entry in result { entry.count > 0 }
   claim if values.is_sorted() { is_ascending(result) }
 
   var entries = List<Entry>()
   for at, value in values {
-    invariant expanded(entries) == values[..at]
+    invariant expanded(entries) == values[..at] and total(entries) == at
     invariant every entry in entries { entry.count > 0 }
     invariant if at == 0 {
       entries.is_empty()
@@ -146,6 +157,7 @@ spec fn is_ascending(entries: [Entry]) -> Bool {
 }
 
 pub fn count_under(masks: [Mask], entries: [Entry]) -> Summary {
+  proved require are_countable(entries)
   claim is_count_of(result, masks, entries)
 
   var summary = Summary {
@@ -155,6 +167,7 @@ pub fn count_under(masks: [Mask], entries: [Entry]) -> Summary {
 
   for index, entry in entries {
     invariant is_count_of(summary, masks, entries[..index])
+    invariant every format in summary.formats { format.count <= total(entries[..index]) }
 
     if summary.classify(entry.value) is some(at) {
       summary.formats[at].count += entry.count

@@ -5,7 +5,7 @@
 // and looser tests of what's alike.
 
 import ./classes { Class, Kind, kind_of }
-import ./counting { Entry, all_fit, all_fit_wider, total, total_count }
+import ./counting { Entry, are_countable, all_fit, all_fit_wider, total, total_count }
 import ./masks { Part, has_parts, is_within }
 import ./options { Limits }
 import ./runs { Run, Shape, count_in, fused, parts_of, runs_of, times_in }
@@ -21,10 +21,12 @@ const loosening: List<Likeness> = [:exact_shape, :field_lengths, :run_classes]
   + [Size.max_items(), 16, 8, 4, 2, 1, 0].map(count => Likeness.first_fields(count))
 
 pub fn starting_shapes(entries: [Entry], edit limits: Limits) -> List<Shape> {
+  proved require are_countable(entries)
   claim limits == Limits { ..old limits, max_outliers: limits.max_outliers }
 
   // No value is in two shapes, and each that's in none was taken out of the allowance.
   claim every entry: Entry { times_in(result, entry) <= entries.count_of(entry) }
+  claim count_in(result) <= total(entries)
   claim total(entries) - count_in(result) == old limits.max_outliers - limits.max_outliers
 
   column_size = total_count(entries)
@@ -97,6 +99,7 @@ fn piles_of(entries: [Entry], likeness: Likeness) -> List<List<Entry>> {
 }
 
 fn set_aside_rare(edit shapes: List<Shape>, edit piles: List<List<Entry>>, edit limits: Limits) {
+  proved require count_in(shapes) + total_in(piles) <= Size.max_items()
   claim limits == Limits { ..old limits, max_outliers: limits.max_outliers }
   claim every pile in piles { (old piles).has(pile) }
   claim piles.size <= old piles.size and limits.max_outliers <= old limits.max_outliers
@@ -108,18 +111,20 @@ fn set_aside_rare(edit shapes: List<Shape>, edit piles: List<List<Entry>>, edit 
   claim count_in(old shapes) + total_in(old piles) - count_in(shapes) - total_in(piles)
     == old limits.max_outliers - limits.max_outliers
 
+  prove every pile in piles { are_countable(pile) }
   pile_counts = piles.map(pile => total_count(pile))
-  proof {
-    options.without_rare(shapes, shape => shape.count, limits)
-    piles_without_rare(piles, pile_counts, limits)
+  proof options.without_rare(shapes, shape => shape.count, limits)
+  if not limits.set_aside_rare(shapes.map(shape => shape.count) + pile_counts) { return }
+
+  shapes.retain(shape => not limits.is_rare(shape.count))
+  spec before = piles
+  for at, pile in piles.take() {
+    invariant piles == before[..at].filter(each => total(each) >= limits.min_count)
+
+    if not limits.is_rare(pile_counts[at]) { piles.push(pile) }
   }
 
-  if limits.set_aside_rare(shapes.map(shape => shape.count) + pile_counts) {
-    shapes.retain(shape => not limits.is_rare(shape.count))
-    spec before = piles
-    piles.retain(pile => not limits.is_rare(total_count(pile)))
-    prove piles == before.filter(pile => total(pile) >= limits.min_count)
-  }
+  proof piles_without_rare(before, pile_counts, limits)
 }
 
 proof fn piles_without_rare(piles: [List<Entry>], counts: [Size], limits: Limits) {
@@ -139,6 +144,7 @@ fn add_shapes(
   likeness: Likeness,
   least: Size,
 ) -> List<Entry> {
+  proved require total_in(piles) <= Size.max_items()
   proved require every pile in piles { pile.size > 0 }
   claim if least == 0 { result.is_empty() }
   claim count_in(shapes) + total(result) == count_in(old shapes) + total_in(old piles)
@@ -184,6 +190,7 @@ fn key_of(value: Str, likeness: Likeness) -> List<Kind> {
 }
 
 fn shape_of(pile: [Entry], likeness: Likeness) -> Shape {
+  proved require are_countable(pile)
   proved require pile.size > 0
   claim result.members == pile
 

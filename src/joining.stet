@@ -31,9 +31,14 @@ pub fn bits(shape: Shape) -> F64 {
 }
 
 // How far apart two shapes are.
-pub fn bits_lost(a: Shape, b: Shape) -> F64 { bits(join(a, b)) - bits(a) - bits(b) }
+pub fn bits_lost(a: Shape, b: Shape) -> F64 {
+  proved require a.count + b.count <= Size.max_items()
+
+  bits(join(a, b)) - bits(a) - bits(b)
+}
 
 pub fn join(a: Shape, b: Shape) -> Shape {
+  proved require a.count + b.count <= Size.max_items()
   claim result.members == a.members + b.members and result.count == a.count + b.count
 
   pairs = align(a.runs, b.runs)

@@ -2,13 +2,14 @@
 // and ORD-5678, or a prefix that's mistyped once.
 
 import ./counting {
-  Entry, all_fit, are_supported, claim_fitting, first_fit, missed_by, taken_by, total, total_count,
+  Entry, are_countable, all_fit, are_supported, claim_fitting, first_fit, missed_by, taken_by,
+  total, total_count,
 }
 import ./masks {
   Mask, Part, Symbol, cuts_of, divides, has_fixed_literals, has_literal, has_no_literal, is_letters,
   is_within, longest_literal, mask_of, reaches,
 }
-import ./options { Limits }
+import ./options { Limits, sum_of }
 
 // The masks that replace one mask, and how many of its values fit none of them.
 pub data Split { masks: List<Mask>, left_out: Size }
@@ -16,6 +17,7 @@ pub data Split { masks: List<Mask>, left_out: Size }
 // Splits the mask by the first word where that takes at most `spare` more masks. The members all
 // have to fit the mask.
 pub fn split_by_keyword(mask: Mask, members: [Entry], limits: Limits, spare: Int) -> Split? {
+  proved require are_countable(members)
   proved require all_fit(members, mask.parts)
   proved require has_fixed_literals(mask.parts)
   claim if result is some(split) {
@@ -29,7 +31,7 @@ pub fn split_by_keyword(mask: Mask, members: [Entry], limits: Limits, spare: Int
 
   for word in words_of(mask.parts) {
     keywords = keywords_at(word, mask, members, limits)
-    if not 1 <= keywords.size <= spare + 1 { continue }
+    if keywords.is_empty() or keywords.size - 1 > spare { continue }
 
     narrow = keywords.map(keyword => with_keyword(mask, word, keyword))
     rest = left_over(narrow, members, limits) else continue
@@ -109,6 +111,8 @@ fn words_of(parts: [Part]) -> List<Word> {
 data Tally { count: Size = 0, distinct: Size = 0 }
 
 fn Tally.of(entries: [Entry]) -> Tally {
+  proved require are_countable(entries)
+
   Tally { count: total_count(entries), distinct: entries.size }
 }
 
@@ -119,11 +123,14 @@ fn Tally.earns_mask(self, limits: Limits) -> Bool {
 // The common spellings of a word. There are none unless it has several spellings, and the common
 // ones cover most of the values.
 fn keywords_at(word: Word, mask: Mask, members: [Entry], limits: Limits) -> List<List<Char>> {
+  proved require are_countable(members)
   proved require all_fit(members, mask.parts), word.is_in(mask.parts)
   claim every keyword in result { spells(keyword, mask.parts[word.start..word.end]) }
 
   var spellings = Map<List<Char>, Tally>()
-  for member in members {
+  for at, member in members {
+    invariant spellings.values().sum(tally => Int(tally.count)) == total(members[..at])
+    invariant every _, tally in spellings { tally.distinct <= at }
     invariant every spelling, _ in spellings { spells(spelling, mask.parts[word.start..word.end]) }
 
     spelling = spelling_of(word, mask.parts, member.value.char_list())
@@ -135,7 +142,7 @@ fn keywords_at(word: Word, mask: Mask, members: [Entry], limits: Limits) -> List
   common = spellings.filter(
     (spelling, tally) => 1 <= spelling.size <= longest_literal and tally.earns_mask(limits)
   )
-  covered = common.values().sum(tally => Int(tally.count))
+  covered = sum_of(common.values().map(tally => tally.count))
   if spellings.size > 1 and covered * 2 > total_count(members) { common.keys() } else { [] }
 }
 
@@ -193,6 +200,7 @@ fn with_keyword(mask: Mask, word: Word, keyword: [Char]) -> Mask {
 // How many values fit none of the masks. A value may fit several, so this returns none if the
 // earlier masks leave a later one without enough values for its keyword.
 fn left_over(narrow: [Mask], members: [Entry], limits: Limits) -> Tally? {
+  proved require are_countable(members)
   claim if result is some(rest) {
     rest.count == missed_by(narrow, members)
       and rest.distinct == members.count(member => first_fit(narrow, member.value) is none)

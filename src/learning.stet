@@ -3,8 +3,8 @@
 part learning_lemmas
 
 import ./counting {
-  Entry, all_fit, all_fit_wider, are_supported, claim_fitting, first_fit, missed_by, taken_by,
-  total, total_count,
+  Entry, are_countable, all_fit, all_fit_wider, are_supported, claim_fitting, first_fit, missed_by,
+  taken_by, total, total_count,
 }
 import ./grouping { starting_shapes }
 import ./joining { bits }
@@ -20,7 +20,11 @@ import ./tightening { is_tightening, narrowed, with_shared_text }
 // A mask, and the values that are counted under it.
 data Group { mask: Mask, members: List<Entry> }
 
-fn Group.count(self) -> Size { total_count(@members) }
+fn Group.count(self) -> Size {
+  proved require are_countable(@members)
+
+  total_count(@members)
+}
 
 // Each group's members fit its mask and no earlier one, and there are enough for its literals.
 spec fn are_sound(groups: [Group], min_distinct: Int) -> Bool {
@@ -43,6 +47,7 @@ spec fn times_held(groups: [Group], entry: Entry) -> Int {
 }
 
 pub fn learn_masks(entries: [Entry], allowed: Limits) -> List<Mask> {
+  proved require are_countable(entries)
   claim result.size <= allowed.max_masks
   claim are_supported(result, entries, allowed.min_distinct)
   claim missed_by(result, entries) <= allowed.max_outliers
@@ -90,13 +95,14 @@ fn candidates_for(shapes: [Shape], entries: ProofOnly<[Entry]>, limits: Limits) 
 }
 
 fn groups_for(shapes: [Shape], entries: [Entry], edit limits: Limits) -> List<Group> {
+  proved require are_countable(entries)
   proved require shapes.size <= limits.max_masks
   proved require every entry: Entry { times_in(shapes, entry) <= entries.count_of(entry) }
   spec allowed = total(entries) - count_in(shapes) + old limits.max_outliers
   claim limits == Limits { ..old limits, max_outliers: limits.max_outliers }
   claim result.size <= limits.max_masks and are_sound(result, limits.min_distinct)
   claim every entry: Entry { times_held(result, entry) <= entries.count_of(entry) }
-  claim total(entries) - total_held(result) <= allowed
+  claim 0 <= total(entries) - total_held(result) <= allowed
 
   var waiting = candidates_for(shapes, proof_only(entries), limits)
   var groups = List<Group>(), unclaimed = entries.list()
@@ -182,6 +188,7 @@ fn tightened(mask: Mask, members: [Entry], limits: Limits) -> Mask {
 // Some hashes happen to fit 9{1,6}a9{1,6}, which says nothing that [a9]{8} doesn't. So a mask whose
 // runs vary gives way to a later one of fixed width that fits all its values, and has as many.
 fn drop_chance_patterns(edit groups: List<Group>, min_distinct: ProofOnly<Int>) {
+  proved require total_held(groups) <= Size.max_items()
   proved require are_sound(groups, min_distinct)
   claim groups.size <= old groups.size
     and are_sound(groups, min_distinct)
@@ -229,6 +236,8 @@ fn dissolve(edit groups: List<Group>, at: Size, min_distinct: ProofOnly<Int>) {
 }
 
 fn is_chance_pattern(group: Group, wider: Group) -> Bool {
+  proved require are_countable(group.members), are_countable(wider.members)
+
   not is_fixed_width(group.mask)
     and is_fixed_width(wider.mask)
     and group.count() <= wider.count()
@@ -238,6 +247,7 @@ fn is_chance_pattern(group: Group, wider: Group) -> Bool {
 // A mask never moves ahead of one whose values it would take, since that could leave a literal
 // with too few values to support it.
 fn sort_commonest_first(edit groups: [Group], min_distinct: ProofOnly<Int>) {
+  proved require total_held(groups) <= Size.max_items()
   proved require are_sound(groups, min_distinct)
   claim are_sound(groups, min_distinct) and hold_the_same(groups, old groups)
 
@@ -257,5 +267,7 @@ fn sort_commonest_first(edit groups: [Group], min_distinct: ProofOnly<Int>) {
 }
 
 fn should_overtake(group: Group, ahead: Group) -> Bool {
+  proved require are_countable(group.members), are_countable(ahead.members)
+
   group.count() > ahead.count() and not ahead.members.any(member => group.mask.fits(member.value))
 }

@@ -7,6 +7,7 @@ import ./runs { Shape, count_in, times_in }
 
 // Leaves out the rare shapes as soon as the limits allow, so that they don't widen the others.
 pub fn merge_closest(shapes: [Shape], edit limits: Limits) -> List<Shape> {
+  proved require count_in(shapes) <= Size.max_items()
   claim result.size <= limits.max_masks
   claim limits == Limits { ..old limits, max_outliers: limits.max_outliers }
 
@@ -37,6 +38,7 @@ pub fn merge_closest(shapes: [Shape], edit limits: Limits) -> List<Shape> {
 // when a merge needs them.
 type Pool { shapes: List<Shape>, distances: List<List<F64>> }
   claim @distances.size <= @shapes.size and every at, row in @distances { row.size == at }
+  claim count_in(@shapes) <= Size.max_items()
 
 fn Pool.remove(edit self, at: Size) -> Shape {
   proved require at < @shapes.size

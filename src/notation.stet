@@ -84,6 +84,7 @@ pub fn Mask.parse(text: Str) -> Mask fails BadMask {
 }
 
 type Reader { chars: List<Char>, at: Size = 0 }
+  claim @at <= @chars.size
 
 fn Reader.is_done(self) -> Bool { @at >= @chars.size }
 fn Reader.error(self, expected: Str) -> BadMask { BadMask { position: @at + 1, expected } }

@@ -40,14 +40,29 @@ pub fn Limits.can_list(self, count: Size) -> Bool { @is_rare(count) and count <=
 // allowance and returns true. If they can't, they may be one format that varies a lot, such as
 // e-mail addresses, and so they have to be merged.
 pub fn Limits.set_aside_rare(edit self, counts: [Size]) -> Bool {
+  proved require counts.sum(count => Int(count)) <= Size.max_items()
   claim self == Limits { ..old self, max_outliers: @max_outliers }
   claim old @max_outliers - @max_outliers == if result { rare_total(counts, @min_count) } else { 0 }
 
   rare = counts.filter(count => @is_rare(count))
-  needed = rare.sum(count => Int(count))
+  needed = sum_of(rare)
   if not (0 < rare.size < counts.size and needed <= @max_outliers) { return false }
   @max_outliers -= needed
   true
+}
+
+pub fn sum_of(counts: [Size]) -> Size {
+  proved require counts.sum(count => Int(count)) <= Size.max_items()
+  claim result == counts.sum(count => Int(count))
+
+  var sum = 0
+  for at, count in counts {
+    invariant sum == counts[..at].sum(each => Int(each))
+
+    sum += count
+  }
+
+  sum
 }
 
 pub spec fn rare_total(counts: [Size], min_count: Int) -> Int {

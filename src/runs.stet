@@ -1,7 +1,7 @@
 // The shape of a group of values, as a list of runs.
 
 import ./classes { Class }
-import ./counting { Entry, all_fit, all_fit_wider, total, total_count }
+import ./counting { Entry, are_countable, all_fit, all_fit_wider, total, total_count }
 import ./masks { Mask, Part, has_no_literal, has_parts, is_within, mask_of, reaches }
 
 // Nobody reads a mask with more runs than this, and joining two shapes takes time that grows with
@@ -160,6 +160,7 @@ pub type Shape {
   claim @runs.size <= max_runs
 
 pub fn Shape.new(runs: [Run], members: [Entry]) -> Shape {
+  proved require are_countable(members)
   proved require all_fit(members, parts_of(runs))
   claim result.members == members
 
@@ -170,6 +171,7 @@ pub fn Shape.new(runs: [Run], members: [Entry]) -> Shape {
 
 // One shape for the values of two, given runs that cover both.
 pub fn Shape.of_both(runs: [Run], a: Shape, b: Shape) -> Shape {
+  proved require a.count + b.count <= Size.max_items()
   proved require is_within(parts_of(a.runs), parts_of(runs)),
     is_within(parts_of(b.runs), parts_of(runs))
   claim result.members == a.members + b.members and result.count == a.count + b.count
