@@ -50,7 +50,7 @@ pub fn kind_of(c: Char) -> Kind {
   if Int(c) < 128 { ascii_kinds[Int(c)] } else { kind_of_sign(non_ascii_sign(c)) }
 }
 
-pub data Class { kinds: u64 }
+pub data Class { kinds: u64 } where kinds < 1 << 41
 
 const broad = class_of_signs("Aa9UuNSI")
 const invisible = class_of_signs("I")

@@ -108,7 +108,8 @@ pub proof fn within_optional(part: Part) {
 
 pub proof fn within_fused(first: Part, second: Part, both: Part) {
   require first.symbol.is_within(both.symbol), second.symbol.is_within(both.symbol)
-  require both.min <= first.min + second.min, first.max.plus_capped(second.max) <= both.max
+  require both.min <= first.min + second.min,
+    min(first.max + second.max, Size.max_items()) <= both.max
   claim is_within([first, second], [both])
 
   prove every chars: List<Char> {
@@ -375,5 +376,14 @@ pub proof fn literals_appear(parts: [Part], chars: [Char], end: Int) {
     start = last_start(parts, chars, 0, end, end)
     literals_appear(parts[..parts.size - 1], chars, start)
     prove if last.min > 0 { last.symbol.allows(chars[start]) }
+  }
+}
+
+pub proof fn reaches_at_most(parts: [Part], chars: [Char], from: Int, end: Int) {
+  require reaches(parts, chars, from, end)
+  claim end - from <= longest(parts)
+
+  if parts.size > 0 {
+    reaches_at_most(parts[..parts.size - 1], chars, from, last_start(parts, chars, from, end, end))
   }
 }

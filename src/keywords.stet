@@ -180,10 +180,15 @@ fn with_keyword(mask: Mask, word: Word, keyword: [Char]) -> Mask {
   (before, after) = (mask.parts[..word.start], mask.parts[word.end..])
   literals = keyword.map(c => Part { symbol: Symbol.exactly(c), min: 1, max: 1 })
   spec spelled = literals
+  spec replaced = mask.parts[word.start..word.end]
+  proof {
+    prove before + replaced + after == mask.parts
+    masks.reaches_at_most(replaced, keyword, 0, keyword.size)
+    prove masks.longest(literals) == keyword.size
+  }
+
   sharp = mask_of(before + literals + after)
   proof {
-    replaced = mask.parts[word.start..word.end]
-    prove before + replaced + after == mask.parts
     masks.within_spelled(spelled, keyword, replaced)
     masks.within_itself(before)
     masks.within_itself(after)

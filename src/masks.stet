@@ -8,6 +8,7 @@ pub type Symbol = literal(Char) | one_of(Class)
 
 // ASCII punctuation is never a literal, since each mark is a class of its own.
 pub fn Symbol.exactly(c: Char) -> Symbol {
+  claim is_writable(result)
   claim every other: Char { result.allows(other) == (other == c) }
 
   class = Class.of_char(c)
@@ -41,12 +42,36 @@ fn Part.followed_by(self, next: Part) -> Part {
 }
 
 // A format, such as two capital letters, a hyphen and four digits.
-pub type Mask { internal parts: List<Part> }
+pub type Mask { internal readonly parts: List<Part> }
+  claim are_writable(@parts) and are_joined(@parts)
 
 Mask is Equal
 
+// Whether the notation can express these parts.
+pub spec fn are_writable(parts: [Part]) -> Bool {
+  longest(parts) <= Size.largest()
+    and every part in parts { part.max == 0 or is_writable(part.symbol) }
+}
+
+pub spec fn is_writable(symbol: Symbol) -> Bool {
+  match symbol {
+    :literal(c) => not Class.of_char(c).is_punctuation()
+    :one_of(class) => class.kinds != 0
+  }
+}
+
+// The most characters that could fit.
+pub spec fn longest(parts: [Part]) -> Int { parts.sum(part => part.max) }
+
+spec fn are_joined(parts: [Part]) -> Bool {
+  every at, part in parts {
+    part.max > 0 and (at == 0 or parts[at - 1].symbol != part.symbol)
+  }
+}
+
 // Joins neighbors that have the same symbol, so that a format is only written one way.
 pub fn mask_of(parts: [Part]) -> Mask {
+  proved require are_writable(parts)
   claim result.parts == joined(parts)
   claim is_within(parts, result.parts) and is_within(result.parts, parts)
   claim if has_fixed_literals(parts) { has_fixed_literals(result.parts) }
@@ -65,7 +90,11 @@ pub fn mask_of(parts: [Part]) -> Mask {
     }
   }
 
-  proof joined_fits_the_same(parts)
+  proof {
+    joined_fits_the_same(parts)
+    joined_is_writable(parts)
+  }
+
   Mask { parts: kept }
 }
 
@@ -78,6 +107,15 @@ pub spec fn joined(parts: [Part]) -> [Part] {
   } else {
     earlier + [part]
   }
+}
+
+proof fn joined_is_writable(parts: [Part]) {
+  require are_writable(parts)
+  claim are_writable(joined(parts))
+    and are_joined(joined(parts))
+    and longest(joined(parts)) == longest(parts)
+
+  if parts.size > 0 { joined_is_writable(parts[..parts.size - 1]) }
 }
 
 pub fn is_letters(part: Part) -> Bool { part.symbol is :one_of(class) and class.is_letters() }

@@ -69,13 +69,16 @@ pub BadMask is Shown {
 
 // Reads what `text` wrote, or a mask that was written by hand.
 pub fn Mask.parse(text: Str) -> Mask fails BadMask {
-  var reader = Reader { chars: text.char_list() }, parts = List<Part>(), longest = 0
+  var reader = Reader { chars: text.char_list() }, parts = List<Part>(), length = 0
   while not reader.is_done() {
+    invariant are_writable(parts) and length == longest(parts)
     decreases reader.chars.size - reader.at
 
     for part in reader.read_parts() {
-      longest += part.max
-      if Size.of(longest) is none { fail reader.error("a shorter mask") }
+      invariant are_writable(parts) and length == longest(parts)
+
+      length += part.max
+      if Size.of(length) is none { fail reader.error("a shorter mask") }
       parts.push(part)
     }
   }
@@ -97,6 +100,10 @@ fn Reader.skip(edit self, c: Char) -> Bool {
 
 // Reads a class or some quoted text, and the count that may follow it.
 fn Reader.read_parts(edit self) -> List<Part> {
+  claim if succeeds {
+    @at > old @at and every part in result { is_writable(part.symbol) }
+  }
+
   symbols: List<Symbol> = if @skip('\'') { @read_quoted() } else { [:one_of(@read_class())] }
 
   // A count after longer text could mean all of it or only its last character, so it's refused.
@@ -111,6 +118,10 @@ fn Reader.read_parts(edit self) -> List<Part> {
 }
 
 fn Reader.read_quoted(edit self) -> List<Symbol> {
+  claim if succeeds {
+    @at > old @at and every symbol in result { is_writable(symbol) }
+  }
+
   var symbols = List<Symbol>()
   while not @skip('\'') {
     c = @chars.get(@at) else fail @error("a closing quote")
@@ -122,6 +133,8 @@ fn Reader.read_quoted(edit self) -> List<Symbol> {
 }
 
 fn Reader.read_class(edit self) -> Class {
+  claim if succeeds { @at > old @at and result.kinds != 0 }
+
   if not @skip('[') { return @read_sign() }
 
   var class = @read_sign()

@@ -11,7 +11,7 @@ pub const max_runs = 40
 // Each value has from `min` to `max` characters of the class here, and together they have `total`.
 // That only ranks merges, and it's a float so that no column can overflow it.
 pub data Run { class: Class, min: Size, max: Size, total: F64 }
-  where min <= max and (max == 0 or class.kinds != 0)
+  where min <= max <= Size.max_items() and (max == 0 or class.kinds != 0)
 
 pub fn Run.part(self) -> Part { Part { symbol: :one_of(@class), min: @min, max: @max } }
 pub spec fn parts_of(runs: [Run]) -> [Part] { runs.map(run => run.part()) }
@@ -19,15 +19,15 @@ pub spec fn parts_of(runs: [Run]) -> [Part] { runs.map(run => run.part()) }
 // What a group has in a place where only another group has a run.
 pub fn Run.absent() -> Run { Run { class: Class.empty(), min: 0, max: 0, total: 0.0 } }
 
-// One run for this one and the next, in the same values. As in a mask, the lengths stop at the
-// largest Size.
+// One run for this one and the next, in the same values. The lengths stop at the most
+// characters that a text can have, so that doesn't change what fits.
 pub fn Run.followed_by(self, next: Run) -> Run {
   claim is_within([@part(), next.part()], [result.part()])
 
   both = Run {
     class: @class.union(next.class),
-    min: @min.plus_capped(next.min),
-    max: @max.plus_capped(next.max),
+    min: min(@min + next.min, Size.max_items()),
+    max: min(@max + next.max, Size.max_items()),
     total: @total + next.total,
   }
 
@@ -189,6 +189,7 @@ pub fn Shape.of_both(runs: [Run], a: Shape, b: Shape) -> Shape {
 pub fn Shape.mask(self) -> Mask {
   claim all_fit(@members, result.parts) and has_no_literal(result.parts)
 
+  proof sum_bounds(parts_of(@runs), part => part.max, 0, Size.max_items())
   mask = mask_of(@runs.map(run => run.part()))
   proof all_fit_wider(@members, parts_of(@runs), mask.parts)
   mask

@@ -3,8 +3,8 @@
 import ./classes { Class }
 import ./counting { Entry, all_fit, all_fit_wider }
 import ./masks {
-  Mask, Part, Symbol, cuts_of, divides, has_fixed_literals, has_no_literal, is_within,
-  longest_literal, mask_of, reaches, spans,
+  Mask, Part, Symbol, cuts_of, divides, has_fixed_literals, has_no_literal, is_within, is_writable,
+  longest, longest_literal, mask_of, reaches, spans,
 }
 
 // What both steps here promise: the members all still fit, and nothing new does.
@@ -32,6 +32,7 @@ pub fn narrowed(mask: Mask, members: [Entry]) -> Mask {
     proof if index > 0 { all_fit_wider(members[..index], before, seen) }
   }
 
+  proof no_longer(seen, mask.parts)
   narrow = mask_of(seen)
   proof {
     masks.within_each(seen, mask.parts)
@@ -42,12 +43,17 @@ pub fn narrowed(mask: Mask, members: [Entry]) -> Mask {
   narrow
 }
 
+proof fn no_longer(narrow: [Part], parts: [Part]) {
+  require narrow.size == parts.size, every at, part in narrow { part.max <= parts[at].max }
+  claim longest(narrow) <= longest(parts)
+}
+
 spec fn is_narrowing(narrow: Part, part: Part) -> Bool {
   narrow.is_within(part)
     and if part.symbol is :literal(_) {
       narrow.symbol == part.symbol
     } else {
-      narrow.symbol is :one_of(_)
+      narrow.symbol is :one_of(class) and (narrow.max == 0 or class.kinds != 0)
     }
 }
 
@@ -134,6 +140,8 @@ pub fn with_shared_text(mask: Mask, members: [Entry]) -> Mask {
   proof masks.within_itself([])
   for at, part in mask.parts {
     invariant is_within(parts, mask.parts[..at])
+    invariant longest(parts) <= longest(mask.parts[..at])
+      and every each in parts { is_writable(each.symbol) }
     invariant if has_fixed_literals(mask.parts) { has_fixed_literals(parts) }
     invariant every i, cuts in divisions {
       reaches(parts, members[i].value.chars.remaining(), 0, cuts[at])
@@ -270,7 +278,11 @@ fn Shared.add(edit self, piece: [Char]) {
 // Where lengths vary, places in the middle don't line up, so only a prefix and a suffix are kept.
 fn Shared.parts(self, part: Part) -> List<Part> {
   proved require @is_for(part)
-  claim is_within(result, [part])
+  claim is_within(result, [part]) and longest(result) <= part.max
+  claim if is_writable(part.symbol) {
+    every each in result { is_writable(each.symbol) }
+  }
+
   claim if has_fixed_literals([part]) { has_fixed_literals(result) }
   claim every chars: List<Char> {
     every start in 0..chars.size + 1 {
