@@ -1,6 +1,6 @@
 // Masks, and the parts that they're made of.
 
-part inclusion, matching, notation
+part grammar, inclusion, matching, notation
 
 import ./classes { Class }
 
@@ -34,6 +34,8 @@ pub const longest_literal = 100
 
 // From `min` to `max` characters, each of which the symbol allows.
 pub data Part { symbol: Symbol, min: Size, max: Size } where min <= max
+
+pub fn once(symbol: Symbol) -> Part { Part { symbol, min: 1, max: 1 } }
 
 // One part for this one and the next, which has the same symbol. The lengths stop at the largest
 // Size, which no text reaches, so that doesn't change what fits.

@@ -58,7 +58,7 @@ fn symbol_text(symbol: Symbol) -> Text {
   }
 }
 
-fn is_reserved(c: Char) -> Bool { reserved.chars.any(each => each == c) }
+fn is_reserved(c: Char) -> Bool { Int(c) < 128 and reserved.bytes.has(u8(Int(c))) }
 
 // Why a mask's text couldn't be read. `position` counts characters from 1.
 pub data BadMask { position: Int, expected: Text }
@@ -69,14 +69,33 @@ pub BadMask is Shown {
 
 // Reads what `text` wrote, or a mask that was written by hand.
 pub fn Mask.parse(text: Str) -> Mask fails BadMask {
+  spec written = parts_from(text.chars.remaining(), 0)
+  spec is_valid = written is some(all) and longest(all) <= Size.largest()
+  claim if is_valid { succeeds and result.parts == joined(written else []) }
+  claim terminates
+
   var reader = Reader { chars: text.char_list() }, parts = List<Part>(), length = 0
   while not reader.is_done() {
+    invariant reader.chars == text.chars.remaining()
     invariant are_writable(parts) and length == longest(parts)
+    invariant if written is some(all) {
+      parts_from(reader.chars, reader.at) is some(rest) and all == parts + rest
+    }
+
     decreases reader.chars.size - reader.at
 
-    for part in reader.read_parts() {
-      invariant are_writable(parts) and length == longest(parts)
+    spec before = parts
+    more = reader.read_parts()
+    prove if is_valid { longest(before) + longest(more) <= Size.largest() } by {
+      rest = parts_from(reader.chars, reader.at) else []
+      prove (written else []) == before + more + rest
+      prove longest(rest) >= 0
+    }
 
+    for at, part in more {
+      invariant are_writable(parts) and length == longest(parts) and parts == before + more[..at]
+
+      prove longest(more[..at]) + part.max <= longest(more)
       length += part.max
       if Size.of(length) is none { fail reader.error("a shorter mask") }
       parts.push(part)
@@ -100,11 +119,15 @@ fn Reader.skip(edit self, c: Char) -> Bool {
 
 // Reads a class or some quoted text, and the count that may follow it.
 fn Reader.read_parts(edit self) -> List<Part> {
+  claim if parts_at(@chars, old @at) is some((written, end)) {
+    succeeds and result == written and @at == end
+  }
+
   claim if succeeds {
     @at > old @at and every part in result { is_writable(part.symbol) }
   }
 
-  symbols: List<Symbol> = if @skip('\'') { @read_quoted() } else { [:one_of(@read_class())] }
+  symbols = @read_symbols()
 
   // A count after longer text could mean all of it or only its last character, so it's refused.
   if symbols is [symbol] and @skip('{') {
@@ -114,35 +137,53 @@ fn Reader.read_parts(edit self) -> List<Part> {
     return [Part { symbol, min, max }]
   }
 
-  symbols.map(each => Part { symbol: each, min: 1, max: 1 })
+  symbols.map(once)
 }
 
-fn Reader.read_quoted(edit self) -> List<Symbol> {
+fn Reader.read_symbols(edit self) -> List<Symbol> {
+  claim if symbols_at(@chars, old @at) is some((written, end)) {
+    succeeds and result == written and @at == end
+  }
+
   claim if succeeds {
     @at > old @at and every symbol in result { is_writable(symbol) }
   }
 
-  var symbols = List<Symbol>()
-  while not @skip('\'') {
-    c = @chars.get(@at) else fail @error("a closing quote")
-    symbols.push(Symbol.exactly(c))
-    @at += 1
-  }
+  if not @skip('\'') { return [:one_of(@read_class())] }
 
+  start = @at
+  @at += @chars[start..].find_where(c => c == '\'') else @chars.size - start
+  symbols = @chars[start..@at].map(c => Symbol.exactly(c))
+  if not @skip('\'') { fail @error("a closing quote") }
   symbols
 }
 
 fn Reader.read_class(edit self) -> Class {
+  claim if class_at(@chars, old @at) is some((written, end)) {
+    succeeds and result == written and @at == end
+  }
+
   claim if succeeds { @at > old @at and result.kinds != 0 }
 
   if not @skip('[') { return @read_sign() }
 
   var class = @read_sign()
-  while not @skip(']') { class = class.union(@read_sign()) }
+  while not @skip(']') {
+    invariant if class_at(@chars, old @at) is some(whole) {
+      rest_of_class(@chars, @at, class) == whole
+    }
+
+    class = class.union(@read_sign())
+  }
+
   class
 }
 
 fn Reader.read_sign(edit self) -> Class {
+  claim if sign_at(@chars, old @at) is some((written, end)) {
+    succeeds and result == written and @at == end
+  }
+
   is_escaped = @skip('\\')
   expected = if is_escaped { "one of {reserved}" } else { "a class, such as A or 9," }
   sign = @chars.get(@at) else fail @error(expected)
@@ -153,9 +194,13 @@ fn Reader.read_sign(edit self) -> Class {
 }
 
 fn Reader.read_number(edit self, least: Size) -> Size {
+  claim if number_at(@chars, old @at) is some((written, end)) and written >= least {
+    succeeds and result == written and @at == end
+  }
+
   rest = @chars[@at..]
   digits = rest[..rest.find_where(c => c is not '0'..='9') else rest.size]
-  written = Text.from_chars(digits).to_int() else fail @error("a length")
+  written = digits.map(c => u8.wrap(Int(c))).to_int() else fail @error("a length")
   number = Size.of(written) else fail @error("a shorter length")
   if number < least { fail @error("a length of at least {least}") }
   @at += digits.size
