@@ -25,3 +25,10 @@ pub fn reapplying_agrees(values: [Str], options: Options) -> Bool {
   summary = summarize(values, options)
   apply(summary.masks(), values) == summary
 }
+
+// A mask that's saved as text reads back as the same mask.
+pub fn reading_back_agrees(mask: Mask) -> Bool {
+  claim succeeds and result
+
+  Mask.parse(mask.text()) == mask
+}

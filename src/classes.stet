@@ -110,12 +110,37 @@ pub fn Class.is_punctuation(self) -> Bool { not @overlaps(broad) }
 
 // The signs of the class's kinds, always in the same order.
 pub fn Class.sign_list(self) -> List<Char> {
+  claim named_by(result) == self and every sign in result { Class.of_sign(sign) is not none }
+
   var found = List<Char>()
   for kind, sign in signs.bytes {
+    invariant named_by(found).kinds == @kinds_before(kind)
+    invariant every each in found { Class.of_sign(each) is not none }
+
+    prove Class.of_sign(Char(sign)) == Class.of_kind(Kind(kind)) by { cases kind }
+    proof one_more_kind(self, Kind(kind))
     if @overlaps(Class.of_kind(Kind(kind))) { found.push(Char(sign)) }
   }
 
   found
+}
+
+fn Class.kinds_before(self, end: Int) -> u64 {
+  require 0 <= end <= 41
+
+  @kinds & ((u64(1) << end) - 1)
+}
+
+proof fn one_more_kind(class: Class, kind: Kind) {
+  spec alone = Class.of_kind(kind)
+  claim class.kinds_before(kind + 1)
+    == (class.kinds_before(kind) | if class.overlaps(alone) { alone.kinds } else { 0 }) by bits
+}
+
+// The class that has the kinds of these signs.
+pub spec fn named_by(listed: [Char]) -> Class {
+  last = listed.last() else return Class.empty()
+  named_by(listed[..listed.size - 1]).union(Class.of_sign(last) else Class.empty())
 }
 
 // Each punctuation mark is the only character of its kind.

@@ -1,6 +1,6 @@
 // Masks, and the parts that they're made of.
 
-part grammar, inclusion, matching, notation
+part grammar, inclusion, matching, notation, notation_lemmas
 
 import ./classes { Class }
 

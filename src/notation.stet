@@ -10,52 +10,197 @@ const longest_spelled_out = 4
 
 pub Mask is Shown {
   fn text(self) -> Text {
-    if @parts.is_empty() { return "''" }
+    claim parts_from(result.chars.remaining(), 0) is some(written)
+      and joined(written) == @parts
+      and longest(written) == longest(@parts)
+    claim terminates
 
-    var out = "", quoted = ""
-    for at, part in @parts {
-      is_at_edge = at == 0 or at == @parts.size - 1
-      if quotable_char(part, is_at_edge) is some(c) and part.min == part.max <= longest_literal {
-        quoted.add("{c}".repeat(part.min))
-      } else {
-        if not quoted.is_empty() { out.add("'{replace(edit quoted, "")}'") }
-        out.add(part_text(part))
-      }
+    chars = if @parts.is_empty() { in_quotes([]) } else { mask_text(self) }
+    text = Text.from_chars(chars)
+    prove text.chars.remaining() == chars by { same_code_points(text.char_list(), chars) }
+    proof if @parts.is_empty() {
+      quoted_reads([])
+      reads_whole(chars, [])
     }
 
-    if quoted.is_empty() { out } else { "{out}'{quoted}'" }
+    text
   }
+}
+
+fn mask_text(mask: Mask) -> List<Char> {
+  claim parts_from(result, 0) is some(written)
+    and joined(written) == mask.parts
+    and longest(written) == longest(mask.parts)
+
+  var out = List<Char>(), quoted = List<Char>()
+  spec var read: [Part] = []
+  proof nothing_reads()
+  for at, part in mask.parts {
+    invariant reads_as(out, read) and not quoted.has('\'')
+    invariant joined(read + spelled(quoted)) == mask.parts[..at]
+    invariant longest(read + spelled(quoted)) == longest(mask.parts[..at])
+
+    spec before = read + spelled(quoted)
+    is_at_edge = at == 0 or at == mask.parts.size - 1
+    if quotable_char(part, is_at_edge) is some(c) and part.min == part.max <= longest_literal {
+      repeated = List.filled(part.min, c)
+      proof {
+        prove spelled(repeated) == units(part.symbol, part.min)
+        prove read + spelled(quoted + repeated) == before + units(part.symbol, part.min)
+        units_join(before, part.symbol, part.min)
+      }
+
+      quoted.append(repeated)
+    } else {
+      end_quote(edit out, quoted, proof_only(read))
+      quoted.clear()
+      written = part_text(part)
+      proof {
+        reads_join(out, before, written, as_written(part))
+        if is_spelled_out(part) { units_join(before, part.symbol, part.min) }
+      }
+
+      out.append(written)
+      spec read = before + as_written(part)
+    }
+  }
+
+  end_quote(edit out, quoted, proof_only(read))
+  proof reads_whole(out, read + spelled(quoted))
+  out
+}
+
+fn end_quote(edit out: List<Char>, quoted: [Char], read: ProofOnly<[Part]>) {
+  proved require reads_as(out, read), not quoted.has('\'')
+  claim reads_as(out, read + spelled(quoted))
+
+  if quoted.is_empty() { return }
+
+  written = in_quotes(quoted)
+  proof {
+    quoted_reads(quoted)
+    reads_join(out, read, written, spelled(quoted))
+  }
+
+  out.append(written)
+}
+
+fn in_quotes(chars: [Char]) -> List<Char> {
+  claim result == ['\''] + chars + ['\'']
+
+  var out: List<Char> = ['\'']
+  out.extend(chars)
+  out.push('\'')
+  out
 }
 
 // A space is quoted too where it would be hard to see.
 fn quotable_char(part: Part, is_at_edge: Bool) -> Char? {
+  proved require is_writable(part.symbol)
+  claim if result is some(c) { c != '\'' and Symbol.exactly(c) == part.symbol }
+
   match part.symbol {
     :literal(c) => c
     :one_of(class) => if class == Class.of_char(' ') and is_at_edge { ' ' } else { none }
   }
 }
 
-fn part_text(part: Part) -> Text {
-  once = symbol_text(part.symbol)
-  if part.min == part.max == 1 { return once }
+// Whether a part is written as AAA, and not with a count.
+fn is_spelled_out(part: Part) -> Bool {
+  if part.min != part.max { return false }
+  if part.max == 1 { return true }
 
-  if part.min == part.max and part.max <= longest_spelled_out and once.size == 1 and once != " " {
-    return once.repeat(part.max)
-  }
-
-  repeated = if once == " " { "' '" } else { once }
-  counts = if part.min == part.max { "{part.min}" } else { "{part.min},{part.max}" }
-  "{repeated}\{{counts}}"
+  part.max <= longest_spelled_out
+    and part.symbol is :one_of(class)
+    and class != Class.of_char(' ')
+    and class.sign_list() is [sign]
+    and not is_reserved(sign)
 }
 
-fn symbol_text(symbol: Symbol) -> Text {
-  match symbol {
-    :literal(c) => "'{c}'"
-    :one_of(class) => {
-      signs = class.sign_list().map(sign => if is_reserved(sign) { "\\{sign}" } else { "{sign}" })
-      if signs.size == 1 { signs.join("") } else { "[{signs.join("")}]" }
+fn part_text(part: Part) -> List<Char> {
+  proved require is_writable(part.symbol)
+  claim reads_as(result, as_written(part))
+
+  symbol = symbol_text(part.symbol)
+  if is_spelled_out(part) {
+    var out = List<Char>()
+    proof nothing_reads()
+    for count in 0..part.max {
+      invariant reads_as(out, units(part.symbol, count))
+
+      proof {
+        symbol_reads(symbol, part.symbol)
+        reads_join(out, units(part.symbol, count), symbol, [once(part.symbol)])
+      }
+
+      out.extend(symbol)
     }
+
+    return out
   }
+
+  is_space = part.symbol == :one_of(Class.of_char(' '))
+  var out = if is_space { in_quotes([' ']) } else { symbol }
+  proof {
+    if is_space { quoted_is_symbol(' ') }
+    counted_reads(out, part)
+  }
+
+  out.append(count_text(part))
+  out
+}
+
+fn count_text(part: Part) -> List<Char> {
+  claim result == counts_of(part)
+
+  var out: List<Char> = ['{']
+  out.append(number_text(part.min))
+  if part.min != part.max {
+    out.push(',')
+    out.append(number_text(part.max))
+  }
+
+  out.push('}')
+  out
+}
+
+fn number_text(number: Size) -> List<Char> {
+  claim result == digits_of(number)
+
+  "{number}".bytes.map(digit => Char(digit))
+}
+
+fn symbol_text(symbol: Symbol) -> List<Char> {
+  proved require is_writable(symbol)
+  claim is_symbol(result, symbol)
+
+  match symbol {
+    :literal(c) => {
+      proof quoted_is_symbol(c)
+      in_quotes([c])
+    }
+    :one_of(class) => class_text(class)
+  }
+}
+
+fn class_text(class: Class) -> List<Char> {
+  proved require class.kinds != 0
+  claim is_symbol(result, :one_of(class))
+
+  signs = class.sign_list()
+  var out = List<Char>()
+  if signs.size != 1 { out.push('[') }
+  spec opening = out
+  for at, sign in signs {
+    invariant out == opening + escaped(signs[..at])
+
+    if is_reserved(sign) { out.push('\\') }
+    out.push(sign)
+  }
+
+  if signs.size != 1 { out.push(']') }
+  proof signs_are_symbol(signs, out)
+  out
 }
 
 fn is_reserved(c: Char) -> Bool { Int(c) < 128 and reserved.bytes.has(u8(Int(c))) }
