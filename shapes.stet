@@ -19,6 +19,7 @@ pub type Positive = settings.Positive
 
 // Finds a few masks that describe the values, and counts the values under them.
 pub fn summarize(values: [Str], options: Options = Options {}) -> Summary {
+  claim never panics
   claim terminates
   claim counting.accounts_for(result, values)
   claim result.formats.size <= options.max_masks
@@ -28,15 +29,14 @@ pub fn summarize(values: [Str], options: Options = Options {}) -> Summary {
   claim counting.hold_their_literals(result, values)
 
   // A literal that too few values share could give one of them away.
-  claim counting.gives_nothing_away(result, values, options.min_distinct)
+  claim counting.share_their_literals(result, values, options.min_distinct)
 
   entries = counting.entries_of(values)
   found = learning.learn_masks(entries, settings.Limits.new(options, values.size))
   summary = counting.count_under(found, entries)
   proof {
     counting.count_accounts_for(summary, found, entries, values)
-    counting.literals_are_held(summary, values)
-    counting.literals_are_shared(summary, found, entries, values, options.min_distinct)
+    counting.literals_are_held(summary, found, entries, values)
   }
 
   summary
@@ -45,6 +45,7 @@ pub fn summarize(values: [Str], options: Options = Options {}) -> Summary {
 // Counts each value under the first of the masks that it fits, and lists those that fit none. The
 // result has a format for each mask, in the same order, even if its count is 0.
 pub fn apply(known: [Mask], values: [Str]) -> Summary {
+  claim never panics
   claim terminates
   claim counting.accounts_for(result, values)
   claim result.formats.map(format => format.mask) == known
@@ -54,7 +55,7 @@ pub fn apply(known: [Mask], values: [Str]) -> Summary {
   summary = counting.count_under(known, entries)
   proof {
     counting.count_accounts_for(summary, known, entries, values)
-    counting.literals_are_held(summary, values)
+    counting.literals_are_held(summary, known, entries, values)
   }
 
   summary

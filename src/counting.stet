@@ -208,14 +208,14 @@ pub spec fn accounts_for(summary: Summary, values: [Str]) -> Bool {
     and is_ascending(summary.outliers)
 }
 
-// Each value has every literal that's required by the mask that it's counted under.
+// Each of a format's distinct values has every literal that its mask requires.
 pub spec fn hold_their_literals(summary: Summary, values: [Str]) -> Bool {
   masks = summary.formats.map(format => format.mask)
 
-  every value in values {
-    if first_fit(masks, value) is some(at) {
-      every part in masks[at].parts {
-        if part.symbol is :literal(c) and part.min > 0 { value.chars.remaining().has(c) }
+  every at, format in summary.formats {
+    every part in format.mask.parts {
+      if part.symbol is :literal(c) and part.min > 0 {
+        count_holding(c, masks, at, values) == format.distinct
       }
     }
   }
@@ -223,19 +223,19 @@ pub spec fn hold_their_literals(summary: Summary, values: [Str]) -> Bool {
 
 // Each literal that a mask shows is in enough different values of those counted under it. This
 // looks at the column itself, and not at the summary's numbers.
-pub spec fn gives_nothing_away(summary: Summary, values: [Str], min_distinct: Int) -> Bool {
+pub spec fn share_their_literals(summary: Summary, values: [Str], min_distinct: Int) -> Bool {
   masks = summary.formats.map(format => format.mask)
 
   every at, mask in masks {
     every part in mask.parts {
-      if part.symbol is :literal(c) {
-        count_different(
-          values,
-          value => first_fit(masks, value) == at and value.chars.remaining().has(c),
-        ) >= min_distinct
-      }
+      if part.symbol is :literal(c) { count_holding(c, masks, at, values) >= min_distinct }
     }
   }
+}
+
+// How many different values have the character, of those counted under the mask at this position.
+pub spec fn count_holding(c: Char, masks: [Mask], at: Int, values: [Str]) -> Int {
+  count_different(values, value => first_fit(masks, value) == at and value.chars.remaining().has(c))
 }
 
 // The same as `accounts_for`, in terms of the entries.

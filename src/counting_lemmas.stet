@@ -31,41 +31,14 @@ pub proof fn count_accounts_for(summary: Summary, masks: [Mask], entries: [Entry
   }
 }
 
-pub proof fn literals_are_held(summary: Summary, values: [Str]) {
+pub proof fn literals_are_held(summary: Summary, masks: [Mask], entries: [Entry], values: [Str]) {
+  require stand_for(entries, values), is_count_of(summary, masks, entries)
   claim hold_their_literals(summary, values)
-
-  found = summary.formats.map(format => format.mask)
-  prove every value in values {
-    if first_fit(found, value) is some(at) {
-      every part in found[at].parts {
-        if part.symbol is :literal(c) and part.min > 0 { value.chars.remaining().has(c) }
-      }
-    }
-  } by {
-    chars = value.chars.remaining()
-    if first_fit(found, value) is some(at) { literals_appear(found[at].parts, chars, chars.size) }
-  }
-}
-
-pub proof fn literals_are_shared(
-  summary: Summary,
-  masks: [Mask],
-  entries: [Entry],
-  values: [Str],
-  min_distinct: Int,
-) {
-  require stand_for(entries, values),
-    is_count_of(summary, masks, entries),
-    are_supported(masks, entries, min_distinct)
-  claim gives_nothing_away(summary, values, min_distinct)
 
   prove every at, mask in masks {
     every part in mask.parts {
-      if part.symbol is :literal(c) {
-        count_different(
-          values,
-          value => first_fit(masks, value) == at and value.chars.remaining().has(c),
-        ) >= min_distinct
+      if part.symbol is :literal(c) and part.min > 0 {
+        count_holding(c, masks, at, values) == taken_by(masks, at, entries)
       }
     }
   } by {

@@ -174,14 +174,14 @@ fn cheapest_runs(pairs: [Pair], count: Size) -> List<Run> {
 
   var chosen = List<Run>(), start = 0
   proof masks.within_itself([])
-  while start < pairs.size {
-    invariant 0 <= start <= pairs.size and covers_both(chosen, pairs[..start])
-    decreases pairs.size - start
+  for at, choice in best[..pairs.size] {
+    invariant at <= start <= pairs.size and covers_both(chosen, pairs[..start])
 
-    choice = best[start]
-    proof covers_joined(chosen, pairs[..start], [choice.run], pairs[start..choice.next])
-    chosen.push(choice.run)
-    start = choice.next
+    if at == start {
+      proof covers_joined(chosen, pairs[..start], [choice.run], pairs[start..choice.next])
+      chosen.push(choice.run)
+      start = choice.next
+    }
   }
 
   chosen

@@ -59,7 +59,8 @@ fn Pool.remove(edit self, at: Size) -> Shape {
 
 fn Pool.merge(edit self, earlier: Size, later: Size) {
   proved require earlier < later < @shapes.size
-  claim @shapes.size == old @shapes.size - 1 and count_in(@shapes) == count_in(old @shapes)
+  claim @shapes.size == old @shapes.size - 1
+  claim count_in(@shapes) == count_in(old @shapes)
   claim every entry: Entry { times_in(@shapes, entry) == times_in(old @shapes, entry) }
 
   second = @remove(later)
@@ -68,6 +69,7 @@ fn Pool.merge(edit self, earlier: Size, later: Size) {
 }
 
 fn Pool.remove_rare(edit self, limits: Limits) {
+  claim @shapes.size <= old @shapes.size
   claim identical(@shapes, (old @shapes).filter(shape => not limits.is_rare(shape.count)))
 
   for at in reverse 0..@shapes.size {

@@ -13,6 +13,7 @@ pub Mask is Shown {
     claim parts_from(result.chars.remaining(), 0) is some(written)
       and joined(written) == @parts
       and longest(written) == longest(@parts)
+    claim never panics
     claim terminates
 
     chars = if @parts.is_empty() { in_quotes([]) } else { mask_text(self) }
@@ -217,6 +218,7 @@ pub fn Mask.parse(text: Str) -> Mask fails BadMask {
   spec written = parts_from(text.chars.remaining(), 0)
   spec is_valid = written is some(all) and longest(all) <= Size.largest()
   claim if is_valid { succeeds and result.parts == joined(written else []) }
+  claim never panics
   claim terminates
 
   var reader = Reader { chars: text.char_list() }, parts = List<Part>(), length = 0
@@ -257,6 +259,8 @@ fn Reader.is_done(self) -> Bool { @at >= @chars.size }
 fn Reader.error(self, expected: Str) -> BadMask { BadMask { position: @at + 1, expected } }
 
 fn Reader.skip(edit self, c: Char) -> Bool {
+  claim @at == old @at + Int(result)
+
   if @chars.get(@at) != c { return false }
   @at += 1
   true
@@ -268,8 +272,9 @@ fn Reader.read_parts(edit self) -> List<Part> {
     succeeds and result == written and @at == end
   }
 
+  claim if succeeds { old @at < @at <= @chars.size }
   claim if succeeds {
-    @at > old @at and every part in result { is_writable(part.symbol) }
+    every part in result { is_writable(part.symbol) }
   }
 
   symbols = @read_symbols()
@@ -290,8 +295,9 @@ fn Reader.read_symbols(edit self) -> List<Symbol> {
     succeeds and result == written and @at == end
   }
 
+  claim if succeeds { old @at < @at <= @chars.size }
   claim if succeeds {
-    @at > old @at and every symbol in result { is_writable(symbol) }
+    every symbol in result { is_writable(symbol) }
   }
 
   if not @skip('\'') { return [:one_of(@read_class())] }
@@ -308,7 +314,8 @@ fn Reader.read_class(edit self) -> Class {
     succeeds and result == written and @at == end
   }
 
-  claim if succeeds { @at > old @at and result.kinds != 0 }
+  claim if succeeds { old @at < @at <= @chars.size }
+  claim if succeeds { result.kinds != 0 }
 
   if not @skip('[') { return @read_sign() }
 
@@ -318,6 +325,8 @@ fn Reader.read_class(edit self) -> Class {
       rest_of_class(@chars, @at, class) == whole
     }
 
+    decreases @chars.size - @at
+
     class = class.union(@read_sign())
   }
 
@@ -325,6 +334,7 @@ fn Reader.read_class(edit self) -> Class {
 }
 
 fn Reader.read_sign(edit self) -> Class {
+  claim if succeeds { old @at < @at <= @chars.size }
   claim if sign_at(@chars, old @at) is some((written, end)) {
     succeeds and result == written and @at == end
   }
@@ -339,6 +349,7 @@ fn Reader.read_sign(edit self) -> Class {
 }
 
 fn Reader.read_number(edit self, least: Size) -> Size {
+  claim @at >= old @at
   claim if number_at(@chars, old @at) is some((written, end)) and written >= least {
     succeeds and result == written and @at == end
   }
