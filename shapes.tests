@@ -180,3 +180,36 @@ test "splitting by a second word doesn't leave the first with too few values" {
     + column("ORD-~~-##", 30)
   expect outline(values, Options { min_count: 4 }) == "'INV'-aa-99 x45, 'ORD'-aa-99 x30"
 }
+
+test "a symbol outside ASCII needs enough different values, as a letter does" {
+  expect outline(["1€", "2€"].repeat(10)) == "9S x20"
+  expect outline(["1€", "2€", "3€"].repeat(10)) == "9'€' x30"
+}
+
+test "a word only splits a mask if its common spellings cover more than half" {
+  others = column("@@@-###", 20)
+  expect outline(column("INV-###", 20) + others) == "AAA-999 x40"
+  expect outline(column("INV-###", 21) + others) == "'INV'-999 x21, AAA-999 x20"
+}
+
+test "digits never split a mask" {
+  expect outline(column("1999/@@", 30) + column("2026/@@", 30)) == "9999/AA x60"
+}
+
+test "a word of over 100 letters doesn't split a mask" {
+  length = each(100, 101)
+  values = ["x", "y"].flat_map(letter => column("{letter.repeat(length)}-###", 20))
+  expect summarize(values).formats.size == if length == 100 { 2 } else { 1 }
+}
+
+test "a long shared text is literal for just 100 characters at each end" {
+  hundred = "ab".repeat(50)
+  expect outline(column("{hundred}cde{hundred}-##", 20)) == "'{hundred}'aaa'{hundred}'-99 x20"
+}
+
+test "the outliers from every step share one allowance" {
+  values = column("INV-###", 60) + ["IMV-123", "n/a"]
+  expect outline(values, Options { max_masks: 1, max_outliers: 2 })
+    == "'INV'-999 x60, not IMV-123, not n/a"
+  expect outline(values, Options { max_masks: 1, max_outliers: 1 }) == "'I'A'V'-999 x61, not n/a"
+}

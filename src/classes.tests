@@ -8,6 +8,7 @@ test sign_of {
   '~'        => "~"
   'É'        => "U"
   'А'        => "U"
+  'ǅ'        => "U"
   'ß'        => "u"
   '語'       => "u"
   '\u{301}'  => "u"
@@ -27,3 +28,19 @@ test "a character is in the class that its sign names" (c: Char) {
 }
 
 expect Class.of_sign('B') is none and Class.of_sign('Ł') is none
+
+// The proofs take the classes as they are, so this is what ties them to README.md.
+test "every ASCII character has the sign that README.md gives it" {
+  for code in 0..128 {
+    c = Char(u8(code))
+    expected = match c {
+      'A'..='Z' => "A"
+      'a'..='z' => "a"
+      '0'..='9' => "9"
+      ' '..='~' => "{c}"
+      else => "I"
+    }
+
+    expect sign_of(c) == expected
+  }
+}

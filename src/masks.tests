@@ -120,3 +120,9 @@ test "a value's pieces add up to it, and each fits its part" (drawn: DrawnMask) 
 test "a huge count on a literal is written as a number" {
   expect rewritten("'ab''c'\{50000000000}'d'") == "'ab''c'\{50000000000}'d'"
 }
+
+test "the longest mask that can be read is also read back" {
+  text = "9\{0,{Size.largest() - 1}}a"
+  expect rewritten(text) == text
+  expect Mask.parse("{text}A") fails BadMask { .. }
+}

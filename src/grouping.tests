@@ -1,0 +1,26 @@
+// A value of each length up to the longest, so that no two have the same shape.
+fn of_each_length(longest: Size) -> List<Entry> {
+  List.filled_by(longest, at => Entry { value: "x".repeat(at + 1), count: 1 })
+}
+
+fn starting_counts(entries: [Entry]) -> List<Size> {
+  var limits = Limits { max_masks: 5, min_distinct: 3, min_count: 1, max_outliers: 0 }
+  starting_shapes(entries, edit limits).map(shape => shape.count)
+}
+
+test "shapes are only merged in bulk if there are over 100 more than the masks" {
+  expect starting_counts(of_each_length(105)).size == 105
+  expect starting_counts(of_each_length(106)) == [106]
+}
+
+test "a shape with 1% of the column isn't merged in bulk" {
+  expect starting_counts(of_each_length(198) + [Entry { value: "1", count: 2 }]) == [2, 198]
+
+  // Here "1" has just under 1%, so it joins "x", whose one field has the same length.
+  expect starting_counts(of_each_length(199) + [Entry { value: "1", count: 2 }]) == [3, 198]
+}
+
+test "a pile's shape fits its values even if they have different numbers of fields" {
+  pile = ["ab-12", "cd", "ef-3-x"].map(value => Entry { value, count: 1 })
+  expect shape_of(pile, :exact_shape).mask().text() == "aa-\{0,1}9\{0,2}[a-]\{0,2}"
+}

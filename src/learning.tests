@@ -1,0 +1,33 @@
+import ./joining { join }
+import ./runs { runs_of }
+
+fn shape_of(entry: Entry) -> Shape { Shape.new(runs_of(entry.value, entry.count), [entry]) }
+
+test "a common shape that's left with a rare few is dropped, if they can be outliers" {
+  entries = [("123", 9), ("456", 5), ("A12", 1)].map(((value, count)) => Entry { value, count })
+  shapes = [shape_of(entries[0]), join(shape_of(entries[1]), shape_of(entries[2]))]
+
+  var limits = Limits { max_masks: 2, min_distinct: 3, min_count: 2, max_outliers: 1 }
+  expect groups_for(shapes, entries, edit limits).map(group => group.mask.text()) == ["999"]
+  expect limits.max_outliers == 0
+  expect groups_for(shapes, entries, edit limits).map(group => group.mask.text()) == ["999", "A99"]
+}
+
+// Whether a mask for two values gives way to a later one that has this many.
+fn gives_way(mask: Str, later: Str, count: Size) -> Bool {
+  is_chance_pattern(
+    Group {
+      mask: Mask.parse(mask),
+      members: ["1a22", "11a2"].map(value => Entry { value, count: 1 }),
+    },
+    Group { mask: Mask.parse(later), members: [Entry { value: "abcd", count }] },
+  )
+}
+
+test gives_way {
+  "9\{1,2}a9\{1,2}", "[a9]\{4}", 2      => true
+  "9\{1,2}a9\{1,2}", "[a9]\{4}", 1      => false
+  "9\{1,2}a9\{1,2}", "[a9]\{3,4}", 2    => false
+  "9\{1,2}a9\{1,2}", "[a9]a[a9]\{2}", 2 => false
+  "9[a9]\{2}9", "[a9]\{4}", 2           => false
+}
