@@ -115,9 +115,8 @@ pub fn Class.sign_list(self) -> List<Char> {
   var found = List<Char>()
   for kind, sign in signs.bytes {
     invariant named_by(found).kinds == @kinds_before(kind)
-    invariant every each in found { Class.of_sign(each) is not none }
 
-    prove Class.of_sign(Char(sign)) == Class.of_kind(Kind(kind)) by { cases kind }
+    prove Class.of_sign(Char(sign)) == Class.of_kind(Kind(kind))
     proof one_more_kind(self, Kind(kind))
     if @overlaps(Class.of_kind(Kind(kind))) { found.push(Char(sign)) }
   }

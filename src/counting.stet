@@ -4,7 +4,6 @@ part counting_lemmas
 
 import ./masks {
   Mask, Part, has_fixed_literals, has_format, has_no_literal, has_parts, is_within, literals_appear,
-  within_fits,
 }
 
 // A value, and how many times it's in the column.

@@ -54,12 +54,6 @@ pub proof fn literals_are_held(summary: Summary, masks: [Mask], entries: [Entry]
         chars = entry.value.chars.remaining()
         literals_appear(mask.parts, chars, chars.size)
       }
-
-      count_same(
-        entries,
-        entry => first_fit(masks, entry.value) == at,
-        entry => first_fit(masks, entry.value) == at and entry.value.chars.remaining().has(c),
-      )
     }
   }
 }
@@ -76,11 +70,6 @@ proof fn one_entry_each(entries: [Entry], values: [Str], test: fn(Str) -> Bool) 
   }
 
   count_seen(entries, values, test)
-  count_same(
-    entries,
-    entry => values.has(entry.value) and test(entry.value),
-    entry => test(entry.value),
-  )
 }
 
 proof fn count_seen(entries: [Entry], values: [Str], test: fn(Str) -> Bool) {
@@ -146,8 +135,4 @@ proof fn expanded_count(entries: [Entry], at: Int) {
 pub proof fn all_fit_wider(entries: [Entry], narrow: [Part], wide: [Part]) {
   require all_fit(entries, narrow), is_within(narrow, wide)
   claim all_fit(entries, wide)
-
-  prove every entry in entries { has_parts(entry.value, wide) } by {
-    within_fits(narrow, wide, entry.value)
-  }
 }

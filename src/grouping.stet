@@ -5,7 +5,7 @@
 // and looser tests of what's alike.
 
 import ./classes { Class, Kind, kind_of }
-import ./counting { Entry, are_countable, all_fit, all_fit_wider, total, total_count }
+import ./counting { Entry, are_countable, all_fit, total, total_count }
 import ./masks { Part, has_parts, is_within }
 import ./options { Limits }
 import ./runs { Run, Shape, count_in, fused, parts_of, runs_of, times_in }
@@ -32,7 +32,6 @@ pub fn starting_shapes(entries: [Entry], edit limits: Limits) -> List<Shape> {
   column_size = total_count(entries)
   var shapes = List<Shape>(), crowd = entries.list()
   for step, likeness in loosening {
-    invariant limits == Limits { ..old limits, max_outliers: limits.max_outliers }
     invariant every entry: Entry {
       times_in(shapes, entry) + crowd.count_of(entry) <= entries.count_of(entry)
     }
@@ -91,7 +90,6 @@ fn piles_of(entries: [Entry], likeness: Likeness) -> List<List<Entry>> {
     if rows.size > 1 {
       prove rows[0].key == key_of(rows[0].value[0].value, likeness)
       prove rows[1].key == key_of(rows[1].value[0].value, likeness)
-      prove rows[0].key == rows[1].key
     }
   }
 
@@ -155,7 +153,6 @@ fn add_shapes(
 
   var others = List<Entry>()
   for at, pile in take piles {
-    invariant if least == 0 { others.is_empty() }
     invariant count_in(shapes) + total(others) == count_in(old shapes) + total_in((old piles)[..at])
     invariant every entry: Entry {
       times_in(shapes, entry) + others.count_of(entry)
@@ -201,21 +198,13 @@ fn shape_of(pile: [Entry], likeness: Likeness) -> Shape {
     invariant fields.size == covered + 1 and all_fit(pile[..at], parts_in(fields))
 
     other = with_rest(fields_of(pile[at]), covered)
-    spec before = parts_in(fields)
     widen_each(edit fields, other)
-    proof {
-      all_fit_wider(pile[..at], before, parts_in(fields))
-      masks.within_fits(parts_in(other), parts_in(fields), pile[at].value)
-    }
+    proof masks.within_fits(parts_in(other), parts_in(fields), pile[at].value)
   }
 
   all = fields.flatten()
   runs = all.filter(run => run.max > 0)
-  proof {
-    without_absent(all)
-    all_fit_wider(pile, parts_in(fields), parts_of(runs))
-  }
-
+  proof without_absent(all)
   Shape.new(runs, pile)
 }
 
@@ -228,17 +217,9 @@ proof fn without_absent(runs: [Run]) {
     earlier = runs[..runs.size - 1]
     kept = parts_of(earlier.filter(run => run.max > 0))
     without_absent(earlier)
-    prove parts_of(runs) == parts_of(earlier) + [last.part()]
     if last.max > 0 {
-      masks.within_itself([last.part()])
       masks.within_join(parts_of(earlier), kept, [last.part()], [last.part()])
-      prove parts_of(runs.filter(run => run.max > 0)) == kept + [last.part()]
-    } else {
-      masks.within_optional(last.part())
-      masks.within_join(parts_of(earlier), kept, [last.part()], [])
     }
-  } else {
-    masks.within_itself([])
   }
 }
 
@@ -260,11 +241,7 @@ fn with_rest(take fields: List<List<Run>>, count: Size) -> List<List<Run>> {
 
   rest = fields.split_off(min(count, fields.size)).flatten()
   fields.push(rest)
-  while fields.size <= count {
-    invariant parts_in(fields) == parts_in(old fields) and fields.size <= count + 1
-
-    fields.push([])
-  }
+  while fields.size <= count { fields.push([]) }
 
   fields
 }
@@ -280,15 +257,10 @@ fn widen_each(edit fields: [List<Run>], other: [List<Run>]) {
         and is_within(parts_of(other[i]), parts_of(fields[i]))
     }
 
-    invariant every i in at..other.size { identical(fields[i], (old fields)[i]) }
-
     widen(edit fields[at], field)
   }
 
-  proof {
-    within_fields(old fields, fields)
-    within_fields(other, fields)
-  }
+  proof within_fields(old fields, fields)
 }
 
 proof fn within_fields(narrow: [List<Run>], wide: [List<Run>]) {
@@ -316,17 +288,7 @@ fn widen(edit field: List<Run>, other: [Run]) {
     and is_within(parts_of(other), parts_of(field))
 
   if field.map(run => run.class) == other.map(run => run.class) {
-    for at, run in other {
-      invariant field.size == other.size
-      invariant every i in 0..at {
-        (old field)[i].part().is_within(field[i].part())
-          and other[i].part().is_within(field[i].part())
-      }
-
-      invariant every i in at..other.size { identical(field[i], (old field)[i]) }
-
-      field[at] = field[at].union(run)
-    }
+    for at, run in other { field[at] = field[at].union(run) }
 
     proof {
       masks.within_each(parts_of(old field), parts_of(field))
@@ -339,9 +301,6 @@ fn widen(edit field: List<Run>, other: [Run]) {
     proof {
       prove parts_of(field) == [both.part()]
       masks.within_part(first.part(), both.part())
-      masks.within_part(second.part(), both.part())
-      masks.within_chain(parts_of(old field), [first.part()], [both.part()])
-      masks.within_chain(parts_of(other), [second.part()], [both.part()])
     }
   }
 }

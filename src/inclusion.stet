@@ -25,35 +25,16 @@ pub spec fn Part.is_within(self, wide: Part) -> Bool {
   wide.min <= @min and @max <= wide.max and @symbol.is_within(wide.symbol)
 }
 
-pub proof fn within_reaches(narrow: [Part], wide: [Part], chars: [Char], from: Int, end: Int) {
-  require is_within(narrow, wide), 0 <= from, end <= chars.size <= Size.max_items()
-  require reaches(narrow, chars, from, end)
-  claim reaches(wide, chars, from, end)
-
-  unfold is_within(narrow, wide)
-}
-
 pub proof fn within_fits(narrow: [Part], wide: [Part], value: Str) {
   require is_within(narrow, wide)
   claim if has_parts(value, narrow) { has_parts(value, wide) }
-
-  chars = value.chars.remaining()
-  if has_parts(value, narrow) { within_reaches(narrow, wide, chars, 0, chars.size) }
 }
 
-pub proof fn within_itself(parts: [Part]) {
-  claim is_within(parts, parts)
-
-  unfold is_within(parts, parts)
-}
+pub proof fn within_itself(parts: [Part]) { claim is_within(parts, parts) }
 
 pub proof fn within_chain(narrow: [Part], between: [Part], wide: [Part]) {
   require is_within(narrow, between), is_within(between, wide)
   claim is_within(narrow, wide)
-
-  unfold is_within(narrow, between)
-  unfold is_within(between, wide)
-  unfold is_within(narrow, wide)
 }
 
 pub proof fn within_join(head: [Part], wide_head: [Part], tail: [Part], wide_tail: [Part]) {
@@ -70,8 +51,6 @@ pub proof fn within_join(head: [Part], wide_head: [Part], tail: [Part], wide_tai
     }
   } by {
     middle = boundary(head, tail, chars, from, end)
-    within_reaches(head, wide_head, chars, from, middle)
-    within_reaches(tail, wide_tail, chars, middle, end)
     reaches_join(wide_head, wide_tail, chars, from, middle, end)
   }
 }
@@ -83,27 +62,13 @@ pub proof fn within_each(narrow: [Part], wide: [Part]) {
   if narrow.last() is some(last) {
     rest = narrow.size - 1
     within_each(narrow[..rest], wide[..rest])
-    within_part(last, wide[rest])
     within_join(narrow[..rest], wide[..rest], [last], [wide[rest]])
-  } else {
-    within_itself(narrow)
   }
 }
 
 pub proof fn within_part(narrow: Part, wide: Part) {
   require narrow.is_within(wide)
   claim is_within([narrow], [wide])
-
-  unfold is_within([narrow], [wide])
-}
-
-pub proof fn within_optional(part: Part) {
-  require part.min == 0
-  claim is_within([], [part])
-  claim if part.max == 0 { is_within([part], []) }
-
-  unfold is_within([], [part])
-  unfold is_within([part], [])
 }
 
 pub proof fn within_fused(first: Part, second: Part, both: Part) {
@@ -111,19 +76,6 @@ pub proof fn within_fused(first: Part, second: Part, both: Part) {
   require both.min <= first.min + second.min,
     min(first.max + second.max, Size.max_items()) <= both.max
   claim is_within([first, second], [both])
-
-  prove every chars: List<Char> {
-    every from in 0..chars.size + 1 {
-      every end in 0..chars.size + 1 {
-        if reaches([first, second], chars, from, end) { reaches([both], chars, from, end) }
-      }
-    }
-  } by {
-    middle = boundary([first], [second], chars, from, end)
-    reaches_one(first, chars, from, middle)
-    reaches_one(second, chars, middle, end)
-    reaches_one(both, chars, from, end)
-  }
 }
 
 proof fn within_divided(first: Part, second: Part) {
@@ -139,10 +91,7 @@ proof fn within_divided(first: Part, second: Part) {
     }
   } by {
     middle = min(from + first.max, end - second.min)
-    reaches_one(both, chars, from, end)
     reaches_one(first, chars, from, middle)
-    reaches_one(second, chars, middle, end)
-    reaches_join([first], [second], chars, from, middle, end)
   }
 }
 
@@ -164,7 +113,6 @@ pub proof fn reaches_join(
   if tail.size > 0 {
     start = last_start(tail, chars, middle, end, end)
     reaches_join(head, tail[..tail.size - 1], chars, from, middle, start)
-    prove (head + tail)[..head.size + tail.size - 1] == head + tail[..tail.size - 1]
   }
 }
 
@@ -206,30 +154,19 @@ proof fn joined_fits_the_same(parts: [Part]) {
     before = parts[..parts.size - 1]
     earlier = joined(before)
     joined_fits_the_same(before)
-    within_itself([part])
     within_join(before, earlier, [part], [part])
     within_join(earlier, before, [part], [part])
     prove before + [part] == parts
 
     if part.max == 0 {
-      within_optional(part)
       within_ending(parts, earlier, [part], [])
-      within_itself(earlier)
-      within_join(earlier, earlier, [], [part])
-      within_chain(earlier, earlier + [part], parts)
     } else if earlier.last() is some(last) and last.symbol == part.symbol {
       rest = earlier[..earlier.size - 1]
       both = last.followed_by(part)
-      prove earlier + [part] == rest + [last, part]
       within_fused(last, part, both)
-      within_ending(parts, rest, [last, part], [both])
       within_divided(last, part)
-      within_itself(rest)
       within_join(rest, rest, [both], [last, part])
-      within_chain(rest + [both], earlier + [part], parts)
     }
-  } else {
-    within_itself(parts)
   }
 }
 
@@ -238,9 +175,7 @@ pub proof fn within_ending(narrow: [Part], head: [Part], tail: [Part], wide_tail
   require is_within(narrow, head + tail), is_within(tail, wide_tail)
   claim is_within(narrow, head + wide_tail)
 
-  within_itself(head)
   within_join(head, head, tail, wide_tail)
-  within_chain(narrow, head + tail, head + wide_tail)
 }
 
 // Parts that divide up one part's characters accept nothing that it doesn't.
@@ -257,7 +192,6 @@ pub proof fn within_run(parts: [Part], whole: Part) {
     }
   } by {
     reaches_run(parts, whole.symbol, chars, from, end)
-    reaches_one(whole, chars, from, end)
   }
 }
 
@@ -298,10 +232,7 @@ pub proof fn reaches_singles(parts: [Part], chars: [Char], from: Int) {
 
   claim reaches(parts, chars, from, from + parts.size)
 
-  if parts.last() is some(last) {
-    reaches_singles(parts[..parts.size - 1], chars, from)
-    prove spans(last, chars, from + parts.size - 1, from + parts.size)
-  }
+  if parts.last() is some(last) { reaches_singles(parts[..parts.size - 1], chars, from) }
 }
 
 // Text that fits in one place also fits wherever else it appears.
@@ -324,8 +255,6 @@ pub proof fn reaches_elsewhere(
   if parts.last() is some(last) {
     start = last_start(parts, chars, from, end, end)
     reaches_elsewhere(parts[..parts.size - 1], chars, from, start, other, at)
-    prove every i in at + start - from..at + end - from { other[i] == chars[i - at + from] }
-    prove spans(last, other, at + start - from, at + end - from)
   }
 }
 
@@ -375,7 +304,6 @@ pub proof fn literals_appear(parts: [Part], chars: [Char], end: Int) {
   if parts.last() is some(last) {
     start = last_start(parts, chars, 0, end, end)
     literals_appear(parts[..parts.size - 1], chars, start)
-    prove if last.min > 0 { last.symbol.allows(chars[start]) }
   }
 }
 

@@ -43,10 +43,6 @@ pub fn join(a: Shape, b: Shape) -> Shape {
 
   pairs = align(a.runs, b.runs)
   runs = cheapest_runs(pairs, a.count + b.count)
-  proof {
-    masks.within_chain(parts_of(a.runs), lefts(pairs), parts_of(runs))
-    masks.within_chain(parts_of(b.runs), rights(pairs), parts_of(runs))
-  }
 
   Shape.of_both(runs, a, b)
 }
@@ -93,11 +89,10 @@ fn align(left: [Run], right: [Run]) -> List<Pair> {
   }
 
   var pairs = List<Pair>(), row = 0, column = 0
-  proof masks.within_itself([])
   while row < left.size or column < right.size {
-    invariant 0 <= row <= left.size and 0 <= column <= right.size
+    // Each side of the pairs so far accepts all that its runs did.
     invariant is_within(parts_of(left[..row]), lefts(pairs))
-    invariant is_within(parts_of(right[..column]), rights(pairs))
+      and is_within(parts_of(right[..column]), rights(pairs))
     decreases left.size - row + right.size - column
 
     var has_left = row < left.size, has_right = column < right.size
@@ -118,8 +113,6 @@ fn align(left: [Run], right: [Run]) -> List<Pair> {
     proof {
       lined_up(left, row, has_left, lefts(pairs))
       lined_up(right, column, has_right, rights(pairs))
-      prove lefts(pairs + [pair]) == lefts(pairs) + [pair.left.part()]
-      prove rights(pairs + [pair]) == rights(pairs) + [pair.right.part()]
     }
 
     pairs.push(pair)
@@ -136,15 +129,6 @@ proof fn lined_up(runs: [Run], at: Int, is_present: Bool, side: [Part]) {
 
   spec next = if is_present { runs[at] } else { Run.absent() }
   claim is_within(parts_of(runs[..at + Int(is_present)]), side + [next.part()])
-
-  if is_present {
-    masks.within_itself([next.part()])
-    masks.within_join(parts_of(runs[..at]), side, [next.part()], [next.part()])
-    prove parts_of(runs[..at + 1]) == parts_of(runs[..at]) + [next.part()]
-  } else {
-    masks.within_optional(next.part())
-    masks.within_join(parts_of(runs[..at]), side, [], [next.part()])
-  }
 }
 
 // The cheapest way to cover the pairs from some position on. Its first run stops before `next`.
@@ -165,7 +149,6 @@ fn cheapest_runs(pairs: [Pair], count: Size) -> List<Run> {
 
   var best = List.filled(pairs.size + 1, Choice { bits: 0.0, run: Run.absent(), next: pairs.size })
   for from in reverse 0..pairs.size {
-    invariant best.size == pairs.size + 1
     invariant every at in from..pairs.size { best[at].covers(pairs, at) }
 
     choice = cheapest_choice(pairs, from, best, count)
@@ -173,7 +156,6 @@ fn cheapest_runs(pairs: [Pair], count: Size) -> List<Run> {
   }
 
   var chosen = List<Run>(), start = 0
-  proof masks.within_itself([])
   for at, choice in best[..pairs.size] {
     invariant at <= start <= pairs.size and covers_both(chosen, pairs[..start])
 
@@ -194,15 +176,17 @@ fn cheapest_choice(pairs: [Pair], from: Size, best: [Choice], count: Size) -> Ch
   claim never panics
 
   var left = Run.absent(), right = Run.absent(), cheapest = best[from]
-  proof masks.within_optional(left.part())
   for at in from..pairs.size {
+    // `left` and `right` each stand for one side of the pairs so far.
     invariant is_within(lefts(pairs[from..at]), [left.part()])
-    invariant is_within(rights(pairs[from..at]), [right.part()])
+      and is_within(rights(pairs[from..at]), [right.part()])
     invariant at == from or cheapest.covers(pairs, from)
 
     left.absorb(pairs[at].left, proof_only(lefts(pairs[from..at])))
     right.absorb(pairs[at].right, proof_only(rights(pairs[from..at])))
     run = left.union(right)
+
+    // So their union covers both sides.
     proof {
       covered = pairs[from..at + 1]
       prove lefts(covered) == lefts(pairs[from..at]) + [pairs[at].left.part()]
@@ -211,7 +195,6 @@ fn cheapest_choice(pairs: [Pair], from: Size, best: [Choice], count: Size) -> Ch
       masks.within_part(right.part(), run.part())
       masks.within_chain(lefts(covered), [left.part()], [run.part()])
       masks.within_chain(rights(covered), [right.part()], [run.part()])
-      prove parts_of([run]) == [run.part()]
     }
 
     total = bits_for(run, best[at + 1].run, count) + best[at + 1].bits

@@ -6,8 +6,8 @@ import ./counting {
   total, total_count,
 }
 import ./masks {
-  Mask, Part, Symbol, cuts_of, divides, has_fixed_literals, has_literal, has_no_literal, is_letters,
-  is_within, longest_literal, mask_of, reaches,
+  Mask, Part, Symbol, cuts_of, has_fixed_literals, has_literal, is_letters, is_within,
+  longest_literal, mask_of, reaches,
 }
 import ./options { Limits, sum_of }
 
@@ -43,7 +43,6 @@ pub fn split_by_keyword(mask: Mask, members: [Entry], limits: Limits, spare: Int
     is_supported = rest.distinct >= limits.min_distinct or not has_literal(mask)
     if is_supported and narrow.size <= spare {
       proof {
-        masks.within_itself(mask.parts)
         prove every at in 0..narrow.size + 1 {
           taken_by(narrow + [mask], at, members)
             == if at < narrow.size { taken_by(narrow, at, members) } else { Int(rest.distinct) }
@@ -95,8 +94,6 @@ fn words_of(parts: [Part]) -> List<Word> {
 
   var words = List<Word>()
   for at, part in parts {
-    invariant every word in words { word.is_in(parts) }
-
     if not is_letters(part) { continue }
     if edit words.last() is some(last) and last.end == at {
       last.end += 1
@@ -154,11 +151,6 @@ fn spelling_of(word: Word, parts: [Part], chars: [Char]) -> List<Char> {
   claim spells(result, parts[word.start..word.end])
 
   cuts = cuts_of(parts, chars)
-  proof {
-    masks.reaches_cuts(parts[..word.start], chars, cuts[..word.start + 1])
-    masks.reaches_cuts(parts[word.start..word.end], chars, cuts[word.start..word.end + 1])
-    masks.reaches_cuts(parts[word.end..], chars, cuts[word.end..])
-  }
 
   spelling = chars[cuts[word.start]..cuts[word.end]].list()
   proof masks.reaches_elsewhere(
@@ -191,8 +183,6 @@ fn with_keyword(mask: Mask, word: Word, keyword: [Char]) -> Mask {
   proof {
     masks.within_spelled(spelled, keyword, replaced)
     masks.within_itself(before)
-    masks.within_itself(after)
-    masks.within_join(before, before, spelled, replaced)
     masks.within_join(before + spelled, before + replaced, after, after)
     masks.within_chain(sharp.parts, before + spelled + after, mask.parts)
     prove every part in spelled { not is_letters(part) }

@@ -3,12 +3,12 @@
 part learning_lemmas
 
 import ./counting {
-  Entry, are_countable, all_fit, all_fit_wider, are_supported, claim_fitting, first_fit, missed_by,
-  taken_by, total, total_count,
+  Entry, are_countable, all_fit, are_supported, claim_fitting, first_fit, missed_by, taken_by,
+  total, total_count,
 }
 import ./grouping { starting_shapes }
 import ./joining { bits }
-import ./keywords { is_sharper, split_by_keyword }
+import ./keywords { split_by_keyword }
 import ./masks {
   Mask, has_fixed_literals, has_format, has_no_literal, is_fixed_width, is_letters, is_within,
 }
@@ -180,9 +180,7 @@ fn tightened(mask: Mask, members: [Entry], limits: Limits) -> Mask {
   if members.size < limits.min_distinct { return narrowed(mask, members) }
 
   with_text = with_shared_text(mask, members)
-  tight = narrowed(with_text, members)
-  proof masks.within_chain(tight.parts, with_text.parts, mask.parts)
-  tight
+  narrowed(with_text, members)
 }
 
 // Some hashes happen to fit 9{1,6}a9{1,6}, which says nothing that [a9]{8} doesn't. So a mask whose
@@ -256,10 +254,6 @@ fn sort_commonest_first(edit groups: [Group], min_distinct: ProofOnly<Int>) {
 
     var at = next
     while at > 0 and should_overtake(groups[at], groups[at - 1]) {
-      invariant 0 <= at <= next
-        and are_sound(groups, min_distinct)
-        and hold_the_same(groups, old groups)
-
       groups.swap(at - 1, at)
       at -= 1
     }

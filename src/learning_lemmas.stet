@@ -60,52 +60,16 @@ proof fn after_split(
     <= missed_by(later, others) + missed_by(split, members)
   claim taken_by(split + later, 0, others + members) >= taken_by(split, 0, members)
 
-  prove every each in split { none_fit(others, each) } by { none_fit_narrower(others, mask, each) }
-  prove every at in 0..split.size {
-    taken_by(split + later, at, members) == taken_by(split, at, members)
-  } by {
-    more_masks_after(split, later, members, at)
-  }
+  prove every each in split { none_fit(others, each) }
 
   prove every at in 0..later.size {
     taken_by(split + later, split.size + at, others) == taken_by(later, at, others)
-  } by {
-    more_masks_before(split, later, others, at)
-  }
-
-  more_masks_after(split, later, members, 0)
-  more_masks_before(split, later, others, 0)
-}
-
-proof fn more_masks_after(first: [Mask], later: [Mask], entries: [Entry], at: Int) {
-  require 0 <= at < first.size
-  claim taken_by(first + later, at, entries) == taken_by(first, at, entries)
-  claim missed_by(first + later, entries) <= missed_by(first, entries)
-
-  if entries.last() is some(last) {
-    more_masks_after(first, later, entries[..entries.size - 1], at)
-    find_join(first, later, each => has_format(last.value, each))
-  }
-}
-
-proof fn more_masks_before(first: [Mask], later: [Mask], entries: [Entry], at: Int) {
-  require 0 <= at, every mask in first { none_fit(entries, mask) }
-  claim taken_by(first + later, first.size + at, entries) == taken_by(later, at, entries)
-  claim missed_by(first + later, entries) == missed_by(later, entries)
-
-  if entries.last() is some(last) {
-    more_masks_before(first, later, entries[..entries.size - 1], at)
-    find_join(first, later, each => has_format(last.value, each))
   }
 }
 
 proof fn none_fit_narrower(entries: [Entry], mask: Mask, narrow: Mask) {
   require none_fit(entries, mask), is_within(narrow.parts, mask.parts)
   claim none_fit(entries, narrow)
-
-  prove every entry in entries { not has_format(entry.value, narrow) } by {
-    masks.within_fits(narrow.parts, mask.parts, entry.value)
-  }
 }
 
 // Counting the column under the groups' masks gives each at least its members.
@@ -118,15 +82,11 @@ proof fn groups_are_counted(groups: [Group], entries: [Entry], min_distinct: Int
   claim missed_by(found, entries) <= total(entries) - total_held(groups)
 
   piles = groups.map(group => group.members)
-  prove every entry: Entry {
-    piles.sum(pile => pile.count_of(entry)) == times_held(groups, entry)
-  }
 
   few_are_missed(found, piles, entries)
 
   prove every at, group in groups { group.members.size <= taken_by(found, at, entries) } by {
     prove every member in group.members { first_fit(found, member.value) == at }
-    prove every entry: Entry { group.members.count_of(entry) <= times_held(groups, entry) }
     sum_of_some(group.members, entries, entry => Int(first_fit(found, entry.value) == at))
     prove group.members.sum(entry => Int(first_fit(found, entry.value) == at)) == group.members.size
   }
@@ -157,11 +117,6 @@ proof fn few_are_missed(found: [Mask], piles: [[Entry]], entries: [Entry]) {
 
   missed_or_not(found, entries)
   sum_by_pieces(held, piles, entry => Int(entry.count))
-  sum_same(
-    held,
-    entry => if first_fit(found, entry.value) is none { 0 } else { Int(entry.count) },
-    entry => Int(entry.count),
-  )
 }
 
 proof fn missed_or_not(found: [Mask], entries: [Entry]) {
@@ -186,7 +141,6 @@ proof fn sum_of_some(chosen: [Entry], entries: [Entry], amount: fn(Entry) -> Int
   claim chosen.sum(amount) <= entries.sum(amount)
 
   if chosen.last() is some(last) {
-    count_of_positive(entries, last)
     if entries.find_where(entry => entry == last) is some(at) {
       sum_of_some(chosen[..chosen.size - 1], entries.without(at), amount)
     }

@@ -81,9 +81,7 @@ pub fn mask_of(parts: [Part]) -> Mask {
   claim result.parts.count(is_letters) <= parts.count(is_letters)
 
   var kept = List<Part>()
-  for at, part in parts {
-    invariant kept == joined(parts[..at])
-
+  for part in parts {
     if part.max == 0 { continue }
     if edit kept.last() is some(last) and last.symbol == part.symbol {
       last = last.followed_by(part)

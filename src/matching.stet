@@ -126,7 +126,6 @@ fn ends_of(part: Part, chars: [Char], starts: [Size]) -> List<Size> {
     invariant 0 <= scanned and unlisted == if index == 0 { 0 } else { scanned + 1 }
     invariant if index == 0 { scanned == 0 }
     invariant if is_ordered and index > 0 { is_furthest(part, chars, starts[index - 1], scanned) }
-    invariant if is_ordered { ascends_within(ends, unlisted - 1) }
 
     // A later start adds no end before `unlisted`, since an earlier start reaches those too.
     invariant if is_ordered {

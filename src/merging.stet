@@ -47,7 +47,6 @@ fn Pool.remove(edit self, at: Size) -> Shape {
   if at < @distances.size {
     @distances.remove(at)
     for later in at..@distances.size {
-      invariant @distances.size == old @distances.size - 1
       invariant every i, row in @distances { row.size == i + Int(i >= later) }
 
       @distances[later].remove(at)

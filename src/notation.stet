@@ -78,11 +78,7 @@ fn end_quote(edit out: List<Char>, quoted: [Char], read: ProofOnly<[Part]>) {
   if quoted.is_empty() { return }
 
   written = in_quotes(quoted)
-  proof {
-    quoted_reads(quoted)
-    reads_join(out, read, written, spelled(quoted))
-  }
-
+  proof quoted_reads(quoted)
   out.append(written)
 }
 
@@ -125,15 +121,8 @@ fn part_text(part: Part) -> List<Char> {
   symbol = symbol_text(part.symbol)
   if is_spelled_out(part) {
     var out = List<Char>()
-    proof nothing_reads()
     for count in 0..part.max {
-      invariant reads_as(out, units(part.symbol, count))
-
-      proof {
-        symbol_reads(symbol, part.symbol)
-        reads_join(out, units(part.symbol, count), symbol, [once(part.symbol)])
-      }
-
+      proof reads_join(out, units(part.symbol, count), symbol, [once(part.symbol)])
       out.extend(symbol)
     }
 
@@ -142,11 +131,7 @@ fn part_text(part: Part) -> List<Char> {
 
   is_space = part.symbol == :one_of(Class.of_char(' '))
   var out = if is_space { in_quotes([' ']) } else { symbol }
-  proof {
-    if is_space { quoted_is_symbol(' ') }
-    counted_reads(out, part)
-  }
-
+  proof counted_reads(out, part)
   out.append(count_text(part))
   out
 }
@@ -176,10 +161,7 @@ fn symbol_text(symbol: Symbol) -> List<Char> {
   claim is_symbol(result, symbol)
 
   match symbol {
-    :literal(c) => {
-      proof quoted_is_symbol(c)
-      in_quotes([c])
-    }
+    :literal(c) => in_quotes([c])
     :one_of(class) => class_text(class)
   }
 }

@@ -67,39 +67,18 @@ proof fn units_join(before: [Part], symbol: Symbol, count: Size) {
   claim longest(units(symbol, count)) == count
 
   if count > 1 { units_join(before, symbol, count - 1) }
-  prove (before + units(symbol, count))[..before.size + count - 1]
-    == before + units(symbol, count - 1)
 }
 
-proof fn nothing_reads() {
-  claim reads_as([], [])
-
-  unfold reads_as([], [])
-}
+proof fn nothing_reads() { claim reads_as([], []) }
 
 proof fn reads_whole(text: [Char], parts: [Part]) {
   require reads_as(text, parts), text.size <= Size.max_items()
   claim parts_from(text, 0) is some(all) and all == parts
-
-  unfold reads_as(text, parts)
-  prove reads_at(text, 0, text, parts)
 }
 
 proof fn reads_join(first: [Char], first_parts: [Part], second: [Char], second_parts: [Part]) {
   require reads_as(first, first_parts), reads_as(second, second_parts)
   claim reads_as(first + second, first_parts + second_parts)
-
-  unfold reads_as(first, first_parts)
-  unfold reads_as(second, second_parts)
-  prove every chars: List<Char> {
-    every at in 0..chars.size + 1 {
-      reads_at(chars, at, first + second, first_parts + second_parts)
-    }
-  } by {
-    appears_apart(chars, at, first, second)
-    prove reads_at(chars, at + first.size, second, second_parts)
-    prove reads_at(chars, at, first, first_parts)
-  }
 }
 
 proof fn appears_apart(chars: [Char], at: Int, first: [Char], second: [Char]) {
@@ -107,28 +86,13 @@ proof fn appears_apart(chars: [Char], at: Int, first: [Char], second: [Char]) {
   claim appears(chars, at, first) and appears(chars, at + first.size, second)
 }
 
-proof fn symbol_reads(text: [Char], symbol: Symbol) {
-  require is_symbol(text, symbol)
-  claim reads_as(text, [once(symbol)])
-
-  unfold is_symbol(text, symbol)
-  prove every chars: List<Char> {
-    every at in 0..chars.size + 1 { reads_at(chars, at, text, [once(symbol)]) }
-  } by {
-    prove is_symbol_at(chars, at, text, symbol)
-  }
-}
-
 proof fn counted_reads(text: [Char], part: Part) {
   require is_symbol(text, part.symbol)
   claim reads_as(text + counts_of(part), [part])
 
-  unfold is_symbol(text, part.symbol)
   prove every chars: List<Char> {
     every at in 0..chars.size + 1 { reads_at(chars, at, text + counts_of(part), [part]) }
   } by {
-    appears_apart(chars, at, text, counts_of(part))
-    prove is_symbol_at(chars, at, text, part.symbol)
     counts_are_read(chars, at + text.size, part)
   }
 }
@@ -147,9 +111,6 @@ proof fn counts_are_read(chars: [Char], at: Int, part: Part) {
     is_at(chars, min_end, ',') and number_at(chars, min_end + 1) == (part.max, last)
   }
 
-  prove chars[at] == counts_of(part)[0]
-    and chars[last] == counts_of(part)[last - at]
-    and chars[min_end] == counts_of(part)[min_end - at]
   number_is_read(chars, at + 1, part.min)
   if part.min != part.max { number_is_read(chars, min_end + 1, part.max) }
 }
@@ -161,13 +122,9 @@ proof fn number_is_read(chars: [Char], at: Int, number: Size) {
 
   claim number_at(chars, at) == (number, end)
 
-  int_reads_back(number, 0)
   prove every i in 0..end - at {
     chars[at + i] == Char(decimal(number)[i]) and chars[at + i] is '0'..='9'
   }
-
-  prove chars[at..].find_where(c => c is not '0'..='9') == end - at
-  prove chars[at..end].map(c => u8.wrap(Int(c))) == decimal(number)
 }
 
 proof fn quoted_reads(quoted: [Char]) {
@@ -178,32 +135,7 @@ proof fn quoted_reads(quoted: [Char]) {
 
   prove every chars: List<Char> {
     every at in 0..chars.size + 1 { reads_at(chars, at, text, spelled(quoted)) }
-  } by {
-    quoted_is_read(chars, at, quoted)
-    prove quoted.map(c => Symbol.exactly(c)).map(once) == spelled(quoted)
   }
-}
-
-proof fn quoted_is_symbol(c: Char) {
-  require c != '\''
-  claim is_symbol(['\'', c, '\''], Symbol.exactly(c))
-
-  prove every chars: List<Char> {
-    every at in 0..chars.size + 1 { is_symbol_at(chars, at, ['\'', c, '\''], Symbol.exactly(c)) }
-  } by {
-    quoted_is_read(chars, at, [c])
-  }
-}
-
-proof fn quoted_is_read(chars: [Char], at: Int, quoted: [Char]) {
-  require not quoted.has('\''), appears(chars, at, ['\''] + quoted + ['\''])
-  claim symbols_at(chars, at) is some((symbols, end))
-    and symbols == quoted.map(c => Symbol.exactly(c))
-    and end == at + quoted.size + 2
-
-  appears_apart(chars, at, ['\''] + quoted, ['\''])
-  appears_apart(chars, at, ['\''], quoted)
-  prove chars[at + 1..].find_where(c => c == '\'') == quoted.size
 }
 
 proof fn signs_are_symbol(signs: [Char], text: [Char]) {
@@ -218,14 +150,8 @@ proof fn signs_are_symbol(signs: [Char], text: [Char]) {
       is_symbol_at(chars, at, text, :one_of(classes.named_by(signs)))
     }
   } by {
-    if signs.size == 1 {
-      sign_is_read(chars, at, signs[0])
-    } else {
-      prove escaped(signs) == escaped([signs[0]]) + escaped(signs[1..])
-      appears_apart(chars, at, ['['] + escaped(signs), [']'])
+    if signs.size > 1 {
       appears_apart(chars, at, ['['], escaped(signs))
-      appears_apart(chars, at + 1, escaped([signs[0]]), escaped(signs[1..]))
-      sign_is_read(chars, at + 1, signs[0])
       signs_are_read(chars, at + 1 + escaped([signs[0]]).size, signs, 1)
     }
   }
@@ -237,8 +163,6 @@ proof fn sign_is_read(chars: [Char], at: Int, sign: Char) {
     and class == Class.of_sign(sign)
     and end == at + escaped([sign]).size
   claim chars[at] is not '[' | ']' | '{' | '\''
-
-  prove chars[at] == escaped([sign])[0]
 }
 
 // The rest of a class, after its first `done` signs.
@@ -256,7 +180,6 @@ proof fn signs_are_read(chars: [Char], at: Int, signs: [Char], done: Int) {
   if done < signs.size {
     next = escaped([signs[done]])
     prove escaped(signs[done..]) == next + escaped(signs[done + 1..])
-    appears_apart(chars, at, next, escaped(signs[done + 1..]))
     sign_is_read(chars, at, signs[done])
     signs_are_read(chars, at + next.size, signs, done + 1)
   }
@@ -265,6 +188,4 @@ proof fn signs_are_read(chars: [Char], at: Int, signs: [Char], done: Int) {
 proof fn same_code_points(a: [Char], b: [Char]) {
   require a.map(c => Int(u32(c))) == b.map(c => Int(u32(c)))
   claim a == b
-
-  prove every at, c in a { Int(u32(c)) == b.map(each => Int(u32(each)))[at] }
 }

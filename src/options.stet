@@ -56,11 +56,7 @@ pub fn sum_of(counts: [Size]) -> Size {
   claim result == counts.sum(count => Int(count))
 
   var sum = 0
-  for at, count in counts {
-    invariant sum == counts[..at].sum(each => Int(each))
-
-    sum += count
-  }
+  for count in counts { sum += count }
 
   sum
 }

@@ -1,7 +1,7 @@
 // The shape of a group of values, as a list of runs.
 
 import ./classes { Class }
-import ./counting { Entry, are_countable, all_fit, all_fit_wider, total, total_count }
+import ./counting { Entry, are_countable, all_fit, total, total_count }
 import ./masks { Mask, Part, has_no_literal, has_parts, is_within, mask_of, reaches }
 
 // Nobody reads a mask with more runs than this, and joining two shapes takes time that grows with
@@ -24,15 +24,12 @@ pub fn Run.absent() -> Run { Run { class: Class.empty(), min: 0, max: 0, total: 
 pub fn Run.followed_by(self, next: Run) -> Run {
   claim is_within([@part(), next.part()], [result.part()])
 
-  both = Run {
+  Run {
     class: @class.union(next.class),
     min: min(@min + next.min, Size.max_items()),
     max: min(@max + next.max, Size.max_items()),
     total: @total + next.total,
   }
-
-  proof masks.within_fused(@part(), next.part(), both.part())
-  both
 }
 
 // One run for this one and its counterpart in other values.
@@ -52,27 +49,14 @@ pub fn Run.absorb(edit self, next: Run, earlier: ProofOnly<[Part]>) {
   proved require is_within(earlier, [@part()])
   claim is_within(earlier + [next.part()], [@part()])
 
-  both = @followed_by(next)
-  proof {
-    masks.within_itself([next.part()])
-    masks.within_join(earlier, [@part()], [next.part()], [next.part()])
-    masks.within_chain(earlier + [next.part()], [@part(), next.part()], [both.part()])
-  }
-
-  self = both
+  self = @followed_by(next)
 }
 
 pub fn fused(runs: [Run]) -> Run {
   claim is_within(parts_of(runs), [result.part()])
 
   var all = Run.absent()
-  proof masks.within_optional(all.part())
-  for at, run in runs {
-    invariant is_within(parts_of(runs[..at]), [all.part()])
-
-    prove parts_of(runs[..at + 1]) == parts_of(runs[..at]) + [run.part()]
-    all.absorb(run, proof_only(parts_of(runs[..at])))
-  }
+  for at, run in runs { all.absorb(run, proof_only(parts_of(runs[..at]))) }
 
   all
 }
@@ -86,6 +70,8 @@ pub fn runs_of(value: Str, count: Size) -> List<Run> {
   var runs = List<Run>()
   for c in value.chars {
     invariant 0 <= done <= chars.size and chars[done..] == _rest.chars.remaining()
+
+    // The runs so far fit the characters so far.
     invariant reaches(parts_of(runs), chars, 0, done)
 
     run = Run { class: Class.of_char(c), min: 1, max: 1, total: F64(count) }
@@ -94,7 +80,6 @@ pub fn runs_of(value: Str, count: Size) -> List<Run> {
     proof {
       masks.reaches_singles([run.part()], chars, done)
       masks.reaches_join(before, [run.part()], chars, 0, done, done + 1)
-      masks.within_reaches(before + [run.part()], parts_of(runs), chars, 0, done + 1)
     }
 
     spec done += 1
@@ -108,17 +93,13 @@ fn extend_runs(edit runs: List<Run>, run: Run) {
   claim runs.size <= old runs.size + 1
 
   spec all = parts_of(runs) + [run.part()]
-  proof masks.within_itself(all)
   if runs.last() is some(last) and last.class == run.class {
     both = last.followed_by(run)
     spec earlier = parts_of(runs[..runs.size - 1])
-    prove all == earlier + [last.part(), run.part()]
     proof masks.within_ending(all, earlier, [last.part(), run.part()], [both.part()])
     runs[runs.size - 1] = both
-    prove parts_of(runs) == earlier + [both.part()]
   } else {
     runs.push(run)
-    prove parts_of(runs) == all
   }
 }
 
@@ -128,7 +109,6 @@ fn shortened(runs: [Run]) -> List<Run> {
 
   separate = min(runs.size, max_runs - 1)
   var kept = List<Run>()
-  proof masks.within_itself([])
   for at in 0..min(runs.size, max_runs) {
     spec done = if at == max_runs { runs.size } else { at }
 
@@ -138,11 +118,7 @@ fn shortened(runs: [Run]) -> List<Run> {
     run = fused(next)
     spec before = parts_of(kept)
     extend_runs(edit kept, run)
-    proof {
-      prove parts_of(runs[..at + next.size]) == parts_of(runs[..at]) + parts_of(next)
-      masks.within_join(parts_of(runs[..at]), before, parts_of(next), [run.part()])
-      masks.within_chain(parts_of(runs[..at + next.size]), before + [run.part()], parts_of(kept))
-    }
+    proof masks.within_join(parts_of(runs[..at]), before, parts_of(next), [run.part()])
   }
 
   kept
@@ -165,7 +141,6 @@ pub fn Shape.new(runs: [Run], members: [Entry]) -> Shape {
   claim result.members == members
 
   kept = shortened(runs)
-  proof all_fit_wider(members, parts_of(runs), parts_of(kept))
   Shape { runs: kept, count: total_count(members), members: proof_only(members) }
 }
 
@@ -177,11 +152,6 @@ pub fn Shape.of_both(runs: [Run], a: Shape, b: Shape) -> Shape {
   claim result.members == a.members + b.members and result.count == a.count + b.count
 
   kept = shortened(runs)
-  proof {
-    all_fit_wider(a.members, parts_of(a.runs), parts_of(runs))
-    all_fit_wider(b.members, parts_of(b.runs), parts_of(runs))
-    all_fit_wider(a.members + b.members, parts_of(runs), parts_of(kept))
-  }
 
   Shape { runs: kept, count: a.count + b.count, members: proof_only(a.members + b.members) }
 }
@@ -190,9 +160,7 @@ pub fn Shape.mask(self) -> Mask {
   claim all_fit(@members, result.parts) and has_no_literal(result.parts)
 
   proof sum_bounds(parts_of(@runs), part => part.max, 0, Size.max_items())
-  mask = mask_of(@runs.map(run => run.part()))
-  proof all_fit_wider(@members, parts_of(@runs), mask.parts)
-  mask
+  mask_of(@runs.map(run => run.part()))
 }
 
 pub spec fn count_in(shapes: [Shape]) -> Int { shapes.sum(shape => Int(shape.count)) }

@@ -24,7 +24,6 @@ pub fn narrowed(mask: Mask, members: [Entry]) -> Mask {
   var seen = List<Part>()
   for index, member in members {
     invariant seen.size == if index == 0 { 0 } else { mask.parts.size }
-    invariant every at, part in seen { is_narrowing(part, mask.parts[at]) }
     invariant all_fit(members[..index], seen)
 
     spec before = seen
@@ -34,12 +33,7 @@ pub fn narrowed(mask: Mask, members: [Entry]) -> Mask {
 
   proof no_longer(seen, mask.parts)
   narrow = mask_of(seen)
-  proof {
-    masks.within_each(seen, mask.parts)
-    masks.within_chain(narrow.parts, seen, mask.parts)
-    all_fit_wider(members, seen, narrow.parts)
-  }
-
+  proof masks.within_each(seen, mask.parts)
   narrow
 }
 
@@ -70,7 +64,6 @@ fn take_in(edit seen: List<Part>, parts: [Part], chars: [Char]) {
   for at, part in parts {
     invariant seen.size == max(at, (old seen).size)
     invariant every i, each in seen { is_narrowing(each, parts[i]) }
-    invariant every i, each in old seen { each.is_within(seen[i]) }
     invariant every i in 0..at { spans(seen[i], chars, cuts[i], cuts[i + 1]) }
 
     exact = narrowed_to(part, chars, cuts[at], cuts[at + 1])
@@ -92,7 +85,6 @@ fn narrowed_to(part: Part, chars: [Char], start: Size, end: Size) -> Part {
 
   var class = Class.empty()
   for at in start..end {
-    invariant every i in start..at { class.has(chars[i]) }
     invariant every c: Char {
       if class.has(c) { part.symbol.allows(c) }
     }
@@ -124,7 +116,6 @@ pub fn with_shared_text(mask: Mask, members: [Entry]) -> Mask {
   spec var divisions: [[Size]] = []
   for index, member in members {
     invariant found.size == if index == 0 { 0 } else { mask.parts.size }
-    invariant every at, shared in found { shared.is_for(mask.parts[at]) }
     invariant divisions.size == index
     invariant every i, cuts in divisions {
       all_cover(found, mask.parts, members[i].value.chars.remaining(), cuts)
@@ -137,8 +128,8 @@ pub fn with_shared_text(mask: Mask, members: [Entry]) -> Mask {
   }
 
   var parts = List<Part>()
-  proof masks.within_itself([])
   for at, part in mask.parts {
+    // Nothing new fits the parts so far, and each member still fits them up to its cut.
     invariant is_within(parts, mask.parts[..at])
     invariant longest(parts) <= longest(mask.parts[..at])
       and every each in parts { is_writable(each.symbol) }
@@ -158,17 +149,7 @@ pub fn with_shared_text(mask: Mask, members: [Entry]) -> Mask {
     parts.append(more)
   }
 
-  tight = mask_of(parts)
-  proof {
-    prove every i, member in members {
-      reaches(parts, member.value.chars.remaining(), 0, divisions[i][mask.parts.size])
-    }
-
-    masks.within_chain(tight.parts, parts, mask.parts)
-    all_fit_wider(members, parts, tight.parts)
-  }
-
-  tight
+  mask_of(parts)
 }
 
 // Whether the cuts divide a value among the parts, into pieces that agree with what was found.
@@ -191,7 +172,6 @@ fn add_pieces(edit found: List<Shared>, parts: [Part], chars: [Char], cuts: [Siz
     invariant found.size == max(at, (old found).size)
     invariant every i, shared in found { shared.is_for(parts[i]) }
     invariant every i in 0..at { found[i].covers(chars, cuts[i], cuts[i + 1]) }
-    invariant every i, before in old found { found[i].covers_as_much_as(before) }
 
     piece = chars[cuts[at]..cuts[at + 1]]
     if at == found.size { found.push(Shared.new(piece)) } else { found[at].add(piece) }
@@ -264,12 +244,6 @@ fn Shared.add(edit self, piece: [Char]) {
   @tail.remove_range(0, @tail.size - shortest)
   @longest = max(@longest, piece.size)
   for at in 0..shortest {
-    invariant @covers_as_much_as(old self)
-    invariant every i in 0..at { @head[i] is none or @head[i] == piece[i] }
-    invariant every i in 0..at {
-      @tail[i] is none or @tail[i] == piece[piece.size - shortest + i]
-    }
-
     if @head[at] != piece[at] { @head[at] = none }
     if @tail[at] != piece[piece.size - shortest + at] { @tail[at] = none }
   }
@@ -319,7 +293,6 @@ fn Shared.parts(self, part: Part) -> List<Part> {
     masks.reaches_singles(first, chars, start)
     masks.reaches_one(middle, chars, start + prefix.size, end - suffix.size)
     masks.reaches_singles(last, chars, end - suffix.size)
-    masks.reaches_join(first, between, chars, start, start + prefix.size, end - suffix.size)
     masks.reaches_join(first + between, last, chars, start, end - suffix.size, end)
   }
 
