@@ -19,6 +19,8 @@ SPEC.md leaves these open. Each says what the package does today.
 4. A letter or digit stays literal only when my minimum number of distinct values share it.
 5. I never get more masks, or more outliers, than I allowed.
 6. Applying the masks to the column that they came from gives the same counts and outliers.
+7. A mask that I save as text reads back as the same mask.
+8. Any column gets a summary: no call panics or runs forever.
 
 ## Other rules
 - Values are taken as they are, with no trimming or Unicode normalizing. Lengths count code points.

@@ -79,18 +79,34 @@ It's all done in memory. A million values took from 1 second (short codes) to 9 
 
 ## What's proved, and what's tested
 
-Proved, for every call that returns:
+Proved, for every column and all options:
 
 - Every value is counted under the first mask that it fits, or else is listed as an outlier, once
   and with its count. No outlier fits a mask.
-- `fits` is true exactly when the value can be divided into the mask's parts. Which characters are in
-  each class is only tested.
+- A format's `distinct` is the number of different values counted under it. Each of them has all
+  the mask's literals, apart from optional ones in a mask that you wrote.
+- `summarize` only shows a literal if `min_distinct` different values under that mask have it.
+- It never returns more than `max_masks` masks, or lists more than `max_outliers` values.
+- Joining shapes never loses one of their values. Narrowing a mask, or giving it shared text, keeps
+  all of its values and lets in nothing new.
+- `fits` is true exactly when the value can be divided into the mask's parts.
 - The order of the values never changes the result of `summarize` or `apply`.
-- There are never more than `max_masks` masks.
 - Applying a summary's masks to its own column gives the same summary.
+- `Mask.parse(mask.text())` succeeds, and gives the same mask, for every mask.
+- No call panics. `summarize`, `apply`, `Mask.parse` and `mask.text()` always finish.
 
-Checked on every call of `summarize`, which would panic rather than break it: a letter or digit is
-only literal if `min_distinct` different values under that mask share it.
+None of these relies on a check at run time. The proofs say nothing about how much time or memory a
+call takes, and it can still run out of memory.
 
-Only tested, on examples and generated columns: that the masks are good ones, that there are at most
-`max_outliers` outliers, that a mask reads back from its text, and that calls finish without a panic.
+Only tested, on examples and generated columns:
+
+- That the masks are good ones: the closest shapes merge first, shared text and common words are
+  found, only rare values become outliers, and a column with any values gets a mask.
+- Which characters are in each class. The proofs take the classes as they are.
+- That masks are spelled as "Reading a mask" says, and which texts `Mask.parse` refuses.
+- The defaults, apart from the 10% limit on outliers, and the other rules in NOTES.md.
+
+`stet add` mentions one loop that may not terminate, since it doesn't run the full prover.
+`stet prove deps` proves that it does. To rely on that in your own proofs, put `claim never panics`
+and `claim terminates` on your function that calls the package. Stet doesn't accept these proofs for
+a `must not panic` or `must terminate` line in your program.
