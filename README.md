@@ -107,6 +107,6 @@ Only tested, on examples and generated columns:
 - The defaults, apart from the 10% limit on outliers, and the other rules in NOTES.md.
 
 `stet add` mentions one loop that may not terminate, since it doesn't run the full prover.
-`stet prove deps` proves that it does. To rely on that in your own proofs, put `claim never panics`
+`stet prove deps` proves that it ends. To rely on that in your own proofs, put `claim never panics`
 and `claim terminates` on your function that calls the package. Stet doesn't accept these proofs for
 a `must not panic` or `must terminate` line in your program.
