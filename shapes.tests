@@ -213,3 +213,10 @@ test "the outliers from every step share one allowance" {
     == "'INV'-999 x60, not IMV-123, not n/a"
   expect outline(values, Options { max_masks: 1, max_outliers: 1 }) == "'I'A'V'-999 x61, not n/a"
 }
+
+test "hashes of two lengths get a mask each, whichever of them sort first" {
+  // These two have digits and then letters, but they change over in different places.
+  alike = [6, 20].map(zeros => "0".repeat(zeros) + "a".repeat(32 - zeros))
+  values = alike + hashes("#".repeat(32), 138) + hashes("#".repeat(40), 60)
+  expect outline(values) == "[a9]\{32} x140, [a9]\{40} x60"
+}
