@@ -1,3 +1,5 @@
+import random
+
 // A value of each length up to the longest, so that no two have the same shape.
 fn of_each_length(longest: Size) -> List<Entry> {
   List.filled_by(longest, at => Entry { value: "x".repeat(at + 1), count: 1 })
@@ -23,4 +25,29 @@ test "a shape with 1% of the column isn't merged in bulk" {
 test "a pile's shape fits its values even if they have different numbers of fields" {
   pile = ["ab-12", "cd", "ef-3-x"].map(value => Entry { value, count: 1 })
   expect shape_of(pile, :exact_shape).mask().text() == "aa-\{0,1}9\{0,2}[a-]\{0,2}"
+}
+
+type Width = Int where 2 <= it <= 5
+
+// A word of letters and digits, in any mix.
+fn random_word(edit rng: random.Rng, length: Size) -> Text {
+  Text.from_chars(List.filled_by(length, _ => if rng.below(2) == 0 { 'a' } else { '1' }))
+}
+
+test "a pile's shape allows just the lengths that its fields have" (widths: [Width; 3], seed: u32) {
+  var rng = random.new(seed)
+  spread = rng.below(2)
+  var rows = List.filled_by(2 + rng.below(4), _ => {
+    widths.map(width => random_word(edit rng, width + rng.below(spread + 1)))
+  })
+
+  // With these, no field has the same runs in every value.
+  for letter in ["a", "1"] { rows.push(widths.map(width => letter.repeat(width))) }
+
+  fields = List.filled_by(widths.size, at => {
+    "[a9]\{{widths[at]},{rows.map(row => row[at].size).max() else 0}}"
+  })
+
+  pile = rows.map(row => Entry { value: row.join("-"), count: 1 })
+  expect shape_of(pile, :first_fields(8)).mask() == masks.Mask.parse(fields.join("-"))
 }
