@@ -191,18 +191,31 @@ fn shape_of(pile: [Entry], likeness: Likeness) -> Shape {
   proved require pile.size > 0
   claim result.members == pile
 
-  var fields = fields_of(pile[0])
-  covered = if likeness is :first_fields(count) { min(count, fields.size) } else { fields.size }
-  fields = with_rest(fields, covered)
+  first = fields_of(pile[0])
+  covered = if likeness is :first_fields(count) { min(count, first.size) } else { first.size }
+  start = with_rest(first, covered)
+  var fields = start.map(runs => Field.new(runs))
+  spec var seen: [[List<Run>]] = [start]
   for at in 1..pile.size {
-    invariant fields.size == covered + 1 and all_fit(pile[..at], parts_in(fields))
+    invariant fields.size == covered + 1 and seen.size == at
+    invariant every i, own in seen {
+      has_parts(pile[i].value, parts_in(own)) and all_cover(fields, own)
+    }
 
     other = with_rest(fields_of(pile[at]), covered)
+    spec before = fields
     widen_each(edit fields, other)
-    proof masks.within_fits(parts_in(other), parts_in(fields), pile[at].value)
+    prove every own in seen { all_cover(fields, own) } by { still_cover(before, fields, own) }
+    spec seen = seen + [other]
   }
 
-  all = fields.flatten()
+  widened = fields.map(field => field.runs)
+  prove every i, entry in pile { has_parts(entry.value, parts_in(widened)) } by {
+    within_fields(seen[i], widened)
+    masks.within_fits(parts_in(seen[i]), parts_in(widened), entry.value)
+  }
+
+  all = widened.flatten()
   runs = all.filter(run => run.max > 0)
   proof without_absent(all)
   Shape.new(runs, pile)
@@ -246,23 +259,6 @@ fn with_rest(take fields: List<List<Run>>, count: Size) -> List<List<Run>> {
   fields
 }
 
-fn widen_each(edit fields: [List<Run>], other: [List<Run>]) {
-  proved require fields.size == other.size
-  claim is_within(parts_in(old fields), parts_in(fields))
-    and is_within(parts_in(other), parts_in(fields))
-
-  for at, field in other {
-    invariant every i in 0..at {
-      is_within(parts_of((old fields)[i]), parts_of(fields[i]))
-        and is_within(parts_of(other[i]), parts_of(fields[i]))
-    }
-
-    widen(edit fields[at], field)
-  }
-
-  proof within_fields(old fields, fields)
-}
-
 proof fn within_fields(narrow: [List<Run>], wide: [List<Run>]) {
   require narrow.size == wide.size
   require every at, field in narrow { is_within(parts_of(field), parts_of(wide[at])) }
@@ -282,25 +278,77 @@ proof fn within_fields(narrow: [List<Run>], wide: [List<Run>]) {
   }
 }
 
-// A field keeps its separate runs for as long as every value has the same classes there.
-fn widen(edit field: List<Run>, other: [Run]) {
-  claim is_within(parts_of(old field), parts_of(field))
-    and is_within(parts_of(other), parts_of(field))
+// What a pile's values have in one field. `whole` is the field as one run. It's kept from the start
+// because `runs` can't give its lengths: 1aaa and 111a have 9{1,3}a{1,3}, which allows 2 to 6.
+data Field { runs: List<Run>, whole: Run }
 
-  if field.map(run => run.class) == other.map(run => run.class) {
-    for at, run in other { field[at] = field[at].union(run) }
+spec fn Field.covers(self, runs: [Run]) -> Bool {
+  is_within(parts_of(runs), parts_of(@runs)) and is_within(parts_of(runs), [@whole.part()])
+}
+
+spec fn all_cover(fields: [Field], own: [List<Run>]) -> Bool {
+  fields.size == own.size and every at, field in fields { field.covers(own[at]) }
+}
+
+fn Field.new(runs: [Run]) -> Field {
+  claim result.covers(runs)
+
+  proof masks.within_itself(parts_of(runs))
+  Field { runs: runs.list(), whole: fused(runs) }
+}
+
+fn widen_each(edit fields: [Field], other: [List<Run>]) {
+  proved require fields.size == other.size
+  claim all_cover(fields, other)
+  claim every at, before in old fields { fields[at].covers_as_much_as(before) }
+
+  for at, runs in other {
+    invariant every i in 0..at {
+      fields[i].covers(other[i]) and fields[i].covers_as_much_as((old fields)[i])
+    }
+
+    fields[at].widen(runs)
+  }
+}
+
+spec fn Field.covers_as_much_as(self, before: Field) -> Bool {
+  is_within([before.whole.part()], [@whole.part()])
+    and (is_within(parts_of(before.runs), parts_of(@runs)) or parts_of(@runs) == [@whole.part()])
+}
+
+proof fn still_cover(before: [Field], fields: [Field], own: [List<Run>]) {
+  require all_cover(before, own), fields.size == before.size
+  require every at, field in fields { field.covers_as_much_as(before[at]) }
+  claim all_cover(fields, own)
+
+  prove every at, field in fields { field.covers(own[at]) } by {
+    masks.within_chain(parts_of(own[at]), [before[at].whole.part()], [field.whole.part()])
+    if parts_of(field.runs) != [field.whole.part()] {
+      masks.within_chain(parts_of(own[at]), parts_of(before[at].runs), parts_of(field.runs))
+    }
+  }
+}
+
+// A field keeps its separate runs for as long as every value has the same classes there.
+fn Field.widen(edit self, other: [Run]) {
+  claim @covers(other) and @covers_as_much_as(old self)
+
+  added = fused(other)
+  @whole = @whole.union(added)
+  proof {
+    masks.within_part((old self).whole.part(), @whole.part())
+    masks.within_part(added.part(), @whole.part())
+  }
+
+  if @runs.map(run => run.class) == other.map(run => run.class) {
+    for at, run in other { @runs[at] = @runs[at].union(run) }
 
     proof {
-      masks.within_each(parts_of(old field), parts_of(field))
-      masks.within_each(parts_of(other), parts_of(field))
+      masks.within_each(parts_of(old @runs), parts_of(@runs))
+      masks.within_each(parts_of(other), parts_of(@runs))
     }
   } else {
-    (first, second) = (fused(field), fused(other))
-    both = first.union(second)
-    field = [both]
-    proof {
-      prove parts_of(field) == [both.part()]
-      masks.within_part(first.part(), both.part())
-    }
+    @runs = [@whole]
+    prove parts_of(@runs) == [@whole.part()]
   }
 }
