@@ -220,3 +220,8 @@ test "hashes of two lengths get a mask each, whichever of them sort first" {
   values = alike + hashes("#".repeat(32), 138) + hashes("#".repeat(40), 60)
   expect outline(values) == "[a9]\{32} x140, [a9]\{40} x60"
 }
+
+test "a hash that's cut short is listed, even if it fits a chance pattern" {
+  short = each("92b7b37", "9200b37", "a200b37", "920037b")
+  expect outline(hashes("########", 1000) + [short]) == "[a9]\{8} x1000, not {short}"
+}
