@@ -186,7 +186,7 @@ fn key_of(value: Str, likeness: Likeness) -> List<Kind> {
   key
 }
 
-fn shape_of(pile: [Entry], likeness: Likeness) -> Shape {
+fn shape_of(take pile: List<Entry>, likeness: Likeness) -> Shape {
   proved require are_countable(pile)
   proved require pile.size > 0
   claim result.members == pile

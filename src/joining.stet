@@ -5,7 +5,7 @@
 // give way.
 
 import ./masks { Part, is_within }
-import ./runs { Run, Shape, max_runs, parts_of }
+import ./runs { Run, Shape, max_runs, parts_of, shortened }
 
 // Extra bits for each value, to steer away from runs that make a mask hard to read.
 const optional_run_bits = 3.0
@@ -20,10 +20,10 @@ fn bits_for(run: Run, following: Run, count: Size) -> F64 {
   per_value * F64(count) + F64(run.class.rough_size()).log2() * run.total
 }
 
-pub fn bits(shape: Shape) -> F64 {
+pub fn bits(runs: [Run], count: Size) -> F64 {
   var total = 0.0, following = Run.absent()
-  for run in reverse shape.runs {
-    total += bits_for(run, following, shape.count)
+  for run in reverse runs {
+    total += bits_for(run, following, count)
     following = run
   }
 
@@ -34,17 +34,24 @@ pub fn bits(shape: Shape) -> F64 {
 pub fn bits_lost(a: Shape, b: Shape) -> F64 {
   proved require a.count + b.count <= Size.max_items()
 
-  bits(join(a, b)) - bits(a) - bits(b)
+  joined = shortened(runs_for_both(a, b))
+  bits(joined, a.count + b.count) - bits(a.runs, a.count) - bits(b.runs, b.count)
 }
 
-pub fn join(a: Shape, b: Shape) -> Shape {
+pub fn join(take a: Shape, take b: Shape) -> Shape {
   proved require a.count + b.count <= Size.max_items()
   claim result.members == a.members + b.members and result.count == a.count + b.count
 
-  pairs = align(a.runs, b.runs)
-  runs = cheapest_runs(pairs, a.count + b.count)
-
+  runs = runs_for_both(a, b)
   Shape.of_both(runs, a, b)
+}
+
+fn runs_for_both(a: Shape, b: Shape) -> List<Run> {
+  proved require a.count + b.count <= Size.max_items()
+  claim is_within(parts_of(a.runs), parts_of(result))
+    and is_within(parts_of(b.runs), parts_of(result))
+
+  cheapest_runs(align(a.runs, b.runs), a.count + b.count)
 }
 
 // A run from each shape. One of the two may be absent.

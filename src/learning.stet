@@ -14,7 +14,7 @@ import ./masks {
 }
 import ./merging { merge_closest }
 import ./options { Limits }
-import ./runs { Shape, count_in, times_in }
+import ./runs { Shape, count_in, into_members, members_in, times_in }
 import ./tightening { is_tightening, narrowed, with_shared_text }
 
 // A mask, and the values that are counted under it.
@@ -56,7 +56,7 @@ pub fn learn_masks(entries: [Entry], allowed: Limits) -> List<Mask> {
   starting = starting_shapes(entries, edit limits)
   shapes = merge_closest(starting, edit limits)
 
-  var groups = groups_for(shapes, entries, edit limits)
+  var groups = groups_for(shapes, edit limits)
   drop_chance_patterns(edit groups, proof_only(limits.min_distinct))
   sort_commonest_first(edit groups, proof_only(limits.min_distinct))
   proof groups_are_counted(groups, entries, limits.min_distinct)
@@ -69,13 +69,12 @@ data Candidate { mask: Mask, was_common: Bool }
 spec fn masks_of(waiting: [Candidate]) -> [Mask] { waiting.map(candidate => candidate.mask) }
 
 // Shapes can overlap, so the narrowest picks first.
-fn candidates_for(shapes: [Shape], entries: ProofOnly<[Entry]>, limits: Limits) -> List<Candidate> {
-  proved require every entry: Entry { times_in(shapes, entry) <= entries.count_of(entry) }
+fn candidates_for(shapes: [Shape], limits: Limits) -> List<Candidate> {
   claim result.size == shapes.size
     and every candidate in result { has_no_literal(candidate.mask.parts) }
-  claim missed_by(masks_of(result), entries) <= total(entries) - count_in(shapes)
+  claim missed_by(masks_of(result), members_in(shapes)) == 0
 
-  sorted = shapes.sorted_by(shape => bits(shape) / F64(shape.count))
+  sorted = shapes.sorted_by(shape => bits(shape.runs, shape.count) / F64(shape.count))
   waiting = sorted.map(shape => {
     Candidate { mask: shape.mask(), was_common: not limits.is_rare(shape.count) }
   })
@@ -88,24 +87,26 @@ fn candidates_for(shapes: [Shape], entries: ProofOnly<[Entry]>, limits: Limits) 
     }
 
     prove piles.sum(pile => total(pile)) == count_in(sorted)
-    few_are_missed(masks_of(waiting), piles, entries)
+    runs.members_add_up(shapes)
+    few_are_missed(masks_of(waiting), piles, members_in(shapes))
   }
 
   waiting
 }
 
-fn groups_for(shapes: [Shape], entries: [Entry], edit limits: Limits) -> List<Group> {
-  proved require are_countable(entries)
+// This only sees the shapes' own values, so those that were set aside can't affect a mask.
+fn groups_for(take shapes: List<Shape>, edit limits: Limits) -> List<Group> {
+  proved require count_in(shapes) <= Size.max_items()
   proved require shapes.size <= limits.max_masks
-  proved require every entry: Entry { times_in(shapes, entry) <= entries.count_of(entry) }
-  spec allowed = total(entries) - count_in(shapes) + old limits.max_outliers
   claim limits == Limits { ..old limits, max_outliers: limits.max_outliers }
   claim result.size <= limits.max_masks and are_sound(result, limits.min_distinct)
-  claim every entry: Entry { times_held(result, entry) <= entries.count_of(entry) }
-  claim 0 <= total(entries) - total_held(result) <= allowed
+  claim every entry: Entry { times_held(result, entry) <= times_in(old shapes, entry) }
+  claim 0 <= count_in(old shapes) - total_held(result) <= old limits.max_outliers
 
-  var waiting = candidates_for(shapes, proof_only(entries), limits)
-  var groups = List<Group>(), unclaimed = entries.list()
+  spec entries = members_in(shapes)
+  proof runs.members_add_up(shapes)
+  var waiting = candidates_for(shapes, limits)
+  var groups = List<Group>(), unclaimed = into_members(shapes)
   spec var was_split = false
   while not waiting.is_empty() {
     invariant limits == Limits { ..old limits, max_outliers: limits.max_outliers }
@@ -121,7 +122,8 @@ fn groups_for(shapes: [Shape], entries: [Entry], edit limits: Limits) -> List<Gr
     // The waiting masks will get enough values for their literals, and miss no more than was paid
     // for.
     invariant are_supported(masks_of(waiting), unclaimed, limits.min_distinct)
-    invariant missed_by(masks_of(waiting), unclaimed) + limits.max_outliers <= allowed
+    invariant missed_by(masks_of(waiting), unclaimed) + limits.max_outliers
+      <= old limits.max_outliers
 
     // After a split, the first mask is either kept or split again, by another word.
     invariant if was_split {

@@ -8,9 +8,9 @@ test "a common shape that's left with a rare few is dropped, if they can be outl
   shapes = [shape_of(entries[0]), join(shape_of(entries[1]), shape_of(entries[2]))]
 
   var limits = Limits { max_masks: 2, min_distinct: 3, min_count: 2, max_outliers: 1 }
-  expect groups_for(shapes, entries, edit limits).map(group => group.mask.text()) == ["999"]
+  expect groups_for(shapes, edit limits).map(group => group.mask.text()) == ["999"]
   expect limits.max_outliers == 0
-  expect groups_for(shapes, entries, edit limits).map(group => group.mask.text()) == ["999", "A99"]
+  expect groups_for(shapes, edit limits).map(group => group.mask.text()) == ["999", "A99"]
 }
 
 // Whether a mask for two values gives way to a later one that has this many.

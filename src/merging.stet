@@ -6,27 +6,27 @@ import ./options { Limits }
 import ./runs { Shape, count_in, times_in }
 
 // Leaves out the rare shapes as soon as the limits allow, so that they don't widen the others.
-pub fn merge_closest(shapes: [Shape], edit limits: Limits) -> List<Shape> {
+pub fn merge_closest(take shapes: List<Shape>, edit limits: Limits) -> List<Shape> {
   proved require count_in(shapes) <= Size.max_items()
   claim result.size <= limits.max_masks
   claim limits == Limits { ..old limits, max_outliers: limits.max_outliers }
 
   // No value is gained, and each that's lost was taken out of the allowance.
-  claim every entry: Entry { times_in(result, entry) <= times_in(shapes, entry) }
-  claim count_in(shapes) - count_in(result) == old limits.max_outliers - limits.max_outliers
+  claim every entry: Entry { times_in(result, entry) <= times_in(old shapes, entry) }
+  claim count_in(old shapes) - count_in(result) == old limits.max_outliers - limits.max_outliers
 
-  var pool = Pool { shapes: shapes.list(), distances: [] }
+  var pool = Pool { shapes, distances: [] }
   loop {
     invariant limits == Limits { ..old limits, max_outliers: limits.max_outliers }
-    invariant every entry: Entry { times_in(pool.shapes, entry) <= times_in(shapes, entry) }
-    invariant count_in(shapes) - count_in(pool.shapes)
+    invariant every entry: Entry { times_in(pool.shapes, entry) <= times_in(old shapes, entry) }
+    invariant count_in(old shapes) - count_in(pool.shapes)
       == old limits.max_outliers - limits.max_outliers
     invariant limits.max_outliers <= old limits.max_outliers
     decreases pool.shapes.size
 
     proof options.without_rare(pool.shapes, shape => shape.count, limits)
     if limits.set_aside_rare(pool.shapes.map(shape => shape.count)) { pool.remove_rare(limits) }
-    prove every entry: Entry { times_in(pool.shapes, entry) <= times_in(shapes, entry) }
+    prove every entry: Entry { times_in(pool.shapes, entry) <= times_in(old shapes, entry) }
     if pool.shapes.size <= limits.max_masks { return pool.shapes }
 
     (earlier, later) = pool.closest_pair()

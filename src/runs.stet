@@ -104,7 +104,7 @@ fn extend_runs(edit runs: List<Run>, run: Run) {
 }
 
 // Joins neighbors of the same class, and makes one run of those past the limit.
-fn shortened(runs: [Run]) -> List<Run> {
+pub fn shortened(runs: [Run]) -> List<Run> {
   claim is_within(parts_of(runs), parts_of(result)) and result.size <= max_runs
 
   separate = min(runs.size, max_runs - 1)
@@ -128,24 +128,24 @@ fn shortened(runs: [Run]) -> List<Run> {
 pub type Shape {
   pub readonly runs: List<Run>,
   pub readonly count: Size,
-  pub readonly members: ProofOnly<[Entry]>,
+  pub readonly members: List<Entry>,
 }
   // However often a shape is joined with others, it fits all the values that it came from.
   claim all_fit(@members, parts_of(@runs))
   claim @count == total(@members)
   claim @runs.size <= max_runs
 
-pub fn Shape.new(runs: [Run], members: [Entry]) -> Shape {
+pub fn Shape.new(runs: [Run], take members: List<Entry>) -> Shape {
   proved require are_countable(members)
   proved require all_fit(members, parts_of(runs))
-  claim result.members == members
+  claim result.members == old members
 
   kept = shortened(runs)
-  Shape { runs: kept, count: total_count(members), members: proof_only(members) }
+  Shape { runs: kept, count: total_count(members), members }
 }
 
 // One shape for the values of two, given runs that cover both.
-pub fn Shape.of_both(runs: [Run], a: Shape, b: Shape) -> Shape {
+pub fn Shape.of_both(runs: [Run], take a: Shape, take b: Shape) -> Shape {
   proved require a.count + b.count <= Size.max_items()
   proved require is_within(parts_of(a.runs), parts_of(runs)),
     is_within(parts_of(b.runs), parts_of(runs))
@@ -153,7 +153,7 @@ pub fn Shape.of_both(runs: [Run], a: Shape, b: Shape) -> Shape {
 
   kept = shortened(runs)
 
-  Shape { runs: kept, count: a.count + b.count, members: proof_only(a.members + b.members) }
+  Shape { runs: kept, count: a.count + b.count, members: a.members + b.members }
 }
 
 pub fn Shape.mask(self) -> Mask {
@@ -161,6 +161,27 @@ pub fn Shape.mask(self) -> Mask {
 
   proof sum_bounds(parts_of(@runs), part => part.max, 0, Size.max_items())
   mask_of(@runs.map(run => run.part()))
+}
+
+pub spec fn members_in(shapes: [Shape]) -> [Entry] { shapes.flat_map(shape => shape.members) }
+
+// The values of all the shapes.
+pub fn into_members(take shapes: List<Shape>) -> List<Entry> {
+  claim result == members_in(old shapes)
+
+  var members = List<Entry>()
+  for shape in take shapes { members.append(take shape.members) }
+
+  members
+}
+
+pub proof fn members_add_up(shapes: [Shape]) {
+  claim total(members_in(shapes)) == count_in(shapes)
+  claim every entry: Entry {
+    members_in(shapes).count_of(entry) == times_in(shapes, entry)
+  }
+
+  if shapes.size > 0 { members_add_up(shapes[..shapes.size - 1]) }
 }
 
 pub spec fn count_in(shapes: [Shape]) -> Int { shapes.sum(shape => Int(shape.count)) }
