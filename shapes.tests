@@ -249,3 +249,19 @@ test "a value that's set aside has no say in the masks for hashes" (seed: u32) {
   odd = rng.below(1 << (4 * length)).hex(length)
   check_set_aside(values, odd, max_masks: Positive(1 + rng.below(5)))
 }
+
+// Free text, which is mostly short and now and then long.
+fn notes(edit rng: random.Rng, count: Size) -> List<Text> {
+  words = "a call back no unknown see n/a TBD ext. 12 Mr Smith 2nd re-check (home)".words().list()
+  List.filled_by(count, _ => {
+    length = [1, 1, 2, 2, 2, 3, 3, 4, 6, 12][rng.below(10)]
+    List.filled_by(length, _ => words[rng.below(words.size)]).join(" ")
+  })
+}
+
+test "a common format keeps its mask beside free text, whose mask it also fits" {
+  var rng = random.new(1)
+  values = hashes("########-####-####-####-############", 600) + notes(edit rng, 400)
+  expect outline(values, Options { max_masks: 2, max_outliers: 0 })
+    .starts_with("[a9]\{8}-[a9]\{4}-[a9]\{4}-[a9]\{4}-[a9]\{12} x600, ")
+}
