@@ -265,3 +265,19 @@ test "a common format keeps its mask beside free text, whose mask it also fits" 
   expect outline(values, Options { max_masks: 2, max_outliers: 0 })
     .starts_with("[a9]\{8}-[a9]\{4}-[a9]\{4}-[a9]\{4}-[a9]\{12} x600, ")
 }
+
+test "a fixed format has the same mask beside free text as it has alone" (seed: u32) {
+  set_time_limit(120s)
+  var rng = random.new(seed)
+  fields =
+    List.filled_by(3 + rng.below(4), _ => ["@", "~", "#"][rng.below(3)].repeat(3 + rng.below(6)))
+
+  // No note has three digits in a row, so none of them is a code.
+  template = fields.join(["-", "/", ".", " "][rng.below(4)]) + "###"
+  codes = column(template, 100 + rng.below(400))
+  [alone] = summarize(codes).formats else panic("the codes have one shape")
+
+  options = Options { max_masks: Positive(2 + rng.below(2)), max_outliers: 0 }
+  count = 50 + rng.below(20)
+  expect summarize(codes + notes(edit rng, count), options).formats.has(alone)
+}
