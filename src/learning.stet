@@ -68,30 +68,39 @@ data Candidate { mask: Mask, was_common: Bool }
 
 spec fn masks_of(waiting: [Candidate]) -> [Mask] { waiting.map(candidate => candidate.mask) }
 
-// Shapes can overlap, so the narrowest picks first.
+// Shapes can overlap, so the one that would take the least from the others picks first. Of those
+// that would take the same, it's the one whose values need the fewest bits.
 fn candidates_for(shapes: [Shape], limits: Limits) -> List<Candidate> {
   claim result.size == shapes.size
     and every candidate in result { has_no_literal(candidate.mask.parts) }
   claim missed_by(masks_of(result), members_in(shapes)) == 0
 
-  sorted = shapes.sorted_by(shape => bits(shape.runs, shape.count) / F64(shape.count))
-  waiting = sorted.map(shape => {
-    Candidate { mask: shape.mask(), was_common: not limits.is_rare(shape.count) }
+  ranked = List.filled_by(shapes.size, at => {
+    shape = shapes[at]
+    rank = (share_taken(at, shapes), bits(shape.runs, shape.count) / F64(shape.count))
+    (rank, Candidate { mask: shape.mask(), was_common: not limits.is_rare(shape.count) })
   })
 
-  proof {
-    prove is_permutation(sorted, shapes)
-    piles = sorted.map(shape => shape.members)
-    prove every entry: Entry {
-      piles.sum(pile => pile.count_of(entry)) == times_in(shapes, entry)
-    }
+  waiting = ranked.sorted_by(((rank, _)) => rank).map(((_, candidate)) => candidate)
+  proof none_are_missed(masks_of(waiting), shapes)
+  waiting
+}
 
-    prove piles.sum(pile => total(pile)) == count_in(sorted)
-    runs.members_add_up(shapes)
-    few_are_missed(masks_of(waiting), piles, members_in(shapes))
+// Adds up the share of each other shape's values that fit the one at this position. Shares count,
+// and not values, so that a small shape can't take much of a large one and still come first.
+fn share_taken(at: Size, shapes: [Shape]) -> F64 {
+  proved require at < shapes.size
+
+  mask = shapes[at].mask()
+  var share = 0.0
+  for other, shape in shapes {
+    if other == at { continue }
+    taken =
+      shape.members.sum(member => if mask.fits(member.value) { F64(member.count) } else { 0.0 })
+    share += taken / F64(shape.count)
   }
 
-  waiting
+  share
 }
 
 // This only sees the shapes' own values, so those that were set aside can't affect a mask.

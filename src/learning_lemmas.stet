@@ -92,6 +92,17 @@ proof fn groups_are_counted(groups: [Group], entries: [Entry], min_distinct: Int
   }
 }
 
+// If each shape has its mask among these, all of their values fit one.
+proof fn none_are_missed(found: [Mask], shapes: [Shape]) {
+  require every shape in shapes {
+    any mask in found { all_fit(shape.members, mask.parts) }
+  }
+
+  claim missed_by(found, members_in(shapes)) == 0
+
+  prove every entry in members_in(shapes) { first_fit(found, entry.value) is not none }
+}
+
 // If each mask fits a pile of the entries, only the entries that are in no pile can be missed.
 proof fn few_are_missed(found: [Mask], piles: [[Entry]], entries: [Entry]) {
   require piles.size == found.size, every at, pile in piles { all_fit(pile, found[at].parts) }
