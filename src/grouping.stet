@@ -198,6 +198,8 @@ fn shape_of(take pile: List<Entry>, likeness: Likeness) -> Shape {
   spec var seen: [[List<Run>]] = [start]
   for at in 1..pile.size {
     invariant fields.size == covered + 1 and seen.size == at
+
+    // Each value so far fits its own fields, and the pile's fields cover those.
     invariant every i, own in seen {
       has_parts(pile[i].value, parts_in(own)) and all_cover(fields, own)
     }
@@ -212,7 +214,6 @@ fn shape_of(take pile: List<Entry>, likeness: Likeness) -> Shape {
   widened = fields.map(field => field.runs)
   prove every i, entry in pile { has_parts(entry.value, parts_in(widened)) } by {
     within_fields(seen[i], widened)
-    masks.within_fits(parts_in(seen[i]), parts_in(widened), entry.value)
   }
 
   all = widened.flatten()
@@ -293,7 +294,6 @@ spec fn all_cover(fields: [Field], own: [List<Run>]) -> Bool {
 fn Field.new(runs: [Run]) -> Field {
   claim result.covers(runs)
 
-  proof masks.within_itself(parts_of(runs))
   Field { runs: runs.list(), whole: fused(runs) }
 }
 
@@ -302,13 +302,7 @@ fn widen_each(edit fields: [Field], other: [List<Run>]) {
   claim all_cover(fields, other)
   claim every at, before in old fields { fields[at].covers_as_much_as(before) }
 
-  for at, runs in other {
-    invariant every i in 0..at {
-      fields[i].covers(other[i]) and fields[i].covers_as_much_as((old fields)[i])
-    }
-
-    fields[at].widen(runs)
-  }
+  for at, runs in other { fields[at].widen(runs) }
 }
 
 spec fn Field.covers_as_much_as(self, before: Field) -> Bool {
@@ -320,13 +314,6 @@ proof fn still_cover(before: [Field], fields: [Field], own: [List<Run>]) {
   require all_cover(before, own), fields.size == before.size
   require every at, field in fields { field.covers_as_much_as(before[at]) }
   claim all_cover(fields, own)
-
-  prove every at, field in fields { field.covers(own[at]) } by {
-    masks.within_chain(parts_of(own[at]), [before[at].whole.part()], [field.whole.part()])
-    if parts_of(field.runs) != [field.whole.part()] {
-      masks.within_chain(parts_of(own[at]), parts_of(before[at].runs), parts_of(field.runs))
-    }
-  }
 }
 
 // A field keeps its separate runs for as long as every value has the same classes there.

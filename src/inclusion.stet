@@ -25,11 +25,6 @@ pub spec fn Part.is_within(self, wide: Part) -> Bool {
   wide.min <= @min and @max <= wide.max and @symbol.is_within(wide.symbol)
 }
 
-pub proof fn within_fits(narrow: [Part], wide: [Part], value: Str) {
-  require is_within(narrow, wide)
-  claim if has_parts(value, narrow) { has_parts(value, wide) }
-}
-
 pub proof fn within_itself(parts: [Part]) { claim is_within(parts, parts) }
 
 pub proof fn within_chain(narrow: [Part], between: [Part], wide: [Part]) {

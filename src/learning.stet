@@ -118,7 +118,6 @@ fn groups_for(take shapes: List<Shape>, edit limits: Limits) -> List<Group> {
   var groups = List<Group>(), unclaimed = into_members(shapes)
   spec var was_split = false
   while not waiting.is_empty() {
-    invariant limits == Limits { ..old limits, max_outliers: limits.max_outliers }
     invariant groups.size + waiting.size <= limits.max_masks
     invariant are_sound(groups, limits.min_distinct)
     invariant every group in groups { none_fit(unclaimed, group.mask) }

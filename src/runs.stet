@@ -92,12 +92,8 @@ fn extend_runs(edit runs: List<Run>, run: Run) {
   claim is_within(parts_of(old runs) + [run.part()], parts_of(runs))
   claim runs.size <= old runs.size + 1
 
-  spec all = parts_of(runs) + [run.part()]
   if runs.last() is some(last) and last.class == run.class {
-    both = last.followed_by(run)
-    spec earlier = parts_of(runs[..runs.size - 1])
-    proof masks.within_ending(all, earlier, [last.part(), run.part()], [both.part()])
-    runs[runs.size - 1] = both
+    runs[runs.size - 1] = last.followed_by(run)
   } else {
     runs.push(run)
   }

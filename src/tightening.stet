@@ -64,6 +64,8 @@ fn take_in(edit seen: List<Part>, parts: [Part], chars: [Char]) {
   for at, part in parts {
     invariant seen.size == max(at, (old seen).size)
     invariant every i, each in seen { is_narrowing(each, parts[i]) }
+
+    // The parts so far allow this value's pieces too.
     invariant every i in 0..at { spans(seen[i], chars, cuts[i], cuts[i + 1]) }
 
     exact = narrowed_to(part, chars, cuts[at], cuts[at + 1])
