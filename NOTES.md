@@ -11,6 +11,15 @@ SPEC.md leaves these open. Each says what the package does today.
 - **Which values have to share a literal?** Those that are counted under the mask that shows it.
 - **Can there be fewer masks than were requested?** Yes. The column may have fewer shapes, and the
   rules below on bulk merging and on dropped masks can leave fewer too.
+- **Should a small format whose shapes vary get a mask?** It doesn't, if it fits within
+  `max_outliers`. 9,000 codes or blanks with 1,000 UUIDs or e-mail addresses give one mask and 1,000
+  outliers. Merging rare shapes before setting them aside would show the second format, but could
+  also give junk a mask. Today the caller has to lower `max_outliers`.
+- **Should random ids be merged past the requested number of masks?** They aren't, apart from the
+  rules below on dropped masks. With up to about 100 UUIDs or hashes, every shape is rare, so the
+  masks may show chance patterns, and one id of the wrong length usually isn't listed. 5,000 tokens
+  that fit `[Aa9_-]{22}` get five masks and about 400 outliers, or just that mask with
+  `max_masks: 1`. Preferring one mask of fixed width would help these, but could hide real patterns.
 
 ## Rules that always hold
 1. Every value is counted under exactly one mask that it fits, or is listed as an outlier.
@@ -31,6 +40,9 @@ SPEC.md leaves these open. Each says what the package does today.
   character is never made a literal.
 - While there are over 100 more shapes than `max_masks`, those with under 1% of the column are merged
   in bulk: by the lengths of their fields, then by their classes, and then by their separators.
+- A value that's set aside as rare has no effect on any mask. If it fits one anyway, it's counted.
+- Where shapes overlap, the one that fits the smallest share of the others' values picks first. So
+  free text doesn't take the values of a format that it also fits.
 - A mask is split by a word only if the word's common spellings cover more than half of its values.
   Its other values keep a general mask, or are outliers if they're rare. Digits never split a mask.
 - A mask is dropped if narrower ones take all its values, or leave a common shape with a rare few.

@@ -52,7 +52,7 @@ commonest come first, except that a wide mask stays behind a narrow one whose va
 | `max_outliers` | 10% of the column | The most values to list as outliers. With 0, every value gets a mask. |
 
 Both percentages are rounded up. An outlier is unusual, and needn't be wrong: in a column of names,
-it may just be the longest.
+it may just be the longest. If many outliers look alike, lower `max_outliers` to give them a mask.
 
 ## Reading a mask
 
@@ -74,8 +74,9 @@ it may just be the longest.
 3. Each mask is narrowed to its own values, and keeps the text that they all share. A few common
    words, as in `'INV'-999` and `'ORD'-999`, get a mask each if there are masks to spare.
 
-It's all done in memory. A million values took from 1 second (short codes) to 9 (URLs), and up to
-650 MB. The time grows with `max_masks`, which is meant to be small.
+It's all done in memory. A million values took from 1 second (short codes) to about 10 (URLs), and
+up to 650 MB. Long values with many words take longer. The time also grows with `max_masks`,
+which is meant to be small.
 
 ## What's proved, and what's tested
 
@@ -101,7 +102,9 @@ call takes, and it can still run out of memory.
 Only tested, on examples and generated columns:
 
 - That the masks are good ones: the closest shapes merge first, shared text and common words are
-  found, only rare values become outliers, and a column with any values gets a mask.
+  found, only rare values become outliers, and a column with any values gets a mask. One mask that
+  fits everything would meet all the proved rules.
+- That free text doesn't take a fixed format's values, and that values set aside change no mask.
 - Which characters are in each class. The proofs take the classes as they are.
 - That masks are spelled as "Reading a mask" says, and which texts `Mask.parse` refuses.
 - The defaults, apart from the 10% limit on outliers, and the other rules in NOTES.md.
