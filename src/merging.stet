@@ -13,6 +13,7 @@ pub fn merge_closest(take shapes: List<Shape>, edit limits: Limits) -> List<Shap
 
   // No value is gained, and each that's lost was taken out of the allowance.
   claim every entry: Entry { times_in(result, entry) <= times_in(old shapes, entry) }
+  claim count_in(result) <= count_in(old shapes)
   claim count_in(old shapes) - count_in(result) == old limits.max_outliers - limits.max_outliers
 
   var pool = Pool { shapes, distances: [] }
