@@ -1,0 +1,53 @@
+#!/bin/sh
+# Adds the package to a separate project, as README.md shows, and proves there that each call
+# returns. An importer doesn't get proofs/found/, so this can fail while the package's own proofs
+# pass. If it does, a proof has started to need a long search: add a claim or a step that shortens it.
+set -eu
+
+package=$(pwd)
+project=$(mktemp -d)
+trap 'rm -rf "$project"' EXIT
+cd "$project"
+
+stet new . tool empty
+stet add "$package" local/shapes
+
+cat > src/main.stet <<'END'
+import local/shapes { Mask, Options }
+
+fn count_formats(values: [Str]) -> Int {
+  claim never panics
+  claim terminates
+
+  shapes.summarize(values).formats.size
+}
+
+fn is_familiar(value: Str, values: [Str], options: Options) -> Bool {
+  claim never panics
+  claim terminates
+
+  known = shapes.summarize(values, options).masks()
+  shapes.apply(known, values).classify(value) is not none
+}
+
+fn fits(value: Str, text: Str) -> Bool {
+  claim never panics
+  claim terminates
+
+  Mask.parse(text).fits(value)
+}
+
+fn rewritten(text: Str) -> Text {
+  claim never panics
+  claim terminates
+
+  Mask.parse(text).text()
+}
+
+fn main() {
+  Console.print("{count_formats(["1"])} {is_familiar("2", ["1"], Options {})}")
+  Console.print("{fits("3", "9")} {rewritten("9")}")
+}
+END
+
+stet prove --time-limit none
