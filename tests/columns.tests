@@ -1,0 +1,47 @@
+// Helpers that draw columns at random, and describe their summaries.
+
+import random
+import shapes { Options }
+
+pub const code = "@@-####"
+
+// Draws values from a template, with a capital for each @, a small letter for each ~ and a digit
+// for each #.
+pub fn drawn(edit rng: random.Rng, template: Str, count: Size) -> List<Text> {
+  List.filled_by(count, _ => {
+    var value = ""
+    for c in template.chars {
+      choices = choices_for(c)
+      value.push_char(if choices.is_empty() { c } else { Char(choices[rng.below(choices.size)]) })
+    }
+
+    value
+  })
+}
+
+table choices_for(c: Char) -> Str {
+  '@'  => "ABCDEFGHIJKLMNOPQRSTUVWXYZ"
+  '~'  => "abcdefghijklmnopqrstuvwxyz"
+  '#'  => "0123456789"
+  else => ""
+}
+
+// E-mail addresses, whose words vary too much in length for any shape to be common.
+pub fn addresses(edit rng: random.Rng, count: Size) -> List<Text> {
+  List.filled_by(count, _ => {
+    words = List.filled_by(3, _ => {
+      length = 2 + rng.below(8)
+      drawn(edit rng, "~".repeat(length), 1)[0]
+    })
+
+    "{words[0]}.{words[1]}@{words[2]}.com"
+  })
+}
+
+pub fn blanks(count: Size) -> List<Text> { List.filled(count, "") }
+
+pub fn outline(values: [Str], options: Options = Options {}) -> Text {
+  summary = shapes.summarize(values, options)
+  lines = summary.formats.map(format => "{format.mask} x{format.count}")
+  (lines + summary.outliers.map(outlier => "not {outlier.value}")).join(", ")
+}
