@@ -24,7 +24,7 @@ pub fn summarize(values: [Str], options: Options = Options {}) -> Summary {
   claim counting.accounts_for(result, values)
   claim result.formats.size <= options.max_masks
   claim result.outliers.sum(outlier => Int(outlier.count))
-    <= (options.max_outliers else (values.size + 9) / 10)
+    <= (options.max_outliers else (values.count(value => not value.is_empty()) + 9) / 10)
   claim result.formats.all(format => counting.shares_literals(format, options.min_distinct))
   claim counting.hold_their_literals(result, values)
 

@@ -77,7 +77,8 @@ fn check_rules(values: [Str], options: Options, seed: u32) {
   expect listed == unfitting.sorted().map(value => copy value)
 
   expect masks.size <= options.max_masks and masks.is_empty() == values.is_empty()
-  expect listed.size <= (options.max_outliers else values.size.ceil_div(10))
+  filled = values.count(value => not value.is_empty())
+  expect listed.size <= (options.max_outliers else filled.ceil_div(10))
   expect shapes.apply(masks, values) == summary
 
   var shuffled = values.list(), rng = random.new(seed)

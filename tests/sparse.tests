@@ -1,6 +1,7 @@
 // Columns that are mostly empty.
 
 import random
+import shapes { Options }
 import ./columns { addresses, blanks, code, drawn, outline }
 
 test "a mostly empty column's formats get their masks" {
@@ -13,4 +14,21 @@ test "addresses among empty values get masks" {
   var rng = random.new(1)
   expect outline(blanks(9000) + addresses(edit rng, 1000))
     == "'' x9000, a\{2,9}.a\{2,9}@a\{2,9}.'com' x1000"
+}
+
+test "empty values with a mask of their own change nothing about the others" (seed: u32) {
+  set_time_limit(120s)
+  var rng = random.new(seed)
+
+  // With enough addresses, shapes are merged in bulk. The small formats could be merged with each
+  // other there, or be rare.
+  sizes = [20 + rng.below(100), rng.below(8), rng.below(8), rng.below(2) * 150]
+  values = drawn(edit rng, code, sizes[0])
+    + drawn(edit rng, "##/##", sizes[1])
+    + drawn(edit rng, "@@/~~", sizes[2])
+    + addresses(edit rng, sizes[3])
+
+  count = 1000 + rng.below(2000)
+  expect outline(values + blanks(count))
+    == "'' x{count}, {outline(values, Options { max_masks: 4 })}"
 }
