@@ -26,7 +26,8 @@ SPEC.md leaves these open. Each says what the package does today.
 2. An outlier fits none of the masks.
 3. The order of the values never changes the result.
 4. A letter or digit stays literal only when my minimum number of distinct values share it.
-5. I never get more masks, or more outliers, than I allowed.
+5. I never get more masks, or more outliers, than I allowed. By default, I get no more outliers than
+   10% of the values that aren't empty, rounded up.
 6. Applying the masks to the column that they came from gives the same counts and outliers.
 7. A mask that I save as text reads back as the same mask.
 8. Any column gets a summary: no call panics or runs forever.
@@ -38,8 +39,9 @@ SPEC.md leaves these open. Each says what the package does today.
 - Outliers are sorted by their bytes. A column that has any values gets at least one mask.
 - A symbol outside ASCII needs `min_distinct` values to be literal, as a letter does. An invisible
   character is never made a literal.
-- While there are over 100 more shapes than `max_masks`, those with under 1% of the column are merged
-  in bulk: by the lengths of their fields, then by their classes, and then by their separators.
+- While there are over 100 more shapes than `max_masks`, those with under 1% of the values that
+  aren't empty are merged in bulk: by the lengths of their fields, then by their classes, and then
+  by their separators.
 - A value that's set aside as rare has no effect on any mask. If it fits one anyway, it's counted.
 - Where shapes overlap, the one that fits the smallest share of the others' values picks first. So
   free text doesn't take the values of a format that it also fits.

@@ -48,11 +48,18 @@ commonest come first, except that a wide mask stays behind a narrow one whose va
 |-|-|-|
 | `max_masks` | 5 | The most masks to return. Ask for fewer to get more general ones. |
 | `min_distinct` | 3 | How many different values have to share a letter or digit for it to stay literal. |
-| `min_count` | 1% of the column, and at least 2 | A shape with fewer values than this is rare. |
-| `max_outliers` | 10% of the column | The most values to list as outliers. With 0, every value gets a mask. |
+| `min_count` | 1%, and at least 2 | A shape with fewer values than this is rare. |
+| `max_outliers` | 10% | The most values to list as outliers. With 0, every value gets a mask. |
 
-Both percentages are rounded up. An outlier is unusual, and needn't be wrong: in a column of names,
-it may just be the longest. If many outliers look alike, lower `max_outliers` to give them a mask.
+An outlier is unusual, and needn't be wrong: in a column of names, it may just be the longest. If
+many outliers look alike, lower `max_outliers` to give them a mask.
+
+## Columns with rules of their own
+
+**Mostly empty columns.** Every percentage of the column, in the defaults and in bulk merging, is of
+the values that aren't empty, and is rounded up. Empty values are counted or listed as any others
+are, so if they're common they take up one of your masks. A value such as `n/a` or a space isn't
+empty, so a column that's mostly those can still have all its other values listed.
 
 ## Reading a mask
 
@@ -87,7 +94,8 @@ Proved, for every column and all options:
 - A format's `distinct` is the number of different values counted under it. Each of them has all
   the mask's literals, apart from optional ones in a mask that you wrote.
 - `summarize` only shows a literal if `min_distinct` different values under that mask have it.
-- It never returns more than `max_masks` masks, or lists more than `max_outliers` values.
+- It never returns more than `max_masks` masks, or lists more than `max_outliers` values. By
+  default that's 10% of the values that aren't empty, rounded up.
 - Joining shapes never loses one of their values. Narrowing a mask, or giving it shared text, keeps
   all of its values and lets in nothing new.
 - `fits` is true exactly when the value can be divided into the mask's parts.
@@ -111,5 +119,5 @@ Only tested, on examples and generated columns:
 
 `stet add` mentions one loop that may not terminate, since it doesn't run the full prover.
 `stet prove deps` proves that it ends. To rely on that in your own proofs, put `claim never panics`
-and `claim terminates` on your function that calls the package. Stet doesn't accept these proofs for
-a `must not panic` or `must terminate` line in your program.
+and `claim terminates` on your function that calls the package, as test/importer.sh does. Stet
+doesn't accept these proofs for a `must not panic` or `must terminate` line in your program.

@@ -32,7 +32,8 @@ pub fn summarize(values: [Str], options: Options = Options {}) -> Summary {
   claim counting.share_their_literals(result, values, options.min_distinct)
 
   entries = counting.entries_of(values)
-  found = learning.learn_masks(entries, settings.Limits.new(options, values.size))
+  filled = values.count(value => not value.is_empty())
+  found = learning.learn_masks(entries, settings.Limits.new(options, filled))
   summary = counting.count_under(found, entries)
   proof {
     counting.count_accounts_for(summary, found, entries, values)

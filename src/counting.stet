@@ -28,6 +28,20 @@ pub fn total_count(entries: [Entry]) -> Size {
   sum
 }
 
+// How many of the values aren't empty.
+pub fn filled_count(entries: [Entry]) -> Size {
+  proved require are_countable(entries)
+
+  var sum = 0
+  for at, entry in entries {
+    invariant sum <= total(entries[..at])
+
+    if not entry.value.is_empty() { sum += entry.count }
+  }
+
+  sum
+}
+
 pub spec fn all_fit(entries: [Entry], parts: [Part]) -> Bool {
   every entry in entries { has_parts(entry.value, parts) }
 }

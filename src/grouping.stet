@@ -5,7 +5,7 @@
 // and looser tests of what's alike.
 
 import ./classes { Class, Kind, kind_of }
-import ./counting { Entry, are_countable, all_fit, total, total_count }
+import ./counting { Entry, are_countable, all_fit, filled_count, total, total_count }
 import ./masks { Part, has_parts, is_within }
 import ./options { Limits }
 import ./runs { Run, Shape, count_in, fused, parts_of, runs_of, times_in }
@@ -29,7 +29,8 @@ pub fn starting_shapes(entries: [Entry], edit limits: Limits) -> List<Shape> {
   claim count_in(result) <= total(entries)
   claim total(entries) - count_in(result) == old limits.max_outliers - limits.max_outliers
 
-  column_size = total_count(entries)
+  spec column_size = total(entries)
+  filled = filled_count(entries)
   var shapes = List<Shape>(), crowd = entries.list()
   for step, likeness in loosening {
     invariant every entry: Entry {
@@ -48,7 +49,7 @@ pub fn starting_shapes(entries: [Entry], edit limits: Limits) -> List<Shape> {
       edit shapes,
       piles,
       likeness,
-      least: if is_crowded { column_size.ceil_div(100) } else { 0 },
+      least: if is_crowded { filled.ceil_div(100) } else { 0 },
     )
   }
 

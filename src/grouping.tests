@@ -22,6 +22,12 @@ test "a shape with 1% of the column isn't merged in bulk" {
   expect starting_counts(of_each_length(199) + [Entry { value: "1", count: 2 }]) == [3, 198]
 }
 
+test "empty values don't count toward that 1%" {
+  blanks = Entry { value: "", count: 1000 }
+  expect starting_counts([blanks] + of_each_length(198) + [Entry { value: "1", count: 2 }])
+    == [1000, 2, 198]
+}
+
 test "a pile's shape fits its values even if they have different numbers of fields" {
   pile = ["ab-12", "cd", "ef-3-x"].map(value => Entry { value, count: 1 })
   expect shape_of(pile, :exact_shape).mask().text() == "aa-\{0,1}9\{0,2}[a-]\{0,2}"

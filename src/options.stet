@@ -2,15 +2,15 @@
 
 pub type Positive = Int where it >= 1
 
+// Percentages are of the values that aren't empty, and are rounded up.
 pub data Options {
   // The most masks to return.
   max_masks: Positive = 5,
   // A letter or digit is only kept as a literal if at least this many different values share it.
   min_distinct: Positive = 3,
-  // A shape with fewer values than this is rare. The default is 1% of the column, and at least 2.
+  // A shape with fewer values than this is rare. The default is 1%, and at least 2.
   min_count: Positive? = none,
-  // The most values to list as outliers, counting repeats. The default is 10% of the column,
-  // rounded up.
+  // The most values to list as outliers, counting repeats. The default is 10%.
   max_outliers: Size? = none,
 }
 
@@ -22,12 +22,13 @@ pub data Limits {
   max_outliers: Size,
 }
 
-pub fn Limits.new(options: Options, column_size: Size) -> Limits {
+// `filled` is how many of the column's values aren't empty.
+pub fn Limits.new(options: Options, filled: Size) -> Limits {
   Limits {
     max_masks: options.max_masks,
     min_distinct: options.min_distinct,
-    min_count: options.min_count else max(column_size.ceil_div(100), 2),
-    max_outliers: options.max_outliers else column_size.ceil_div(10),
+    min_count: options.min_count else max(filled.ceil_div(100), 2),
+    max_outliers: options.max_outliers else filled.ceil_div(10),
   }
 }
 

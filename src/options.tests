@@ -3,9 +3,9 @@ test "by default there are five masks, and a literal needs three different value
   expect limits.max_masks == 5 and limits.min_distinct == 3
 }
 
-// The default `min_count` and `max_outliers` for a column of this size.
-fn shares_of(column_size: Size) -> (Int, Int) {
-  limits = Limits.new(Options {}, column_size)
+// The default `min_count` and `max_outliers` for this many values that aren't empty.
+fn shares_of(filled: Size) -> (Int, Int) {
+  limits = Limits.new(Options {}, filled)
   (limits.min_count, limits.max_outliers)
 }
 
