@@ -4,9 +4,10 @@ import random
 import shapes { Options }
 
 pub const code = "@@-####"
+pub const uuid = "%%%%%%%%-%%%%-4%%%-^%%%-%%%%%%%%%%%%"
+pub const uuid_mask = "[a9]\{8}-[a9]\{4}-'4'[a9]\{3}-[a9]\{4}-[a9]\{12}"
 
-// Draws values from a template, with a capital for each @, a small letter for each ~ and a digit
-// for each #.
+// Draws values from a template, with a random choice for each sign in `choices_for`.
 pub fn drawn(edit rng: random.Rng, template: Str, count: Size) -> List<Text> {
   List.filled_by(count, _ => {
     var value = ""
@@ -23,7 +24,14 @@ table choices_for(c: Char) -> Str {
   '@'  => "ABCDEFGHIJKLMNOPQRSTUVWXYZ"
   '~'  => "abcdefghijklmnopqrstuvwxyz"
   '#'  => "0123456789"
+  '%'  => "0123456789abcdef"
+  '^'  => "89ab"
+  '*'  => "ABCDEFGHIJKLMNOPQRSTUVWXYZabcdefghijklmnopqrstuvwxyz0123456789_-"
   else => ""
+}
+
+pub fn hashes(edit rng: random.Rng, length: Size, count: Size) -> List<Text> {
+  drawn(edit rng, "%".repeat(length), count)
 }
 
 // E-mail addresses, whose words vary too much in length for any shape to be common.
