@@ -29,3 +29,35 @@ test "a UUID with a space for a hyphen is listed" {
   spaced = drawn(edit rng, "{uuid[..8]} {uuid[9..]}", 1)[0]
   expect outline(drawn(edit rng, uuid, 500) + [spaced]) == "{uuid_mask} x500, not {spaced}"
 }
+
+// A template for ids with a few fields, which are long enough that two seldom have the same shape.
+fn id_template(edit rng: random.Rng) -> Text {
+  prefix = ["", "", "id_", "@@##-"][rng.below(4)]
+  sign = ["%", "*"][rng.below(2)]
+  fields = List.filled_by(1 + rng.below(3), _ => sign.repeat(24 + rng.below(6)))
+  prefix + fields.join([".", "/", " "][rng.below(3)]) + ["", "=="][rng.below(2)]
+}
+
+test "ids of any form get one mask of fixed width, which other lengths don't widen" (seed: u32) {
+  set_time_limit(120s)
+  var rng = random.new(seed)
+  template = id_template(edit rng)
+  count = 40 + rng.below(120)
+  ids = drawn(edit rng, template, count)
+
+  // There are too few different ones to matter, but they may be common.
+  others = [template[1..], template + "%", "n/a", ""].flat_map(other => {
+    repeats = [0, 1, 1, 3, 30][rng.below(5)]
+    drawn(edit rng, other, 1).repeat(repeats)
+  })
+
+  max_masks = [1, 2, 5, 400][rng.below(4)]
+  max_outliers = rng.below(20) + if max_masks == 1 { others.size } else { 0 }
+  summary = shapes.summarize(ids + others, Options { max_masks, max_outliers })
+
+  [at] = Set.of(ids.filter_map(id => summary.classify(id))).keys() else panic("not just one mask")
+  format = summary.formats[at]
+  expect not format.mask.text().contains(",")
+  expect not others.any(other => format.mask.fits(other))
+  expect format.count * 10 >= count * 9 - 9
+}
