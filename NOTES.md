@@ -15,11 +15,6 @@ SPEC.md leaves these open. Each says what the package does today.
   `max_outliers`. 9,000 codes or blanks with 1,000 UUIDs or e-mail addresses give one mask and 1,000
   outliers. Merging rare shapes before setting them aside would show the second format, but could
   also give junk a mask. Today the caller has to lower `max_outliers`.
-- **Should random ids be merged past the requested number of masks?** They aren't, apart from the
-  rules below on dropped masks. With up to about 100 UUIDs or hashes, every shape is rare, so the
-  masks may show chance patterns, and one id of the wrong length usually isn't listed. 5,000 tokens
-  that fit `[Aa9_-]{22}` get five masks and about 400 outliers, or just that mask with
-  `max_masks: 1`. Preferring one mask of fixed width would help these, but could hide real patterns.
 
 ## Rules that always hold
 1. Every value is counted under exactly one mask that it fits, or is listed as an outlier.
@@ -50,5 +45,13 @@ SPEC.md leaves these open. Each says what the package does today.
 - A mask is dropped if narrower ones take all its values, or leave a common shape with a rare few.
 - A mask whose runs vary in length is dropped if a wider one of fixed width fits all its values and
   has at least as many, so that hashes don't get masks for their chance patterns.
+- In deciding whether a column holds random ids, a value's shape has all of its runs.
+- The ids' mask has a field between the places where they all have a separator. A field keeps its
+  runs if every id has the same ones, and is otherwise one run.
+- An id is rare if its separators are, or are in rare places, or if it lacks a word that nearly all
+  the others have. Separators only count if they single out at most 10% of the different ids,
+  rounded up.
+- Rare ids have first call on `max_outliers`, unless `max_masks` is 1. Then the values of other
+  lengths do, and they're listed even if they're common.
 - After 39 runs, the rest of a shape is one run. Fixed text is only looked for in words of up to 100
   letters, and within 100 characters of each end of a run.

@@ -56,10 +56,22 @@ many outliers look alike, lower `max_outliers` to give them a mask.
 
 ## Columns with rules of their own
 
+Your limits on masks and outliers outrank all of these rules.
+
 **Mostly empty columns.** Every percentage of the column, in the defaults and in bulk merging, is of
 the values that aren't empty, and is rounded up. Empty values are counted or listed as any others
 are, so if they're common they take up one of your masks. A value such as `n/a` or a space isn't
 empty, so a column that's mostly those can still have all its other values listed.
+
+**Random ids.** Take a column's different values that aren't empty. If at least 90% of them, and at
+least 10, have one length and each has a shape that no other has, the column holds random ids. The
+values of that length get just one mask, of fixed width, however many masks you allow. A rare one
+among them, such as a UUID with a space for a hyphen, may still be an outlier.
+
+Values of other lengths get masks or are listed as usual. They only widen the ids' mask if
+`max_masks` is 1 and there are more of them than `max_outliers`. The rule misses ids that are short
+enough to repeat their shapes, such as hashes of eight digits, and ids of two common lengths. It can
+also hide a real pattern: ids that begin with `live` or `test` share one mask.
 
 ## Reading a mask
 

@@ -7,6 +7,10 @@ pub fn summaries_agree(a: [Str], b: [Str], options: Options) -> Bool {
   claim if is_permutation(a, b) { result }
 
   prove if is_permutation(a, b) { a.sorted() == b.sorted() }
+  prove if is_permutation(a, b) {
+    a.count(value => not value.is_empty()) == b.count(value => not value.is_empty())
+  }
+
   summarize(a, options) == summarize(b, options)
 }
 

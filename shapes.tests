@@ -153,7 +153,8 @@ test "a word that few of the values have doesn't split a mask" {
 }
 
 test "with no real limit on masks, no time goes into comparing shapes" {
-  values = hashes("#".repeat(32), 400)
+  // These have two lengths, since random ids would get just one mask.
+  values = hashes("#".repeat(32), 200) + hashes("#".repeat(33), 200)
   summary = summarize(values, Options { max_masks: Int.max_value(), max_outliers: 0 })
   expect summary.formats.size == 400
 }

@@ -93,6 +93,7 @@ pub fn Class.is_within(self, other: Class) -> Bool { @union(other) == other }
 pub fn Class.is_word(self) -> Bool { @is_within(word_kinds) }
 pub fn Class.is_separator(self) -> Bool { not @overlaps(word_kinds) }
 
+pub fn Class.is_one_kind(self) -> Bool { @kinds.count_ones() == 1 }
 pub fn Class.is_letters(self) -> Bool { @is_within(letters) }
 pub fn Class.is_invisible(self) -> Bool { @is_within(invisible) }
 

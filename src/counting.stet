@@ -31,6 +31,7 @@ pub fn total_count(entries: [Entry]) -> Size {
 // How many of the values aren't empty.
 pub fn filled_count(entries: [Entry]) -> Size {
   proved require are_countable(entries)
+  claim result <= total(entries)
 
   var sum = 0
   for at, entry in entries {

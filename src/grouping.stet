@@ -14,14 +14,16 @@ import ./runs { Run, Shape, count_in, fused, parts_of, runs_of, times_in }
 const max_surplus = 100
 
 // What the values in a pile have in common. A field is a word or a run of one separator.
-type Likeness = exact_shape | field_lengths | run_classes | first_fields(Size)
+pub type Likeness = exact_shape | field_lengths | run_classes | first_fields(Size)
 
 // The last of these puts everything in one pile, so no value is left over.
 const loosening: List<Likeness> = [:exact_shape, :field_lengths, :run_classes]
   + [Size.max_items(), 16, 8, 4, 2, 1, 0].map(count => Likeness.first_fields(count))
 
-pub fn starting_shapes(entries: [Entry], edit limits: Limits) -> List<Shape> {
-  proved require are_countable(entries)
+// `ids` are the rest of the column, if it has random ids. They have their mask already, but they
+// count as they would if they were here: at first as a rare shape each, and then as a common one.
+pub fn starting_shapes(entries: [Entry], edit limits: Limits, ids: [Entry] = []) -> List<Shape> {
+  proved require total(entries) + total(ids) <= Size.max_items()
   claim limits == Limits { ..old limits, max_outliers: limits.max_outliers }
 
   // No value is in two shapes, and each that's in none was taken out of the allowance.
@@ -30,7 +32,7 @@ pub fn starting_shapes(entries: [Entry], edit limits: Limits) -> List<Shape> {
   claim total(entries) - count_in(result) == old limits.max_outliers - limits.max_outliers
 
   spec column_size = total(entries)
-  filled = filled_count(entries)
+  filled = filled_count(entries) + filled_count(ids)
   var shapes = List<Shape>(), crowd = entries.list()
   for step, likeness in loosening {
     invariant every entry: Entry {
@@ -43,8 +45,12 @@ pub fn starting_shapes(entries: [Entry], edit limits: Limits) -> List<Shape> {
     invariant if step == loosening.size { crowd.is_empty() }
 
     var piles = piles_of(crowd, likeness)
-    set_aside_rare(edit shapes, edit piles, edit limits)
-    is_crowded = piles.size - limits.max_masks > max_surplus
+    id_shapes = if likeness is :exact_shape { ids.size } else { 0 }
+    if id_shapes == 0 {
+      set_aside_rare(edit shapes, edit piles, edit limits, has_mask: ids.size > 0)
+    }
+
+    is_crowded = piles.size + id_shapes - limits.max_masks > max_surplus
     crowd = add_shapes(
       edit shapes,
       piles,
@@ -56,13 +62,13 @@ pub fn starting_shapes(entries: [Entry], edit limits: Limits) -> List<Shape> {
   shapes
 }
 
-spec fn total_in(piles: [List<Entry>]) -> Int { piles.sum(pile => total(pile)) }
+pub spec fn total_in(piles: [List<Entry>]) -> Int { piles.sum(pile => total(pile)) }
 
-spec fn times_among(piles: [List<Entry>], entry: Entry) -> Int {
+pub spec fn times_among(piles: [List<Entry>], entry: Entry) -> Int {
   piles.sum(pile => pile.count_of(entry))
 }
 
-fn piles_of(entries: [Entry], likeness: Likeness) -> List<List<Entry>> {
+pub fn piles_of(entries: [Entry], likeness: Likeness) -> List<List<Entry>> {
   claim every pile in result { pile.size > 0 }
   claim total_in(result) == total(entries)
   claim every entry: Entry { times_among(result, entry) == entries.count_of(entry) }
@@ -97,7 +103,12 @@ fn piles_of(entries: [Entry], likeness: Likeness) -> List<List<Entry>> {
   groups.values()
 }
 
-fn set_aside_rare(edit shapes: List<Shape>, edit piles: List<List<Entry>>, edit limits: Limits) {
+fn set_aside_rare(
+  edit shapes: List<Shape>,
+  edit piles: List<List<Entry>>,
+  edit limits: Limits,
+  has_mask: Bool,
+) {
   proved require count_in(shapes) + total_in(piles) <= Size.max_items()
   claim limits == Limits { ..old limits, max_outliers: limits.max_outliers }
   claim every pile in piles { (old piles).has(pile) }
@@ -113,7 +124,7 @@ fn set_aside_rare(edit shapes: List<Shape>, edit piles: List<List<Entry>>, edit 
   prove every pile in piles { are_countable(pile) }
   pile_counts = piles.map(pile => total_count(pile))
   proof options.without_rare(shapes, shape => shape.count, limits)
-  if not limits.set_aside_rare(shapes.map(shape => shape.count) + pile_counts) { return }
+  if not limits.set_aside_rare(shapes.map(shape => shape.count) + pile_counts, has_mask) { return }
 
   shapes.retain(shape => not limits.is_rare(shape.count))
   spec before = piles
@@ -170,7 +181,7 @@ fn add_shapes(
   others
 }
 
-fn key_of(value: Str, likeness: Likeness) -> List<Kind> {
+pub fn key_of(value: Str, likeness: Likeness) -> List<Kind> {
   claim if likeness is :first_fields(count) { result.size <= count }
 
   var key = List<Kind>()

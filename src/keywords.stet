@@ -214,7 +214,7 @@ fn left_over(narrow: [Mask], members: [Entry], limits: Limits) -> Tally? {
   Tally.of(unclaimed)
 }
 
-proof fn next_pick(narrow: [Mask], at: Int, members: [Entry]) {
+pub proof fn next_pick(narrow: [Mask], at: Int, members: [Entry]) {
   require 0 <= at < narrow.size
 
   spec unclaimed = members.filter(member => first_fit(narrow[..at], member.value) is none)

@@ -7,6 +7,7 @@ import ./counting {
   total, total_count,
 }
 import ./grouping { starting_shapes }
+import ./ids { has_length, id_length, id_shape }
 import ./joining { bits }
 import ./keywords { split_by_keyword }
 import ./masks {
@@ -52,15 +53,152 @@ pub fn learn_masks(entries: [Entry], allowed: Limits) -> List<Mask> {
   claim are_supported(result, entries, allowed.min_distinct)
   claim missed_by(result, entries) <= allowed.max_outliers
 
+  groups = main_groups(entries, id_length(entries), allowed)
+  masks_for(groups, proof_only(entries), proof_only(allowed))
+}
+
+// The groups hold only the column's values, and are within the limits.
+spec fn are_allowed(groups: [Group], entries: [Entry], limits: Limits) -> Bool {
+  groups.size <= limits.max_masks
+    and are_sound(groups, limits.min_distinct)
+    and (every entry: Entry { times_held(groups, entry) <= entries.count_of(entry) })
+    and 0 <= total(entries) - total_held(groups) <= limits.max_outliers
+}
+
+fn masks_for(
+  groups: [Group],
+  entries: ProofOnly<[Entry]>,
+  limits: ProofOnly<Limits>,
+) -> List<Mask> {
+  proved require are_allowed(groups, entries, limits)
+  claim result.size == groups.size
+  claim are_supported(result, entries, limits.min_distinct)
+  claim missed_by(result, entries) <= total(entries) - total_held(groups)
+
+  proof groups_are_counted(groups, entries, limits.min_distinct)
+  groups.map(group => group.mask)
+}
+
+fn main_groups(entries: [Entry], id_length: Size?, limits: Limits) -> List<Group> {
+  proved require are_countable(entries)
+  proved require if id_length is some(length) {
+    any entry in entries { has_length(entry, length) }
+  }
+
+  claim are_allowed(result, entries, limits)
+
+  length = id_length else return merged_groups(entries, limits)
+  ids = entries.filter(entry => has_length(entry, length))
+  if limits.max_masks > 1 { return groups_with_ids(entries, ids, length, limits) }
+
+  // With no mask for the other lengths, they have to be listed, even if they're common.
+  listed = total_count(entries) - total_count(ids)
+  if listed > limits.max_outliers { return merged_groups(entries, limits) }
+  id_groups(ids, length, Limits { ..limits, max_outliers: limits.max_outliers - listed })
+}
+
+fn merged_groups(entries: [Entry], allowed: Limits, ids: [Entry] = []) -> List<Group> {
+  proved require total(entries) + total(ids) <= Size.max_items()
+  claim are_allowed(result, entries, allowed)
+
   var limits = allowed
-  starting = starting_shapes(entries, edit limits)
+  starting = starting_shapes(entries, edit limits, ids)
   shapes = merge_closest(starting, edit limits)
 
   var groups = groups_for(shapes, edit limits)
   drop_chance_patterns(edit groups, proof_only(limits.min_distinct))
   sort_commonest_first(edit groups, proof_only(limits.min_distinct))
-  proof groups_are_counted(groups, entries, limits.min_distinct)
-  groups.map(group => group.mask)
+  groups
+}
+
+fn id_groups(ids: [Entry], length: Size, allowed: Limits) -> List<Group> {
+  proved require are_countable(ids), ids.size > 0, every id in ids { has_length(id, length) }
+  claim are_allowed(result, ids, allowed)
+
+  var limits = allowed
+  shape = id_shape(ids, length, edit limits)
+  groups_for([shape], edit limits)
+}
+
+// The ids get the first mask, and the values of other lengths share the rest.
+fn groups_with_ids(entries: [Entry], ids: [Entry], length: Size, limits: Limits) -> List<Group> {
+  proved require are_countable(entries), limits.max_masks > 1
+  proved require ids.size > 0, ids == entries.filter(entry => has_length(entry, length))
+  claim are_allowed(result, entries, limits)
+
+  spec min_distinct = limits.min_distinct
+  var groups = List<Group>(), unclaimed = entries.list()
+
+  for_ids = Limits { ..limits, max_masks: 1 }
+  id_masks = masks_for(id_groups(ids, length, for_ids), proof_only(ids), proof_only(for_ids))
+  proof among_more(id_masks, entries, entry => has_length(entry, length), min_distinct)
+  add_groups(edit groups, id_masks, edit unclaimed, proof_only(entries), proof_only(min_distinct))
+
+  others = unclaimed.filter(entry => not has_length(entry, length))
+  proof rare_ids_are_missed(id_masks, entries, length)
+  prove 0 <= total(others) <= total(unclaimed) <= total(entries)
+  prove 0 <= total(unclaimed) - total(others) <= limits.max_outliers
+  rare_ids = total_count(unclaimed) - total_count(others)
+  left = Limits {
+    ..limits,
+    max_masks: limits.max_masks - 1,
+    max_outliers: limits.max_outliers - rare_ids,
+  }
+
+  rest = masks_for(merged_groups(others, left, ids), proof_only(others), proof_only(left))
+  proof among_more(rest, unclaimed, entry => not has_length(entry, length), min_distinct)
+  add_groups(edit groups, rest, edit unclaimed, proof_only(entries), proof_only(min_distinct))
+
+  prove 0 <= total(unclaimed) <= limits.max_outliers
+  prove are_allowed(groups, entries, limits)
+  sort_commonest_first(edit groups, proof_only(min_distinct))
+  groups
+}
+
+// Each entry is in the first group whose mask it fits, or is unclaimed if it fits none.
+spec fn are_divided(
+  groups: [Group],
+  unclaimed: [Entry],
+  entries: [Entry],
+  min_distinct: Int,
+) -> Bool {
+  are_sound(groups, min_distinct)
+    and (every group in groups { none_fit(unclaimed, group.mask) })
+    and total_held(groups) + total(unclaimed) == total(entries)
+    and every entry: Entry {
+      times_held(groups, entry) + unclaimed.count_of(entry) == entries.count_of(entry)
+    }
+}
+
+// Gives each of the masks in turn the unclaimed entries that fit it.
+fn add_groups(
+  edit groups: List<Group>,
+  found: [Mask],
+  edit unclaimed: List<Entry>,
+  entries: ProofOnly<[Entry]>,
+  min_distinct: ProofOnly<Int>,
+) {
+  proved require are_divided(groups, unclaimed, entries, min_distinct)
+  proved require are_supported(found, unclaimed, min_distinct)
+  claim are_divided(groups, unclaimed, entries, min_distinct)
+  claim groups.size == old groups.size + found.size
+  claim total(unclaimed) == missed_by(found, old unclaimed)
+  claim unclaimed == (old unclaimed).filter(entry => first_fit(found, entry.value) is none)
+
+  for at, mask in found {
+    invariant are_divided(groups, unclaimed, entries, min_distinct)
+    invariant groups.size == old groups.size + at
+    invariant unclaimed
+      == (old unclaimed).filter(entry => first_fit(found[..at], entry.value) is none)
+
+    proof keywords.next_pick(found, at, old unclaimed)
+    members = claim_fitting(mask, edit unclaimed)
+    prove members.size == taken_by(found, at, old unclaimed)
+    groups.push(Group { mask, members })
+  }
+
+  prove found[..found.size] == found
+  proof missed_are_left(found, old unclaimed)
 }
 
 // A mask that's waiting for its pick of the values.

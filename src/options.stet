@@ -39,15 +39,17 @@ pub fn Limits.can_list(self, count: Size) -> Bool { @is_rare(count) and count <=
 
 // If the rare ones, among shapes with these counts, can all be outliers, takes them out of the
 // allowance and returns true. If they can't, they may be one format that varies a lot, such as
-// e-mail addresses, and so they have to be merged.
-pub fn Limits.set_aside_rare(edit self, counts: [Size]) -> Bool {
+// e-mail addresses, and so they have to be merged. So do they if that would leave the column with
+// no mask.
+pub fn Limits.set_aside_rare(edit self, counts: [Size], has_mask: Bool = false) -> Bool {
   proved require counts.sum(count => Int(count)) <= Size.max_items()
   claim self == Limits { ..old self, max_outliers: @max_outliers }
   claim old @max_outliers - @max_outliers == if result { rare_total(counts, @min_count) } else { 0 }
 
   rare = counts.filter(count => @is_rare(count))
   needed = sum_of(rare)
-  if not (0 < rare.size < counts.size and needed <= @max_outliers) { return false }
+  leaves_mask = has_mask or rare.size < counts.size
+  if not (rare.size > 0 and leaves_mask and needed <= @max_outliers) { return false }
   @max_outliers -= needed
   true
 }

@@ -88,6 +88,23 @@ pub fn runs_of(value: Str, count: Size) -> List<Run> {
   runs
 }
 
+// The runs of `count` values that have a character of each class in turn.
+pub fn runs_for(places: [Class], count: Size) -> List<Run> {
+  proved require every class in places { class.kinds != 0 }
+  claim is_within(singles_of(places), parts_of(result))
+
+  var runs = List<Run>()
+  for class in places {
+    extend_runs(edit runs, Run { class, min: 1, max: 1, total: F64(count) })
+  }
+
+  runs
+}
+
+pub spec fn singles_of(places: [Class]) -> [Part] {
+  places.map(class => Part { symbol: :one_of(class), min: 1, max: 1 })
+}
+
 fn extend_runs(edit runs: List<Run>, run: Run) {
   claim is_within(parts_of(old runs) + [run.part()], parts_of(runs))
   claim runs.size <= old runs.size + 1

@@ -2,7 +2,7 @@
 
 import random
 import shapes { Options }
-import ./columns { drawn, hashes, outline, uuid, uuid_mask }
+import ./columns { blanks, drawn, hashes, outline, uuid, uuid_mask }
 
 test "a few hashes get one mask, and one that's cut short is listed" {
   var rng = random.new(each(0..10))
@@ -60,4 +60,69 @@ test "ids of any form get one mask of fixed width, which other lengths don't wid
   expect not format.mask.text().contains(",")
   expect not others.any(other => format.mask.fits(other))
   expect format.count * 10 >= count * 9 - 9
+}
+
+test "hashes get one mask even with no real limit on masks" {
+  var rng = random.new(1)
+  options = Options { max_masks: Int.max_value(), max_outliers: 0 }
+  expect outline(hashes(edit rng, 32, 400), options) == "[a9]\{32} x400"
+}
+
+test "the parts of an id that aren't random keep their runs and their text" {
+  var rng = random.new(1)
+  expect outline(drawn(edit rng, "@@##-{"%".repeat(24)}", 30)) == "AA99-[a9]\{24} x30"
+
+  mistyped = drawn(edit rng, "cvs_{"%".repeat(24)}", 1)[0]
+  expect outline(drawn(edit rng, "cus_{"%".repeat(24)}", 30) + [mistyped])
+    == "'cus'_[a9]\{24} x30, not {mistyped}"
+}
+
+test "a common word doesn't split the ids' mask" {
+  var rng = random.new(1)
+  values = ["live", "test"].flat_map(word => drawn(edit rng, "{word}:{"%".repeat(32)}", 30))
+  expect outline(values) == "aaaa:[a9]\{32} x60"
+}
+
+test "a token with a rare separator is listed" {
+  var rng = random.new(1)
+  spaced = drawn(edit rng, "********** ***********", 1)[0]
+  expect outline(drawn(edit rng, "*".repeat(22), 2000) + [spaced])
+    == "[Aa9_-]\{22} x2000, not {spaced}"
+}
+
+test "one token that fills most of the column doesn't make outliers of the others" {
+  var rng = random.new(1)
+  tokens = drawn(edit rng, "*".repeat(22), 100)
+  expect outline(tokens + List.filled(2000, "Ab1-cD2efgh34IJ_k5lmnO")) == "[Aa9_-]\{22} x2100"
+}
+
+test "many longer hashes still get a mask of their own, and a few are listed" {
+  var rng = random.new(1)
+  values = hashes(edit rng, 32, 500) + hashes(edit rng, 40, 40) + ["n/a"]
+  expect outline(values) == "[a9]\{32} x500, [a9]\{40} x40, not n/a"
+  expect outline(values + blanks(900)) == "'' x900, [a9]\{32} x500, [a9]\{40} x40, not n/a"
+}
+
+test "with one mask, a common value of another length is listed if there's room" {
+  var rng = random.new(1)
+  values = hashes(edit rng, 32, 50) + drawn(edit rng, "n/a", 5)
+  expect outline(values) == "[a9]\{32} x50, a/a x5"
+  expect outline(values, Options { max_masks: 1, max_outliers: 5 }) == "[a9]\{32} x50, not n/a"
+  expect shapes.summarize(values, Options { max_masks: 1, max_outliers: 4 }).formats[0].count == 55
+}
+
+test "rare ids and other lengths share one allowance" {
+  var rng = random.new(1)
+  spaced = drawn(edit rng, "{uuid[..8]} {uuid[9..]}", 1)[0]
+  values = drawn(edit rng, uuid, 50) + [spaced, "n/a"]
+  expect outline(values, Options { max_outliers: 1 }) == "{uuid_mask} x50, a/a x1, not {spaced}"
+  expect outline(values, Options { max_masks: 1, max_outliers: 1 })
+    == "[a9]\{8}[ -][a9]\{4}-'4'[a9]\{3}-[a9]\{4}-[a9]\{12} x51, not n/a"
+}
+
+test "the ids' mask only has a literal that enough different values share" {
+  var rng = random.new(1)
+  values = drawn(edit rng, "id:{"%".repeat(32)}", 12).repeat(5)
+  expect outline(values, Options { min_distinct: 12 }) == "'id':[a9]\{32} x60"
+  expect outline(values, Options { min_distinct: 13 }) == "aa:[a9]\{32} x60"
 }

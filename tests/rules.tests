@@ -2,6 +2,7 @@
 
 import random
 import shapes { Mask, Options }
+import ./columns { drawn }
 
 type Few = Int where 1 <= it <= 4
 type Allowance = Int where 0 <= it <= 30
@@ -107,6 +108,17 @@ test "the rules hold when there are too many shapes to compare in pairs" (seed: 
   }
 
   check_rules(values, options, seed)
+}
+
+test "the rules hold for random ids among other values" (request: Request, seed: u32) {
+  set_time_limit(120s)
+  var rng = random.new(seed)
+  template = ["************", "id-%%%%%%%%%%%%%%%%"][rng.below(2)]
+  sizes = [10 + rng.below(40), rng.below(2), rng.below(3), 1 + rng.below(9)]
+  values = drawn(edit rng, template, sizes[0])
+    + drawn(edit rng, " {template[1..]}", sizes[1])
+    + random_column(edit rng, sizes[2], longest: 9).repeat(sizes[3])
+  check_rules(values, options_of(request), seed)
 }
 
 test "the rules hold for a column that once left a literal with too few values" {
