@@ -1,0 +1,36 @@
+// Second formats, which are found among the outliers by their layouts.
+
+import random
+import shapes { Options }
+import ./columns { code, drawn, outline, uuid, uuid_mask }
+
+test "a second format gets a mask, and the bad values are all that's listed" {
+  var rng = random.new(1)
+  short = drawn(edit rng, uuid[..35], 1)[0]
+  values = drawn(edit rng, code, 9100) + drawn(edit rng, uuid, 900) + [short, "AB-123", "n/a"]
+  listed = [short[..], "AB-123", "n/a"].sorted().join(", not ")
+  expect outline(values) == "AA-9999 x9100, {uuid_mask} x900, not {listed}"
+
+  one = shapes.summarize(values, Options { max_masks: 1 })
+  expect one.masks().map(mask => mask.text()) == ["AA-9999"] and one.outliers.size == 903
+}
+
+// How many values each mask has, and then how many are listed.
+fn counts(values: [Str], options: Options = Options {}) -> (List<Size>, Int) {
+  summary = shapes.summarize(values, options)
+  (summary.formats.map(format => format.count), summary.outliers.sum(outlier => Int(outlier.count)))
+}
+
+test "a second format needs 20 different values" {
+  var rng = random.new(each(0..10))
+  expect counts(drawn(edit rng, code, 480) + drawn(edit rng, uuid, 20)) == ([480, 20], 0)
+  expect counts(drawn(edit rng, code, 481) + drawn(edit rng, uuid, 19)) == ([481], 19)
+  expect counts(drawn(edit rng, code, 481) + drawn(edit rng, uuid, 19).repeat(2)) == ([481], 38)
+}
+
+test "mistyped codes stay listed, since they have the codes' layout" {
+  var rng = random.new(1)
+  slips = ["@@-###", "@@-#####", "~~-####", "@@-##@#", "@-####", "@@@-####"]
+  values = drawn(edit rng, code, 2000) + slips.flat_map(slip => drawn(edit rng, slip, 10))
+  expect outline(values).starts_with("AA-9999 x2000, not ") and counts(values) == ([2000], 60)
+}
