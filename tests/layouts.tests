@@ -1,7 +1,7 @@
 // Second formats, which are found among the outliers by their layouts.
 
 import random
-import shapes { Options }
+import shapes { Options, Positive }
 import ./columns { code, drawn, outline, uuid, uuid_mask }
 
 test "a second format gets a mask, and the bad values are all that's listed" {
@@ -33,4 +33,46 @@ test "mistyped codes stay listed, since they have the codes' layout" {
   slips = ["@@-###", "@@-#####", "~~-####", "@@-##@#", "@-####", "@@@-####"]
   values = drawn(edit rng, code, 2000) + slips.flat_map(slip => drawn(edit rng, slip, 10))
   expect outline(values).starts_with("AA-9999 x2000, not ") and counts(values) == ([2000], 60)
+}
+
+// Values with a word on each side of each separator. Their lengths vary, so every shape is rare.
+fn varied(edit rng: random.Rng, separators: [Str], count: Size) -> List<Text> {
+  sign = ["~", "@", "%"][rng.below(3)]
+  List.filled_by(count, _ => {
+    var template = ""
+    for separator in separators { template += sign.repeat(1 + rng.below(9)) + separator }
+    drawn(edit rng, template + sign.repeat(1 + rng.below(9)), 1)[0]
+  })
+}
+
+test "the largest formats among the outliers get the masks that they'd have alone" (seed: u32) {
+  set_time_limit(120s)
+  var rng = random.new(seed)
+  min_count = Positive(15 + rng.below(10))
+  options = Options {
+    max_masks: Positive(1 + rng.below(5)),
+    min_distinct: Positive(1 + rng.below(30)),
+    min_count,
+    max_outliers: 200,
+  }
+
+  codes = drawn(edit rng, code, 100)
+  formats = [[".", "."], [".", "/"], ["/", "."], ["..", "."]].map(separators => {
+    count = 18 + rng.below(10)
+    varied(edit rng, separators, count)
+  })
+
+  alone = formats
+    .filter(values => values.size >= min_count and Set.of(values).size >= 20)
+    .sorted_by(values => (-values.size, values.sorted()[0]))
+    .first_items(options.max_masks - 1)
+    .map(values => {
+      shapes.summarize(values, Options {
+        max_masks: 1,
+        min_distinct: options.min_distinct,
+      }).formats[0]
+    })
+
+  expect shapes.summarize(codes + formats.flatten(), options).formats
+    == shapes.summarize(codes).formats + alone.sorted_by(format => -format.count)
 }
