@@ -11,10 +11,6 @@ SPEC.md leaves these open. Each says what the package does today.
 - **Which values have to share a literal?** Those that are counted under the mask that shows it.
 - **Can there be fewer masks than were requested?** Yes. The column may have fewer shapes, and the
   rules below on bulk merging and on dropped masks can leave fewer too.
-- **Should a small format whose shapes vary get a mask?** It doesn't, if it fits within
-  `max_outliers`. 9,000 codes or blanks with 1,000 UUIDs or e-mail addresses give one mask and 1,000
-  outliers. Merging rare shapes before setting them aside would show the second format, but could
-  also give junk a mask. Today the caller has to lower `max_outliers`.
 
 ## Rules that always hold
 1. Every value is counted under exactly one mask that it fits, or is listed as an outlier.
@@ -37,7 +33,8 @@ SPEC.md leaves these open. Each says what the package does today.
 - While there are over 100 more shapes than `max_masks`, those with under 1% of the values that
   aren't empty are merged in bulk: by the lengths of their fields, then by their classes, and then
   by their separators.
-- A value that's set aside as rare has no effect on any mask. If it fits one anyway, it's counted.
+- A value that's set aside as rare doesn't shape the masks of the values that are kept. If it fits
+  one anyway, it's counted.
 - Where shapes overlap, the one that fits the smallest share of the others' values picks first. So
   free text doesn't take the values of a format that it also fits.
 - A mask is split by a word only if the word's common spellings cover more than half of its values.

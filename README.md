@@ -52,7 +52,7 @@ commonest come first, except that a wide mask stays behind a narrow one whose va
 | `max_outliers` | 10% | The most values to list as outliers. With 0, every value gets a mask. |
 
 An outlier is unusual, and needn't be wrong: in a column of names, it may just be the longest. If
-many outliers look alike, lower `max_outliers` to give them a mask.
+many outliers still look alike, lower `max_outliers` to give them a mask.
 
 ## Columns with rules of their own
 
@@ -62,6 +62,17 @@ Your limits on masks and outliers outrank all of these rules.
 the values that aren't empty, and is rounded up. Empty values are counted or listed as any others
 are, so if they're common they take up one of your masks. A value such as `n/a` or a space isn't
 empty, so a column that's mostly those can still have all its other values listed.
+
+**Second formats.** A value's layout is its spaces and ASCII punctuation, in order, with each stretch
+of other characters counting as one word. So `AB-1234` and `x-9z` have the same layout. While a mask
+is to spare, the outliers of one layout get a mask if there are at least `min_count` of them, at
+least 20 are different, and no value that's counted under a mask has that layout.
+
+It's the mask that they'd get as a column by themselves, with `max_masks: 1`, your `min_distinct` and
+the other defaults. Those that don't fit it stay outliers. The layout with the most values goes
+first, and in a tie, the one whose first value sorts first by bytes. The other masks keep their text
+and their values. The rule keeps mistyped codes listed, but so it misses a real format with the same
+layout as another, such as hashes among plain numbers. Junk that has one layout can get a mask.
 
 **Random ids.** Take a column's different values that aren't empty. If at least 90% of them, and at
 least 10, have one length and each has a shape that no other has, the column holds random ids. The

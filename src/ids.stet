@@ -12,7 +12,7 @@ const min_ids = 10
 
 // The length of the column's random ids, if it holds some. That takes 90% of its different values
 // that aren't empty, each with that length and a shape of its own.
-pub fn id_length(entries: [Entry]) -> Size? {
+pub fn find_id_length(entries: [Entry]) -> Size? {
   claim if result is some(length) {
     any entry in entries { has_length(entry, length) }
   }

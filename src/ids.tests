@@ -5,7 +5,7 @@ fn unlike(count: Size) -> List<Text> {
 
 fn length_among(count: Size, others: [Str]) -> Size? {
   values = unlike(count) + others.map(other => copy other)
-  id_length(counting.entries_of(values))
+  find_id_length(counting.entries_of(values))
 }
 
 test length_among {

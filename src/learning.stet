@@ -3,18 +3,19 @@
 part learning_lemmas
 
 import ./counting {
-  Entry, are_countable, all_fit, are_supported, claim_fitting, first_fit, missed_by, taken_by,
-  total, total_count,
+  Entry, are_countable, all_fit, are_supported, claim_fitting, filled_count, first_fit, missed_by,
+  taken_by, total, total_count,
 }
 import ./grouping { starting_shapes }
-import ./ids { has_length, id_length, id_shape }
+import ./ids { find_id_length, has_length, id_shape }
 import ./joining { bits }
 import ./keywords { split_by_keyword }
+import ./layouts { common_layouts, layout_of, min_different }
 import ./masks {
   Mask, has_fixed_literals, has_format, has_no_literal, is_fixed_width, is_letters, is_within,
 }
 import ./merging { merge_closest }
-import ./options { Limits }
+import ./options { Limits, Options, Positive }
 import ./runs { Shape, count_in, into_members, members_in, times_in }
 import ./tightening { is_tightening, narrowed, with_shared_text }
 
@@ -53,8 +54,15 @@ pub fn learn_masks(entries: [Entry], allowed: Limits) -> List<Mask> {
   claim are_supported(result, entries, allowed.min_distinct)
   claim missed_by(result, entries) <= allowed.max_outliers
 
-  groups = main_groups(entries, id_length(entries), allowed)
-  masks_for(groups, proof_only(entries), proof_only(allowed))
+  length = find_id_length(entries)
+  groups = main_groups(entries, length, allowed)
+  found = masks_for(groups, proof_only(entries), proof_only(allowed))
+  if found.size == allowed.max_masks or not leave_out_enough(groups, entries, allowed) {
+    return found
+  }
+
+  more = with_second_formats(found, entries, length, allowed)
+  masks_for(more, proof_only(entries), proof_only(allowed))
 }
 
 // The groups hold only the column's values, and are within the limits.
@@ -153,6 +161,82 @@ fn groups_with_ids(entries: [Entry], ids: [Entry], length: Size, limits: Limits)
   prove are_allowed(groups, entries, limits)
   sort_commonest_first(edit groups, proof_only(min_distinct))
   groups
+}
+
+// Whether the values that are in no group could hold a second format. Most columns leave out too
+// few, and this spares them from being matched against their masks twice.
+fn leave_out_enough(groups: [Group], entries: [Entry], limits: Limits) -> Bool {
+  proved require are_countable(entries), total_held(groups) <= total(entries)
+
+  var count = total_count(entries)
+  for at, group in groups {
+    invariant count == total(entries) - total_held(groups[..at])
+
+    count -= group.count()
+  }
+
+  count >= max(limits.min_count, min_different)
+}
+
+// Gives the spare masks to the formats among the outliers. The masks that were found keep all their
+// values, including any that were set aside and fit anyway.
+fn with_second_formats(
+  found: [Mask],
+  entries: [Entry],
+  id_length: Size?,
+  limits: Limits,
+) -> List<Group> {
+  proved require are_countable(entries), found.size <= limits.max_masks
+  proved require are_supported(found, entries, limits.min_distinct)
+  proved require missed_by(found, entries) <= limits.max_outliers
+  claim are_allowed(result, entries, limits)
+
+  spec min_distinct = limits.min_distinct
+  var groups = List<Group>(), outliers = entries.list()
+  add_groups(edit groups, found, edit outliers, proof_only(entries), proof_only(min_distinct))
+
+  prove total(outliers) <= total(entries)
+  var counted = layouts_in(groups)
+  for layout in common_layouts(outliers, id_length, limits) {
+    invariant are_divided(groups, outliers, entries, min_distinct)
+    invariant groups.size <= limits.max_masks
+    invariant total(outliers) <= missed_by(found, entries) <= total(entries)
+
+    if groups.size == limits.max_masks { break }
+
+    // Outliers with a counted value's layout are more likely to be mistakes in that format.
+    if counted.has(layout) { continue }
+
+    alone = mask_alone(layout, outliers, limits.min_distinct)
+    add_groups(edit groups, alone, edit outliers, proof_only(entries), proof_only(min_distinct))
+    counted.add_all(layouts_in(groups.last_items(alone.size)))
+  }
+
+  if groups.size > found.size { sort_commonest_first(edit groups, proof_only(min_distinct)) }
+  groups
+}
+
+fn layouts_in(groups: [Group]) -> Set<Text> {
+  var layouts = Set<Text>()
+  for group in groups {
+    for member in group.members { layouts.add(layout_of(member.value)) }
+  }
+
+  layouts
+}
+
+// The one mask that the outliers of this layout would get as a column by themselves.
+fn mask_alone(layout: Str, outliers: [Entry], min_distinct: Positive) -> List<Mask> {
+  proved require are_countable(outliers)
+  claim result.size <= 1 and are_supported(result, outliers, min_distinct)
+
+  column = outliers.filter(entry => layout_of(entry.value) == layout)
+  prove total(column) <= total(outliers)
+  limits = Limits.new(Options { max_masks: 1, min_distinct }, filled_count(column))
+  groups = main_groups(column, find_id_length(column), limits)
+  found = masks_for(groups, proof_only(column), proof_only(limits))
+  proof among_more(found, outliers, entry => layout_of(entry.value) == layout, min_distinct)
+  found
 }
 
 // Each entry is in the first group whose mask it fits, or is unclaimed if it fits none.

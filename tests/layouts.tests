@@ -2,7 +2,7 @@
 
 import random
 import shapes { Options, Positive }
-import ./columns { code, drawn, outline, uuid, uuid_mask }
+import ./columns { code, drawn, hashes, outline, uuid, uuid_mask }
 
 test "a second format gets a mask, and the bad values are all that's listed" {
   var rng = random.new(1)
@@ -75,4 +75,54 @@ test "the largest formats among the outliers get the masks that they'd have alon
 
   expect shapes.summarize(codes + formats.flatten(), options).formats
     == shapes.summarize(codes).formats + alone.sorted_by(format => -format.count)
+}
+
+test "a second format needs min_count values, counting repeats" {
+  var rng = random.new(1)
+  values = drawn(edit rng, code, 500) + drawn(edit rng, uuid, 20).repeat(2)
+  expect counts(values, Options { min_count: 40 }) == ([500, 40], 0)
+  expect counts(values, Options { min_count: 41 }) == ([500], 40)
+}
+
+test "a second format's literal needs enough different values" {
+  var rng = random.new(1)
+  values = drawn(edit rng, code, 500) + drawn(edit rng, uuid, 20).repeat(2)
+  expect outline(values, Options { min_distinct: 20 }).contains("'4'")
+  expect not outline(values, Options { min_distinct: 21 }).contains("'4'")
+}
+
+test "a second format goes ahead of a mask that has fewer values" {
+  var rng = random.new(1)
+  values = drawn(edit rng, code, 500) + drawn(edit rng, "##/##", 10) + drawn(edit rng, uuid, 30)
+  expect outline(values) == "AA-9999 x500, {uuid_mask} x30, 99/99 x10"
+}
+
+test "one counted value with their layout keeps outliers listed" {
+  var rng = random.new(1)
+  values = drawn(edit rng, code, 500) + drawn(edit rng, uuid, 30)
+  expect counts(values + drawn(edit rng, "0-0-0-0-0", 6)) == ([500, 6], 30)
+}
+
+test "a layout gets no mask once an earlier second format has taken one of its values" {
+  var rng = random.new(1)
+
+  // After 39 runs a mask has one run for the rest, so the first format's fits other layouts too.
+  start = "~.".repeat(20)
+  first = List.filled_by(30, at => drawn(edit rng, "{start}{"~".repeat(at / 2 + 1)}.~", 1)[0])
+  second = drawn(edit rng, "{start}{"%".repeat(24)}..{"%".repeat(24)}", 20)
+  values = drawn(edit rng, code, 600) + first + second
+  expect counts(values) == ([600, 30, 20], 0)
+  expect counts(values + drawn(edit rng, "{start}~..~", 1)) == ([600, 31], 20)
+}
+
+test "a column of random ids can have a second format, unless most of it has their length" {
+  var rng = random.new(1)
+  of_that_length = each(10, 11)
+  hyphenated = List.filled_by(20, at => {
+    rest = if at < of_that_length { 30 - at } else { 5 }
+    drawn(edit rng, "{"%".repeat(at + 1)}-{"%".repeat(rest)}", 1)[0]
+  })
+
+  (counted, _) = counts(hashes(edit rng, 32, 600) + hyphenated)
+  expect counted[0] == 600 and counted.size == if of_that_length == 10 { 2 } else { 1 }
 }
