@@ -1,16 +1,13 @@
 # Notes
 
 ## Open questions
-SPEC.md leaves these open. Each says what the package does today.
+This says what the package does today.
 
-- **What is rare?** A shape with fewer than `min_count` values. Rare shapes become outliers only if
-  they hold at most `max_outliers` values between them. Otherwise a column of hashes, where every
-  shape is rare, would have no masks at all.
-- **Does "exactly one mask" mean that masks never overlap?** No. A narrow mask and a wide one may
-  both fit a value, and it's counted under the first in the list.
-- **Which values have to share a literal?** Those that are counted under the mask that shows it.
-- **Can there be fewer masks than were requested?** Yes. The column may have fewer shapes, and the
-  rules below on bulk merging and on dropped masks can leave fewer too.
+- **What if a value as long as the column's random ids belongs with another format?** Among tokens of
+  22 characters, a rare e-mail address of 22 is left out of the tokens' mask. If the other addresses
+  have a mask that it fits, it's counted there, since an outlier fits no mask. The only other way is
+  to widen the tokens' mask. And where the rules on second formats and on ids disagree, a layout
+  gets no mask if over half of its different outliers have the ids' length.
 
 ## Rules that always hold
 1. Every value is counted under exactly one mask that it fits, or is listed as an outlier.
@@ -24,6 +21,12 @@ SPEC.md leaves these open. Each says what the package does today.
 8. Any column gets a summary: no call panics or runs forever.
 
 ## Other rules
+- A shape is rare if it has fewer than `min_count` values. Rare shapes become outliers only if they
+  hold at most `max_outliers` values between them, and the column is left with a mask.
+- Masks may overlap. A value that fits several is counted under the first in the list.
+- The values that have to share a literal are those that are counted under the mask that shows it.
+- There can be fewer masks than were requested. The column may have fewer shapes, and the rules on
+  random ids, bulk merging and dropped masks can leave fewer too.
 - Values are taken as they are, with no trimming or Unicode normalizing. Lengths count code points.
 - An empty value has a shape like any other, so it can be a mask or an outlier.
 - Counts include repeats, and so do `min_count` and `max_outliers`. Only `min_distinct` doesn't.

@@ -77,7 +77,8 @@ layout as another, such as hashes among plain numbers. Junk that has one layout 
 **Random ids.** Take a column's different values that aren't empty. If at least 90% of them, and at
 least 10, have one length and each has a shape that no other has, the column holds random ids. The
 values of that length get just one mask, of fixed width, however many masks you allow. A rare one
-among them, such as a UUID with a space for a hyphen, may still be an outlier.
+among them, such as a UUID with a space for a hyphen, may still be an outlier, or be counted under
+another format's mask if it fits that.
 
 Values of other lengths get masks or are listed as usual. They only widen the ids' mask if
 `max_masks` is 1 and there are more of them than `max_outliers`. The rule misses ids that are short
@@ -100,9 +101,11 @@ also hide a real pattern: ids that begin with `live` or `test` share one mask.
 
 1. Each value becomes a shape: its runs of character classes, with their lengths.
 2. The two closest shapes are merged until `max_masks` remain. Rare shapes are set aside as soon as
-   they all fit within `max_outliers`, so that they don't widen the others.
+   they all fit within `max_outliers`, so that they don't widen the others. Random ids skip this
+   step, and get one shape.
 3. Each mask is narrowed to its own values, and keeps the text that they all share. A few common
    words, as in `'INV'-999` and `'ORD'-999`, get a mask each if there are masks to spare.
+4. Any masks that are still spare go to second formats among the outliers.
 
 It's all done in memory. A million values took from 1 second (short codes) to about 10 (URLs), and
 up to 650 MB. Long values with many words take longer. The time also grows with `max_masks`,
@@ -133,9 +136,13 @@ call takes, and it can still run out of memory.
 Only tested, on examples and generated columns:
 
 - That the masks are good ones: the closest shapes merge first, shared text and common words are
-  found, only rare values become outliers, and a column with any values gets a mask. One mask that
-  fits everything would meet all the proved rules.
-- That free text doesn't take a fixed format's values, and that values set aside change no mask.
+  found, only rare values become outliers (apart from those beside random ids, with `max_masks: 1`),
+  and a column with any values gets a mask. One mask that fits everything would meet all the proved
+  rules.
+- The rules on mostly empty columns, second formats and random ids. The proved rules do cover the
+  masks that these give.
+- That free text doesn't take a fixed format's values, and that values set aside don't change the
+  masks of those that are kept.
 - Which characters are in each class. The proofs take the classes as they are.
 - That masks are spelled as "Reading a mask" says, and which texts `Mask.parse` refuses.
 - The defaults, apart from the 10% limit on outliers, and the other rules in NOTES.md.

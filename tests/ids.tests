@@ -126,3 +126,12 @@ test "the ids' mask only has a literal that enough different values share" {
   expect outline(values, Options { min_distinct: 12 }) == "'id':[a9]\{32} x60"
   expect outline(values, Options { min_distinct: 13 }) == "aa:[a9]\{32} x60"
 }
+
+test "a rare value of the ids' length is counted under another format's mask if it fits that" {
+  var rng = random.new(1)
+  names =
+    [3, 4, 5, 6, 7, 8, 28, 29].flat_map(length => drawn(edit rng, "~~.{"~".repeat(length)}", 4))
+  values = hashes(edit rng, 30, 400) + names + drawn(edit rng, "~~.{"~".repeat(27)}", 1)
+  expect outline(values, Options { max_masks: 2, min_count: 2 })
+    == "[a9]\{30} x400, aa.a\{3,29} x33"
+}
