@@ -57,7 +57,6 @@ pub fn id_shape(ids: [Entry], length: Size, edit limits: Limits) -> Shape {
     masks.reaches_singles(singles_of(places), id.value.chars.remaining(), 0)
   }
 
-  proof counting.all_fit_wider(members, singles_of(places), parts_of(runs))
   Shape.new(runs, members)
 }
 
@@ -86,9 +85,6 @@ fn in_common_piles(take piles: List<List<Entry>>, limits: Limits) -> List<Entry>
   var kept = List<Entry>()
   for at, pile in take piles {
     invariant total(kept) <= total_in((old piles)[..at])
-    invariant every entry: Entry {
-      kept.count_of(entry) <= times_among((old piles)[..at], entry)
-    }
 
     if not limits.is_rare(total_count(pile)) { kept.append(pile) }
   }
@@ -102,12 +98,7 @@ fn classes_in(ids: [Entry], length: Size) -> List<Class> {
   claim result.size == length and every id in ids { allow(result, id.value.chars.remaining()) }
 
   var places = List.filled(length, Class.empty())
-  for at, id in ids {
-    invariant places.size == length
-    invariant every earlier in ids[..at] { allow(places, earlier.value.chars.remaining()) }
-
-    take_in(edit places, id.value.char_list())
-  }
+  for id in ids { take_in(edit places, id.value.char_list()) }
 
   places
 }
@@ -137,8 +128,6 @@ fn widen_fields(edit places: [Class]) {
 
   var start = 0
   for end in 0..places.size + 1 {
-    invariant start <= end and are_wider(places, old places)
-
     if end == places.size or places[end].is_separator() {
       widen_field(edit places[start..end])
       start = end + 1

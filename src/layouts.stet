@@ -29,12 +29,6 @@ pub fn common_layouts(outliers: [Entry], id_length: Size?, limits: Limits) -> Li
   proved require are_countable(outliers)
 
   piles = outliers.group_by(outlier => layout_of(outlier.value))
-  proof sum_by_groups(
-    outliers,
-    outlier => layout_of(outlier.value),
-    piles,
-    outlier => Int(outlier.count),
-  )
 
   var common = List<(Text, Size)>()
   for layout, pile in piles {

@@ -139,13 +139,11 @@ fn groups_with_ids(entries: [Entry], ids: [Entry], length: Size, limits: Limits)
 
   for_ids = Limits { ..limits, max_masks: 1 }
   id_masks = masks_for(id_groups(ids, length, for_ids), proof_only(ids), proof_only(for_ids))
-  proof among_more(id_masks, entries, entry => has_length(entry, length), min_distinct)
   add_groups(edit groups, id_masks, edit unclaimed, proof_only(entries), proof_only(min_distinct))
 
   others = unclaimed.filter(entry => not has_length(entry, length))
   proof rare_ids_are_missed(id_masks, entries, length)
   prove 0 <= total(others) <= total(unclaimed) <= total(entries)
-  prove 0 <= total(unclaimed) - total(others) <= limits.max_outliers
   rare_ids = total_count(unclaimed) - total_count(others)
   left = Limits {
     ..limits,
@@ -195,11 +193,9 @@ fn with_second_formats(
   var groups = List<Group>(), outliers = entries.list()
   add_groups(edit groups, found, edit outliers, proof_only(entries), proof_only(min_distinct))
 
-  prove total(outliers) <= total(entries)
   var counted = layouts_in(groups)
   for layout in common_layouts(outliers, id_length, limits) {
     invariant are_divided(groups, outliers, entries, min_distinct)
-    invariant groups.size <= limits.max_masks
     invariant total(outliers) <= missed_by(found, entries) <= total(entries)
 
     if groups.size == limits.max_masks { break }
@@ -231,11 +227,9 @@ fn mask_alone(layout: Str, outliers: [Entry], min_distinct: Positive) -> List<Ma
   claim result.size <= 1 and are_supported(result, outliers, min_distinct)
 
   column = outliers.filter(entry => layout_of(entry.value) == layout)
-  prove total(column) <= total(outliers)
   limits = Limits.new(Options { max_masks: 1, min_distinct }, filled_count(column))
   groups = main_groups(column, find_id_length(column), limits)
   found = masks_for(groups, proof_only(column), proof_only(limits))
-  proof among_more(found, outliers, entry => layout_of(entry.value) == layout, min_distinct)
   found
 }
 

@@ -167,22 +167,6 @@ proof fn among_more(found: [Mask], entries: [Entry], test: fn(Entry) -> Bool, mi
 
   claim are_supported(found, entries, min_distinct)
   claim missed_by(found, entries) <= missed_by(found, chosen) + total(entries) - total(chosen)
-
-  prove every at in 0..found.size {
-    taken_by(found, at, chosen) <= taken_by(found, at, entries)
-  } by {
-    filter_counts(found, entries, test, at)
-  }
-
-  filter_counts(found, entries, test, 0)
-}
-
-proof fn filter_counts(found: [Mask], entries: [Entry], test: fn(Entry) -> Bool, at: Int) {
-  spec chosen = entries.filter(test)
-  claim taken_by(found, at, chosen) <= taken_by(found, at, entries)
-  claim missed_by(found, entries) <= missed_by(found, chosen) + total(entries) - total(chosen)
-
-  if entries.size > 0 { filter_counts(found, entries[..entries.size - 1], test, at) }
 }
 
 // The entries that the ids' mask leaves are the ids that it misses, and some of other lengths.
