@@ -16,8 +16,7 @@ test "addresses among empty values get masks" {
     == "'' x9000, a\{2,9}.a\{2,9}@a\{2,9}.'com' x1000"
 }
 
-test "empty values with a mask of their own change nothing about the others" (seed: u32) {
-  set_time_limit(120s)
+fn check_empty_values(seed: u32) {
   var rng = random.new(seed)
 
   // With enough addresses, shapes are merged in bulk. The small formats could be merged with each
@@ -29,6 +28,20 @@ test "empty values with a mask of their own change nothing about the others" (se
     + addresses(edit rng, sizes[3])
 
   count = 1000 + rng.below(2000)
-  expect outline(values + blanks(count))
-    == "'' x{count}, {outline(values, Options { max_masks: 4 })}"
+  others =
+    outline(values + blanks(count)).strip_prefix("'' x{count}, ") else panic("no mask for ''")
+  expect outline(values + blanks(500)) == "'' x500, {others}"
+
+  // The same masks are to be had with no empty values and one mask fewer, but `max_masks` also sets
+  // where bulk merging starts.
+  if sizes[3] == 0 { expect outline(values, Options { max_masks: 4 }) == others }
+}
+
+test "empty values with a mask of their own change nothing about the others" (seed: u32) {
+  set_time_limit(120s)
+  check_empty_values(seed)
+}
+
+test "nor do they in a column that's one shape short of bulk merging" {
+  check_empty_values(442543738)
 }
