@@ -51,3 +51,14 @@ fn main() {
 END
 
 stet prove --time-limit none
+
+# Whether an importer repeats a long search is a matter of luck, which an unrelated edit can change.
+# So a proof that's newly saved fails this test too. Importers do find the ones that are listed here,
+# or have no need of them.
+for file in "$package"/proofs/found/*.found; do
+  name=$(basename "$file")
+  case $name in
+    add_groups-* | left_over-* | piles_of-* | summaries_agree-* | '*.found') ;;
+    *) echo "proofs/found/$name is a new long search, which importers can't rely on." >&2; exit 1 ;;
+  esac
+done
