@@ -1,7 +1,7 @@
 // Second formats, which are found among the outliers by their layouts.
 
 import random
-import shapes { Options, Positive }
+import shapes { Mask, Options, Positive }
 import ./columns { code, drawn, hashes, outline, uuid, uuid_mask }
 
 test "a second format gets a mask, and the bad values are all that's listed" {
@@ -45,8 +45,18 @@ fn varied(edit rng: random.Rng, separators: [Str], count: Size) -> List<Text> {
   })
 }
 
-test "the largest formats among the outliers get the masks that they'd have alone" (seed: u32) {
-  set_time_limit(120s)
+// Puts a new mask behind the last one that has as many values, or whose values it would take.
+fn add_in_order(edit masks: List<Mask>, mask: Mask, values: [Str]) {
+  summary = shapes.apply(masks + [mask], values)
+  count = summary.formats[masks.size].count
+  taken_from = values.filter(value => mask.fits(value)).filter_map(value => summary.classify(value))
+
+  var at = masks.size
+  while at > 0 and summary.formats[at - 1].count < count and not taken_from.has(at - 1) { at -= 1 }
+  masks.insert(at, mask)
+}
+
+fn check_second_formats(seed: u32) {
   var rng = random.new(seed)
   min_count = Positive(15 + rng.below(10))
   options = Options {
@@ -62,20 +72,30 @@ test "the largest formats among the outliers get the masks that they'd have alon
     varied(edit rng, separators, count)
   })
 
-  alone = formats
-    .filter(values => values.size >= min_count and Set.of(values).size >= 20)
-    .sorted_by(values => (-values.size, values.sorted()[0]))
-    .first_items(options.max_masks - 1)
-    .map(values => {
-      shapes.summarize(values, Options {
-        max_masks: 1,
-        min_distinct: options.min_distinct,
-      }).formats[0]
-    })
+  large = formats
+    .filter(format => format.size >= min_count and Set.of(format).size >= 20)
+    .sorted_by(format => (-format.size, format.sorted()[0]))
 
-  expect shapes.summarize(codes + formats.flatten(), options).formats
-    == shapes.summarize(codes).formats + alone.sorted_by(format => -format.count)
+  values = codes + formats.flatten()
+  var masks = shapes.summarize(codes).masks()
+  for format in large {
+    // An earlier format's mask may be wide enough to fit some of this one's values.
+    is_counted = format.any(value => masks.any(mask => mask.fits(value)))
+    if is_counted or masks.size == options.max_masks { continue }
+
+    alone = shapes.summarize(format, Options { max_masks: 1, min_distinct: options.min_distinct })
+    add_in_order(edit masks, alone.formats[0].mask, values)
+  }
+
+  expect shapes.summarize(values, options) == shapes.apply(masks, values)
 }
+
+test "the largest formats among the outliers get the masks that they'd have alone" (seed: u32) {
+  set_time_limit(120s)
+  check_second_formats(seed)
+}
+
+test "so do they when one's mask also fits another's values" { check_second_formats(2814764137) }
 
 test "a second format needs min_count values, counting repeats" {
   var rng = random.new(1)
