@@ -1,7 +1,7 @@
 # Notes
 
 ## Open questions
-This says what the package does today.
+The spec leaves this open, and the answer here is what the package does today.
 
 - **What if a value as long as the column's random ids belongs with another format?** Among tokens of
   22 characters, a rare e-mail address of 22 is left out of the tokens' mask. If the other addresses
@@ -29,7 +29,7 @@ This says what the package does today.
   random ids, bulk merging and dropped masks can leave fewer too.
 - Values are taken as they are, with no trimming or Unicode normalizing. Lengths count code points.
 - An empty value has a shape like any other, so it can be a mask or an outlier.
-- Counts include repeats, and so do `min_count` and `max_outliers`. Only `min_distinct` doesn't.
+- Counts include repeats, and so do `min_count` and `max_outliers`. `min_distinct` doesn't.
 - Outliers are sorted by their bytes. A column that has any values gets at least one mask.
 - A symbol outside ASCII needs `min_distinct` values to be literal, as a letter does. An invisible
   character is never made a literal.

@@ -71,8 +71,8 @@ least 20 are different, and no value that's counted under a mask has that layout
 It's the mask that they'd get as a column by themselves, with `max_masks: 1`, your `min_distinct` and
 the other defaults. Those that don't fit it stay outliers. The layout with the most values goes
 first, and in a tie, the one whose first value sorts first by bytes. The other masks keep their text
-and their values. The rule keeps mistyped codes listed, but so it misses a real format with the same
-layout as another, such as hashes among plain numbers. Junk that has one layout can get a mask.
+and their values. Mistyped codes stay listed, but so does a real format that has another's layout,
+such as hashes among plain numbers. Junk that has one layout can get a mask.
 
 **Random ids.** Take a column's different values that aren't empty. If at least 90% of them, and at
 least 10, have one length and each has a shape that no other has, the column holds random ids. The
