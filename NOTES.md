@@ -1,13 +1,7 @@
 # Notes
 
 ## Open questions
-The spec leaves this open, and the answer here is what the package does today.
-
-- **What if a value as long as the column's random ids belongs with another format?** Among tokens of
-  22 characters, a rare e-mail address of 22 is left out of the tokens' mask. If the other addresses
-  have a mask that it fits, it's counted there, since an outlier fits no mask. The only other way is
-  to widen the tokens' mask. And where the rules on second formats and on ids disagree, a layout
-  gets no mask if over half of its different outliers have the ids' length.
+None.
 
 ## Rules that always hold
 1. Every value is counted under exactly one mask that it fits, or is listed as an outlier.
@@ -19,6 +13,10 @@ The spec leaves this open, and the answer here is what the package does today.
 6. Applying the masks to the column that they came from gives the same counts and outliers.
 7. A mask that I save as text reads back as the same mask.
 8. Any column gets a summary: no call panics or runs forever.
+9. A column's groups have exactly the outliers that applying the masks lists, each once and with all
+   its rows. Reordering the column changes only the rows.
+10. A repair always fits the mask that's named, and differs from my value only in padding and case.
+11. Explaining never panics or runs forever, whatever the masks and values.
 
 ## Other rules
 - A shape is rare if it has fewer than `min_count` values. Rare shapes become outliers only if they
@@ -53,5 +51,21 @@ The spec leaves this open, and the answer here is what the package does today.
   rounded up.
 - Rare ids have first call on `max_outliers`, unless `max_masks` is 1. Then the values of other
   lengths do, and they're listed even if they're common.
+- A rare value that's as long as the column's random ids is left out of the ids' mask. If it fits
+  another format's mask, it's counted there.
+- A layout gets no mask as a second format if over half of its different outliers have the length
+  of the column's random ids.
 - After 39 runs, the rest of a shape is one run. Fixed text is only looked for in words of up to 100
   letters, and within 100 characters of each end of a run.
+- An outlier gets the first of these reasons that's true of it with any mask: blank, padded, case,
+  length, typo, unlike. Of the masks that it's true with, the one with the latest place is named,
+  and in a tie, the first.
+- A repair changes the case of as few letters as it can, and in a tie, sorts first by bytes.
+- A named mask's position counts from 0, as it does for `classify`. Places and rows count from 1.
+- Padding is taken off whole, even if the mask itself begins or ends with a space.
+- For the length reason, neighbors with the same class are one run, so `99` and `9{2}` are alike. A
+  run that allows both a letter and punctuation, such as `[a-]`, can have any length too.
+- What's allowed at a place is listed once each: classes, punctuation, literals, and then the end. A
+  space counts as punctuation, and a literal is listed even if a listed class has it.
+- In an explanation's line, an invisible character in the mask or the repair is written as its code
+  point, as in `<U+000A>`.
