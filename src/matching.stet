@@ -113,7 +113,7 @@ spec fn are_ends(ends: [Size], parts: [Part], chars: [Char]) -> Bool {
 
 // The positions where the part can end, if it begins at one of `starts`. Both lists ascend, which
 // lets each character be looked at about once.
-fn ends_of(part: Part, chars: [Char], starts: [Size]) -> List<Size> {
+pub fn ends_of(part: Part, chars: [Char], starts: [Size]) -> List<Size> {
   spec is_ordered = ascends_within(starts, chars.size)
 
   claim if is_ordered { ascends_within(result, chars.size) }
@@ -153,7 +153,7 @@ fn ends_of(part: Part, chars: [Char], starts: [Size]) -> List<Size> {
 }
 
 // Where the longest piece from `start` ends. The characters before `from` are known to be allowed.
-fn furthest_end(part: Part, chars: [Char], start: Size, from: Size) -> Size {
+pub fn furthest_end(part: Part, chars: [Char], start: Size, from: Size) -> Size {
   claim result >= from
   claim if could_reach(part, chars, start, from) { is_furthest(part, chars, start, result) }
 
