@@ -5,6 +5,8 @@ pub module
 must not panic
 
 import ./src/counting
+import ./src/departures
+import ./src/explaining
 import ./src/learning
 import ./src/masks
 import ./src/options as settings
@@ -16,6 +18,11 @@ pub type Format = counting.Format
 pub type Entry = counting.Entry
 pub type Options = settings.Options
 pub type Positive = settings.Positive
+pub type Explanation = explaining.Explanation
+pub type Reason = explaining.Reason
+pub type Mismatch = explaining.Mismatch
+pub type Departure = departures.Departure
+pub type Allowed = departures.Allowed
 
 // Finds a few masks that describe the values, and counts the values under them.
 pub fn summarize(values: [Str], options: Options = Options {}) -> Summary {
@@ -60,4 +67,10 @@ pub fn apply(known: [Mask], values: [Str]) -> Summary {
   }
 
   summary
+}
+
+// Says why a value fits none of the masks, or returns none if it fits one.
+pub fn explain_value(known: [Mask], value: Str) -> Explanation? {
+  if known.any(mask => mask.fits(value)) { return none }
+  explaining.explanation_of(explaining.shareable(known), value)
 }

@@ -36,7 +36,7 @@ pub fn Mask.fits(self, value: Str) -> Bool {
 }
 
 // Follows every way of dividing the value among the parts at once, so it never backtracks.
-fn fits_chars(parts: [Part], chars: [Char]) -> Bool {
+pub fn fits_chars(parts: [Part], chars: [Char]) -> Bool {
   claim result == reaches(parts, chars, 0, chars.size)
 
   var reached: List<Size> = [0]

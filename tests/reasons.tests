@@ -1,0 +1,75 @@
+// Examples of each reason why a single value fits no mask.
+
+import shapes { Allowed, Explanation, Mask }
+
+pub fn parsed(masks: [Str]) -> List<Mask> { masks.map(text => Mask.parse(text)) }
+
+// Writes out an explanation's fields, as in "length #0 at 7 [9 end]".
+pub fn brief(explanation: Explanation) -> Text {
+  var text = "{explanation.reason.name}"
+  if explanation.mismatch is some(mismatch) {
+    allowed = mismatch.departure.allowed.map(brief_allowed).join(" ")
+    text.add(" #{mismatch.position} at {mismatch.departure.place} [{allowed}]")
+  }
+
+  if explanation.repair is some(repair) { text.add(" try {repair}") }
+  text
+}
+
+fn brief_allowed(allowed: Allowed) -> Text {
+  match allowed {
+    :class(c) | :punctuation(c) => "{c}"
+    :literal(c) => "'{c}'"
+    :end => "end"
+  }
+}
+
+fn among(masks: [Str], value: Str) -> Text {
+  brief(shapes.explain_value(parsed(masks), value) else return "fits")
+}
+
+fn as_code(value: Str) -> Text { among(["AA-9999"], value) }
+
+test as_code {
+  "KD-4821"               => "fits"
+  ""                      => "blank"
+  "\t "                   => "blank"
+  "\u{3000}\u{200b}"      => "blank"
+  " AB-1234"              => "padded #0 at 1 [A] try AB-1234"
+  "AB-1234\u{a0}"         => "padded #0 at 8 [end] try AB-1234"
+  "\u{feff} AB-1234 \r\n" => "padded #0 at 1 [A] try AB-1234"
+  "AB-123"                => "length #0 at 7 [9]"
+  "ABC-12345"             => "length #0 at 3 [-]"
+  "AB-"                   => "unlike"
+  "AB-12OO"               => "unlike"
+  " AB-123"               => "unlike"
+}
+
+fn as_invoice(value: Str) -> Text { among(["'INV'-9\{3,5}"], value) }
+
+test as_invoice {
+  "INV-12"     => "length #0 at 7 [9]"
+  "INV-123456" => "length #0 at 10 [end]"
+  "IN-12"      => "unlike"
+}
+
+test "only runs that allow letters or digits can change their length" {
+  expect among(["[U-]\{3}"], "É") == "length #0 at 2 [U -]"
+  expect among(["A\{0,1}99"], "1") == "length #0 at 2 [9]"
+  expect among(["9'0'\{4}"], "10") == "unlike"
+  expect among(["9[S-]\{4}"], "1€") == "unlike"
+}
+
+test "the mask with the latest place is named, and in a tie, the first" {
+  expect among(["99", "999"], "1234") == "length #1 at 4 [end]"
+  expect among(["99", "999"], "1") == "length #0 at 2 [9]"
+}
+
+test "a value is blank whatever the masks are, unless it fits one" {
+  expect among([], "") == "blank" and among([], "a") == "unlike"
+  expect among(["''", "A"], "") == "fits" and among(["''", "A"], " ") == "blank"
+}
+
+test "padding comes off whole, even if the mask has some" {
+  expect among(["' 'A"], "  A  ") == "unlike"
+}
