@@ -3,9 +3,10 @@
 import ./classes { Class }
 import ./departures { Departure, departure_from }
 import ./masks { Mask, Part, fits_chars }
+import ./typos { nearly_fits }
 
 // A value gets the first of these that's true of it with any of the masks.
-pub type Reason = blank | padded | length | unlike
+pub type Reason = blank | padded | length | typo | unlike
 
 // The mask that a reason names, and where the value departs from it.
 pub data Mismatch {
@@ -38,6 +39,10 @@ pub fn explanation_of(known: [Frozen<Mask>], value: Str) -> Explanation {
 
   if closest(known, chars, parts => fits_chars(parts.map(stretched), chars)) is some(mismatch) {
     return Explanation { reason: :length, mismatch }
+  }
+
+  if closest(known, chars, parts => nearly_fits(parts, chars)) is some(mismatch) {
+    return Explanation { reason: :typo, mismatch }
   }
 
   Explanation { reason: :unlike }

@@ -40,6 +40,12 @@ test as_code {
   "\u{feff} AB-1234 \r\n" => "padded #0 at 1 [A] try AB-1234"
   "AB-123"                => "length #0 at 7 [9]"
   "ABC-12345"             => "length #0 at 3 [-]"
+  "AB-12O4"               => "typo #0 at 6 [9]"
+  "\u{410}B-1234"         => "typo #0 at 1 [A]"
+  "AB-12\n4"              => "typo #0 at 6 [9]"
+  "AB1234"                => "typo #0 at 3 [-]"
+  "A-B1234"               => "typo #0 at 2 [A]"
+  "AB--1234"              => "typo #0 at 4 [9]"
   "AB-"                   => "unlike"
   "AB-12OO"               => "unlike"
   " AB-123"               => "unlike"
@@ -50,6 +56,8 @@ fn as_invoice(value: Str) -> Text { among(["'INV'-9\{3,5}"], value) }
 test as_invoice {
   "INV-12"     => "length #0 at 7 [9]"
   "INV-123456" => "length #0 at 10 [end]"
+  "IMV-123"    => "typo #0 at 2 ['N']"
+  "INV-123x"   => "typo #0 at 8 [9 end]"
   "IN-12"      => "unlike"
 }
 
@@ -60,9 +68,22 @@ test "only runs that allow letters or digits can change their length" {
   expect among(["9[S-]\{4}"], "1€") == "unlike"
 }
 
+test "a typo can come long before the place where the value departs" {
+  expect among(["a\{1,9}9a\{5}"], "aaaaaaaa") == "typo #0 at 9 [a 9]"
+}
+
+test "a swap can reach across an optional run" {
+  expect among(["A'x'\{0,1}9"], "1A") == "typo #0 at 1 [A]"
+}
+
+test "one character is a typo of the empty mask" {
+  expect among(["''"], "x") == "typo #0 at 1 [end]" and among(["''"], "xy") == "unlike"
+}
+
 test "the mask with the latest place is named, and in a tie, the first" {
   expect among(["99", "999"], "1234") == "length #1 at 4 [end]"
   expect among(["99", "999"], "1") == "length #0 at 2 [9]"
+  expect among(["99", "999"], "12x") == "typo #0 at 3 [end]"
 }
 
 test "a value is blank whatever the masks are, unless it fits one" {

@@ -108,12 +108,31 @@ fn with_any_lengths(runs: [Run]) -> List<Run> {
   })
 }
 
+fn with_one_edit(chars: [Char]) -> List<List<Char>> {
+  var edits = List<List<Char>>()
+  for at in 0..=chars.size {
+    before = chars[..at].list()
+    for c in alphabet.chars {
+      edits.push(before + [c] + chars[at..].list())
+      if at < chars.size { edits.push(before + [c] + chars[at + 1..].list()) }
+    }
+
+    if at < chars.size { edits.push(before + chars[at + 1..].list()) }
+    if at + 1 < chars.size {
+      edits.push(before + [chars[at + 1], chars[at]] + chars[at + 2..].list())
+    }
+  }
+
+  edits
+}
+
 fn trimmed(value: Str) -> List<Char> { value.trim_chars(ascii_set(" \t")).char_list() }
 
 fn holds(reason: shapes.Reason, runs: [Run], value: Str) -> Bool {
   match reason {
     :padded => fits(runs, trimmed(value))
     :length => fits(with_any_lengths(runs), value.char_list())
+    :typo => with_one_edit(value.char_list()).any(edited => fits(runs, edited))
     :blank | :unlike => false
   }
 }
@@ -122,7 +141,7 @@ fn explained_by_model(masks: [List<Run>], value: Str) -> shapes.Explanation? {
   if masks.any(runs => fits(runs, value.char_list())) { return none }
   if trimmed(value).is_empty() { return shapes.Explanation { reason: :blank } }
 
-  for reason in [shapes.Reason.padded, :length] {
+  for reason in [shapes.Reason.padded, :length, :typo] {
     var mismatches = List<shapes.Mismatch>()
     for position, runs in masks {
       if not holds(reason, runs, value) { continue }
