@@ -3,10 +3,11 @@
 import ./classes { Class }
 import ./departures { Departure, departure_from }
 import ./masks { Mask, Part, fits_chars }
+import ./recasing { fits_in_some_case, recased }
 import ./typos { nearly_fits }
 
 // A value gets the first of these that's true of it with any of the masks.
-pub type Reason = blank | padded | length | typo | unlike
+pub type Reason = blank | padded | case | length | typo | unlike
 
 // The mask that a reason names, and where the value departs from it.
 pub data Mismatch {
@@ -21,7 +22,7 @@ pub data Explanation {
   reason: Reason,
   // Every reason but blank and unlike has one.
   mismatch: Mismatch? = none,
-  // Only padded has one.
+  // Padded and case have one.
   repair: Text? = none,
 }
 
@@ -35,6 +36,11 @@ pub fn explanation_of(known: [Frozen<Mask>], value: Str) -> Explanation {
 
   if closest(known, chars, parts => fits_chars(parts, unpadded)) is some(mismatch) {
     return Explanation { reason: :padded, mismatch, repair: Text.from_chars(unpadded) }
+  }
+
+  if closest(known, chars, parts => fits_in_some_case(parts, unpadded)) is some(mismatch)
+      and recased(mismatch.mask.parts, unpadded) is some(repair) {
+    return Explanation { reason: :case, mismatch, repair: Text.from_chars(repair) }
   }
 
   if closest(known, chars, parts => fits_chars(parts.map(stretched), chars)) is some(mismatch) {

@@ -38,6 +38,8 @@ test as_code {
   " AB-1234"              => "padded #0 at 1 [A] try AB-1234"
   "AB-1234\u{a0}"         => "padded #0 at 8 [end] try AB-1234"
   "\u{feff} AB-1234 \r\n" => "padded #0 at 1 [A] try AB-1234"
+  "ab-1234"               => "case #0 at 1 [A] try AB-1234"
+  " ab-1234"              => "case #0 at 1 [A] try AB-1234"
   "AB-123"                => "length #0 at 7 [9]"
   "ABC-12345"             => "length #0 at 3 [-]"
   "AB-12O4"               => "typo #0 at 6 [9]"
@@ -54,11 +56,24 @@ test as_code {
 fn as_invoice(value: Str) -> Text { among(["'INV'-9\{3,5}"], value) }
 
 test as_invoice {
+  "inv-123"    => "case #0 at 1 ['I'] try INV-123"
   "INV-12"     => "length #0 at 7 [9]"
   "INV-123456" => "length #0 at 10 [end]"
   "IMV-123"    => "typo #0 at 2 ['N']"
   "INV-123x"   => "typo #0 at 8 [9 end]"
   "IN-12"      => "unlike"
+}
+
+test "a repair changes the fewest letters, and in a tie, sorts first" {
+  expect among(["[Aa]\{2}-A"], "ab-c") == "case #0 at 4 [A] try ab-C"
+  expect among(["A\{1,2}a\{1,2}"], "aaa") == "case #0 at 1 [A] try Aaa"
+  expect among(["A\{0,1}a\{0,1}A\{0,1}"], "aa") == "case #0 at 2 [A end] try Aa"
+}
+
+test "letters outside ASCII don't change case" { expect among(["UU"], "éé") == "unlike" }
+
+test "an earlier reason wins, even with a later mask" {
+  expect among(["9\{4}", "A999"], "a123") == "case #1 at 1 [A] try A123"
 }
 
 test "only runs that allow letters or digits can change their length" {

@@ -128,9 +128,27 @@ fn with_one_edit(chars: [Char]) -> List<List<Char>> {
 
 fn trimmed(value: Str) -> List<Char> { value.trim_chars(ascii_set(" \t")).char_list() }
 
+// Of the ways to change letters' case so that they fit, the one with the fewest changes that sorts
+// first. It drops a beginning as soon as nothing that fits could start with it.
+fn repair_by_model(runs: [Run], chars: [Char]) -> Text? {
+  var tries: List<(Int, List<Char>)> = [(0, [])]
+  for c in chars {
+    tries = tries
+      .flat_map(((changes, start)) => {
+        Set.of([c.upper_ascii(), c.lower_ascii()])
+          .map(each => (changes + Int(each != c), start + [each]))
+      })
+      .filter(((_, start)) => not leftovers(runs, start).is_empty())
+  }
+
+  (_, best) = try tries.filter(((_, whole)) => fits(runs, whole)).min()
+  Text.from_chars(best)
+}
+
 fn holds(reason: shapes.Reason, runs: [Run], value: Str) -> Bool {
   match reason {
     :padded => fits(runs, trimmed(value))
+    :case => repair_by_model(runs, trimmed(value)) is not none
     :length => fits(with_any_lengths(runs), value.char_list())
     :typo => with_one_edit(value.char_list()).any(edited => fits(runs, edited))
     :blank | :unlike => false
@@ -141,7 +159,7 @@ fn explained_by_model(masks: [List<Run>], value: Str) -> shapes.Explanation? {
   if masks.any(runs => fits(runs, value.char_list())) { return none }
   if trimmed(value).is_empty() { return shapes.Explanation { reason: :blank } }
 
-  for reason in [shapes.Reason.padded, :length, :typo] {
+  for reason in [shapes.Reason.padded, :case, :length, :typo] {
     var mismatches = List<shapes.Mismatch>()
     for position, runs in masks {
       if not holds(reason, runs, value) { continue }
@@ -150,7 +168,13 @@ fn explained_by_model(masks: [List<Run>], value: Str) -> shapes.Explanation? {
     }
 
     mismatch = mismatches.min_by(each => (-each.departure.place, each.position)) else continue
-    repair: Text? = if reason == :padded { Text.from_chars(trimmed(value)) } else { none }
+    has_repair = reason is :padded | :case
+    repair = if has_repair {
+      repair_by_model(masks[mismatch.position], trimmed(value))
+    } else {
+      none
+    }
+
     return shapes.Explanation { reason, mismatch, repair }
   }
 
