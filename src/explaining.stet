@@ -1,7 +1,9 @@
 // Says why a value fits none of the masks.
 
+part wording
+
 import ./classes { Class }
-import ./departures { Departure, departure_from }
+import ./departures { Allowed, Departure, departure_from }
 import ./masks { Mask, Part, fits_chars }
 import ./recasing { fits_in_some_case, recased }
 import ./typos { nearly_fits }
