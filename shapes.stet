@@ -10,6 +10,7 @@ import ./src/explaining
 import ./src/learning
 import ./src/masks
 import ./src/options as settings
+import ./src/reporting
 
 pub type Mask = masks.Mask
 pub type BadMask = masks.BadMask
@@ -18,6 +19,8 @@ pub type Format = counting.Format
 pub type Entry = counting.Entry
 pub type Options = settings.Options
 pub type Positive = settings.Positive
+pub type Group = reporting.Group
+pub type Outlier = reporting.Outlier
 pub type Explanation = explaining.Explanation
 pub type Reason = explaining.Reason
 pub type Mismatch = explaining.Mismatch
@@ -67,6 +70,15 @@ pub fn apply(known: [Mask], values: [Str]) -> Summary {
   }
 
   summary
+}
+
+// Says why each outlier that `apply` lists fits no mask. There's a group for each reason and mask
+// that has any, in the order of the reasons and then of the masks.
+pub fn explain(known: [Mask], values: [Str]) -> List<Group> {
+  outliers = apply(known, values).outliers
+  var groups = reporting.groups_of(known, outliers)
+  reporting.add_rows(edit groups, reporting.rows_of(outliers, values))
+  groups
 }
 
 // Says why a value fits none of the masks, or returns none if it fits one.
