@@ -15,19 +15,16 @@ pub fn nearly_fits(parts: [Part], chars: [Char]) -> Bool {
     after_swap = swapping.filter(at => part.symbol.allows(chars[at - 1])).map(at => Size(at + 1))
 
     // A part that's one short can be given a character, or take the one after next.
-    edited = in_order(
-      ends_of(part, chars, edited)
-        + one_short
-        + ends_with_stray(part, chars, exact)
-        + ends_one_short(part, chars, after_swap)
+    edited = union(
+      union(ends_of(part, chars, edited), ends_with_stray(part, chars, exact)),
+      union(one_short, ends_one_short(part, chars, after_swap)),
     )
 
-    if part.min > 0 { swapping.clear() }
-    for end in one_short {
-      if chars.get(end + 1) is some(c) and part.symbol.allows(c) { swapping.push(end + 1) }
-    }
+    begun = one_short.filter_map(end => {
+      if chars.get(end + 1) is some(c) and part.symbol.allows(c) { Size(end + 1) } else { none }
+    })
 
-    swapping = in_order(swapping)
+    swapping = if part.min == 0 { union(swapping, begun) } else { begun }
     exact = ends_of(part, chars, exact)
   }
 
@@ -62,9 +59,18 @@ fn ends_with_stray(part: Part, chars: [Char], starts: [Size]) -> List<Size> {
   ends
 }
 
-fn in_order(take positions: List<Size>) -> List<Size> {
-  var sorted = positions
-  sorted.sort()
-  sorted.dedup()
-  sorted
+// Merges two ascending lists, with no repeats.
+fn union(first: [Size], second: [Size]) -> List<Size> {
+  var both = List<Size>(), unseen = 0
+  for position in first {
+    while second.get(unseen) is some(other) and other <= position {
+      if other < position { both.push(other) }
+      unseen += 1
+    }
+
+    both.push(position)
+  }
+
+  both.extend(second[unseen..])
+  both
 }
