@@ -83,6 +83,11 @@ pub fn explain(known: [Mask], values: [Str]) -> List<Group> {
 
 // Says why a value fits none of the masks, or returns none if it fits one.
 pub fn explain_value(known: [Mask], value: Str) -> Explanation? {
+  claim never panics
+  claim terminates
+  claim (result is none) == (counting.first_fit(known, value) is not none)
+  claim if result is some(explanation) { explanation.is_sound(known, value) }
+
   if known.any(mask => mask.fits(value)) { return none }
   explaining.explanation_of(explaining.shareable(known), value)
 }

@@ -4,8 +4,8 @@ part wording
 
 import ./classes { Class }
 import ./departures { Allowed, Departure, departure_from }
-import ./masks { Mask, Part, fits_chars }
-import ./recasing { fits_in_some_case, recased }
+import ./masks { Mask, Part, fits_chars, has_format, same_code_points }
+import ./recasing { differ_only_in_case, fits_in_some_case, recased }
 import ./typos { nearly_fits }
 
 // A value gets the first of these that's true of it with any of the masks.
@@ -28,21 +28,56 @@ pub data Explanation {
   repair: Text? = none,
 }
 
-pub fn shareable(known: [Mask]) -> List<Frozen<Mask>> { known.map(mask => Frozen.of(mask)) }
+// Whether the explanation names one of these masks, if any, and has a sound repair, if any.
+pub spec fn Explanation.is_sound(self, known: [Mask], value: Str) -> Bool {
+  (@mismatch is none) == (@reason is :blank | :unlike)
+    and (@repair is not none) == (@reason is :padded | :case)
+    and if @mismatch is some(mismatch) {
+      0 <= mismatch.position < known.size
+        and mismatch.mask.value == known[mismatch.position]
+        and if @repair is some(repair) {
+          has_format(repair, known[mismatch.position])
+            and differ_only_in_padding_and_case(repair.chars.remaining(), value.chars.remaining())
+        }
+    }
+}
+
+spec fn differ_only_in_padding_and_case(repair: [Char], value: [Char]) -> Bool {
+  any start in 0..value.size - repair.size + 1 {
+    is_padded_at(value, start, start + repair.size)
+      and differ_only_in_case(repair, value[start..start + repair.size])
+  }
+}
+
+// Whether there's nothing but spaces and invisible characters outside chars[start..end].
+spec fn is_padded_at(chars: [Char], start: Int, end: Int) -> Bool {
+  every at, c in chars {
+    start <= at < end or c == ' ' or Class.of_char(c).is_invisible()
+  }
+}
+
+pub fn shareable(known: [Mask]) -> List<Frozen<Mask>> {
+  claim result.map(mask => mask.value) == known
+
+  known.map(mask => Frozen.of(mask))
+}
 
 // Explains a value that fits none of the masks.
 pub fn explanation_of(known: [Frozen<Mask>], value: Str) -> Explanation {
+  claim result.is_sound(known.map(mask => mask.value), value)
+
   chars = value.char_list()
-  unpadded = without_padding(chars)
+  (start, end) = inside_padding(chars)
+  unpadded = chars[start..end]
   if unpadded.is_empty() { return Explanation { reason: :blank } }
 
   if closest(known, chars, parts => fits_chars(parts, unpadded)) is some(mismatch) {
-    return Explanation { reason: :padded, mismatch, repair: Text.from_chars(unpadded) }
+    return Explanation { reason: :padded, mismatch, repair: text_of(unpadded) }
   }
 
   if closest(known, chars, parts => fits_in_some_case(parts, unpadded)) is some(mismatch)
       and recased(mismatch.mask.parts, unpadded) is some(repair) {
-    return Explanation { reason: :case, mismatch, repair: Text.from_chars(repair) }
+    return Explanation { reason: :case, mismatch, repair: text_of(repair) }
   }
 
   if closest(known, chars, parts => fits_chars(parts.map(stretched), chars)) is some(mismatch) {
@@ -58,6 +93,12 @@ pub fn explanation_of(known: [Frozen<Mask>], value: Str) -> Explanation {
 
 // Of the masks that a reason holds with, finds the first that has the latest place.
 fn closest(known: [Frozen<Mask>], chars: [Char], holds: fn([Part]) -> Bool) -> Mismatch? {
+  claim if result is some(named) {
+    0 <= named.position < known.size
+      and named.mask == known[named.position]
+      and holds(named.mask.parts)
+  }
+
   var best: Mismatch? = none
   for position, mask in known {
     if not holds(mask.parts) { continue }
@@ -72,10 +113,20 @@ fn closest(known: [Frozen<Mask>], chars: [Char], holds: fn([Part]) -> Bool) -> M
 
 fn is_padding(c: Char) -> Bool { c == ' ' or Class.of_char(c).is_invisible() }
 
-fn without_padding(chars: [Char]) -> [Char] {
-  rest = chars[chars.find_where(c => not is_padding(c)) else chars.size..]
-  last = rest.find_last_where(c => not is_padding(c)) else return rest
-  rest[..last + 1]
+// Where the value starts and ends without its padding.
+fn inside_padding(chars: [Char]) -> (Size, Size) {
+  claim result.0 <= result.1 <= chars.size and is_padded_at(chars, result.0, result.1)
+
+  last = chars.find_last_where(c => not is_padding(c)) else return (0, 0)
+  (chars[..last].find_where(c => not is_padding(c)) else last, last + 1)
+}
+
+fn text_of(chars: [Char]) -> Text {
+  claim result.chars.remaining() == chars
+
+  text = Text.from_chars(chars)
+  proof same_code_points(text.char_list(), chars)
+  text
 }
 
 // Lets a run that allows letters or digits have any length. It's only empty if it was optional.

@@ -56,7 +56,7 @@ pub fn fits_chars(parts: [Part], chars: [Char]) -> Bool {
   reached.has(chars.size)
 }
 
-spec fn ascends_within(positions: [Size], last: Int) -> Bool {
+pub spec fn ascends_within(positions: [Size], last: Int) -> Bool {
   every i, position in positions {
     position <= last and every j in 0..i { positions[j] < position }
   }

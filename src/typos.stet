@@ -9,6 +9,8 @@ pub fn nearly_fits(parts: [Part], chars: [Char]) -> Bool {
   // case they've taken the character at the position, and still owe the one before it.
   var exact: List<Size> = [0], edited = List<Size>(), swapping = List<Size>()
   for part in parts {
+    invariant every at in swapping { 0 < at < chars.size }
+
     if exact.is_empty() and edited.is_empty() and swapping.is_empty() { return false }
 
     one_short = ends_one_short(part, chars, exact)
@@ -61,6 +63,8 @@ fn ends_with_stray(part: Part, chars: [Char], starts: [Size]) -> List<Size> {
 
 // Merges two ascending lists, with no repeats.
 fn union(first: [Size], second: [Size]) -> List<Size> {
+  claim every position in result { first.has(position) or second.has(position) }
+
   var both = List<Size>(), unseen = 0
   for position in first {
     while second.get(unseen) is some(other) and other <= position {

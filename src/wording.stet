@@ -4,6 +4,9 @@ part of explaining
 
 pub Explanation is Shown {
   fn text(self) -> Text {
+    claim never panics
+    claim terminates
+
     var line = "{@reason.name}: "
     if @mismatch is some(mismatch) {
       line.add(mismatch_text(mismatch))
