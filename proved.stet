@@ -1,6 +1,7 @@
 // Laws about several calls. This file is only here for its proofs, and users can't import it.
 
-import ./shapes { Mask, Options, apply, summarize }
+import ./shapes { Mask, Options, apply, explain, summarize }
+import ./src/reporting { differ_only_in_rows, groups_of }
 
 // The order of the values never changes a summary.
 pub fn summaries_agree(a: [Str], b: [Str], options: Options) -> Bool {
@@ -20,6 +21,20 @@ pub fn applications_agree(known: [Mask], a: [Str], b: [Str]) -> Bool {
 
   prove if is_permutation(a, b) { a.sorted() == b.sorted() }
   apply(known, a) == apply(known, b)
+}
+
+// It only changes the rows in a column's explanations.
+pub proof fn explanations_agree(known: [Mask], a: [Str], b: [Str]) {
+  require is_permutation(a, b)
+  claim differ_only_in_rows(explain(known, a), explain(known, b))
+
+  prove a.sorted() == b.sorted()
+  prove apply(known, a).outliers == apply(known, b).outliers
+
+  groups = groups_of(known, apply(known, a).outliers)
+  prove groups == groups_of(known, apply(known, b).outliers)
+  prove differ_only_in_rows(explain(known, a), groups)
+  prove differ_only_in_rows(explain(known, b), groups)
 }
 
 // Applying a summary's masks to its own column gives the same summary.

@@ -60,6 +60,7 @@ pub fn apply(known: [Mask], values: [Str]) -> Summary {
   claim terminates
   claim counting.accounts_for(result, values)
   claim result.formats.map(format => format.mask) == known
+  claim counting.are_countable(result.outliers)
   claim counting.hold_their_literals(result, values)
 
   entries = counting.entries_of(values)
@@ -75,9 +76,15 @@ pub fn apply(known: [Mask], values: [Str]) -> Summary {
 // Says why each outlier that `apply` lists fits no mask. There's a group for each reason and mask
 // that has any, in the order of the reasons and then of the masks.
 pub fn explain(known: [Mask], values: [Str]) -> List<Group> {
+  claim never panics
+  claim terminates
+  claim reporting.list_the_outliers(result, known, values)
+  claim reporting.have_their_rows(result, values)
+  claim reporting.are_sound(result, known)
+
   outliers = apply(known, values).outliers
   var groups = reporting.groups_of(known, outliers)
-  reporting.add_rows(edit groups, reporting.rows_of(outliers, values))
+  reporting.add_rows(edit groups, outliers, values)
   groups
 }
 

@@ -164,7 +164,7 @@ spec fn copies(value: Str, count: Int) -> [Str] {
   if count <= 0 { [] } else { copies(value, count - 1) + [value] }
 }
 
-spec fn is_ascending(entries: [Entry]) -> Bool {
+pub spec fn is_ascending(entries: [Entry]) -> Bool {
   every i, entry in entries {
     every j in 0..i { entries[j].value < entry.value }
   }

@@ -44,9 +44,25 @@ fn rewritten(text: Str) -> Text {
   Mask.parse(text).text()
 }
 
+fn count_groups(known: [Mask], values: [Str]) -> Int {
+  claim never panics
+  claim terminates
+
+  shapes.explain(known, values).size
+}
+
+fn why(known: [Mask], value: Str) -> Text {
+  claim never panics
+  claim terminates
+
+  explanation = shapes.explain_value(known, value) else return "fits"
+  explanation.text()
+}
+
 fn main() {
   Console.print("{count_formats(["1"])} {is_familiar("2", ["1"], Options {})}")
   Console.print("{fits("3", "9")} {rewritten("9")}")
+  Console.print("{count_groups([], ["4"])} {why([], "5")}")
 }
 END
 
