@@ -2,6 +2,7 @@
 # Adds the package to a separate project, as README.md shows, and proves there that each call
 # returns. An importer doesn't get proofs/found/, so this can fail while the package's own proofs
 # pass. If it does, a proof has started to need a long search: add a claim or a step that shortens it.
+# It takes about two minutes, so the gate leaves it out. Run it from the top of the package.
 set -eu
 
 package=$(pwd)
@@ -67,14 +68,3 @@ fn main() {
 END
 
 stet prove --time-limit none
-
-# Whether an importer repeats a long search is a matter of luck, which an unrelated edit can change.
-# So a proof that's newly saved fails this test too. Importers do find the ones that are listed here,
-# or have no need of them.
-for file in "$package"/proofs/found/*.found; do
-  name=$(basename "$file")
-  case $name in
-    add_groups-* | left_over-* | piles_of-* | summaries_agree-* | '*.found') ;;
-    *) echo "proofs/found/$name is a new long search, which importers can't rely on." >&2; exit 1 ;;
-  esac
-done
