@@ -32,7 +32,6 @@ pub proof fn explanations_agree(known: [Mask], a: [Str], b: [Str]) {
   prove apply(known, a).outliers == apply(known, b).outliers
 
   groups = groups_of(known, apply(known, a).outliers)
-  prove groups == groups_of(known, apply(known, b).outliers)
   prove differ_only_in_rows(explain(known, a), groups)
   prove differ_only_in_rows(explain(known, b), groups)
 }

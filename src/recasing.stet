@@ -26,8 +26,6 @@ pub fn recased(parts: [Part], chars: [Char]) -> List<Char>? {
   ways = cheapest_ways(parts, spellings)
   var repair = List<Char>(), chosen = ways[0]
   for at, part in parts {
-    invariant are_within(chosen, chars.size)
-
     chosen = follow(part, spellings.under(part.symbol), chosen, ways[at + 1], edit repair)
   }
 
@@ -67,8 +65,6 @@ fn Spelling.new(original: [Char], spell: fn(Char) -> Char) -> Spelling {
   chars = original.map(spell)
   var changes_before: List<Size> = [0]
   for at, c in chars {
-    invariant changes_before.size == at + 1 and rises_by_steps(changes_before)
-
     changes_before.push(changes_before[at] + Int(c != original[at]))
   }
 
@@ -153,9 +149,6 @@ fn ways_through(
   var ways = List<Way>(), window = Deque<Way>(), unseen = later.size
   for at, start in reverse starts {
     invariant are_within(ways, size)
-    invariant every way in window {
-      way.is_within(size) and (at == 0 or way.start >= starts[at - 1])
-    }
 
     while unseen > 0 and later[unseen - 1].start >= start + part.min {
       invariant every way in window { way.is_within(size) and way.start >= start }

@@ -169,6 +169,8 @@ fn group_under(heading: Heading, entries: [Entry], explanations: [Explanation]) 
   var group = Group { reason: heading.reason, position: heading.position, count: 0, outliers: [] }
   for at, entry in entries {
     invariant group.count <= total(entries[..at])
+
+    // The entries are in order, so the outliers are too, and none is repeated.
     invariant is_under(group.outliers, heading, entries[..at], explanations)
 
     if heading_of(explanations[at]) != heading { continue }
