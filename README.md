@@ -34,6 +34,8 @@ demo/main.stet also saves masks as text, and checks a new column against them.
 |-|-|
 | `summarize(values, options)` | Finds the masks, and returns a `Summary`. |
 | `apply(masks, values)` | Returns a `Summary` of new values under masks that you already have. |
+| `explain(masks, values)` | Says why each outlier fits no mask, in groups. See "Explaining outliers". |
+| `explain_value(masks, value)` | The `Explanation` of one value, or none if it fits a mask. |
 | `summary.formats` | Each `mask`, with its `count` of values and how many of those are `distinct`. |
 | `summary.outliers` | Each `value` that fits no mask, with its `count`. |
 | `summary.classify(value)` | The position in `formats` of the first mask that the value fits, or none. |
@@ -53,6 +55,72 @@ commonest come first, except that a wide mask stays behind a narrow one whose va
 
 An outlier is unusual, and needn't be wrong: in a column of names, it may just be the longest. If
 many outliers still look alike, lower `max_outliers` to give them a mask.
+
+## Explaining outliers
+
+```stet
+import local/shapes
+
+fn main() {
+  good: List<Text> = ["KD-4821", "QB-1937", "MX-5502", "TR-7164", "HN-6675", "JU-9256"]
+  column = good + ["AB-123", "ab-1234", "ZP-2048 ", "WE-88l3", "\u{410}B-3390", "n/a"]
+
+  known = shapes.summarize(column, shapes.Options { max_outliers: 6 }).masks()
+  for group in shapes.explain(known, column) {
+    Console.print("{group.count} {group.reason.name}")
+    for outlier in group.outliers { Console.print("  rows {outlier.rows} {outlier.explanation}") }
+  }
+}
+```
+
+```text
+1 padded
+  rows [9] padded: found a space (U+0020) at place 8, where AA-9999 allows the end of the value; try "ZP-2048"
+1 case
+  rows [8] case: found "a" at place 1, where AA-9999 allows a capital A-Z; try "AB-1234"
+1 length
+  rows [7] length: found the end of the value at place 7, where AA-9999 allows a digit
+2 typo
+  rows [10] typo: found "l" at place 6, where AA-9999 allows a digit
+  rows [11] typo: found U+0410 at place 1, where AA-9999 allows a capital A-Z
+1 unlike
+  rows [12] unlike: it isn't close to any mask
+```
+
+A value's padding is the spaces and invisible characters at both its ends. An outlier gets the first
+of these reasons that's true of it with any of the masks:
+
+| Reason | The value |
+|-|-|
+| `blank` | Is empty, or all padding. |
+| `padded` | Fits without its padding. |
+| `case` | Without its padding, fits once some of its ASCII letters change case. |
+| `length` | Would fit if each run that allows any of `A`, `a`, `9`, `U`, `u` or `N` could have any length from one up. An optional run stays optional. Literals and other runs keep their lengths. |
+| `typo` | Fits after one character is added, dropped or replaced, or two neighbors are swapped. |
+| `unlike` | Is none of these. |
+
+Length and typo take the value as it is, with its padding. **A reason is only a guess at the cause.**
+`McDonald` may be right, though it's listed under case, so look before you use a repair.
+
+An `Explanation` prints as one line. It has a `reason`, and may have a `mismatch` and a `repair`.
+
+| Field | Meaning |
+|-|-|
+| `mismatch` | The mask that's named, for every reason but blank and unlike. If the reason holds with several, it's the one with the latest place, and in a tie, the first. |
+| `mismatch.position` | Where that mask is in your list, counted from 0. `mismatch.mask.value` is the mask itself. |
+| `mismatch.departure.place` | The first character at which the value, as it is, stops being the start of anything that fits, or one past its end if it's only cut short. Places count code points, from 1. |
+| `mismatch.departure.found` | The character there, or none at the end of the value. |
+| `mismatch.departure.allowed` | All that the mask allows there, such as `:class('9')`, `:punctuation('-')`, `:literal('N')` and `:end`. |
+| `repair` | For padded and case: the value without its padding, with the fewest letters changed in case that make it fit the named mask. In a tie, it's the one that sorts first by bytes. |
+
+`explain` returns a `Group` for each reason and mask that has any outliers, in the order of the
+reasons and then of the masks. A group has its `reason`, its mask's `position`, its `count` with
+repeats, and its different `outliers`, sorted by bytes. Each of those has its `value`, its
+`explanation` and all its `rows`, ascending and counted from 1.
+
+A million codes with 50,000 outliers took under a second to explain. A million different URLs that
+were all outliers of five masks took up to 10 seconds and 550 MB. For one value, the time and memory
+grow at worst with its length times the number of runs and literal characters in the mask.
 
 ## Columns with rules of their own
 
@@ -128,10 +196,17 @@ Proved, for every column and all options:
 - The order of the values never changes the result of `summarize` or `apply`.
 - Applying a summary's masks to its own column gives the same summary.
 - `Mask.parse(mask.text())` succeeds, and gives the same mask, for every mask.
-- No call panics. `summarize`, `apply`, `Mask.parse` and `mask.text()` always finish.
+- The groups of `explain` have exactly the outliers that `apply` lists, each once and with all its
+  rows. Reordering the column changes only the rows.
+- `explain_value` gives nothing exactly when the value fits a mask.
+- Padded and case always have a repair. It fits the mask that's named, and differs from the value
+  only in padding and the case of ASCII letters.
+- No call panics. `summarize`, `apply`, `explain`, `explain_value`, `Mask.parse`, `mask.text()` and
+  writing an explanation always finish.
 
-None of these relies on a check at run time. The proofs say nothing about how much time or memory a
-call takes, and it can still run out of memory.
+One of these relies on a check at run time. The search for a change of case isn't proved, so its
+repair is checked on every call, and a value whose repair failed the check would get a later reason.
+The proofs say nothing about how much time or memory a call takes, and it can still run out of memory.
 
 Only tested, on examples and generated columns:
 
@@ -143,6 +218,11 @@ Only tested, on examples and generated columns:
   masks that these give.
 - That free text doesn't take a fixed format's values, and that values set aside don't change the
   masks of those that are kept.
+- Which reason and mask an outlier gets, its place, what's allowed there, and that its repair is the
+  best one. These are compared with a slow model. Calling every outlier unlike would meet all the
+  proved rules.
+- Which group an outlier is in, the groups' order and counts, and the wording of an explanation,
+  including that it's on one line.
 - Which characters are in each class. The proofs take the classes as they are.
 - That masks are spelled as "Reading a mask" says, and which texts `Mask.parse` refuses.
 - The defaults, apart from the 10% limit on outliers, and the other rules in NOTES.md.
