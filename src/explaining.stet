@@ -4,7 +4,7 @@ part wording
 
 import ./classes { Class }
 import ./departures { Allowed, Departure, departure_from }
-import ./masks { Mask, Part, fits_chars, has_format }
+import ./masks { Mask, Part, fits_chars, has_format, same_code_points }
 import ./recasing { differ_only_in_case, fits_in_some_case, recased }
 import ./typos { nearly_fits }
 
@@ -121,11 +121,14 @@ fn inside_padding(chars: [Char]) -> (Size, Size) {
   (chars[..last].find_where(c => not is_padding(c)) else last, last + 1)
 }
 
-// The prover only finds this fact in time when it's stated by itself.
 fn text_of(chars: [Char]) -> Text {
   claim result.chars.remaining() == chars
 
-  Text.from_chars(chars)
+  text = Text.from_chars(chars)
+
+  // Without this step the proof needs a long search, which an importer doesn't make.
+  proof same_code_points(text.char_list(), chars)
+  text
 }
 
 // Lets a run that allows letters or digits have any length. It's only empty if it was optional.

@@ -185,7 +185,7 @@ proof fn signs_are_read(chars: [Char], at: Int, signs: [Char], done: Int) {
   }
 }
 
-proof fn same_code_points(a: [Char], b: [Char]) {
+pub proof fn same_code_points(a: [Char], b: [Char]) {
   require a.map(c => Int(u32(c))) == b.map(c => Int(u32(c)))
   claim a == b
 }
