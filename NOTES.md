@@ -1,7 +1,14 @@
 # Notes
 
 ## Open questions
-None.
+You asked for every marker in the column to be listed, and for the masks of the column without them.
+On two kinds of column that would break a rule that always holds, so the rule was kept.
+
+1. **Should a marker that fits a mask be listed anyway?** Beside codes like `KD-4821`, the marker
+   `XX-0000` fits `AA-9999`. Listing it would break rules 2 and 6, so it's counted under that mask.
+2. **Should markers be exempt from `max_outliers`?** Listing 500 `N/A` beside 2,000 codes would
+   break rule 5, since the default allows 250. So there `N/A` gets a mask, unless you raise
+   `max_outliers`. Any column that's more than a tenth markers runs into this.
 
 ## Rules that always hold
 1. Every value is counted under exactly one mask that it fits, or is listed as an outlier.
@@ -17,6 +24,8 @@ None.
    its rows. Reordering the column changes only the rows.
 10. A repair always fits the mask that's named, and differs from my value only in padding and case.
 11. Explaining never panics or runs forever, whatever the masks and values.
+12. If none of my markers is in the column, the summary is the one that I get with no markers.
+13. The order of my markers, and repeats among them, never change the result.
 
 ## Other rules
 - A shape is rare if it has fewer than `min_count` values. Rare shapes become outliers only if they
@@ -28,7 +37,15 @@ None.
 - Values are taken as they are, with no trimming or Unicode normalizing. Lengths count code points.
 - An empty value has a shape like any other, so it can be a mask or an outlier.
 - Counts include repeats, and so do `min_count` and `max_outliers`. `min_distinct` doesn't.
-- Outliers are sorted by their bytes. A column that has any values gets at least one mask.
+- Outliers are sorted by their bytes. A column gets at least one mask, unless it's empty or all its
+  values are listed as markers.
+- A marker is a value that's exactly equal to one in my list. I get the masks of the column without
+  its markers, and each marker that fits none of them is listed, however common it is.
+- Listed markers count toward `max_outliers`, whose default is 10% of the whole column's values that
+  aren't empty, markers included.
+- If those masks would leave too many outliers, the markers among them have first call on
+  `max_outliers`: the least common first, and in a tie, by bytes. The masks are then those of the
+  column without just the markers that there's room for, with no more outliers than there's room left.
 - A symbol outside ASCII needs `min_distinct` values to be literal, as a letter does. An invisible
   character is never made a literal.
 - While there are over 100 more shapes than `max_masks`, those with under 1% of the values that
