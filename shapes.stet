@@ -7,7 +7,7 @@ must not panic
 import ./src/counting
 import ./src/departures
 import ./src/explaining
-import ./src/learning
+import ./src/markers
 import ./src/masks
 import ./src/options as settings
 import ./src/reporting
@@ -43,7 +43,7 @@ pub fn summarize(values: [Str], options: Options = Options {}) -> Summary {
 
   entries = counting.entries_of(values)
   filled = values.count(value => not value.is_empty())
-  found = learning.learn_masks(entries, settings.Limits.new(options, filled))
+  found = markers.masks_around(entries, options, settings.Limits.new(options, filled))
   summary = counting.count_under(found, entries)
   proof {
     counting.count_accounts_for(summary, found, entries, values)

@@ -12,6 +12,9 @@ pub data Options {
   min_count: Positive? = none,
   // The most values to list as outliers, counting repeats. The default is 10%.
   max_outliers: Size? = none,
+  // The values that mean "missing". They don't shape the masks, and are listed if they fit none, so
+  // long as `max_outliers` has room for them.
+  markers: List<Text> = [],
 }
 
 // The options, with their defaults worked out for one column.

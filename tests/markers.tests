@@ -1,0 +1,94 @@
+// Columns with values that the caller names as meaning "missing".
+
+import random
+import shapes { Options }
+import ./columns { blanks, code, drawn }
+
+fn codes(count: Size) -> List<Text> {
+  var rng = random.new(1)
+  drawn(edit rng, code, count)
+}
+
+fn copies(value: Text, count: Size) -> List<Text> { List.filled(count, value) }
+
+// The masks and then the outliers, each with its count.
+fn counts(values: [Str], options: Options = Options {}) -> Text {
+  summary = shapes.summarize(values, options)
+  lines = summary.formats.map(format => "{format.mask} x{format.count}")
+  (lines + summary.outliers.map(outlier => "<{outlier.value}> x{outlier.count}")).join(", ")
+}
+
+test "markers are listed with their counts, and take up no masks" {
+  values = codes(2000) + copies("N/A", 40) + copies("NULL", 30)
+  expected = "AA-9999 x2000, <N/A> x40, <NULL> x30"
+  expect counts(values, Options { markers: ["N/A", "NULL"] }) == expected
+  expect counts(values, Options { markers: ["N/A", "NULL"], max_masks: 1 }) == expected
+  expect counts(values, Options { markers: ["NULL", "-", "N/A", "NULL"] }) == expected
+}
+
+test "only the values that are named are markers" {
+  values = codes(2000) + copies("N/A", 40) + copies("NULL", 30)
+  expect counts(values, Options { markers: ["NULL"] }) == "AA-9999 x2000, A/A x40, <NULL> x30"
+  expect counts(values, Options { markers: ["-"] }) == "AA-9999 x2000, A/A x40, AAAA x30"
+  expect counts(values) == "AA-9999 x2000, A/A x40, AAAA x30"
+}
+
+test "a marker's case and padding matter" {
+  values = codes(2000) + copies("N/A", 40) + copies("n/a", 25) + ["N/A ", "AB-123"]
+  expect counts(values, Options { markers: ["N/A"] })
+    == "AA-9999 x2000, a/a x25, <AB-123> x1, <N/A> x40, <N/A > x1"
+}
+
+test "the empty value is only a marker if it's named" {
+  values = codes(2000) + blanks(50) + copies("N/A", 40)
+  expect counts(values, Options { markers: ["N/A"] }) == "AA-9999 x2000, '' x50, <N/A> x40"
+  expect counts(values, Options { markers: ["N/A", ""] }) == "AA-9999 x2000, <> x50, <N/A> x40"
+}
+
+test "markers don't make other values rare" {
+  numbers = List.filled_by(20, at => "{104_729 + at * 43_517}")
+  values = codes(1980) + numbers + copies("N/A", 100)
+  expect counts(values, Options { markers: ["N/A"] }) == `AA-9999 x1980, 9{6} x20, <N/A> x100`
+
+  listed = numbers.map(number => "<{number}> x1").join(", ")
+  expect counts(values) == "AA-9999 x1980, A/A x100, {listed}"
+}
+
+test "markers don't make other formats share a mask" {
+  var rng = random.new(2)
+  values = drawn(edit rng, "INV/#####", 1500) + codes(500) + copies("unknown", 60)
+  expect counts(values, Options { markers: ["unknown"], max_masks: 2 })
+    == `'INV'/9{5} x1500, AA-9999 x500, <unknown> x60`
+  expect counts(values, Options { max_masks: 2 }) == `A{2,3}[/-]9{4,5} x2000, a{7} x60`
+}
+
+test "an empty column has no masks or outliers, whatever its markers" {
+  expect counts([], Options { markers: ["N/A"] }) == ""
+}
+
+test "a marker that fits a mask is counted under it, and needs no room among the outliers" {
+  values = codes(200) + copies("XX-0000", 500) + copies("N/A", 4)
+  expect counts(values, Options { markers: ["XX-0000", "N/A"] }) == "AA-9999 x700, <N/A> x4"
+}
+
+test "a marker that's counted under a mask doesn't change the masks' order" {
+  var rng = random.new(2)
+  values = codes(200) + drawn(edit rng, "##/##", 100) + copies("00/00", 150)
+  expect counts(values, Options { markers: ["00/00"] }) == "AA-9999 x200, 99/99 x250"
+}
+
+test "a marker gets a mask if there's no room to list it" {
+  markers: List<Text> = ["N/A"]
+  expect counts(codes(180) + copies("N/A", 20), Options { markers }) == "AA-9999 x180, <N/A> x20"
+  expect counts(codes(179) + copies("N/A", 21), Options { markers }) == "AA-9999 x179, A/A x21"
+
+  values = codes(200) + copies("N/A", 50)
+  expect counts(values, Options { markers, max_outliers: 50 }) == "AA-9999 x200, <N/A> x50"
+  expect counts(values, Options { markers, max_outliers: 49 }) == "AA-9999 x200, A/A x50"
+}
+
+test "a column of markers has no masks, if there's room to list them all" {
+  values = copies("N/A", 30)
+  expect counts(values, Options { markers: ["N/A"], max_outliers: 30 }) == "<N/A> x30"
+  expect counts(values, Options { markers: ["N/A"] }) == "A/A x30"
+}
