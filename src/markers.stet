@@ -18,5 +18,23 @@ pub fn masks_around(entries: [Entry], options: Options, allowed: Limits) -> List
   found = learn_masks(others, Limits.new(options, filled_count(others)))
   outliers = count_under(found, entries).outliers
   if total_count(outliers) <= allowed.max_outliers { return found }
-  learn_masks(entries, allowed)
+
+  // The limit on outliers comes first, so some of them have to shape the masks after all.
+  unfitting = outliers.filter(entry => markers.has(entry.value))
+  kept = without_least_common(entries, unfitting, allowed.max_outliers)
+  room = allowed.max_outliers - (total_count(entries) - total_count(kept))
+  limits = Limits.new(options, filled_count(kept))
+  learn_masks(kept, Limits { ..limits, max_outliers: min(limits.max_outliers, room) })
+}
+
+// The entries without as many of the markers as there's room to list, the least common first.
+fn without_least_common(entries: [Entry], markers: [Entry], max_outliers: Size) -> List<Entry> {
+  var listed = Set<Text>(), room = max_outliers
+  for marker in markers.sorted_by(entry => entry.count) {
+    if marker.count > room { break }
+    listed.add(marker.value)
+    room -= marker.count
+  }
+
+  entries.filter(entry => not listed.has(entry.value))
 }

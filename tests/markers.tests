@@ -92,3 +92,36 @@ test "a column of markers has no masks, if there's room to list them all" {
   expect counts(values, Options { markers: ["N/A"], max_outliers: 30 }) == "<N/A> x30"
   expect counts(values, Options { markers: ["N/A"] }) == "A/A x30"
 }
+
+test "the least common markers are still listed when there's no room for another" {
+  values = codes(2000) + copies("N/A", 500) + copies("NULL", 30)
+  expect counts(values, Options { markers: ["N/A", "NULL"] })
+    == "AA-9999 x2000, A/A x500, <NULL> x30"
+}
+
+test "of markers that are as common, the first by bytes is listed" {
+  values = codes(200) + copies("N/A", 20) + copies("NULL", 20)
+  expect counts(values, Options { markers: ["NULL", "N/A"] }) == "AA-9999 x200, AAAA x20, <N/A> x20"
+}
+
+test "markers have first call on the room, and rare values get what's left" {
+  values = codes(200) + copies("N/A", 20) + ["12/34"]
+  markers: List<Text> = ["N/A"]
+  expect counts(values, Options { markers, max_outliers: 21 })
+    == "AA-9999 x200, <12/34> x1, <N/A> x20"
+  expect counts(values, Options { markers, max_outliers: 20 })
+    == "AA-9999 x200, 99/99 x1, <N/A> x20"
+  expect counts(values, Options { markers, max_outliers: 19 })
+    == "AA-9999 x200, A/A x20, <12/34> x1"
+}
+
+test "a marker that fits a mask takes no room from one that doesn't" {
+  values = codes(200) + copies("XX-0000", 5) + copies("N/A", 20) + copies("NULL", 40)
+  expect counts(values, Options { markers: ["XX-0000", "N/A", "NULL"], max_outliers: 20 })
+    == "AA-9999 x205, AAAA x40, <N/A> x20"
+}
+
+test "empty markers earn no room, so a mostly empty column keeps its empty mask" {
+  values = codes(100) + blanks(900) + copies("N/A", 5)
+  expect counts(values, Options { markers: ["", "N/A"] }) == "'' x900, AA-9999 x100, <N/A> x5"
+}
