@@ -1,16 +1,17 @@
-// Explains very long values and a very long column. Each would take minutes in quadratic time.
+// Explains very long values and a very long column, and summarizes that column with many markers.
+// Each would take minutes in quadratic time.
 
-import shapes { Explanation, Mask }
+import shapes { Explanation, Mask, Options }
 
 data CheckFailed { what: Text }
 
-fn timed(what: Str, is_right: fn() -> Bool) {
+fn timed(what: Str, is_right: fn() -> Bool, limit: Duration = 10s) {
   start = Clock.monotonic()
   if not is_right() { fail CheckFailed { what: "{what}: wrong answer" } }
 
   took = Clock.monotonic() - start
   Console.print("{what}: {took}")
-  if took >= 10s { fail CheckFailed { what: "{what}: too slow" } }
+  if took >= limit { fail CheckFailed { what: "{what}: too slow" } }
 }
 
 fn explained(mask: Str, value: Str) -> Explanation {
@@ -60,4 +61,15 @@ fn main() {
   timed("a million codes", () => {
     shapes.explain(known, codes).map(group => (group.reason, group.count)) == [(:typo, 50_000)]
   })
+
+  markers = codes.filter(code => code.has('/'))
+  timed("a million codes, of which 50,000 are markers", () => {
+    summary = shapes.summarize(codes, Options { markers })
+    summary.formats.map(format => format.count) == [950_000] and summary.outliers.size == 50_000
+  }, limit: 30s)
+
+  timed("the same, with room for only 40,000 of them", () => {
+    summary = shapes.summarize(codes, Options { markers, max_outliers: 40_000 })
+    summary.formats.size == 2 and summary.outliers.sum(outlier => outlier.count) <= 40_000
+  }, limit: 30s)
 }

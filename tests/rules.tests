@@ -57,6 +57,14 @@ fn quoted_chars(mask: Mask) -> List<Char> {
   found
 }
 
+fn room_for_outliers(values: [Str], options: Options) -> Size {
+  options.max_outliers else values.count(value => not value.is_empty()).ceil_div(10)
+}
+
+fn is_marker(value: Str, options: Options) -> Bool {
+  options.markers.any(marker => marker == value)
+}
+
 fn check_rules(values: [Str], options: Options, seed: u32) {
   summary = shapes.summarize(values, options)
   masks = summary.masks()
@@ -77,9 +85,10 @@ fn check_rules(values: [Str], options: Options, seed: u32) {
   listed = summary.outliers.flat_map(outlier => List.filled(outlier.count, outlier.value))
   expect listed == unfitting.sorted().map(value => copy value)
 
-  expect masks.size <= options.max_masks and masks.is_empty() == values.is_empty()
-  filled = values.count(value => not value.is_empty())
-  expect listed.size <= (options.max_outliers else filled.ceil_div(10))
+  room = room_for_outliers(values, options)
+  expect masks.size <= options.max_masks and listed.size <= room
+  expect masks.is_empty()
+    == (values.size <= room and values.all(value => is_marker(value, options)))
   expect shapes.apply(masks, values) == summary
 
   var shuffled = values.list(), rng = random.new(seed)
@@ -125,4 +134,60 @@ test "the rules hold for a column that once left a literal with too few values" 
   var rng = random.new(5046350)
   size = rng.below(120)
   check_rules(random_column(edit rng, size, longest: 4), Options { max_masks: 4 }, 0)
+}
+
+// What NOTES.md says that markers do, worked out from summaries that have none.
+fn summary_with_markers(values: [Str], options: Options) -> shapes.Summary {
+  plain = Options { ..options, markers: [] }
+  others = values.filter(value => not is_marker(value, options))
+  wanted = shapes.apply(shapes.summarize(others, plain).masks(), values)
+
+  var room = room_for_outliers(values, options)
+  if wanted.outliers.sum(outlier => outlier.count) <= room { return wanted }
+
+  var kept = values.list()
+  for outlier in wanted.outliers.sorted_by(entry => (entry.count, entry.value[..])) {
+    if is_marker(outlier.value, options) and outlier.count <= room {
+      kept.retain(value => value != outlier.value)
+      room -= outlier.count
+    }
+  }
+
+  tighter = Options { ..plain, max_outliers: min(room, room_for_outliers(kept, plain)) }
+  shapes.apply(shapes.summarize(kept, tighter).masks(), values)
+}
+
+fn check_markers(values: [Str], options: Options, seed: u32) {
+  check_rules(values, options, seed)
+  summary = shapes.summarize(values, options)
+  expect summary == summary_with_markers(values, options)
+
+  var markers = options.markers + options.markers.first_items(2), rng = random.new(seed)
+  rng.shuffle(edit markers)
+  expect shapes.summarize(values, Options { ..options, markers }) == summary
+
+  present = markers.filter(marker => values.any(value => value == marker))
+  expect shapes.summarize(values, Options { ..options, markers: present }) == summary
+}
+
+test "the rules hold for any markers" (values: [Text], markers: List<Text>, request: Request) {
+  options = Options { ..options_of(request), markers }
+  check_markers(values, options, 0)
+  check_markers(markers + values, options, 0)
+}
+
+test "the rules hold for markers among a mix of formats" (request: Request, seed: u32) {
+  set_time_limit(120s)
+  var rng = random.new(seed)
+  size = rng.below(100)
+  var values = random_column(edit rng, size, longest: 4)
+
+  // Those that are taken from the column are likely to fit a mask.
+  var markers = copy values.first_items(rng.below(3))
+  for marker in ["N/A", "NULL", "-", ""] {
+    values.append(List.filled(rng.below(2) * rng.below(12), copy marker))
+    if rng.below(4) > 0 { markers.push(marker) }
+  }
+
+  check_markers(values, Options { ..options_of(request), markers }, seed)
 }
