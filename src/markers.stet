@@ -23,8 +23,7 @@ pub fn masks_around(entries: [Entry], options: Options, allowed: Limits) -> List
   unfitting = outliers.filter(entry => markers.has(entry.value))
   kept = without_least_common(entries, unfitting, allowed.max_outliers)
   room = allowed.max_outliers - (total_count(entries) - total_count(kept))
-  limits = Limits.new(options, filled_count(kept))
-  learn_masks(kept, Limits { ..limits, max_outliers: min(limits.max_outliers, room) })
+  learn_masks(kept, Limits { ..Limits.new(options, filled_count(kept)), max_outliers: room })
 }
 
 // The entries without as many of the markers as there's room to list, the least common first.
