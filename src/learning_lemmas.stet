@@ -160,7 +160,12 @@ proof fn sum_of_some(chosen: [Entry], entries: [Entry], amount: fn(Entry) -> Int
 
 // Masks that were learned from some of the entries take as many from all of them, and at worst miss
 // all the others.
-proof fn among_more(found: [Mask], entries: [Entry], test: fn(Entry) -> Bool, min_distinct: Int) {
+pub proof fn among_more(
+  found: [Mask],
+  entries: [Entry],
+  test: fn(Entry) -> Bool,
+  min_distinct: Int,
+) {
   spec chosen = entries.filter(test)
 
   require are_supported(found, chosen, min_distinct)
@@ -182,7 +187,7 @@ proof fn rare_ids_are_missed(found: [Mask], entries: [Entry], length: Size) {
   }
 }
 
-proof fn missed_are_left(found: [Mask], entries: [Entry]) {
+pub proof fn missed_are_left(found: [Mask], entries: [Entry]) {
   claim total(entries.filter(entry => first_fit(found, entry.value) is none))
     == missed_by(found, entries)
 }
