@@ -1,6 +1,8 @@
 // Laws about several calls. This file is only here for its proofs, and users can't import it.
 
 import ./shapes { Mask, Options, apply, explain, summarize }
+import ./src/counting
+import ./src/markers { markers_among }
 import ./src/reporting { differ_only_in_rows, groups_of }
 
 // The order of the values never changes a summary.
@@ -42,6 +44,29 @@ pub fn reapplying_agrees(values: [Str], options: Options) -> Bool {
 
   summary = summarize(values, options)
   apply(summary.masks(), values) == summary
+}
+
+// Markers that aren't in the column change nothing.
+pub proof fn absent_markers_agree(values: [Str], options: Options) {
+  require every value in values { not options.markers.has(value) }
+  claim summarize(values, options) == summarize(values, Options { ..options, markers: [] })
+
+  entries = counting.entries_of(values)
+  counting.have_the_same_values(entries, values)
+
+  // These spare the prover a long search.
+  prove every entry in entries { not options.markers.has(entry.value) }
+  prove markers_among(entries, options.markers).is_empty()
+}
+
+// It only matters which values are markers, and not their order or their repeats.
+pub proof fn marker_lists_agree(values: [Str], options: Options, markers: List<Text>) {
+  require every marker in markers { options.markers.has(marker) }
+  require every marker in options.markers { markers.has(marker) }
+  claim summarize(values, options) == summarize(values, Options { ..options, markers })
+
+  entries = counting.entries_of(values)
+  prove markers_among(entries, options.markers) == markers_among(entries, markers)
 }
 
 // A mask that's saved as text reads back as the same mask.

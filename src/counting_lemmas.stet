@@ -58,9 +58,12 @@ pub proof fn literals_are_held(summary: Summary, masks: [Mask], entries: [Entry]
   }
 }
 
-proof fn one_entry_each(entries: [Entry], values: [Str], test: fn(Str) -> Bool) {
+pub proof fn have_the_same_values(entries: [Entry], values: [Str]) {
   require stand_for(entries, values)
-  claim count_different(values, test) == entries.count(entry => test(entry.value))
+  claim every entry in entries { values.has(entry.value) }
+  claim every value in values {
+    any entry in entries { entry.value == value }
+  }
 
   prove every at, entry in entries { values.has(entry.value) } by { expanded_count(entries, at) }
   prove every value in values {
@@ -68,7 +71,13 @@ proof fn one_entry_each(entries: [Entry], values: [Str], test: fn(Str) -> Bool) 
   } by {
     expanded_has(entries, value)
   }
+}
 
+proof fn one_entry_each(entries: [Entry], values: [Str], test: fn(Str) -> Bool) {
+  require stand_for(entries, values)
+  claim count_different(values, test) == entries.count(entry => test(entry.value))
+
+  have_the_same_values(entries, values)
   count_seen(entries, values, test)
 }
 

@@ -17,24 +17,45 @@ pub fn masks_around(entries: [Entry], options: Options, allowed: Limits) -> List
   claim are_supported(result, entries, allowed.min_distinct)
   claim missed_by(result, entries) <= allowed.max_outliers
 
-  markers = Set.of(options.markers)
-  if markers.is_empty() or not entries.any(entry => markers.has(entry.value)) {
-    return learn_masks(entries, allowed)
-  }
+  present = markers_among(entries, options.markers)
+  if present.is_empty() { return learn_masks(entries, allowed) }
+  masks_without(Set.of(present), entries, Options { ..options, markers: [] }, allowed.max_outliers)
+}
+
+// The markers that are in the column, in the order of its entries and not of the caller's list.
+pub fn markers_among(entries: [Entry], markers: [Text]) -> List<Text> {
+  claim result == entries.filter(entry => markers.has(entry.value)).map(entry => entry.value)
+
+  if markers.is_empty() { return [] }
+  named = Set.of(markers)
+  entries.filter(entry => named.has(entry.value)).map(entry => entry.value)
+}
+
+// The masks of the column without its markers, unless those would leave too many outliers.
+fn masks_without(
+  markers: Set<Text>,
+  entries: [Entry],
+  options: Options,
+  max_outliers: Size,
+) -> List<Mask> {
+  proved require are_countable(entries), is_ascending(entries)
+  claim result.size <= options.max_masks
+  claim are_supported(result, entries, options.min_distinct)
+  claim missed_by(result, entries) <= max_outliers
 
   others = entries.filter(entry => not markers.has(entry.value))
   found = learn_masks(others, Limits.new(options, filled_count(others)))
   outliers = count_under(found, entries).outliers
   proof {
-    among_more(found, entries, entry => not markers.has(entry.value), allowed.min_distinct)
+    among_more(found, entries, entry => not markers.has(entry.value), options.min_distinct)
     missed_are_left(found, entries)
   }
 
-  if total_count(outliers) <= allowed.max_outliers { return found }
+  if total_count(outliers) <= max_outliers { return found }
 
   // The limit on outliers comes first, so some of them have to shape the masks after all.
   unfitting = outliers.filter(entry => markers.has(entry.value))
-  masks_listing(unfitting, entries, Options { ..options, markers: [] }, allowed.max_outliers)
+  masks_listing(unfitting, entries, options, max_outliers)
 }
 
 // Masks that leave out as many of these markers as there's room to list. Rare values get the rest
