@@ -2,7 +2,9 @@
 
 import ./shapes { Mask, Options, apply, explain, summarize }
 import ./src/counting
-import ./src/markers { markers_among }
+import ./src/learning { learn_masks }
+import ./src/markers { markers_among, masks_around }
+import ./src/options { Limits }
 import ./src/reporting { differ_only_in_rows, groups_of }
 
 // The order of the values never changes a summary.
@@ -67,6 +69,40 @@ pub proof fn marker_lists_agree(values: [Str], options: Options, markers: List<T
 
   entries = counting.entries_of(values)
   prove markers_among(entries, options.markers) == markers_among(entries, markers)
+}
+
+// A column is counted under the masks that it would get without its markers, whenever those leave
+// no more outliers than are allowed.
+pub fn markers_shape_no_masks(values: [Str], options: Options) -> Bool {
+  claim result
+
+  others = values.filter(value => not options.markers.has(value))
+  known = summarize(others, Options { ..options, markers: [] }).masks()
+  wanted = apply(known, values)
+  summary = summarize(values, options)
+  allowed = options.max_outliers else (values.count(value => not value.is_empty()) + 9) / 10
+
+  proof {
+    entries = counting.entries_of(values)
+    kept = counting.entries_of(others)
+    counting.filtering_agrees(entries, kept, values, value => not options.markers.has(value))
+    counting.filled_agree(kept, others)
+
+    present = entries.filter(entry => options.markers.has(entry.value)).map(entry => entry.value)
+    prove every entry in entries { present.has(entry.value) == options.markers.has(entry.value) }
+    prove kept == entries.filter(entry => not present.has(entry.value))
+    prove if present.is_empty() { kept == entries }
+
+    counting.filled_agree(entries, values)
+    limits = Limits.new(options, counting.filled_count(kept))
+    plain = Options { ..options, markers: [] }
+    prove limits == Limits.new(plain, others.count(value => not value.is_empty()))
+    prove if masks_around(kept, plain, limits) returns found { known == found }
+    prove if learn_masks(kept, limits) returns found { known == found }
+    prove if present.is_empty() { summary == wanted }
+  }
+
+  counting.total_count(wanted.outliers) > allowed or summary == wanted
 }
 
 // A mask that's saved as text reads back as the same mask.

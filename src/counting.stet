@@ -28,14 +28,18 @@ pub fn total_count(entries: [Entry]) -> Size {
   sum
 }
 
+pub spec fn total_filled(entries: [Entry]) -> Int {
+  entries.sum(entry => if entry.value.is_empty() { 0 } else { Int(entry.count) })
+}
+
 // How many of the values aren't empty.
 pub fn filled_count(entries: [Entry]) -> Size {
   proved require are_countable(entries)
-  claim result <= total(entries)
+  claim result <= total(entries) and result == total_filled(entries)
 
   var sum = 0
   for at, entry in entries {
-    invariant sum <= total(entries[..at])
+    invariant sum <= total(entries[..at]) and sum == total_filled(entries[..at])
 
     if not entry.value.is_empty() { sum += entry.count }
   }

@@ -73,6 +73,59 @@ pub proof fn have_the_same_values(entries: [Entry], values: [Str]) {
   }
 }
 
+// Filtering a column's entries gives the entries of the filtered column.
+pub proof fn filtering_agrees(
+  entries: [Entry],
+  kept: [Entry],
+  values: [Str],
+  test: fn(Str) -> Bool,
+) {
+  require stand_for(entries, values), stand_for(kept, values.filter(test))
+  claim kept == entries.filter(entry => test(entry.value))
+
+  passing = entries.filter(entry => test(entry.value))
+  have_their_counts(entries, values)
+  have_their_counts(kept, values.filter(test))
+  have_the_same_values(entries, values)
+  have_the_same_values(kept, values.filter(test))
+  prove every entry in kept { passing.has(entry) } by { count_passing(values, test, entry.value) }
+  prove every entry in passing { kept.has(entry) } by { count_passing(values, test, entry.value) }
+  prove is_ascending(passing)
+  same_members_sorted(kept, passing, (a, b) => a.value < b.value)
+}
+
+proof fn count_passing(values: [Str], test: fn(Str) -> Bool, wanted: Str) {
+  claim values.filter(test).count(value => value == wanted)
+    == if test(wanted) { values.count(value => value == wanted) } else { 0 }
+}
+
+proof fn have_their_counts(entries: [Entry], values: [Str]) {
+  require stand_for(entries, values)
+  claim every entry in entries { entry.count == values.count(value => value == entry.value) }
+
+  prove every at, entry in entries {
+    entry.count == values.count(value => value == entry.value)
+  } by {
+    expanded_count(entries, at)
+  }
+}
+
+pub proof fn filled_agree(entries: [Entry], values: [Str]) {
+  require stand_for(entries, values)
+  claim total_filled(entries) == values.count(value => not value.is_empty())
+
+  expanded_filled(entries)
+}
+
+proof fn expanded_filled(entries: [Entry]) {
+  claim expanded(entries).count(value => not value.is_empty()) == total_filled(entries)
+
+  if entries.last() is some(last) {
+    expanded_filled(entries[..entries.size - 1])
+    copies_count(last.value, last.count, value => not value.is_empty())
+  }
+}
+
 proof fn one_entry_each(entries: [Entry], values: [Str], test: fn(Str) -> Bool) {
   require stand_for(entries, values)
   claim count_different(values, test) == entries.count(entry => test(entry.value))

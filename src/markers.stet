@@ -19,7 +19,7 @@ pub fn masks_around(entries: [Entry], options: Options, allowed: Limits) -> List
 
   present = markers_among(entries, options.markers)
   if present.is_empty() { return learn_masks(entries, allowed) }
-  masks_without(Set.of(present), entries, Options { ..options, markers: [] }, allowed.max_outliers)
+  masks_without(present, entries, Options { ..options, markers: [] }, allowed.max_outliers)
 }
 
 // The markers that are in the column, in the order of its entries and not of the caller's list.
@@ -33,7 +33,7 @@ pub fn markers_among(entries: [Entry], markers: [Text]) -> List<Text> {
 
 // The masks of the column without its markers, unless those would leave too many outliers.
 fn masks_without(
-  markers: Set<Text>,
+  markers: [Text],
   entries: [Entry],
   options: Options,
   max_outliers: Size,
@@ -43,7 +43,7 @@ fn masks_without(
   claim are_supported(result, entries, options.min_distinct)
   claim missed_by(result, entries) <= max_outliers
 
-  others = entries.filter(entry => not markers.has(entry.value))
+  others = without(entries, markers)
   found = learn_masks(others, Limits.new(options, filled_count(others)))
   outliers = count_under(found, entries).outliers
   proof {
@@ -54,8 +54,16 @@ fn masks_without(
   if total_count(outliers) <= max_outliers { return found }
 
   // The limit on outliers comes first, so some of them have to shape the masks after all.
-  unfitting = outliers.filter(entry => markers.has(entry.value))
+  named = Set.of(markers)
+  unfitting = outliers.filter(entry => named.has(entry.value))
   masks_listing(unfitting, entries, options, max_outliers)
+}
+
+fn without(entries: [Entry], markers: [Text]) -> List<Entry> {
+  claim result == entries.filter(entry => not markers.has(entry.value))
+
+  named = Set.of(markers)
+  entries.filter(entry => not named.has(entry.value))
 }
 
 // Masks that leave out as many of these markers as there's room to list. Rare values get the rest
