@@ -187,7 +187,7 @@ proof fn rare_ids_are_missed(found: [Mask], entries: [Entry], length: Size) {
   }
 }
 
-pub proof fn missed_are_left(found: [Mask], entries: [Entry]) {
+proof fn missed_are_left(found: [Mask], entries: [Entry]) {
   claim total(entries.filter(entry => first_fit(found, entry.value) is none))
     == missed_by(found, entries)
 }

@@ -4,7 +4,7 @@ import ./counting {
   Entry, are_countable, are_supported, count_under, filled_count, is_ascending, missed_by, total,
   total_count,
 }
-import ./learning { among_more, learn_masks, missed_are_left }
+import ./learning { among_more, learn_masks }
 import ./masks { Mask }
 import ./options { Limits, Options }
 
@@ -46,11 +46,7 @@ fn masks_without(
   others = without(entries, markers)
   found = learn_masks(others, Limits.new(options, filled_count(others)))
   outliers = count_under(found, entries).outliers
-  proof {
-    among_more(found, entries, entry => not markers.has(entry.value), options.min_distinct)
-    missed_are_left(found, entries)
-  }
-
+  proof among_more(found, entries, entry => not markers.has(entry.value), options.min_distinct)
   if total_count(outliers) <= max_outliers { return found }
 
   // The limit on outliers comes first, so some of them have to shape the masks after all.
