@@ -229,5 +229,5 @@ Only tested, on examples and generated columns:
 
 `stet add` mentions one loop that may not terminate, since it doesn't run the full prover.
 `stet prove deps` proves that it ends. To rely on that in your own proofs, put `claim never panics`
-and `claim terminates` on your function that calls the package, as slow/importer.sh does. Stet
+and `claim terminates` on your function that calls the package, as test/importer.sh does. Stet
 doesn't accept these proofs for a `must not panic` or `must terminate` line in your program.
