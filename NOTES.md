@@ -39,13 +39,9 @@ On two kinds of column that would break a rule that always holds, so the rule wa
 - Counts include repeats, and so do `min_count` and `max_outliers`. `min_distinct` doesn't.
 - Outliers are sorted by their bytes. A column gets at least one mask, unless it's empty or all its
   values are listed as markers.
-- A marker is a value that's exactly equal to one in my list. I get the masks of the column without
-  its markers, and each marker that fits none of them is listed, however common it is.
-- Listed markers count toward `max_outliers`, whose default is 10% of the whole column's values that
-  aren't empty, markers included.
-- If those masks would leave too many outliers, the markers among them have first call on
-  `max_outliers`: the least common first, and in a tie, by bytes. The masks are then those of the
-  column without just the markers that there's room for, with no more outliers than there's room left.
+- If the masks of the column without its markers would leave too many outliers, the markers among
+  those have first call on `max_outliers`: the least common first, and in a tie, by bytes. The masks
+  are then those of the column without just these markers, with the rest of `max_outliers`.
 - A symbol outside ASCII needs `min_distinct` values to be literal, as a letter does. An invisible
   character is never made a literal.
 - While there are over 100 more shapes than `max_masks`, those with under 1% of the values that

@@ -52,9 +52,37 @@ commonest come first, except that a wide mask stays behind a narrow one whose va
 | `min_distinct` | 3 | How many different values have to share a letter or digit for it to stay literal. |
 | `min_count` | 1%, and at least 2 | A shape with fewer values than this is rare. |
 | `max_outliers` | 10% | The most values to list as outliers. With 0, every value gets a mask. |
+| `markers` | Empty | The values that mean "missing". See "Missing values". |
 
 An outlier is unusual, and needn't be wrong: in a column of names, it may just be the longest. If
 many outliers still look alike, lower `max_outliers` to give them a mask.
+
+## Missing values
+
+To keep text such as `N/A` from being summarized as a format, name it as a marker:
+
+```stet
+summary = shapes.summarize(column, shapes.Options { markers: ["N/A", "NULL"] })
+```
+
+For 2,000 codes, 40 `N/A` and 30 `NULL`, that gives the one mask `AA-9999` (2,000), and the outliers
+`N/A` (40) and `NULL` (30).
+
+A value is a marker if it's exactly equal to one in your list, so case and padding matter, and the
+empty value is only a marker if you list it. You get the masks that the column would get without its
+markers, in the same order. Each marker that's in the column is listed among the outliers with its
+count, and needn't be rare. There are two exceptions:
+
+- **A marker that fits a mask is counted under it,** as `XX-0000` is under `AA-9999`. An outlier
+  never fits a mask.
+- **Listed markers count toward `max_outliers`.** Its default is 10% of all the values that aren't
+  empty, markers included, so raise it for a column with more markers than that. That also leaves
+  more room for rare values. If there would be too many outliers, the markers get the room first,
+  from the least common up, and rare values get what's left. Markers that there's no room for are
+  summarized as other values are, and so shape the masks. The masks are then learned a second time,
+  which takes about twice as long.
+
+`apply`, `explain` and `explain_value` take no markers, and treat them as any other values.
 
 ## Explaining outliers
 
@@ -129,7 +157,8 @@ Your limits on masks and outliers outrank all of these rules.
 **Mostly empty columns.** Every percentage of the column, in the defaults and in bulk merging, is of
 the values that aren't empty, and is rounded up. Empty values are counted or listed as any others
 are, so if they're common they take up one of your masks. A value such as `n/a` or a space isn't
-empty, so a column that's mostly those can still have all its other values listed.
+empty, so a column that's mostly those can still have all its other values listed, unless you name
+them as markers and leave room to list them.
 
 **Second formats.** A value's layout is its spaces and ASCII punctuation, in order, with each stretch
 of other characters counting as one word. So `AB-1234` and `x-9z` have the same layout. While a mask
@@ -194,6 +223,10 @@ Proved, for every column and all options:
   all of its values and lets in nothing new.
 - `fits` is true exactly when the value can be divided into the mask's parts.
 - The order of the values never changes the result of `summarize` or `apply`.
+- If none of your markers is in the column, the summary is the one that you get with no markers.
+  Their order and repeats never change it.
+- The summary is what you'd get by applying the masks of the column without its markers, whenever
+  that lists no more outliers than you allow.
 - Applying a summary's masks to its own column gives the same summary.
 - `Mask.parse(mask.text())` succeeds, and gives the same mask, for every mask.
 - The groups of `explain` have exactly the outliers that `apply` lists, each once and with all its
@@ -211,9 +244,11 @@ The proofs say nothing about how much time or memory a call takes, and it can st
 Only tested, on examples and generated columns:
 
 - That the masks are good ones: the closest shapes merge first, shared text and common words are
-  found, only rare values become outliers (apart from those beside random ids, with `max_masks: 1`),
-  and a column with any values gets a mask. One mask that fits everything would meet all the proved
-  rules.
+  found, only rare values become outliers (apart from markers, and those beside random ids with
+  `max_masks: 1`), and a column with any values besides markers gets a mask. One mask that fits
+  everything would meet all the proved rules.
+- Which markers are listed, and what the masks are, when there isn't room for every outlier. These
+  are compared with a model. The proved rules do cover the masks that this gives.
 - The rules on mostly empty columns, second formats and random ids. The proved rules do cover the
   masks that these give.
 - That free text doesn't take a fixed format's values, and that values set aside don't change the
