@@ -224,7 +224,7 @@ Proved, for every column and all options:
 - `fits` is true exactly when the value can be divided into the mask's parts.
 - The order of the values never changes the result of `summarize` or `apply`.
 - If none of your markers is in the column, the summary is the one that you get with no markers.
-  Their order and repeats never change it.
+- The order of your markers, and repeats among them, never change the result.
 - The summary is what you'd get by applying the masks of the column without its markers, whenever
   that lists no more outliers than you allow.
 - Applying a summary's masks to its own column gives the same summary.
