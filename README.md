@@ -78,9 +78,9 @@ count, and needn't be rare. There are two exceptions:
 - **Listed markers count toward `max_outliers`.** Its default is 10% of all the values that aren't
   empty, markers included, so raise it for a column with more markers than that. That also leaves
   more room for rare values. If there would be too many outliers, the markers get the room first,
-  from the least common up, and rare values get what's left. Markers that there's no room for are
-  summarized as other values are, and so shape the masks. The masks are then learned a second time,
-  which takes about twice as long.
+  from the least common up, and rare values get what's left. The masks are then learned a second
+  time, which takes about twice as long. Every marker that got no room shapes them as other values
+  do, even one that fitted a mask. A new mask may also fit a marker that did get room, and count it.
 
 `apply`, `explain` and `explain_value` take no markers, and treat them as any other values.
 
@@ -216,41 +216,43 @@ Proved, for every column and all options:
   and with its count. No outlier fits a mask.
 - A format's `distinct` is the number of different values counted under it. Each of them has all
   the mask's literals, apart from optional ones in a mask that you wrote.
-- `summarize` only shows a literal if `min_distinct` different values under that mask have it.
-- It never returns more than `max_masks` masks, or lists more than `max_outliers` values. By
-  default that's 10% of the values that aren't empty, rounded up.
-- Joining shapes never loses one of their values. Narrowing a mask, or giving it shared text, keeps
-  all of its values and lets in nothing new.
-- `fits` is true exactly when the value can be divided into the mask's parts.
+- A letter or digit is only literal in a mask from `summarize` if at least `min_distinct` different
+  values under that mask have it. Spaces and ASCII punctuation are shown however few have them.
+- `summarize` never returns more than `max_masks` masks, or lists more than `max_outliers` values,
+  counting repeats. By default that's 10% of the values that aren't empty, rounded up.
+- Merging two shapes loses none of their values. Narrowing a mask to its values, or filling in the
+  text that they all share, loses none either, and lets in nothing new.
+- `fits` is true exactly when the whole value matches the mask's runs and literals, in order.
 - The order of the values never changes the result of `summarize` or `apply`.
 - If none of your markers is in the column, the summary is the one that you get with no markers.
 - The order of your markers, and repeats among them, never change the result.
-- The summary is what you'd get by applying the masks of the column without its markers, whenever
-  that lists no more outliers than you allow.
+- You get the masks that the column would get without its markers, so long as the values that fit
+  none of them, markers included, are within `max_outliers`. A marker is only listed if it fits no
+  mask.
 - Applying a summary's masks to its own column gives the same summary.
-- `Mask.parse(mask.text())` succeeds, and gives the same mask, for every mask.
+- Any mask that you save with `mask.text()` reads back with `Mask.parse` as the same mask.
 - The groups of `explain` have exactly the outliers that `apply` lists, each once and with all its
   rows. Reordering the column changes only the rows.
 - `explain_value` gives nothing exactly when the value fits a mask.
-- Padded and case always have a repair. It fits the mask that's named, and differs from the value
-  only in padding and the case of ASCII letters.
+- An outlier whose reason is `padded` or `case` always has a repair. It fits the mask that's named,
+  and differs from the value only in padding and the case of ASCII letters.
 - No call panics. `summarize`, `apply`, `explain`, `explain_value`, `Mask.parse`, `mask.text()` and
   writing an explanation always finish.
 
-One of these relies on a check at run time. The search for a change of case isn't proved, so its
-repair is checked on every call, and a value whose repair failed the check would get a later reason.
+The rule on repairs relies on a check at run time. The search for a change of case isn't proved, so
+its repair is checked on every call, and a value whose repair failed would get a later reason.
 The proofs say nothing about how much time or memory a call takes, and it can still run out of memory.
 
-Only tested, on examples and generated columns:
+The proved rules always hold. These further ones are only tested, on examples and generated columns:
 
 - That the masks are good ones: the closest shapes merge first, shared text and common words are
   found, only rare values become outliers (apart from markers, and those beside random ids with
   `max_masks: 1`), and a column with any values besides markers gets a mask. One mask that fits
   everything would meet all the proved rules.
+- That the commonest masks come first. REVIEWS.md has a known bug in this, so compare the counts.
 - Which markers are listed, and what the masks are, when there isn't room for every outlier. These
-  are compared with a model. The proved rules do cover the masks that this gives.
-- The rules on mostly empty columns, second formats and random ids. The proved rules do cover the
-  masks that these give.
+  are compared with a model.
+- The rules on mostly empty columns, second formats and random ids.
 - That free text doesn't take a fixed format's values, and that values set aside don't change the
   masks of those that are kept.
 - Which reason and mask an outlier gets, its place, what's allowed there, and that its repair is the
