@@ -60,3 +60,83 @@ All through a separate caller, which isn't committed.
 - Invisible and look-alike characters, malformed masks, and masks of the greatest length.
 - A value of 6 MB, columns of up to 100 MB, `max_masks` up to 5,000, and 50,000 markers.
 - README.md's two programs, in a project that added the package. Both print what it shows.
+
+## 2027-01-09, second review, at bae88ea
+
+Four more bugs, all in which masks are chosen. The counts were right for those masks, and nothing
+panicked. The first review's bug is still there.
+
+Codes and options are as above. Color `i` is `"#%06x" % (i * 2654435761 % 2**24)`, and hash `i` is
+`"%08x" % (i * 2654435761 % 2**32)`.
+
+### Bug 1: two unrelated formats share a mask, while three masks go unused
+
+- **Input:** colors 0 to 4,999, and 150 codes.
+- **Right answer:** `AA-9999` (150), and one or more masks for the 5,000 colors. SPEC.md says to
+  generalize only as far as needed. NOTES.md allows fewer masks than were requested, but nothing
+  calls for this merge: the colors alone get two masks, and `max_masks: 8` gives those two and
+  `AA-9999`, which is within the default of five.
+- **What it did:** `A{0,2}[#-]9{4,6}` (445) and `#[a9]{6}` (4,705), and no outliers. The codes' format
+  isn't shown, and the first count mixes 150 codes with 295 colors. Applying these masks to new values
+  accepts `K-4821`, `-4821` and `KD#4821`. With random colors, 58 columns in 100 had no `AA-9999`.
+- **Another input:** hashes 0 to 1,999, and 100 numbers of five digits, give `9{5,8}` (146) and
+  `[a9]{8}` (1,954). With random hashes, none of 100 columns had `9{5}`.
+
+### Bug 2: common words get no masks, though there are masks to spare
+
+- **Input:** 150 values of `INV-` and four random digits, 150 of `ORD-` and four, and colors 0 to 99.
+- **Right answer:** `'INV'-9999` (150), `'ORD'-9999` (150) and `#[a9]{6}` (100). README.md says that
+  such words get a mask each if there are masks to spare, and without the colors they do.
+- **What it did:** `AAA-9999` (300) and `#[a9]{6}` (100), which is two masks of five. With 100 to
+  2,000 random colors, `'INV'-9999` was missing from all of 500 columns.
+
+### Bug 3: one mistyped word goes unlisted, and widens another format's mask
+
+- **Input:** 1,000 values of `INV-` and four random digits, 30 of `CR-` and four, 30 of `CRED-` and
+  four, and one `IMV-1234`, with `max_masks: 2`.
+- **Right answer:** `'INV'-9999` (1,000) and `'CR'A{0,2}-9999` (60), as without the typo, and the
+  outlier `IMV-1234`. NOTES.md says that the rare values that a word leaves out are outliers, and
+  that a value that's set aside doesn't shape the other masks. There's room for 107 outliers.
+- **What it did:** `'INV'-9999` (1,000) and `A{2,4}-9999` (61), and no outliers.
+
+### Bug 4: a mask for a chance pattern isn't always dropped
+
+- **Input:** hashes 1 to 44.
+- **Right answer:** just `[a9]{8}` (44). NOTES.md says that a mask whose runs vary is dropped if a
+  wider one of fixed width fits all its values and has at least as many.
+- **What it did:** `9{1,7}a{1,5}9{0,5}` (9), and then `[a9]{8}` (35). Of 100 columns of 50 random
+  hashes of eight digits, four broke this rule.
+
+### For the owner to decide
+
+Each of these follows README.md or NOTES.md, but could hurt a user.
+
+1. **A wrong character in an id widens the mask, and isn't listed.** 2,000 MD5 hashes and one with a
+   Cyrillic `а` give `[a9u]{32}` (2,001), and one with a capital `O` gives `[Aa9]{32}`. The saved mask
+   then accepts more of them. A Cyrillic letter went unlisted in all of 20 columns each of MD5 hashes,
+   hashes of eight digits, UUIDs and MAC addresses. Among codes, dates or names it was always listed.
+2. **A generous `max_outliers` can list nearly every real value.** README.md says to raise it to make
+   room for markers. Take 1,000 street addresses and 9,000 of the marker `N/A`. With 9,100, every
+   address gets a mask. With 10,000, the column's size, 928 to 977 of them were outliers, in three
+   columns. README.md warns only that it "leaves more room for rare values".
+3. **Free text's lengths get masks ahead of real formats.** 5,000 sentences of 3 to 12 words, and 150
+   each of codes, dates and phone numbers, gave the sentences four masks, three of them for one number
+   of words each. The three formats shared `({0,1}[A9]{2,3}[ )/]{0,2}9{0,3}[/-]9999` (450).
+4. **More data can break the rule on random ids.** README.md says that it misses short ids, but how
+   short depends on the column's size. 5,000 tokens of 11 characters, like video ids, give
+   `[Aa9_-]{11}`. 50,000 give five masks, and list about 2,200 good tokens as outliers.
+
+### What was tried
+
+All through a separate caller, which isn't committed.
+
+- 3,000 columns that mix up to three of 29 kinds of value, some with skewed repeats. Half were checked
+  for unused classes, missed shared text and chance patterns, and for what one junk value changes.
+  Half were checked for common words that got no mask.
+- A small fixed format beside each of 26 kinds of value, and one look-alike letter in 27 kinds.
+- Markers with `max_outliers` raised, mostly empty columns of ids, and values padded to one width.
+- 5,000 tiny columns with markers and the least and greatest options, recounted by a separate matcher.
+- Saved masks applied to damaged samples, with the rows, groups and lines of 23,000 explanations.
+- Times for JSON, base64, essays, and Chinese and Cyrillic text, in columns of up to 27 MB. With the
+  default options, each took under 6 s. A large `max_masks` is slow, as README.md says: 1,000 took 20 s
+  on 1,100 sentences, and a mask for each of 100,000 names was stopped after 100 s.
