@@ -125,3 +125,38 @@ test "empty markers earn no room, so a mostly empty column keeps its empty mask"
   values = codes(100) + blanks(900) + copies("N/A", 5)
   expect counts(values, Options { markers: ["", "N/A"] }) == "'' x900, AA-9999 x100, <N/A> x5"
 }
+
+test "a marker that fills the column leaves the mask to the real values" {
+  markers: List<Text> = ["N/A"]
+  values = codes(99) + copies("N/A", 9901)
+  expected = "AA-9999 x99, <N/A> x9901"
+  expect counts(values, Options { markers }) == expected
+  expect counts(values, Options { markers, max_masks: 1, max_outliers: 0 }) == expected
+  expect counts(copies("N/A", 9901), Options { markers }) == "<N/A> x9901"
+}
+
+test "markers leave the room among the outliers to mistyped values" {
+  mistyped = """
+    AB-123 CD-456 EF-12345 gh-1234 Ij-1234 KL-12O4 M-1234 NPQ-1234 RS1234 TU_1234 VW--1234 XY.1234
+    """.words()
+    .map(word => copy word)
+  listed = (mistyped.map(value => "<{value}> x1") + ["<N/A> x215"]).sorted().join(", ")
+  expect counts(codes(2000) + copies("N/A", 215) + mistyped, Options { markers: ["N/A"] })
+    == "AA-9999 x2000, {listed}"
+}
+
+test "max_outliers only limits the outliers that aren't markers" {
+  values = codes(2000) + ["AB-123"] + copies("N/A", 500)
+  options = Options { markers: ["N/A"], max_masks: 1 }
+  expect counts(values, Options { ..options, max_outliers: 1 })
+    == "AA-9999 x2000, <AB-123> x1, <N/A> x500"
+  expect counts(values, Options { ..options, max_outliers: 0 }) == `AA-9{3,4} x2001, <N/A> x500`
+}
+
+test "common markers change neither the masks nor their order, whether they fit one or not" {
+  var rng = random.new(2)
+  values =
+    codes(100) + drawn(edit rng, "###/###", 200) + copies("XX-0000", 500) + copies("N/A", 500)
+  expect counts(values, Options { markers: ["XX-0000", "N/A"] })
+    == "999/999 x200, AA-9999 x600, <N/A> x500"
+}
