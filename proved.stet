@@ -71,8 +71,7 @@ pub proof fn marker_lists_agree(values: [Str], options: Options, markers: List<T
   prove markers_among(entries, options.markers) == markers_among(entries, markers)
 }
 
-// A column is counted under the masks that it would get without its markers, whenever those leave
-// no more outliers than are allowed.
+// Whatever the limits, a column is counted under the masks that it would get without its markers.
 pub fn markers_shape_no_masks(values: [Str], options: Options) -> Bool {
   claim result
 
@@ -80,7 +79,6 @@ pub fn markers_shape_no_masks(values: [Str], options: Options) -> Bool {
   known = summarize(others, Options { ..options, markers: [] }).masks()
   wanted = apply(known, values)
   summary = summarize(values, options)
-  allowed = options.max_outliers else (values.count(value => not value.is_empty()) + 9) / 10
 
   proof {
     entries = counting.entries_of(values)
@@ -102,7 +100,7 @@ pub fn markers_shape_no_masks(values: [Str], options: Options) -> Bool {
     prove if present.is_empty() { summary == wanted }
   }
 
-  counting.total_count(wanted.outliers) > allowed or summary == wanted
+  summary == wanted
 }
 
 // A mask that's saved as text reads back as the same mask.

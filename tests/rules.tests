@@ -57,12 +57,12 @@ fn quoted_chars(mask: Mask) -> List<Char> {
   found
 }
 
-fn room_for_outliers(values: [Str], options: Options) -> Size {
-  options.max_outliers else values.count(value => not value.is_empty()).ceil_div(10)
-}
-
 fn is_marker(value: Str, options: Options) -> Bool {
   options.markers.any(marker => marker == value)
+}
+
+fn without_markers(values: [Str], options: Options) -> List<Str> {
+  values.filter(value => not is_marker(value, options))
 }
 
 fn check_rules(values: [Str], options: Options, seed: u32) {
@@ -85,10 +85,10 @@ fn check_rules(values: [Str], options: Options, seed: u32) {
   listed = summary.outliers.flat_map(outlier => List.filled(outlier.count, outlier.value))
   expect listed == unfitting.sorted().map(value => copy value)
 
-  room = room_for_outliers(values, options)
-  expect masks.size <= options.max_masks and listed.size <= room
-  expect masks.is_empty()
-    == (values.size <= room and values.all(value => is_marker(value, options)))
+  others = without_markers(values, options)
+  room = options.max_outliers else others.count(value => not value.is_empty()).ceil_div(10)
+  expect masks.size <= options.max_masks and without_markers(unfitting, options).size <= room
+  expect masks.is_empty() == others.is_empty()
   expect shapes.apply(masks, values) == summary
 
   var shuffled = values.list(), rng = random.new(seed)
@@ -136,31 +136,12 @@ test "the rules hold for a column that once left a literal with too few values" 
   check_rules(random_column(edit rng, size, longest: 4), Options { max_masks: 4 }, 0)
 }
 
-// What NOTES.md says that markers do, worked out from summaries that have none.
-fn summary_with_markers(values: [Str], options: Options) -> shapes.Summary {
-  plain = Options { ..options, markers: [] }
-  others = values.filter(value => not is_marker(value, options))
-  wanted = shapes.apply(shapes.summarize(others, plain).masks(), values)
-
-  var room = room_for_outliers(values, options)
-  if wanted.outliers.sum(outlier => outlier.count) <= room { return wanted }
-
-  var kept = values.list()
-  for outlier in wanted.outliers.sorted_by(entry => (entry.count, entry.value[..])) {
-    if is_marker(outlier.value, options) and outlier.count <= room {
-      kept.retain(value => value != outlier.value)
-      room -= outlier.count
-    }
-  }
-
-  tighter = Options { ..plain, max_outliers: min(room, room_for_outliers(kept, plain)) }
-  shapes.apply(shapes.summarize(kept, tighter).masks(), values)
-}
-
 fn check_markers(values: [Str], options: Options, seed: u32) {
   check_rules(values, options, seed)
   summary = shapes.summarize(values, options)
-  expect summary == summary_with_markers(values, options)
+  plain = shapes.summarize(without_markers(values, options), Options { ..options, markers: [] })
+  expect summary == shapes.apply(plain.masks(), values)
+  expect summary.outliers.filter(outlier => not is_marker(outlier.value, options)) == plain.outliers
 
   var markers = options.markers + options.markers.first_items(2), rng = random.new(seed)
   rng.shuffle(edit markers)
