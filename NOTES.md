@@ -1,22 +1,12 @@
 # Notes
 
-## Open questions
-You asked for every marker in the column to be listed, and for the masks of the column without them.
-On two kinds of column that would break a rule that always holds, so the rule was kept.
-
-1. **Should a marker that fits a mask be listed anyway?** Beside codes like `KD-4821`, the marker
-   `XX-0000` fits `AA-9999`. Listing it would break rules 2 and 6, so it's counted under that mask.
-2. **Should markers be exempt from `max_outliers`?** Listing 500 `N/A` beside 2,000 codes would
-   break rule 5, since the default allows 250. So there `N/A` gets a mask, unless you raise
-   `max_outliers`. Any column that's more than a tenth markers runs into this.
-
 ## Rules that always hold
 1. Every value is counted under exactly one mask that it fits, or is listed as an outlier.
 2. An outlier fits none of the masks.
 3. The order of the values never changes the result.
 4. A letter or digit stays literal only when my minimum number of distinct values share it.
-5. I never get more masks, or more outliers, than I allowed. By default, I get no more outliers than
-   10% of the values that aren't empty, rounded up.
+5. I never get more masks than I allowed, or more outliers that aren't markers. By default, that's
+   10% of the values that are neither empty nor markers, rounded up.
 6. Applying the masks to the column that they came from gives the same counts and outliers.
 7. A mask that I save as text reads back as the same mask.
 8. Any column gets a summary: no call panics or runs forever.
@@ -26,6 +16,8 @@ On two kinds of column that would break a rule that always holds, so the rule wa
 11. Explaining never panics or runs forever, whatever the masks and values.
 12. If none of my markers is in the column, the summary is the one that I get with no markers.
 13. The order of my markers, and repeats among them, never change the result.
+14. Whatever my limits, I get the masks that the column would get without its markers, in the same
+    order, and the same outliers apart from markers.
 
 ## Other rules
 - A shape is rare if it has fewer than `min_count` values. Rare shapes become outliers only if they
@@ -38,10 +30,9 @@ On two kinds of column that would break a rule that always holds, so the rule wa
 - An empty value has a shape like any other, so it can be a mask or an outlier.
 - Counts include repeats, and so do `min_count` and `max_outliers`. `min_distinct` doesn't.
 - Outliers are sorted by their bytes. A column gets at least one mask, unless it's empty or all its
-  values are listed as markers.
-- If the masks of the column without its markers would leave too many outliers, the markers among
-  those have first call on `max_outliers`: the least common first, and in a tie, by bytes. The masks
-  are then those of the column without just these markers, with the rest of `max_outliers`.
+  values are markers.
+- A marker that fits a mask is counted under it. Any other is listed, however common it is, and
+  doesn't count toward `max_outliers`.
 - A symbol outside ASCII needs `min_distinct` values to be literal, as a letter does. An invisible
   character is never made a literal.
 - While there are over 100 more shapes than `max_masks`, those with under 1% of the values that

@@ -51,7 +51,7 @@ commonest come first, except that a wide mask stays behind a narrow one whose va
 | `max_masks` | 5 | The most masks to return. Ask for fewer to get more general ones. |
 | `min_distinct` | 3 | How many different values have to share a letter or digit for it to stay literal. |
 | `min_count` | 1%, and at least 2 | A shape with fewer values than this is rare. |
-| `max_outliers` | 10% | The most values to list as outliers. With 0, every value gets a mask. |
+| `max_outliers` | 10% | The most values to list as outliers, apart from markers. With 0, every other value gets a mask. |
 | `markers` | Empty | The values that mean "missing". See "Missing values". |
 
 An outlier is unusual, and needn't be wrong: in a column of names, it may just be the longest. If
@@ -70,17 +70,10 @@ For 2,000 codes, 40 `N/A` and 30 `NULL`, that gives the one mask `AA-9999` (2,00
 
 A value is a marker if it's exactly equal to one in your list, so case and padding matter, and the
 empty value is only a marker if you list it. You get the masks that the column would get without its
-markers, in the same order. Each marker that's in the column is listed among the outliers with its
-count, and needn't be rare. There are two exceptions:
-
-- **A marker that fits a mask is counted under it,** as `XX-0000` is under `AA-9999`. An outlier
-  never fits a mask.
-- **Listed markers count toward `max_outliers`.** Its default is 10% of all the values that aren't
-  empty, markers included, so raise it for a column with more markers than that. That also leaves
-  more room for rare values. If there would be too many outliers, the markers get the room first,
-  from the least common up, and rare values get what's left. The masks are then learned a second
-  time, which takes about twice as long. Every marker that got no room shapes them as other values
-  do, even one that fitted a mask. A new mask may also fit a marker that did get room, and count it.
+markers, in the same order. That holds however common they are, so a column of only markers has no
+masks. Each marker that fits none of the masks is listed among the outliers with its count, and
+doesn't count toward `max_outliers`. **A marker that fits a mask is counted under it,** as `XX-0000`
+is under `AA-9999`, since an outlier never fits a mask.
 
 `apply`, `explain` and `explain_value` take no markers, and treat them as any other values.
 
@@ -155,10 +148,10 @@ grow at worst with its length times the number of runs and literal characters in
 Your limits on masks and outliers outrank all of these rules.
 
 **Mostly empty columns.** Every percentage of the column, in the defaults and in bulk merging, is of
-the values that aren't empty, and is rounded up. Empty values are counted or listed as any others
-are, so if they're common they take up one of your masks. A value such as `n/a` or a space isn't
-empty, so a column that's mostly those can still have all its other values listed, unless you name
-them as markers and leave room to list them.
+the values that are neither empty nor markers, and is rounded up. Empty values are counted or listed
+as any others are, so if they're common they take up one of your masks. A value such as `n/a` or a
+space isn't empty, so a column that's mostly those can still have all its other values listed, unless
+you name them as markers.
 
 **Second formats.** A value's layout is its spaces and ASCII punctuation, in order, with each stretch
 of other characters counting as one word. So `AB-1234` and `x-9z` have the same layout. While a mask
@@ -218,17 +211,17 @@ Proved, for every column and all options:
   the mask's literals, apart from optional ones in a mask that you wrote.
 - A letter or digit is only literal in a mask from `summarize` if at least `min_distinct` different
   values under that mask have it. Spaces and ASCII punctuation are shown however few have them.
-- `summarize` never returns more than `max_masks` masks, or lists more than `max_outliers` values,
-  counting repeats. By default that's 10% of the values that aren't empty, rounded up.
+- `summarize` never returns more than `max_masks` masks, or lists more than `max_outliers` values
+  that aren't markers, counting repeats. By default that's 10% of the values that are neither empty
+  nor markers, rounded up.
 - Merging two shapes loses none of their values. Narrowing a mask to its values, or filling in the
   text that they all share, loses none either, and lets in nothing new.
 - `fits` is true exactly when the whole value matches the mask's runs and literals, in order.
 - The order of the values never changes the result of `summarize` or `apply`.
 - If none of your markers is in the column, the summary is the one that you get with no markers.
 - The order of your markers, and repeats among them, never change the result.
-- You get the masks that the column would get without its markers, so long as the values that fit
-  none of them, markers included, are within `max_outliers`. A marker is only listed if it fits no
-  mask.
+- Your column is counted under the masks that it would get without its markers, in the same order.
+  So it has the same outliers, and also each marker that fits none of those masks.
 - Applying a summary's masks to its own column gives the same summary.
 - Any mask that you save with `mask.text()` reads back with `Mask.parse` as the same mask.
 - The groups of `explain` have exactly the outliers that `apply` lists, each once and with all its
@@ -250,8 +243,6 @@ The proved rules always hold. These further ones are only tested, on examples an
   `max_masks: 1`), and a column with any values besides markers gets a mask. One mask that fits
   everything would meet all the proved rules.
 - That the commonest masks come first. REVIEWS.md has a known bug in this, so compare the counts.
-- Which markers are listed, and what the masks are, when there isn't room for every outlier. These
-  are compared with a model.
 - The rules on mostly empty columns, second formats and random ids.
 - That free text doesn't take a fixed format's values, and that values set aside don't change the
   masks of those that are kept.

@@ -12,10 +12,7 @@ pub fn summaries_agree(a: [Str], b: [Str], options: Options) -> Bool {
   claim if is_permutation(a, b) { result }
 
   prove if is_permutation(a, b) { a.sorted() == b.sorted() }
-  prove if is_permutation(a, b) {
-    a.count(value => not value.is_empty()) == b.count(value => not value.is_empty())
-  }
-
+  prove if is_permutation(a, b) { counting.entries_of(a) == counting.entries_of(b) }
   summarize(a, options) == summarize(b, options)
 }
 
@@ -84,18 +81,15 @@ pub fn markers_shape_no_masks(values: [Str], options: Options) -> Bool {
     entries = counting.entries_of(values)
     kept = counting.entries_of(others)
     counting.filtering_agrees(entries, kept, values, value => not options.markers.has(value))
-    counting.filled_agree(kept, others)
 
     present = entries.filter(entry => options.markers.has(entry.value)).map(entry => entry.value)
     prove every entry in entries { present.has(entry.value) == options.markers.has(entry.value) }
     prove kept == entries.filter(entry => not present.has(entry.value))
     prove if present.is_empty() { kept == entries }
 
-    counting.filled_agree(entries, values)
     limits = Limits.new(options, counting.filled_count(kept))
     plain = Options { ..options, markers: [] }
-    prove limits == Limits.new(plain, others.count(value => not value.is_empty()))
-    prove if masks_around(kept, plain, limits) returns found { known == found }
+    prove if masks_around(kept, plain) returns found { known == found }
     prove if learn_masks(kept, limits) returns found { known == found }
     prove if present.is_empty() { summary == wanted }
   }

@@ -33,8 +33,7 @@ pub fn summarize(values: [Str], options: Options = Options {}) -> Summary {
   claim terminates
   claim counting.accounts_for(result, values)
   claim result.formats.size <= options.max_masks
-  claim result.outliers.sum(outlier => Int(outlier.count))
-    <= (options.max_outliers else (values.count(value => not value.is_empty()) + 9) / 10)
+  claim markers.lists_few_others(result, values, options)
   claim result.formats.all(format => counting.shares_literals(format, options.min_distinct))
   claim counting.hold_their_literals(result, values)
 
@@ -42,12 +41,12 @@ pub fn summarize(values: [Str], options: Options = Options {}) -> Summary {
   claim counting.share_their_literals(result, values, options.min_distinct)
 
   entries = counting.entries_of(values)
-  filled = values.count(value => not value.is_empty())
-  found = markers.masks_around(entries, options, settings.Limits.new(options, filled))
+  found = markers.masks_around(entries, options)
   summary = counting.count_under(found, entries)
   proof {
     counting.count_accounts_for(summary, found, entries, values)
     counting.literals_are_held(summary, found, entries, values)
+    markers.few_are_listed(summary, found, entries, values, options)
   }
 
   summary

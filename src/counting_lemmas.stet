@@ -110,20 +110,31 @@ proof fn have_their_counts(entries: [Entry], values: [Str]) {
   }
 }
 
-pub proof fn filled_agree(entries: [Entry], values: [Str]) {
+pub proof fn filled_agree(entries: [Entry], values: [Str], test: fn(Str) -> Bool) {
   require stand_for(entries, values)
-  claim total_filled(entries) == values.count(value => not value.is_empty())
+  claim total_filled(entries.filter(entry => test(entry.value)))
+    == values.count(value => test(value) and not value.is_empty())
 
-  expanded_filled(entries)
+  expanded_filled(entries, test)
 }
 
-proof fn expanded_filled(entries: [Entry]) {
-  claim expanded(entries).count(value => not value.is_empty()) == total_filled(entries)
+proof fn expanded_filled(entries: [Entry], test: fn(Str) -> Bool) {
+  claim expanded(entries).count(value => test(value) and not value.is_empty())
+    == total_filled(entries.filter(entry => test(entry.value)))
 
   if entries.last() is some(last) {
-    expanded_filled(entries[..entries.size - 1])
-    copies_count(last.value, last.count, value => not value.is_empty())
+    expanded_filled(entries[..entries.size - 1], test)
+    copies_count(last.value, last.count, value => test(value) and not value.is_empty())
   }
+}
+
+// The outliers that pass a test are the outliers of the entries that pass it.
+pub proof fn listed_are_missed(masks: [Mask], entries: [Entry], test: fn(Str) -> Bool) {
+  spec outliers = entries.filter(entry => first_fit(masks, entry.value) is none)
+  claim total(outliers.filter(entry => test(entry.value)))
+    == missed_by(masks, entries.filter(entry => test(entry.value)))
+
+  if entries.size > 0 { listed_are_missed(masks, entries[..entries.size - 1], test) }
 }
 
 proof fn one_entry_each(entries: [Entry], values: [Str], test: fn(Str) -> Bool) {

@@ -2,7 +2,7 @@
 
 pub type Positive = Int where it >= 1
 
-// Percentages are of the values that aren't empty, and are rounded up.
+// Percentages are of the values that are neither empty nor markers, and are rounded up.
 pub data Options {
   // The most masks to return.
   max_masks: Positive = 5,
@@ -10,10 +10,9 @@ pub data Options {
   min_distinct: Positive = 3,
   // A shape with fewer values than this is rare. The default is 1%, and at least 2.
   min_count: Positive? = none,
-  // The most values to list as outliers, counting repeats. The default is 10%.
+  // The most values to list as outliers, counting repeats but not markers. The default is 10%.
   max_outliers: Size? = none,
-  // The values that mean "missing". They don't shape the masks, and are listed if they fit none, so
-  // long as `max_outliers` has room for them.
+  // The values that mean "missing". They don't shape the masks, and are listed if they fit none.
   markers: List<Text> = [],
 }
 
@@ -25,7 +24,7 @@ pub data Limits {
   max_outliers: Size,
 }
 
-// `filled` is how many of the column's values aren't empty.
+// `filled` is how many of the column's values are neither empty nor markers.
 pub fn Limits.new(options: Options, filled: Size) -> Limits {
   Limits {
     max_masks: options.max_masks,

@@ -66,7 +66,7 @@ test "an empty column has no masks or outliers, whatever its markers" {
   expect counts([], Options { markers: ["N/A"] }) == ""
 }
 
-test "a marker that fits a mask is counted under it, and needs no room among the outliers" {
+test "a marker that fits a mask is counted under it" {
   values = codes(200) + copies("XX-0000", 500) + copies("N/A", 4)
   expect counts(values, Options { markers: ["XX-0000", "N/A"] }) == "AA-9999 x700, <N/A> x4"
 }
@@ -77,53 +77,41 @@ test "a marker that's counted under a mask doesn't change the masks' order" {
   expect counts(values, Options { markers: ["00/00"] }) == "AA-9999 x200, 99/99 x250"
 }
 
-test "a marker gets a mask if there's no room to list it" {
+test "a marker is listed however little room there is" {
   markers: List<Text> = ["N/A"]
   expect counts(codes(180) + copies("N/A", 20), Options { markers }) == "AA-9999 x180, <N/A> x20"
-  expect counts(codes(179) + copies("N/A", 21), Options { markers }) == "AA-9999 x179, A/A x21"
+  expect counts(codes(179) + copies("N/A", 21), Options { markers }) == "AA-9999 x179, <N/A> x21"
 
-  values = codes(200) + copies("N/A", 50)
-  expect counts(values, Options { markers, max_outliers: 50 }) == "AA-9999 x200, <N/A> x50"
-  expect counts(values, Options { markers, max_outliers: 49 }) == "AA-9999 x200, A/A x50"
+  options = Options { markers, max_outliers: each(50, 49, 0) }
+  expect counts(codes(200) + copies("N/A", 50), options) == "AA-9999 x200, <N/A> x50"
 }
 
-test "a column of markers has no masks, if there's room to list them all" {
+test "a column of markers has no masks" {
   values = copies("N/A", 30)
   expect counts(values, Options { markers: ["N/A"], max_outliers: 30 }) == "<N/A> x30"
-  expect counts(values, Options { markers: ["N/A"] }) == "A/A x30"
+  expect counts(values, Options { markers: ["N/A"] }) == "<N/A> x30"
 }
 
-test "the least common markers are still listed when there's no room for another" {
-  values = codes(2000) + copies("N/A", 500) + copies("NULL", 30)
-  expect counts(values, Options { markers: ["N/A", "NULL"] })
-    == "AA-9999 x2000, A/A x500, <NULL> x30"
-}
+test "every marker that fits no mask is listed" {
+  options = Options { markers: ["NULL", "XX-0000", "N/A"] }
+  expect counts(codes(2000) + copies("N/A", 500) + copies("NULL", 30), options)
+    == "AA-9999 x2000, <N/A> x500, <NULL> x30"
 
-test "of markers that are as common, the first by bytes is listed" {
-  values = codes(200) + copies("N/A", 20) + copies("NULL", 20)
-  expect counts(values, Options { markers: ["NULL", "N/A"] }) == "AA-9999 x200, AAAA x20, <N/A> x20"
-}
-
-test "markers have first call on the room, and rare values get what's left" {
-  values = codes(200) + copies("N/A", 20) + ["12/34"]
-  markers: List<Text> = ["N/A"]
-  expect counts(values, Options { markers, max_outliers: 21 })
-    == "AA-9999 x200, <12/34> x1, <N/A> x20"
-  expect counts(values, Options { markers, max_outliers: 20 })
-    == "AA-9999 x200, 99/99 x1, <N/A> x20"
-  expect counts(values, Options { markers, max_outliers: 19 })
-    == "AA-9999 x200, A/A x20, <12/34> x1"
-}
-
-test "a marker that fits a mask takes no room from one that doesn't" {
   values = codes(200) + copies("XX-0000", 5) + copies("N/A", 20) + copies("NULL", 40)
-  expect counts(values, Options { markers: ["XX-0000", "N/A", "NULL"], max_outliers: 20 })
-    == "AA-9999 x205, AAAA x40, <N/A> x20"
+  expect counts(values, Options { ..options, max_outliers: 20 })
+    == "AA-9999 x205, <N/A> x20, <NULL> x40"
 }
 
-test "empty markers earn no room, so a mostly empty column keeps its empty mask" {
+test "markers neither take room from rare values nor earn them more" {
+  options = Options { markers: ["N/A"], min_count: 5 }
+  values = codes(20) + copies("N/A", 100)
+  expect counts(values + copies("12/34", 3), options) == "AA-9999 x20, <12/34> x3, <N/A> x100"
+  expect counts(values + copies("12/34", 4), options) == "AA-9999 x20, 99/99 x4, <N/A> x100"
+}
+
+test "a mostly empty column has no empty mask if the empty value is a marker" {
   values = codes(100) + blanks(900) + copies("N/A", 5)
-  expect counts(values, Options { markers: ["", "N/A"] }) == "'' x900, AA-9999 x100, <N/A> x5"
+  expect counts(values, Options { markers: ["", "N/A"] }) == "AA-9999 x100, <> x900, <N/A> x5"
 }
 
 test "a marker that fills the column leaves the mask to the real values" {
