@@ -53,3 +53,10 @@ pub fn outline(values: [Str], options: Options = Options {}) -> Text {
   lines = summary.formats.map(format => "{format.mask} x{format.count}")
   (lines + summary.outliers.map(outlier => "not {outlier.value}")).join(", ")
 }
+
+// The masks and then the outliers, each with its count.
+pub fn counts(values: [Str], options: Options = Options {}) -> Text {
+  summary = shapes.summarize(values, options)
+  lines = summary.formats.map(format => "{format.mask} x{format.count}")
+  (lines + summary.outliers.map(outlier => "<{outlier.value}> x{outlier.count}")).join(", ")
+}

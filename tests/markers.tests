@@ -2,7 +2,7 @@
 
 import random
 import shapes { Options }
-import ./columns { blanks, code, drawn }
+import ./columns { blanks, code, counts, drawn }
 
 fn codes(count: Size) -> List<Text> {
   var rng = random.new(1)
@@ -10,13 +10,6 @@ fn codes(count: Size) -> List<Text> {
 }
 
 fn copies(value: Text, count: Size) -> List<Text> { List.filled(count, value) }
-
-// The masks and then the outliers, each with its count.
-fn counts(values: [Str], options: Options = Options {}) -> Text {
-  summary = shapes.summarize(values, options)
-  lines = summary.formats.map(format => "{format.mask} x{format.count}")
-  (lines + summary.outliers.map(outlier => "<{outlier.value}> x{outlier.count}")).join(", ")
-}
 
 test "markers are listed with their counts, and take up no masks" {
   values = codes(2000) + copies("N/A", 40) + copies("NULL", 30)
