@@ -16,3 +16,24 @@ test "a mistyped word is listed, and doesn't widen another format's mask" {
   expect counts(values, Options { max_masks: 2, max_outliers: 0 })
     == `'I'A'V'-9999 x1001, 'CR'A{0,2}-9999 x60`
 }
+
+test "a word's rare spellings have no say in any mask" (seed: u32) {
+  var rng = random.new(seed)
+  length = 3 + rng.below(3)
+  word = drawn(edit rng, "@".repeat(length), 1)[0]
+
+  // The other formats have to share a mask, and their words are shorter and longer than this one.
+  start = drawn(edit rng, "@".repeat(rng.below(3)), 1)[0]
+  shorter = start + "@".repeat(length - 1 - start.size)
+  sizes = [200 + rng.below(100), 10 + rng.below(10), 10 + rng.below(10), 1 + rng.below(4)]
+  values = drawn(edit rng, "{word}-####", sizes[0])
+    + drawn(edit rng, "{shorter}-####", sizes[1])
+    + drawn(edit rng, "{shorter}@@-####", sizes[2])
+
+  at = rng.below(length)
+  mistyped = drawn(edit rng, "{word[..at]}@{word[at + 1..]}-####", sizes[3])
+
+  options = Options { max_masks: 2, min_count: 5 }
+  known = shapes.summarize(values, options).masks()
+  expect shapes.summarize(values + mistyped, options) == shapes.apply(known, values + mistyped)
+}
