@@ -38,8 +38,8 @@
 - While there are over 100 more shapes than `max_masks`, those with under 1% of the values that
   aren't empty are merged in bulk: by the lengths of their fields, then by their classes, and then
   by their separators.
-- A value that's set aside as rare doesn't shape the masks of the values that are kept. If it fits
-  one anyway, it's counted.
+- A value that's set aside as rare, for its shape or for a word's spelling, doesn't shape the masks
+  of the values that are kept. If it fits one anyway, it's counted.
 - Where shapes overlap, the one that fits the smallest share of the others' values picks first. So
   free text doesn't take the values of a format that it also fits.
 - A mask is split by a word only if the word's common spellings cover more than half of its values.

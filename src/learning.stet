@@ -319,7 +319,8 @@ fn share_taken(at: Size, shapes: [Shape]) -> F64 {
   share
 }
 
-// This only sees the shapes' own values, so those that were set aside can't affect a mask.
+// This only sees the shapes' own values, so those that were set aside can't affect a mask. Nor can
+// the rare ones that a word leaves out, which only join a group if they fit its finished mask.
 fn groups_for(take shapes: List<Shape>, edit limits: Limits) -> List<Group> {
   proved require count_in(shapes) <= Size.max_items()
   proved require shapes.size <= limits.max_masks
@@ -331,22 +332,26 @@ fn groups_for(take shapes: List<Shape>, edit limits: Limits) -> List<Group> {
   spec entries = members_in(shapes)
   proof runs.members_add_up(shapes)
   var waiting = candidates_for(shapes, limits)
-  var groups = List<Group>(), unclaimed = into_members(shapes)
+  var groups = List<Group>(), unclaimed = into_members(shapes), set_aside = List<Entry>()
   spec var was_split = false
   while not waiting.is_empty() {
     invariant groups.size + waiting.size <= limits.max_masks
     invariant are_sound(groups, limits.min_distinct)
-    invariant every group in groups { none_fit(unclaimed, group.mask) }
-    invariant every entry: Entry {
-      times_held(groups, entry) + unclaimed.count_of(entry) == entries.count_of(entry)
+    invariant every group in groups {
+      none_fit(unclaimed, group.mask) and none_fit(set_aside, group.mask)
     }
 
-    invariant total_held(groups) + total(unclaimed) == total(entries)
+    invariant every entry: Entry {
+      times_held(groups, entry) + unclaimed.count_of(entry) + set_aside.count_of(entry)
+        == entries.count_of(entry)
+    }
+
+    invariant total_held(groups) + total(unclaimed) + total(set_aside) == total(entries)
 
     // The waiting masks will get enough values for their literals, and miss no more than was paid
     // for.
     invariant are_supported(masks_of(waiting), unclaimed, limits.min_distinct)
-    invariant missed_by(masks_of(waiting), unclaimed) + limits.max_outliers
+    invariant missed_by(masks_of(waiting), unclaimed) + total(set_aside) + limits.max_outliers
       <= old limits.max_outliers
 
     // After a split, the first mask is either kept or split again, by another word.
@@ -380,20 +385,37 @@ fn groups_for(take shapes: List<Shape>, edit limits: Limits) -> List<Group> {
       unclaimed.append(members)
     } else if split_by_keyword(mask, members, limits, spare) is some(split) {
       limits.max_outliers -= split.left_out
-      proof after_split(mask, split.masks, later, unclaimed, members, limits.min_distinct)
-      unclaimed.append(members)
+      (spelled, rare) = by_fit(split.masks, members)
+      proof after_split(mask, split.masks, later, unclaimed, spelled, limits.min_distinct)
+      unclaimed.append(spelled)
+      set_aside.append(rare)
       waiting = split.masks.map(each => Candidate { mask: each, was_common: false }) + waiting
       prove masks_of(waiting) == split.masks + later
       spec was_split = true
     } else {
       tight = tightened(mask, members, limits)
       proof none_fit_narrower(unclaimed, mask, tight)
-      groups.push(Group { mask: tight, members })
+      fitting_anyway = claim_fitting(tight, edit set_aside)
+      prove total(fitting_anyway) >= 0
+      groups.push(Group { mask: tight, members: members + fitting_anyway })
     }
   }
 
   prove missed_by([], unclaimed) == total(unclaimed)
   groups
+}
+
+// The entries that fit any of the masks, and those that fit none.
+fn by_fit(found: [Mask], take entries: List<Entry>) -> (List<Entry>, List<Entry>) {
+  claim result.0 == (old entries).filter(entry => first_fit(found, entry.value) is not none)
+  claim result.1 == (old entries).filter(entry => first_fit(found, entry.value) is none)
+
+  var fitting = List<Entry>(), others = List<Entry>()
+  for entry in take entries {
+    if found.any(mask => mask.fits(entry.value)) { fitting.push(entry) } else { others.push(entry) }
+  }
+
+  (fitting, others)
 }
 
 fn tightened(mask: Mask, members: [Entry], limits: Limits) -> Mask {
