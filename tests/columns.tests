@@ -34,6 +34,11 @@ pub fn hashes(edit rng: random.Rng, length: Size, count: Size) -> List<Text> {
   drawn(edit rng, "%".repeat(length), count)
 }
 
+// Colors that are evenly spread, as `i * step` is for each `i` below the count.
+pub fn colors(count: Size, step: Int = 2654435761) -> List<Text> {
+  List.filled_by(count, at => "#{(at * step % (1 << 24)).hex(6)}")
+}
+
 // E-mail addresses, whose words vary too much in length for any shape to be common.
 pub fn addresses(edit rng: random.Rng, count: Size) -> List<Text> {
   List.filled_by(count, _ => {
