@@ -1,7 +1,7 @@
 // The rules in NOTES.md, tried on generated columns as a user of the package sees them.
 
 import random
-import shapes { Mask, Options }
+import shapes { Mask, Options, Positive }
 import ./columns { drawn }
 
 type Few = Int where 1 <= it <= 4
@@ -65,6 +65,16 @@ fn without_markers(values: [Str], options: Options) -> List<Str> {
   values.filter(value => not is_marker(value, options))
 }
 
+// A mask only follows one with a smaller count if it fits a value that's counted under that one.
+fn check_order(masks: [Mask], values: [Str]) {
+  summary = shapes.apply(masks, values)
+  for at in 1..masks.size {
+    if summary.formats[at].count > summary.formats[at - 1].count {
+      expect values.any(value => summary.classify(value) == at - 1 and masks[at].fits(value))
+    }
+  }
+}
+
 fn check_rules(values: [Str], options: Options, seed: u32) {
   summary = shapes.summarize(values, options)
   masks = summary.masks()
@@ -90,6 +100,7 @@ fn check_rules(values: [Str], options: Options, seed: u32) {
   expect masks.size <= options.max_masks and without_markers(unfitting, options).size <= room
   expect masks.is_empty() == others.is_empty()
   expect shapes.apply(masks, values) == summary
+  check_order(masks, others)
 
   var shuffled = values.list(), rng = random.new(seed)
   rng.shuffle(edit shuffled)
@@ -128,6 +139,22 @@ test "the rules hold for random ids among other values" (request: Request, seed:
     + drawn(edit rng, " {template[1..]}", sizes[1])
     + random_column(edit rng, sizes[2], longest: 9).repeat(sizes[3])
   check_rules(values, options_of(request), seed)
+}
+
+test "the rules hold for formats that are about as common as each other" (seed: u32) {
+  set_time_limit(120s)
+  var rng = random.new(seed)
+  values = ["@@-", "~~/", "##."].flat_map(start => {
+    // The middle length is rare, but fits any mask that the other two share.
+    sizes = [10 + rng.below(2), rng.below(4), 10]
+    List.filled_by(3, at => drawn(edit rng, start + "#".repeat(at + 1), sizes[at])).flatten()
+  })
+
+  check_rules(
+    values,
+    Options { max_masks: Positive(3 + rng.below(3)), min_count: 4, max_outliers: 9 },
+    seed,
+  )
 }
 
 test "the rules hold for a column that once left a literal with too few values" {
