@@ -18,6 +18,8 @@
 13. The order of my markers, and repeats among them, never change the result.
 14. Whatever my limits, I get the masks that the column would get without its markers, in the same
     order, and the same outliers apart from markers.
+15. A mask never comes directly after one with a smaller count, unless it fits a value that's counted
+    under that one. Markers are left out of this comparison.
 
 ## Other rules
 - A shape is rare if it has fewer than `min_count` values. Rare shapes become outliers only if they

@@ -44,7 +44,8 @@ demo/main.stet also saves masks as text, and checks a new column against them.
 | `mask.text()`, `Mask.parse(text)` | Write a mask, and read it back. Bad text fails with `BadMask`. |
 
 A value is counted under the first mask that it fits, so keep saved masks in their order. The
-commonest come first, except that a wide mask stays behind a narrow one whose values it would take.
+commonest come first, not counting markers, except that a wide mask stays behind a narrow one whose
+values it would take.
 
 | Option | Default | Meaning |
 |-|-|-|
@@ -242,7 +243,7 @@ The proved rules always hold. These further ones are only tested, on examples an
   found, only rare values become outliers (apart from markers, and those beside random ids with
   `max_masks: 1`), and a column with any values besides markers gets a mask. One mask that fits
   everything would meet all the proved rules.
-- That the commonest masks come first. REVIEWS.md has a known bug in this, so compare the counts.
+- That the commonest masks come first.
 - The rules on mostly empty columns, second formats and random ids.
 - That free text doesn't take a fixed format's values, and that values set aside don't change the
   masks of those that are kept.

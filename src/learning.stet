@@ -55,14 +55,12 @@ pub fn learn_masks(entries: [Entry], allowed: Limits) -> List<Mask> {
   claim missed_by(result, entries) <= allowed.max_outliers
 
   length = find_id_length(entries)
-  groups = main_groups(entries, length, allowed)
-  found = masks_for(groups, proof_only(entries), proof_only(allowed))
-  if found.size == allowed.max_masks or not leave_out_enough(groups, entries, allowed) {
-    return found
+  var groups = main_groups(entries, length, allowed)
+  if needs_recount(groups, entries, allowed) {
+    groups = recounted(groups, entries, length, allowed)
   }
 
-  more = with_second_formats(found, entries, length, allowed)
-  masks_for(more, proof_only(entries), proof_only(allowed))
+  masks_for(groups, proof_only(entries), proof_only(allowed))
 }
 
 // The groups hold only the column's values, and are within the limits.
@@ -161,10 +159,29 @@ fn groups_with_ids(entries: [Entry], ids: [Entry], length: Size, limits: Limits)
   groups
 }
 
-// Whether the values that are in no group could hold a second format. Most columns leave out too
-// few, and this spares them from being matched against their masks twice.
-fn leave_out_enough(groups: [Group], entries: [Entry], limits: Limits) -> Bool {
+// Whether the values that are in no group could hold a second format, or could put the groups out
+// of order if some of them fit a mask. Most columns leave out too few, and this spares them from
+// being matched against their masks twice.
+fn needs_recount(groups: [Group], entries: [Entry], limits: Limits) -> Bool {
   proved require are_countable(entries), total_held(groups) <= total(entries)
+
+  count = left_out(groups, entries)
+  if count == 0 { return false }
+  if groups.size < limits.max_masks and count >= max(limits.min_count, min_different) {
+    return true
+  }
+
+  for at in 1..groups.size {
+    if groups[at].count() + count > groups[at - 1].count() { return true }
+  }
+
+  false
+}
+
+// How many of the values are in no group.
+fn left_out(groups: [Group], entries: [Entry]) -> Size {
+  proved require are_countable(entries), total_held(groups) <= total(entries)
+  claim result == total(entries) - total_held(groups)
 
   var count = total_count(entries)
   for at, group in groups {
@@ -173,30 +190,45 @@ fn leave_out_enough(groups: [Group], entries: [Entry], limits: Limits) -> Bool {
     count -= group.count()
   }
 
-  count >= max(limits.min_count, min_different)
+  count
 }
 
-// Gives the spare masks to the formats among the outliers. The masks that were found keep all their
-// values, including any that were set aside and fit anyway.
-fn with_second_formats(
-  found: [Mask],
-  entries: [Entry],
-  id_length: Size?,
-  limits: Limits,
-) -> List<Group> {
-  proved require are_countable(entries), found.size <= limits.max_masks
-  proved require are_supported(found, entries, limits.min_distinct)
-  proved require missed_by(found, entries) <= limits.max_outliers
+// Groups with all the values that the summary will count, including any that were set aside and fit
+// anyway. They're sorted by those counts.
+fn recounted(before: [Group], entries: [Entry], id_length: Size?, limits: Limits) -> List<Group> {
+  proved require are_countable(entries), are_allowed(before, entries, limits)
   claim are_allowed(result, entries, limits)
 
   spec min_distinct = limits.min_distinct
+  found = masks_for(before, proof_only(entries), proof_only(limits))
   var groups = List<Group>(), outliers = entries.list()
   add_groups(edit groups, found, edit outliers, proof_only(entries), proof_only(min_distinct))
+  add_second_formats(edit groups, outliers, proof_only(entries), id_length, limits)
+  sort_commonest_first(edit groups, proof_only(min_distinct))
+  groups
+}
+
+// Gives the spare masks to the formats among the outliers.
+fn add_second_formats(
+  edit groups: List<Group>,
+  take outliers: List<Entry>,
+  entries: ProofOnly<[Entry]>,
+  id_length: Size?,
+  limits: Limits,
+) {
+  proved require are_countable(entries), groups.size <= limits.max_masks
+  proved require are_divided(groups, outliers, entries, limits.min_distinct)
+  proved require total(outliers) <= limits.max_outliers
+  claim are_allowed(groups, entries, limits)
+
+  spec min_distinct = limits.min_distinct
+  layouts = common_layouts(outliers, id_length, limits)
+  if layouts.is_empty() or groups.size == limits.max_masks { return }
 
   var counted = layouts_in(groups)
-  for layout in common_layouts(outliers, id_length, limits) {
+  for layout in layouts {
     invariant are_divided(groups, outliers, entries, min_distinct)
-    invariant total(outliers) <= missed_by(found, entries) <= total(entries)
+    invariant total(outliers) <= total(old outliers) <= total(entries)
 
     if groups.size == limits.max_masks { break }
 
@@ -204,12 +236,9 @@ fn with_second_formats(
     if counted.has(layout) { continue }
 
     alone = mask_alone(layout, outliers, limits.min_distinct)
-    add_groups(edit groups, alone, edit outliers, proof_only(entries), proof_only(min_distinct))
+    add_groups(edit groups, alone, edit outliers, entries, proof_only(min_distinct))
     counted.add_all(layouts_in(groups.last_items(alone.size)))
   }
-
-  if groups.size > found.size { sort_commonest_first(edit groups, proof_only(min_distinct)) }
-  groups
 }
 
 fn layouts_in(groups: [Group]) -> Set<Text> {
