@@ -1,7 +1,7 @@
 // Columns with several formats, and masks to spare for them.
 
 import random
-import shapes { Options }
+import shapes { Options, Positive }
 import ./columns { code, colors, counts, drawn }
 
 // Hashes of eight digits, which are too short to count as random ids.
@@ -19,4 +19,43 @@ test "numbers don't share a mask with the hashes that have only digits" {
   digits = each(5, 7)
   expect counts(short_hashes(2000) + drawn(edit rng, "#".repeat(digits), 100))
     == "[a9]\{8} x2000, 9\{{digits}} x100"
+}
+
+const fixed_formats: List<Text> = [
+  code,
+  "~~-####",
+  "##-####",
+  "###/###",
+  "##/##/####",
+  "##:##",
+  "@@@@@",
+  "###",
+  "#####",
+  "(###) ###",
+]
+
+fn check_formats(seed: u32) {
+  var rng = random.new(seed), templates = fixed_formats
+  rng.shuffle(edit templates)
+  templates.truncate(1 + rng.below(4))
+
+  // The short ids' chance patterns take up masks during merging, and are then dropped.
+  ids = ["+%%%%%%", "%%%%%%", "%%%%%%%%"][rng.below(3)]
+  sizes = [200 + rng.below(200)] + templates.map(_ => 10 + rng.below(30))
+  formats = List.filled_by(sizes.size, at => {
+    drawn(edit rng, if at == 0 { ids } else { templates[at - 1] }, sizes[at])
+  })
+
+  max_masks = Positive(3 + rng.below(6))
+  summary = shapes.summarize(formats.flatten(), Options { max_masks })
+  if summary.formats.size == max_masks { return }
+
+  for mask in 0..summary.formats.size {
+    expect formats.count(values => values.any(value => summary.classify(value) == mask)) == 1
+  }
+}
+
+test "while a mask is unused, no two formats share one" (seed: u32) {
+  set_time_limit(120s)
+  check_formats(seed)
 }
