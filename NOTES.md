@@ -40,6 +40,10 @@
 - While there are over 100 more shapes than `max_masks`, those with under 1% of the values that
   aren't empty are merged in bulk: by the lengths of their fields, then by their classes, and then
   by their separators.
+- Spare masks go to second formats first, and then to formats that share a mask, from the last mask
+  back. A format that's divided from another gets the mask of all its values merged into one shape.
+  Values with rare shapes are listed then, if they're rare even between them and there's room.
+- A mask isn't divided if the new masks would take values from a later one.
 - A value that's set aside as rare, for its shape or for a word's spelling, doesn't shape the masks
   of the values that are kept. If it fits one anyway, it's counted.
 - Where shapes overlap, the one that fits the smallest share of the others' values picks first. So
@@ -49,6 +53,8 @@
 - A mask is dropped if narrower ones take all its values, or leave a common shape with a rare few.
 - A mask whose runs vary in length is dropped if a wider one of fixed width fits all its values and
   has at least as many, so that hashes don't get masks for their chance patterns.
+- While a mask is unused, one is also dropped if later ones of fixed width fit all its values, and
+  those have different separators or lengths.
 - In deciding whether a column holds random ids, a value's shape has all of its runs.
 - The ids' mask has a field between the places where they all have a separator. A field keeps its
   runs if every id has the same ones, and is otherwise one run.

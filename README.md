@@ -163,7 +163,23 @@ It's the mask that they'd get as a column by themselves, with `max_masks: 1`, yo
 the other defaults. Those that don't fit it stay outliers. The layout with the most values goes
 first, and in a tie, the one whose first value sorts first by bytes. The other masks keep their text
 and their values. Mistyped codes stay listed, but so does a real format that has another's layout,
-such as hashes among plain numbers. Junk that has one layout can get a mask.
+such as hashes among plain numbers. Junk that has one layout can get a mask. If masks are still
+unused, a second format's mask can be divided as any other can.
+
+**Formats that share a mask.** While a mask is unused, two common formats don't share one. Telling
+two formats from one that varies takes a guess, and the rule is that **values are a format of their
+own if they wouldn't fit the mask once it was narrowed to its other values.** A run that then allows
+three or more lengths is taken to allow the next at each end too.
+
+That's tried for the values with one shape, with the same lengths of fields, or with the same
+separators, if they're at least 1% of the mask's. They and the rest each need `min_count` values.
+It's first tried for any that a later mask of fixed width fits, and those go to that mask, if it has
+at least as many. So a hash that happens to be all digits is counted with the other hashes.
+
+The rule can't find a format that's inside another, such as numbers of eight digits among hashes of
+eight, or hashes in capitals among hashes in small letters. It takes four or more lengths in a row
+for one format, so names can keep `Aa{2,9}`, and numbers of four to seven digits `9{4,7}`. It takes
+two or three lengths for as many formats, so it may divide `9{1,2}/99/9999`.
 
 **Random ids.** Take a column's different values that aren't empty. If at least 90% of them, and at
 least 10, have one length and each has a shape that no other has, the column holds random ids. The
@@ -196,7 +212,8 @@ also hide a real pattern: ids that begin with `live` or `test` share one mask.
    step, and get one shape.
 3. Each mask is narrowed to its own values, and keeps the text that they all share. A few common
    words, as in `'INV'-999` and `'ORD'-999`, get a mask each if there are masks to spare.
-4. Any masks that are still spare go to second formats among the outliers.
+4. Any masks that are still spare go to second formats among the outliers, and then to formats that
+   share a mask.
 
 It's all done in memory. A million values took from 1 second (short codes) to about 10 (URLs), and
 up to 650 MB. Long values with many words take longer. The time also grows with `max_masks`,
@@ -244,7 +261,7 @@ The proved rules always hold. These further ones are only tested, on examples an
   `max_masks: 1`), and a column with any values besides markers gets a mask. One mask that fits
   everything would meet all the proved rules.
 - That the commonest masks come first.
-- The rules on mostly empty columns, second formats and random ids.
+- The rules on mostly empty columns, second formats, formats that share a mask and random ids.
 - That free text doesn't take a fixed format's values, and that values set aside don't change the
   masks of those that are kept.
 - Which reason and mask an outlier gets, its place, what's allowed there, and that its repair is the

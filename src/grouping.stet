@@ -103,6 +103,21 @@ pub fn piles_of(entries: [Entry], likeness: Likeness) -> List<List<Entry>> {
   groups.values()
 }
 
+pub fn in_common_piles(take piles: List<List<Entry>>, limits: Limits) -> List<Entry> {
+  proved require total_in(piles) <= Size.max_items()
+  claim total(result) <= total_in(old piles)
+  claim every entry: Entry { result.count_of(entry) <= times_among(old piles, entry) }
+
+  var kept = List<Entry>()
+  for at, pile in take piles {
+    invariant total(kept) <= total_in((old piles)[..at])
+
+    if not limits.is_rare(total_count(pile)) { kept.append(pile) }
+  }
+
+  kept
+}
+
 fn set_aside_rare(
   edit shapes: List<Shape>,
   edit piles: List<List<Entry>>,

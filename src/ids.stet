@@ -3,7 +3,7 @@
 
 import ./classes { Class, Kind }
 import ./counting { Entry, are_countable, total, total_count }
-import ./grouping { Likeness, key_of, piles_of, times_among, total_in }
+import ./grouping { Likeness, in_common_piles, key_of, piles_of }
 import ./masks { has_parts }
 import ./options { Limits }
 import ./runs { Shape, parts_of, runs_for, singles_of }
@@ -75,21 +75,6 @@ fn without_rare(ids: [Entry], limits: Limits) -> List<Entry> {
   }
 
   ids.list()
-}
-
-fn in_common_piles(take piles: List<List<Entry>>, limits: Limits) -> List<Entry> {
-  proved require total_in(piles) <= Size.max_items()
-  claim total(result) <= total_in(old piles)
-  claim every entry: Entry { result.count_of(entry) <= times_among(old piles, entry) }
-
-  var kept = List<Entry>()
-  for at, pile in take piles {
-    invariant total(kept) <= total_in((old piles)[..at])
-
-    if not limits.is_rare(total_count(pile)) { kept.append(pile) }
-  }
-
-  kept
 }
 
 // The class of the characters that the ids have in each place.

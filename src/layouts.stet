@@ -7,7 +7,7 @@ import ./ids { has_length }
 import ./options { Limits }
 
 // How many different outliers have to share a layout for it to get a mask.
-pub const min_different = 20
+const min_different = 20
 
 // The value's spaces and ASCII punctuation, with a `w` for each stretch of other characters.
 pub fn layout_of(value: Str) -> Text {

@@ -1,18 +1,20 @@
 // Works out a column's masks.
 
-part learning_lemmas
+part learning_lemmas, spare_masks
 
 import ./counting {
-  Entry, are_countable, all_fit, are_supported, claim_fitting, filled_count, first_fit, missed_by,
-  taken_by, total, total_count,
+  Entry, Summary, are_countable, all_fit, are_supported, claim_fitting, count_under, filled_count,
+  first_fit, missed_by, shares_literals, taken_by, total, total_count,
 }
-import ./grouping { starting_shapes }
+import ./dividing { stand_apart, two_formats, without_strays }
+import ./grouping { piles_of, starting_shapes }
 import ./ids { find_id_length, has_length, id_shape }
 import ./joining { bits }
 import ./keywords { split_by_keyword }
-import ./layouts { common_layouts, layout_of, min_different }
+import ./layouts { common_layouts, layout_of }
 import ./masks {
-  Mask, has_fixed_literals, has_format, has_no_literal, is_fixed_width, is_letters, is_within,
+  Mask, has_fixed_literals, has_format, has_no_literal, is_fixed_width, is_letters, is_one_shape,
+  is_within,
 }
 import ./merging { merge_closest }
 import ./options { Limits, Options, Positive }
@@ -57,6 +59,10 @@ pub fn learn_masks(entries: [Entry], allowed: Limits) -> List<Mask> {
   length = find_id_length(entries)
   var groups = main_groups(entries, length, allowed)
   if needs_recount(groups, entries, allowed) {
+    groups = recounted(groups, entries, length, allowed)
+  }
+
+  if groups.size < allowed.max_masks and separate_formats(edit groups, entries, length, allowed) {
     groups = recounted(groups, entries, length, allowed)
   }
 
@@ -159,17 +165,15 @@ fn groups_with_ids(entries: [Entry], ids: [Entry], length: Size, limits: Limits)
   groups
 }
 
-// Whether the values that are in no group could hold a second format, or could put the groups out
-// of order if some of them fit a mask. Most columns leave out too few, and this spares them from
-// being matched against their masks twice.
+// Whether the values that are in no group could affect how the spare masks are used, or could put
+// the groups out of order if some of them fit a mask. Most columns leave out too few, and this
+// spares them from being matched against their masks twice.
 fn needs_recount(groups: [Group], entries: [Entry], limits: Limits) -> Bool {
   proved require are_countable(entries), total_held(groups) <= total(entries)
 
   count = left_out(groups, entries)
   if count == 0 { return false }
-  if groups.size < limits.max_masks and count >= max(limits.min_count, min_different) {
-    return true
-  }
+  if groups.size < limits.max_masks and not limits.is_rare(count) { return true }
 
   for at in 1..groups.size {
     if groups[at].count() + count > groups[at - 1].count() { return true }

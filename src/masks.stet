@@ -122,6 +122,12 @@ pub fn is_letters(part: Part) -> Bool { part.symbol is :one_of(class) and class.
 pub fn is_fixed_width(mask: Mask) -> Bool { mask.parts.all(part => part.min == part.max) }
 pub fn has_literal(mask: Mask) -> Bool { mask.parts.any(part => part.symbol is :literal(_)) }
 
+// Whether all the values that fit have the same kind of character in each place.
+pub fn is_one_shape(mask: Mask) -> Bool {
+  is_fixed_width(mask)
+    and not mask.parts.any(part => part.symbol is :one_of(class) and not class.is_one_kind())
+}
+
 pub spec fn has_no_literal(parts: [Part]) -> Bool {
   every part in parts { part.symbol is not :literal(_) }
 }

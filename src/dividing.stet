@@ -1,0 +1,92 @@
+// Tells whether the values under a mask are of two formats, or are one format that varies.
+//
+// That takes a guess, and the rule is that some of the values are a format of their own if they
+// wouldn't fit the mask once it was narrowed to the others.
+
+import ./classes { Kind }
+import ./counting { Entry, are_countable, all_fit, total, total_count }
+import ./grouping { Likeness, in_common_piles, key_of, piles_of }
+import ./masks { Mask, Part, fits_chars }
+import ./options { Limits }
+import ./tightening { narrowed }
+
+// What the values of one format can have in common.
+const likenesses: List<Likeness> = [:field_lengths, :exact_shape, :first_fields(Size.max_items())]
+
+// The values of a common format that stands apart, and the other values, if they're common too.
+// Any strays are in neither.
+pub fn two_formats(mask: Mask, values: [Entry], limits: Limits) -> (List<Entry>, List<Entry>)? {
+  proved require are_countable(values), all_fit(values, mask.parts)
+  claim if result is some((first, second)) { are_countable(first) and are_countable(second) }
+
+  samples = without_strays(one_of_each_shape(values), limits)
+  for likeness in likenesses {
+    key = key_apart(likeness, mask, samples, limits) else continue
+    kept = without_strays(values, limits)
+    return (
+      kept.filter(entry => key_of(entry.value, likeness) == key),
+      kept.filter(entry => key_of(entry.value, likeness) != key),
+    )
+  }
+
+  none
+}
+
+// A value of each shape, with the count of all that have it.
+fn one_of_each_shape(values: [Entry]) -> List<Entry> {
+  proved require are_countable(values)
+
+  piles_of(values, :exact_shape).map(pile => Entry { ..pile[0], count: total_count(pile) })
+}
+
+// The key of the commonest pile that stands apart from the others.
+fn key_apart(likeness: Likeness, mask: Mask, samples: [Entry], limits: Limits) -> List<Kind>? {
+  proved require are_countable(samples), all_fit(samples, mask.parts)
+
+  // Each try looks at all the samples, so the 1% keeps it to 100 tries, whatever `min_count` is.
+  all = total_count(samples)
+  least = max(limits.min_count, all.ceil_div(100))
+  piles =
+    piles_of(samples, likeness).filter(pile => least <= total_count(pile) <= all - limits.min_count)
+
+  for pile in piles.sorted_by(each => -total_count(each)) {
+    key = key_of(pile[0].value, likeness)
+    others = samples.filter(entry => key_of(entry.value, likeness) != key)
+
+    // Two shapes are apart even if the mask has one run for both, as [A9]{4} has for AA99 and 99AA.
+    if samples.size == 2 or stand_apart(pile, others, mask) { return key }
+  }
+
+  none
+}
+
+// Whether none of the values fits the mask once it's narrowed to the others.
+pub fn stand_apart(values: [Entry], others: [Entry], mask: Mask) -> Bool {
+  proved require all_fit(others, mask.parts)
+
+  if others.is_empty() { return false }
+  parts = narrowed(mask, others).parts.map(stretched)
+  not values.any(entry => fits_chars(parts, entry.value.char_list()))
+}
+
+// A run that allows three or more lengths also gets the next at each end, so that the shortest and
+// longest names aren't taken for formats.
+fn stretched(part: Part) -> Part {
+  if part.max - part.min < 2 { return part }
+  Part { ..part, min: max(part.min - 1, 0), max: part.max.plus_capped(1) }
+}
+
+// Leaves out the values whose shapes are rare, or else those whose fields have rare lengths, so
+// long as they're rare even between them and there's room to list them.
+pub fn without_strays(values: [Entry], limits: Limits) -> List<Entry> {
+  proved require are_countable(values)
+  claim total(result) <= total(values) and every entry in result { values.has(entry) }
+
+  all = total_count(values)
+  for likeness in [Likeness.exact_shape, :field_lengths] {
+    kept = in_common_piles(piles_of(values, likeness), limits)
+    if limits.can_list(all - total_count(kept)) { return kept }
+  }
+
+  values.list()
+}

@@ -1,0 +1,165 @@
+// Uses the masks that are left once all the others are known.
+//
+// Merging stops at `max_masks` shapes, but some of those are dropped later, such as the patterns
+// that hashes have by chance. So formats may have been merged to make room that wasn't needed.
+
+part of learning
+
+// Gives each of the formats that share a mask one of its own, and returns whether anything changed.
+fn separate_formats(
+  edit groups: List<Group>,
+  entries: [Entry],
+  id_length: Size?,
+  limits: Limits,
+) -> Bool {
+  proved require are_countable(entries), are_allowed(groups, entries, limits)
+  claim are_allowed(groups, entries, limits)
+
+  // A round divides each mask at most once.
+  var is_changed = false
+  for _ in 0..limits.max_masks {
+    invariant are_allowed(groups, entries, limits)
+
+    if not divide_each(edit groups, entries, id_length, limits) { break }
+    drop_chance_patterns(edit groups, proof_only(limits.min_distinct))
+    is_changed = true
+  }
+
+  is_changed
+}
+
+// The widest masks are last, and dividing those first lets them take their values from the others.
+fn divide_each(
+  edit groups: List<Group>,
+  entries: [Entry],
+  id_length: Size?,
+  limits: Limits,
+) -> Bool {
+  proved require are_countable(entries), are_allowed(groups, entries, limits)
+  claim are_allowed(groups, entries, limits)
+
+  var is_changed = false
+  for at in reverse 0..groups.size {
+    invariant at <= groups.size and are_allowed(groups, entries, limits)
+
+    if is_one_shape(groups[at].mask) or holds_ids(groups[at], id_length) { continue }
+    has_spare = groups.size < limits.max_masks
+    left = with_room_left(limits, groups, entries)
+    found = masks_by_format(groups[at], groups[at + 1..], has_spare, left) else continue
+    if replace_mask(edit groups, at, found, entries, limits) { is_changed = true }
+  }
+
+  is_changed
+}
+
+// Random ids only get one mask.
+fn holds_ids(group: Group, id_length: Size?) -> Bool {
+  id_length is some(length) and group.members.any(member => has_length(member, length))
+}
+
+fn with_room_left(limits: Limits, groups: [Group], entries: [Entry]) -> Limits {
+  proved require are_countable(entries), are_allowed(groups, entries, limits)
+
+  Limits { ..limits, max_outliers: limits.max_outliers - left_out(groups, entries) }
+}
+
+// The masks to put in place of a group's, if it holds more than one format.
+fn masks_by_format(group: Group, later: [Group], has_spare: Bool, limits: Limits) -> List<Mask>? {
+  proved require total(group.members) + total_held(later) <= Size.max_items()
+  proved require all_fit(group.members, group.mask.parts)
+  claim if result is some(found) {
+    every mask in found { has_fixed_literals(mask.parts) }
+  }
+
+  owners = owners_among(later, group.members)
+  if owners.size > 0 {
+    (borrowed, own) = by_fit(owners, group.members)
+    if own.is_empty() {
+      // A chance pattern is only shared if it's in ids of two kinds.
+      return if piles_of(borrowed, :field_lengths).size > 1 { [] } else { none }
+    }
+
+    if limits.is_rare(total_count(own)) { return none }
+    kept = without_strays(own, limits)
+    if stand_apart(borrowed, kept, group.mask) { return masks_of_one_shape(kept, 1, limits) }
+  }
+
+  if not has_spare { return none }
+  (first, second) = try two_formats(group.mask, group.members, limits)
+  masks_of_one_shape(first, 1, limits) + masks_of_one_shape(second, 1, limits)
+}
+
+// The later masks of fixed width that some of these values belong to, as 12345678 does to [a9]{8}.
+// Such a mask has at least as many values as it would take.
+fn owners_among(later: [Group], values: [Entry]) -> List<Mask> {
+  proved require are_countable(values), total_held(later) <= Size.max_items()
+
+  var owners = List<Mask>()
+  for group in later {
+    if not is_fixed_width(group.mask) { continue }
+    taken = total_count(values.filter(entry => group.mask.fits(entry.value)))
+    if 0 < taken <= group.count() { owners.push(group.mask) }
+  }
+
+  owners
+}
+
+// Merges all the values into one shape, which words may then split into up to this many masks.
+fn masks_of_one_shape(values: [Entry], max_masks: Positive, limits: Limits) -> List<Mask> {
+  proved require are_countable(values)
+  claim every mask in result { has_fixed_literals(mask.parts) }
+
+  var for_shape = Limits { ..limits, max_masks: 1, max_outliers: 0 }
+  starting = starting_shapes(values, edit for_shape)
+  shapes = merge_closest(starting, edit for_shape)
+
+  var for_words = Limits { ..limits, max_masks }
+  groups_for(shapes, edit for_words).map(group => group.mask)
+}
+
+// Puts these masks in place of one, and counts the column again. The guesses that led to them
+// aren't proved, so this changes nothing unless they only share out that mask's values, within the
+// limits.
+fn replace_mask(
+  edit groups: List<Group>,
+  at: Size,
+  found: [Mask],
+  entries: [Entry],
+  limits: Limits,
+) -> Bool {
+  proved require are_countable(entries), are_allowed(groups, entries, limits), at < groups.size
+  proved require every mask in found { has_fixed_literals(mask.parts) }
+  claim are_allowed(groups, entries, limits)
+  claim groups.size == old groups.size + if result { found.size - 1 } else { 0 }
+
+  known = groups.map(group => group.mask)
+  proposed = known[..at] + found + known[at + 1..]
+  summary = count_under(proposed, entries)
+
+  before = groups[at].count()
+  are_smaller = summary.formats[at..at + found.size].all(format => 0 < format.count < before)
+  take_from_others = groups[at + 1..].any(later => {
+    later.members.any(member => found.any(mask => mask.fits(member.value)))
+  })
+
+  if not are_smaller or take_from_others or not keeps_limits(summary, limits) { return false }
+
+  var outliers = entries.list()
+  groups = []
+  add_groups(
+    edit groups,
+    proposed,
+    edit outliers,
+    proof_only(entries),
+    proof_only(limits.min_distinct),
+  )
+  true
+}
+
+fn keeps_limits(summary: Summary, limits: Limits) -> Bool {
+  proved require are_countable(summary.outliers)
+
+  summary.formats.size <= limits.max_masks
+    and total_count(summary.outliers) <= limits.max_outliers
+    and summary.formats.all(format => shares_literals(format, limits.min_distinct))
+}
