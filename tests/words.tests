@@ -2,7 +2,7 @@
 
 import random
 import shapes { Options }
-import ./columns { counts, drawn }
+import ./columns { colors, counts, drawn }
 
 test "a mistyped word is listed, and doesn't widen another format's mask" {
   var rng = random.new(1)
@@ -36,4 +36,13 @@ test "a word's rare spellings have no say in any mask" (seed: u32) {
   options = Options { max_masks: 2, min_count: 5 }
   known = shapes.summarize(values, options).masks()
   expect shapes.summarize(values + mistyped, options) == shapes.apply(known, values + mistyped)
+}
+
+test "common words get a mask each beside colors, if there are masks to spare" {
+  var rng = random.new(1)
+  values = drawn(edit rng, "INV-####", 150) + drawn(edit rng, "ORD-####", 150) + colors(100)
+  expected = `'INV'-9999 x150, 'ORD'-9999 x150, #[a9]{6} x100`
+  expect counts(values) == expected
+  expect counts(values, Options { max_masks: 3 }) == expected
+  expect counts(values, Options { max_masks: 2 }) == `AAA-9999 x300, #[a9]{6} x100`
 }
