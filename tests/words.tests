@@ -1,7 +1,7 @@
 // Columns whose values have fixed words, such as INV-1234.
 
 import random
-import shapes { Options }
+import shapes { Options, Positive }
 import ./columns { colors, counts, drawn }
 
 test "a mistyped word is listed, and doesn't widen another format's mask" {
@@ -45,4 +45,28 @@ test "common words get a mask each beside colors, if there are masks to spare" {
   expect counts(values) == expected
   expect counts(values, Options { max_masks: 3 }) == expected
   expect counts(values, Options { max_masks: 2 }) == `AAA-9999 x300, #[a9]{6} x100`
+}
+
+test "while there are masks for them all, common words have one each" (seed: u32) {
+  set_time_limit(120s)
+  var rng = random.new(seed)
+  all = [["INV", "ORD", "PAY", "REF"], ["INV", "INC", "IMP", "INT"], ["a", "b", "c", "d"]]
+  words = all[rng.below(3)][..2 + rng.below(3)].list()
+  ending = ["-####", "/##/####", "######"][rng.below(3)]
+
+  // The short ids' chance patterns take up masks during merging, and are then dropped.
+  ids = ["+%%%%%%", "%%%%%%%%"][rng.below(2)]
+  sizes = [100 + rng.below(200)] + words.map(_ => 20 + rng.below(30))
+  formats = List.filled_by(words.size, at => drawn(edit rng, words[at] + ending, sizes[at + 1]))
+  values = drawn(edit rng, ids, sizes[0]) + formats.flatten()
+
+  max_masks = Positive(2 + rng.below(7))
+  summary = shapes.summarize(values, Options { max_masks })
+  if max_masks - summary.formats.size < words.size - 1 { return }
+
+  for at, word in words {
+    own = summary.classify(formats[at][0]) else panic("a common value has a mask")
+    expect summary.formats[own].mask.text().starts_with("'{word}'")
+    expect summary.formats[own].count == formats[at].size
+  }
 }
