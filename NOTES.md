@@ -40,10 +40,13 @@
 - While there are over 100 more shapes than `max_masks`, those with under 1% of the values that
   aren't empty are merged in bulk: by the lengths of their fields, then by their classes, and then
   by their separators.
-- Spare masks go to second formats first, and then to formats that share a mask, from the last mask
-  back. A format that's divided from another gets the mask of all its values merged into one shape.
-  Values with rare shapes are listed then, if they're rare even between them and there's room.
-- A mask isn't divided if the new masks would take values from a later one.
+- Masks that are unused at the end go to second formats, then to formats that share a mask, from the
+  last mask back, and then to words, from the first mask on.
+- A format that's divided from another gets the mask of all its values merged into one shape. Values
+  with rare shapes are listed then, if they're rare even between them and there's room.
+- An unused mask isn't given out if that would take values from a later one, or for the words of a
+  mask whose values all belong to later ones of fixed width.
+- A word's common spellings only get masks if there are enough for them all.
 - A value that's set aside as rare, for its shape or for a word's spelling, doesn't shape the masks
   of the values that are kept. If it fits one anyway, it's counted.
 - Where shapes overlap, the one that fits the smallest share of the others' values picks first. So

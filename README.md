@@ -212,8 +212,8 @@ also hide a real pattern: ids that begin with `live` or `test` share one mask.
    step, and get one shape.
 3. Each mask is narrowed to its own values, and keeps the text that they all share. A few common
    words, as in `'INV'-999` and `'ORD'-999`, get a mask each if there are masks to spare.
-4. Any masks that are still spare go to second formats among the outliers, and then to formats that
-   share a mask.
+4. Any masks that are still spare go to second formats among the outliers, then to formats that
+   share a mask, and then to words that had no room before.
 
 It's all done in memory. A million values took from 1 second (short codes) to about 10 (URLs), and
 up to 650 MB. Long values with many words take longer. The time also grows with `max_masks`,

@@ -15,8 +15,14 @@ import ./options { Limits, sum_of }
 pub data Split { masks: List<Mask>, left_out: Size }
 
 // Splits the mask by the first word where that takes at most `spare` more masks. The members all
-// have to fit the mask.
-pub fn split_by_keyword(mask: Mask, members: [Entry], limits: Limits, spare: Int) -> Split? {
+// have to fit the mask. If a word needs more, `wanted` is lowered to that many.
+pub fn split_by_keyword(
+  mask: Mask,
+  members: [Entry],
+  limits: Limits,
+  spare: Int,
+  edit wanted: Int,
+) -> Split? {
   proved require are_countable(members)
   proved require all_fit(members, mask.parts)
   proved require has_fixed_literals(mask.parts)
@@ -31,7 +37,11 @@ pub fn split_by_keyword(mask: Mask, members: [Entry], limits: Limits, spare: Int
 
   for word in words_of(mask.parts) {
     keywords = keywords_at(word, mask, members, limits)
-    if keywords.is_empty() or keywords.size - 1 > spare { continue }
+    if keywords.is_empty() { continue }
+    if keywords.size - 1 > spare {
+      wanted = min(wanted, keywords.size - 1)
+      continue
+    }
 
     narrow = keywords.map(keyword => with_keyword(mask, word, keyword))
     rest = left_over(narrow, members, limits) else continue
@@ -55,6 +65,8 @@ pub fn split_by_keyword(mask: Mask, members: [Entry], limits: Limits, spare: Int
 
       return Split { masks: narrow + [mask], left_out: 0 }
     }
+
+    if is_supported { wanted = min(wanted, narrow.size) }
   }
 
   none

@@ -22,7 +22,12 @@ import ./runs { Shape, count_in, into_members, members_in, times_in }
 import ./tightening { is_tightening, narrowed, with_shared_text }
 
 // A mask, and the values that are counted under it.
-data Group { mask: Mask, members: List<Entry> }
+data Group {
+  mask: Mask,
+  members: List<Entry>,
+  // No word can split the mask with fewer spare masks than this. Looking for words is slow.
+  spare_for_words: Int = 1,
+}
 
 fn Group.count(self) -> Size {
   proved require are_countable(@members)
@@ -62,8 +67,10 @@ pub fn learn_masks(entries: [Entry], allowed: Limits) -> List<Mask> {
     groups = recounted(groups, entries, length, allowed)
   }
 
-  if groups.size < allowed.max_masks and separate_formats(edit groups, entries, length, allowed) {
-    groups = recounted(groups, entries, length, allowed)
+  if groups.size < allowed.max_masks {
+    by_format = separate_formats(edit groups, entries, length, allowed)
+    by_word = separate_words(edit groups, entries, length, allowed)
+    if by_format or by_word { groups = recounted(groups, entries, length, allowed) }
   }
 
   masks_for(groups, proof_only(entries), proof_only(allowed))
@@ -207,6 +214,8 @@ fn recounted(before: [Group], entries: [Entry], id_length: Size?, limits: Limits
   found = masks_for(before, proof_only(entries), proof_only(limits))
   var groups = List<Group>(), outliers = entries.list()
   add_groups(edit groups, found, edit outliers, proof_only(entries), proof_only(min_distinct))
+  for at, group in before { groups[at].spare_for_words = group.spare_for_words }
+
   add_second_formats(edit groups, outliers, proof_only(entries), id_length, limits)
   sort_commonest_first(edit groups, proof_only(min_distinct))
   groups
@@ -406,6 +415,7 @@ fn groups_for(take shapes: List<Shape>, edit limits: Limits) -> List<Group> {
     members = claim_fitting(mask, edit unclaimed)
     count = total_count(members)
     spare = limits.max_masks - groups.size - waiting.size - 1
+    var spare_for_words = Int.max_value()
     spec later = masks_of(waiting)
     prove queue == [mask] + later
     proof after_pick(mask, later, all, limits.min_distinct)
@@ -416,7 +426,7 @@ fn groups_for(take shapes: List<Shape>, edit limits: Limits) -> List<Group> {
       limits.max_outliers -= count
       proof after_drop(later, unclaimed, members, limits.min_distinct)
       unclaimed.append(members)
-    } else if split_by_keyword(mask, members, limits, spare) is some(split) {
+    } else if split_by_keyword(mask, members, limits, spare, edit spare_for_words) is some(split) {
       limits.max_outliers -= split.left_out
       (spelled, rare) = by_fit(split.masks, members)
       proof after_split(mask, split.masks, later, unclaimed, spelled, limits.min_distinct)
@@ -430,7 +440,7 @@ fn groups_for(take shapes: List<Shape>, edit limits: Limits) -> List<Group> {
       proof none_fit_narrower(unclaimed, mask, tight)
       fitting_anyway = claim_fitting(tight, edit set_aside)
       prove total(fitting_anyway) >= 0
-      groups.push(Group { mask: tight, members: members + fitting_anyway })
+      groups.push(Group { mask: tight, members: members + fitting_anyway, spare_for_words })
     }
   }
 

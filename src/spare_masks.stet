@@ -1,7 +1,8 @@
 // Uses the masks that are left once all the others are known.
 //
 // Merging stops at `max_masks` shapes, but some of those are dropped later, such as the patterns
-// that hashes have by chance. So formats may have been merged to make room that wasn't needed.
+// that hashes have by chance. So formats may have been merged, and words refused their masks, for
+// want of room that's there after all.
 
 part of learning
 
@@ -47,6 +48,38 @@ fn divide_each(
     left = with_room_left(limits, groups, entries)
     found = masks_by_format(groups[at], groups[at + 1..], has_spare, left) else continue
     if replace_mask(edit groups, at, found, entries, limits) { is_changed = true }
+  }
+
+  is_changed
+}
+
+// Splits masks by the words that there's now room for, and returns whether anything changed.
+fn separate_words(
+  edit groups: List<Group>,
+  entries: [Entry],
+  id_length: Size?,
+  limits: Limits,
+) -> Bool {
+  proved require are_countable(entries), are_allowed(groups, entries, limits)
+  claim are_allowed(groups, entries, limits)
+
+  var is_changed = false
+  for remaining in reverse 1..groups.size + 1 {
+    invariant remaining <= groups.size + 1 and are_allowed(groups, entries, limits)
+
+    at = groups.size - remaining
+    spare = limits.max_masks - groups.size
+    if spare < groups[at].spare_for_words or holds_ids(groups[at], id_length) { continue }
+
+    // The letters of a chance pattern aren't words.
+    owners = owners_among(groups[at + 1..], groups[at].members)
+    if groups[at].members.all(member => owners.any(mask => mask.fits(member.value))) { continue }
+
+    found =
+      masks_of_one_shape(groups[at].members, spare + 1, with_room_left(limits, groups, entries))
+    if found.size > 1 and replace_mask(edit groups, at, found, entries, limits) {
+      is_changed = true
+    }
   }
 
   is_changed

@@ -2,7 +2,7 @@
 
 import random
 import shapes { Options, Positive }
-import ./columns { colors, counts, drawn }
+import ./columns { colors, counts, drawn, uuid, uuid_mask }
 
 test "a mistyped word is listed, and doesn't widen another format's mask" {
   var rng = random.new(1)
@@ -69,4 +69,21 @@ test "while there are masks for them all, common words have one each" (seed: u32
     expect summary.formats[own].mask.text().starts_with("'{word}'")
     expect summary.formats[own].count == formats[at].size
   }
+}
+
+test "a word that only gets its mask at the end still has its slips listed" {
+  var rng = random.new(1)
+  values = drawn(edit rng, "INV-####", 150) + drawn(edit rng, "ORD-####", 140) + ["IMV-1234"]
+  expect counts(values + colors(100))
+    == `'INV'-9999 x150, 'ORD'-9999 x140, #[a9]{6} x100, <IMV-1234> x1`
+}
+
+test "words don't take the mask that a second format needs" {
+  var rng = random.new(1)
+  values = drawn(edit rng, "INV-####", 1500)
+    + drawn(edit rng, "ORD-####", 1400)
+    + colors(1000)
+    + drawn(edit rng, uuid, 50)
+  expect counts(values, Options { max_masks: 3 })
+    == "AAA-9999 x2900, #[a9]\{6} x1000, {uuid_mask} x50"
 }
