@@ -42,10 +42,12 @@
   by their separators.
 - Masks that are unused at the end go to second formats, then to formats that share a mask, from the
   last mask back, and then to words, from the first mask on.
-- A format that's divided from another gets the mask of all its values merged into one shape. Values
-  with rare shapes are listed then, if they're rare even between them and there's room.
-- An unused mask isn't given out if that would take values from a later one, or for the words of a
-  mask whose values all belong to later ones of fixed width.
+- A format that's divided from another gets the mask of all its values merged into one shape. If that
+  would take values from a later mask, it gets the shared mask, narrowed to its values.
+- When a mask is divided, its values with rare shapes are listed, if they're rare even between them
+  and there's room.
+- A word gets no unused mask if that would take values from a later one, or if its mask's values all
+  belong to later ones of fixed width.
 - A word's common spellings only get masks if there are enough for them all.
 - A value that's set aside as rare, for its shape or for a word's spelling, doesn't shape the masks
   of the values that are kept. If it fits one anyway, it's counted.

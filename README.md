@@ -169,12 +169,14 @@ unused, a second format's mask can be divided as any other can.
 **Formats that share a mask.** While a mask is unused, two common formats don't share one. Telling
 two formats from one that varies takes a guess, and the rule is that **values are a format of their
 own if they wouldn't fit the mask once it was narrowed to its other values.** A run that then allows
-three or more lengths is taken to allow the next at each end too.
+three or more lengths is taken to allow the next at each end too. A mask's only two shapes always
+count as formats, and so do values of fixed width whose separators no other has.
 
 That's tried for the values with one shape, with the same lengths of fields, or with the same
 separators, if they're at least 1% of the mask's. They and the rest each need `min_count` values.
-It's first tried for any that a later mask of fixed width fits, and those go to that mask, if it has
-at least as many. So a hash that happens to be all digits is counted with the other hashes.
+It's first tried for any that a later mask of fixed width fits, and those go to that mask, unless more
+of them have one shape than it has values. So a hash that happens to be all digits is counted with
+the other hashes.
 
 The rule can't find a format that's inside another, such as numbers of eight digits among hashes of
 eight, or hashes in capitals among hashes in small letters. It takes four or more lengths in a row

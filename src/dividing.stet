@@ -11,13 +11,20 @@ import ./options { Limits }
 import ./tightening { narrowed }
 
 // What the values of one format can have in common.
-const likenesses: List<Likeness> = [:field_lengths, :exact_shape, :first_fields(Size.max_items())]
+const separators = Likeness.first_fields(Size.max_items())
+const likenesses: List<Likeness> = [:field_lengths, :exact_shape, separators]
+
+pub spec fn are_some_of(chosen: [Entry], values: [Entry]) -> Bool {
+  total(chosen) <= total(values) and every entry in chosen { values.has(entry) }
+}
 
 // The values of a common format that stands apart, and the other values, if they're common too.
 // Any strays are in neither.
 pub fn two_formats(mask: Mask, values: [Entry], limits: Limits) -> (List<Entry>, List<Entry>)? {
   proved require are_countable(values), all_fit(values, mask.parts)
-  claim if result is some((first, second)) { are_countable(first) and are_countable(second) }
+  claim if result is some((first, second)) {
+    are_some_of(first, values) and are_some_of(second, values)
+  }
 
   samples = without_strays(one_of_each_shape(values), limits)
   for likeness in likenesses {
@@ -33,7 +40,7 @@ pub fn two_formats(mask: Mask, values: [Entry], limits: Limits) -> (List<Entry>,
 }
 
 // A value of each shape, with the count of all that have it.
-fn one_of_each_shape(values: [Entry]) -> List<Entry> {
+pub fn one_of_each_shape(values: [Entry]) -> List<Entry> {
   proved require are_countable(values)
 
   piles_of(values, :exact_shape).map(pile => Entry { ..pile[0], count: total_count(pile) })
@@ -53,11 +60,17 @@ fn key_apart(likeness: Likeness, mask: Mask, samples: [Entry], limits: Limits) -
     key = key_of(pile[0].value, likeness)
     others = samples.filter(entry => key_of(entry.value, likeness) != key)
 
-    // Two shapes are apart even if the mask has one run for both, as [A9]{4} has for AA99 and 99AA.
-    if samples.size == 2 or stand_apart(pile, others, mask) { return key }
+    // Narrowing can't divide a run such as [A9]{4} or [9-]{7,10}, so it misses some plain cases.
+    is_plain = samples.size == 2 or (likeness != separators and has_own_separators(pile[0], others))
+    if is_plain or stand_apart(pile, others, mask) { return key }
   }
 
   none
+}
+
+fn has_own_separators(entry: Entry, others: [Entry]) -> Bool {
+  own = key_of(entry.value, separators)
+  not others.any(other => key_of(other.value, separators) == own)
 }
 
 // Whether none of the values fits the mask once it's narrowed to the others.
@@ -80,7 +93,7 @@ fn stretched(part: Part) -> Part {
 // long as they're rare even between them and there's room to list them.
 pub fn without_strays(values: [Entry], limits: Limits) -> List<Entry> {
   proved require are_countable(values)
-  claim total(result) <= total(values) and every entry in result { values.has(entry) }
+  claim are_some_of(result, values)
 
   all = total_count(values)
   for likeness in [Likeness.exact_shape, :field_lengths] {

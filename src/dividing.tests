@@ -12,6 +12,7 @@ test sizes_in {
   `9{1,4}`, "1 12 123 1234"                                  => none
   `9{1,6}`, "1 12 123 1234 123456"                           => (10, 40)
   `[A9]{4}`, "AB12 12AB"                                     => (10, 10)
+  `[9-]{7,10}`, "1234567 1234567890 12-3456 1234-56-78"      => (10, 30)
   `[a9]{3}`, "a12 1a2 12a ab1 1ab"                           => none
   `[a9]{3,6}`, "a12 1a2 12a a1b2c3 1a2b3c"                   => (30, 20)
   `a{1,4}.{0,1}a{0,4}`, "a ab abc abcd a.a ab.abc abcd.abcd" => (40, 30)

@@ -6,7 +6,7 @@ import ./counting {
   Entry, Summary, are_countable, all_fit, are_supported, claim_fitting, count_under, filled_count,
   first_fit, missed_by, shares_literals, taken_by, total, total_count,
 }
-import ./dividing { stand_apart, two_formats, without_strays }
+import ./dividing { one_of_each_shape, stand_apart, two_formats, without_strays }
 import ./grouping { piles_of, starting_shapes }
 import ./ids { find_id_length, has_length, id_shape }
 import ./joining { bits }

@@ -31,3 +31,19 @@ test gives_way {
   "9\{1,2}a9\{1,2}", "[a9]a[a9]\{2}", 2 => false
   "9[a9]\{2}9", "[a9]\{4}", 2           => false
 }
+
+fn once_each(values: Str) -> List<Entry> { values.words().map(value => Entry { value, count: 1 }) }
+
+test "values belong to a later mask unless one of their shapes is commoner than it is" {
+  later = [Group { mask: Mask.parse(`[a9]{3}`), members: once_each("abc a1c") }]
+  expect owners_among(later, once_each("123 456 1a3 12a")).size == 1
+  expect owners_among(later, once_each("123 456 789")).is_empty()
+}
+
+test "a format's mask is only merged afresh if that takes no values from a later one" {
+  limits = Limits { max_masks: 5, min_distinct: 3, min_count: 1, max_outliers: 0 }
+  (values, shared) = (once_each("1a a1"), Mask.parse(`9{0,1}a9{0,1}`))
+  later = [Group { mask: Mask.parse("99"), members: once_each("12") }]
+  expect masks_for_part(values, shared, [], limits) == [Mask.parse(`[a9]{2}`)]
+  expect masks_for_part(values, shared, later, limits) == [shared]
+}

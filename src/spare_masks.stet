@@ -99,7 +99,7 @@ fn with_room_left(limits: Limits, groups: [Group], entries: [Entry]) -> Limits {
 // The masks to put in place of a group's, if it holds more than one format.
 fn masks_by_format(group: Group, later: [Group], has_spare: Bool, limits: Limits) -> List<Mask>? {
   proved require total(group.members) + total_held(later) <= Size.max_items()
-  proved require all_fit(group.members, group.mask.parts)
+  proved require all_fit(group.members, group.mask.parts), has_fixed_literals(group.mask.parts)
   claim if result is some(found) {
     every mask in found { has_fixed_literals(mask.parts) }
   }
@@ -114,24 +114,48 @@ fn masks_by_format(group: Group, later: [Group], has_spare: Bool, limits: Limits
 
     if limits.is_rare(total_count(own)) { return none }
     kept = without_strays(own, limits)
-    if stand_apart(borrowed, kept, group.mask) { return masks_of_one_shape(kept, 1, limits) }
+    if stand_apart(borrowed, kept, group.mask) {
+      return masks_for_part(kept, group.mask, later, limits)
+    }
   }
 
   if not has_spare { return none }
   (first, second) = try two_formats(group.mask, group.members, limits)
-  masks_of_one_shape(first, 1, limits) + masks_of_one_shape(second, 1, limits)
+  masks_for_part(first, group.mask, later, limits)
+    + masks_for_part(second, group.mask, later, limits)
+}
+
+// A mask for some of the values that had this one. Merging them afresh finds runs that the shared
+// mask had fused, but it can also let in more, and narrowing can't.
+fn masks_for_part(values: [Entry], shared: Mask, later: [Group], limits: Limits) -> List<Mask> {
+  proved require are_countable(values),
+    all_fit(values, shared.parts),
+    has_fixed_literals(shared.parts)
+  claim every mask in result { has_fixed_literals(mask.parts) }
+
+  found = masks_of_one_shape(values, 1, limits)
+  if values.size > 0 and take_from(found, later) {
+    [tightened(shared, values, limits)]
+  } else {
+    found
+  }
+}
+
+fn take_from(found: [Mask], groups: [Group]) -> Bool {
+  groups.any(group => group.members.any(member => found.any(mask => mask.fits(member.value))))
 }
 
 // The later masks of fixed width that some of these values belong to, as 12345678 does to [a9]{8}.
-// Such a mask has at least as many values as it would take.
+// They don't if more of them have one shape than that mask has values.
 fn owners_among(later: [Group], values: [Entry]) -> List<Mask> {
   proved require are_countable(values), total_held(later) <= Size.max_items()
 
   var owners = List<Mask>()
   for group in later {
     if not is_fixed_width(group.mask) { continue }
-    taken = total_count(values.filter(entry => group.mask.fits(entry.value)))
-    if 0 < taken <= group.count() { owners.push(group.mask) }
+    taken = one_of_each_shape(values.filter(entry => group.mask.fits(entry.value)))
+    count = group.count()
+    if taken.size > 0 and taken.all(shape => shape.count <= count) { owners.push(group.mask) }
   }
 
   owners
@@ -171,11 +195,9 @@ fn replace_mask(
 
   before = groups[at].count()
   are_smaller = summary.formats[at..at + found.size].all(format => 0 < format.count < before)
-  take_from_others = groups[at + 1..].any(later => {
-    later.members.any(member => found.any(mask => mask.fits(member.value)))
-  })
-
-  if not are_smaller or take_from_others or not keeps_limits(summary, limits) { return false }
+  if not are_smaller or take_from(found, groups[at + 1..]) or not keeps_limits(summary, limits) {
+    return false
+  }
 
   var outliers = entries.list()
   groups = []
