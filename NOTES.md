@@ -44,8 +44,8 @@
   last mask back, and then to words, from the first mask on.
 - A format that's divided from another gets the mask of all its values merged into one shape. If that
   would take values from a later mask, it gets the shared mask, narrowed to its values.
-- When a mask is divided, its values with rare shapes are listed, if they're rare even between them
-  and there's room.
+- When a mask is divided, its values with rare shapes are listed, if they're rare even between them,
+  are at most a tenth of its values, and there's room.
 - A word gets no unused mask if that would take values from a later one, or if its mask's values all
   belong to later ones of fixed width.
 - A word's common spellings only get masks if there are enough for them all.

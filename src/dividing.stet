@@ -26,7 +26,10 @@ pub fn two_formats(mask: Mask, values: [Entry], limits: Limits) -> (List<Entry>,
     are_some_of(first, values) and are_some_of(second, values)
   }
 
-  samples = without_strays(one_of_each_shape(values), limits)
+  shapes = one_of_each_shape(values)
+  if are_one_kind_of_id(shapes, limits) { return none }
+
+  samples = without_strays(shapes, limits)
   for likeness in likenesses {
     key = key_apart(likeness, mask, samples, limits) else continue
     kept = without_strays(values, limits)
@@ -44,6 +47,16 @@ pub fn one_of_each_shape(values: [Entry]) -> List<Entry> {
   proved require are_countable(values)
 
   piles_of(values, :exact_shape).map(pile => Entry { ..pile[0], count: total_count(pile) })
+}
+
+// Whether no shape is common, and all have the same lengths of fields. No pile could stand apart
+// then, and with a shape for each value, it's slow to find that out.
+fn are_one_kind_of_id(shapes: [Entry], limits: Limits) -> Bool {
+  first = shapes.first() else return false
+  lengths = key_of(first.value, :field_lengths)
+  shapes.all(
+    shape => limits.is_rare(shape.count) and key_of(shape.value, :field_lengths) == lengths
+  )
 }
 
 // The key of the commonest pile that stands apart from the others.
@@ -89,8 +102,8 @@ fn stretched(part: Part) -> Part {
   Part { ..part, min: max(part.min - 1, 0), max: part.max.plus_capped(1) }
 }
 
-// Leaves out the values whose shapes are rare, or else those whose fields have rare lengths, so
-// long as they're rare even between them and there's room to list them.
+// Leaves out the values whose shapes are rare, or else those whose fields have rare lengths. They
+// have to be rare even between them and at most a tenth, with room to list them.
 pub fn without_strays(values: [Entry], limits: Limits) -> List<Entry> {
   proved require are_countable(values)
   claim are_some_of(result, values)
@@ -98,7 +111,8 @@ pub fn without_strays(values: [Entry], limits: Limits) -> List<Entry> {
   all = total_count(values)
   for likeness in [Likeness.exact_shape, :field_lengths] {
     kept = in_common_piles(piles_of(values, likeness), limits)
-    if limits.can_list(all - total_count(kept)) { return kept }
+    strays = all - total_count(kept)
+    if limits.can_list(strays) and strays <= all / 10 { return kept }
   }
 
   values.list()

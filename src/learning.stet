@@ -162,9 +162,17 @@ fn groups_with_ids(entries: [Entry], ids: [Entry], length: Size, limits: Limits)
     max_outliers: limits.max_outliers - rare_ids,
   }
 
-  rest = masks_for(merged_groups(others, left, ids), proof_only(others), proof_only(left))
+  merged = merged_groups(others, left, ids)
+  rest = masks_for(merged, proof_only(others), proof_only(left))
   proof among_more(rest, unclaimed, entry => not has_length(entry, length), min_distinct)
-  add_groups(edit groups, rest, edit unclaimed, proof_only(entries), proof_only(min_distinct))
+  add_groups(
+    edit groups,
+    rest,
+    edit unclaimed,
+    proof_only(entries),
+    proof_only(min_distinct),
+    merged,
+  )
 
   prove 0 <= total(unclaimed) <= limits.max_outliers
   prove are_allowed(groups, entries, limits)
@@ -213,9 +221,14 @@ fn recounted(before: [Group], entries: [Entry], id_length: Size?, limits: Limits
   spec min_distinct = limits.min_distinct
   found = masks_for(before, proof_only(entries), proof_only(limits))
   var groups = List<Group>(), outliers = entries.list()
-  add_groups(edit groups, found, edit outliers, proof_only(entries), proof_only(min_distinct))
-  for at, group in before { groups[at].spare_for_words = group.spare_for_words }
-
+  add_groups(
+    edit groups,
+    found,
+    edit outliers,
+    proof_only(entries),
+    proof_only(min_distinct),
+    before,
+  )
   add_second_formats(edit groups, outliers, proof_only(entries), id_length, limits)
   sort_commonest_first(edit groups, proof_only(min_distinct))
   groups
@@ -248,8 +261,8 @@ fn add_second_formats(
     // Outliers with a counted value's layout are more likely to be mistakes in that format.
     if counted.has(layout) { continue }
 
-    alone = mask_alone(layout, outliers, limits.min_distinct)
-    add_groups(edit groups, alone, edit outliers, entries, proof_only(min_distinct))
+    (alone, learned) = mask_alone(layout, outliers, limits.min_distinct)
+    add_groups(edit groups, alone, edit outliers, entries, proof_only(min_distinct), learned)
     counted.add_all(layouts_in(groups.last_items(alone.size)))
   }
 }
@@ -263,16 +276,16 @@ fn layouts_in(groups: [Group]) -> Set<Text> {
   layouts
 }
 
-// The one mask that the outliers of this layout would get as a column by themselves.
-fn mask_alone(layout: Str, outliers: [Entry], min_distinct: Positive) -> List<Mask> {
+// The one mask that the outliers of this layout would get as a column by themselves, and its group.
+fn mask_alone(layout: Str, outliers: [Entry], min_distinct: Positive) -> (List<Mask>, List<Group>) {
   proved require are_countable(outliers)
-  claim result.size <= 1 and are_supported(result, outliers, min_distinct)
+  claim result.0.size <= 1 and are_supported(result.0, outliers, min_distinct)
 
   column = outliers.filter(entry => layout_of(entry.value) == layout)
   limits = Limits.new(Options { max_masks: 1, min_distinct }, filled_count(column))
   groups = main_groups(column, find_id_length(column), limits)
   found = masks_for(groups, proof_only(column), proof_only(limits))
-  found
+  (found, groups)
 }
 
 // Each entry is in the first group whose mask it fits, or is unclaimed if it fits none.
@@ -290,13 +303,15 @@ spec fn are_divided(
     }
 }
 
-// Gives each of the masks in turn the unclaimed entries that fit it.
+// Gives each of the masks in turn the unclaimed entries that fit it. If the masks came from other
+// groups, passing those as `learned` keeps what's known of their words.
 fn add_groups(
   edit groups: List<Group>,
   found: [Mask],
   edit unclaimed: List<Entry>,
   entries: ProofOnly<[Entry]>,
   min_distinct: ProofOnly<Int>,
+  learned: [Group] = [],
 ) {
   proved require are_divided(groups, unclaimed, entries, min_distinct)
   proved require are_supported(found, unclaimed, min_distinct)
@@ -314,7 +329,7 @@ fn add_groups(
     proof keywords.next_pick(found, at, old unclaimed)
     members = claim_fitting(mask, edit unclaimed)
     prove members.size == taken_by(found, at, old unclaimed)
-    groups.push(Group { mask, members })
+    groups.push(Group { mask, members, spare_for_words: learned.get(at)?.spare_for_words else 1 })
   }
 
   prove found[..found.size] == found

@@ -34,6 +34,14 @@ test "a rare value that fitted the shared mask is listed, and widens neither for
   expect counts(values) == `#[a9]{6} x5000, AA-9999 x150, <K-4821> x1, <KD#4821> x1`
 }
 
+test "dividing a mask doesn't list over a tenth of its values" {
+  var rng = random.new(1)
+  postcodes = ["@#", "@##", "@@#", "@#@", "@@##", "@@#@"].flat_map(
+    start => drawn(edit rng, "{start} #@@", 25)
+  )
+  expect shapes.summarize(drawn(edit rng, code, 3000) + postcodes).outliers.is_empty()
+}
+
 test "a format that varies in length keeps its one mask" {
   var rng = random.new(1)
   words = List.filled_by(64, at => drawn(edit rng, "~".repeat(at % 8 + 1), 1)[0])
