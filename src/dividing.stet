@@ -5,7 +5,7 @@
 
 import ./classes { Kind }
 import ./counting { Entry, are_countable, all_fit, total, total_count }
-import ./grouping { Likeness, in_common_piles, key_of, piles_of }
+import ./grouping { Likeness, in_common_piles, key_of, piles_of, times_among, total_in }
 import ./masks { Mask, Part, fits_chars }
 import ./options { Limits }
 import ./tightening { narrowed }
@@ -32,11 +32,7 @@ pub fn two_formats(mask: Mask, values: [Entry], limits: Limits) -> (List<Entry>,
   samples = without_strays(shapes, limits)
   for likeness in likenesses {
     key = key_apart(likeness, mask, samples, limits) else continue
-    kept = without_strays(values, limits)
-    return (
-      kept.filter(entry => key_of(entry.value, likeness) == key),
-      kept.filter(entry => key_of(entry.value, likeness) != key),
-    )
+    return by_key(without_strays(values, limits), likeness, key)
   }
 
   none
@@ -45,8 +41,25 @@ pub fn two_formats(mask: Mask, values: [Entry], limits: Limits) -> (List<Entry>,
 // A value of each shape, with the count of all that have it.
 pub fn one_of_each_shape(values: [Entry]) -> List<Entry> {
   proved require are_countable(values)
+  claim total(result) == total(values)
+  claim every shape in result {
+    any entry in values { entry.value == shape.value }
+  }
 
-  piles_of(values, :exact_shape).map(pile => Entry { ..pile[0], count: total_count(pile) })
+  piles = piles_of(values, :exact_shape)
+  var shapes = List<Entry>()
+  for at, pile in piles {
+    invariant total(shapes) == total_in(piles[..at])
+    invariant every shape in shapes {
+      any entry in values { entry.value == shape.value }
+    }
+
+    prove times_among(piles, pile[0]) > 0
+    prove values.has(pile[0])
+    shapes.push(Entry { value: pile[0].value, count: total_count(pile) })
+  }
+
+  shapes
 }
 
 // Whether no shape is common, and all have the same lengths of fields. No pile could stand apart
@@ -66,23 +79,39 @@ fn key_apart(likeness: Likeness, mask: Mask, samples: [Entry], limits: Limits) -
   // Each try looks at all the samples, so the 1% keeps it to 100 tries, whatever `min_count` is.
   all = total_count(samples)
   least = max(limits.min_count, all.ceil_div(100))
-  piles =
-    piles_of(samples, likeness).filter(pile => least <= total_count(pile) <= all - limits.min_count)
+  var common = List<(Size, List<Kind>)>()
+  for pile in piles_of(samples, likeness) {
+    count = total_count(pile)
+    if least <= count <= all - limits.min_count {
+      common.push((count, key_of(pile[0].value, likeness)))
+    }
+  }
 
-  for pile in piles.sorted_by(each => -total_count(each)) {
-    key = key_of(pile[0].value, likeness)
-    others = samples.filter(entry => key_of(entry.value, likeness) != key)
+  for (_, key) in common.sorted_by(((count, _)) => -count) {
+    (pile, others) = by_key(samples, likeness, key)
 
     // Narrowing can't divide a run such as [A9]{4} or [9-]{7,10}, so it misses some plain cases.
-    is_plain = samples.size == 2 or (likeness != separators and has_own_separators(pile[0], others))
+    is_plain = samples.size == 2 or (likeness != separators and has_own_separators(pile, others))
     if is_plain or stand_apart(pile, others, mask) { return key }
   }
 
   none
 }
 
-fn has_own_separators(entry: Entry, others: [Entry]) -> Bool {
-  own = key_of(entry.value, separators)
+// The values that have this key, and the others.
+fn by_key(values: [Entry], likeness: Likeness, key: [Kind]) -> (List<Entry>, List<Entry>) {
+  claim are_some_of(result.0, values) and are_some_of(result.1, values)
+
+  (
+    values.filter(entry => key_of(entry.value, likeness) == key),
+    values.filter(entry => key_of(entry.value, likeness) != key),
+  )
+}
+
+// Whether none of the others has the separators of this pile's values.
+fn has_own_separators(pile: [Entry], others: [Entry]) -> Bool {
+  first = pile.first() else return false
+  own = key_of(first.value, separators)
   not others.any(other => key_of(other.value, separators) == own)
 }
 

@@ -428,6 +428,7 @@ fn groups_for(take shapes: List<Shape>, edit limits: Limits) -> List<Group> {
     spec queue = masks_of(waiting)
     Candidate { mask, was_common } = waiting.remove(0)
     members = claim_fitting(mask, edit unclaimed)
+    prove total(set_aside) >= 0 and total_held(groups) >= 0 and total(unclaimed) >= 0
     count = total_count(members)
     spare = limits.max_masks - groups.size - waiting.size - 1
     var spare_for_words = Int.max_value()
@@ -467,6 +468,15 @@ fn groups_for(take shapes: List<Shape>, edit limits: Limits) -> List<Group> {
 fn by_fit(found: [Mask], take entries: List<Entry>) -> (List<Entry>, List<Entry>) {
   claim result.0 == (old entries).filter(entry => first_fit(found, entry.value) is not none)
   claim result.1 == (old entries).filter(entry => first_fit(found, entry.value) is none)
+  claim total(result.0) + total(result.1) == total(old entries)
+  claim total(result.1) == missed_by(found, old entries) and missed_by(found, result.0) == 0
+  claim every at in 0..found.size {
+    taken_by(found, at, result.0) == taken_by(found, at, old entries)
+  }
+
+  claim every entry: Entry {
+    result.0.count_of(entry) + result.1.count_of(entry) == (old entries).count_of(entry)
+  }
 
   var fitting = List<Entry>(), others = List<Entry>()
   for entry in take entries {
