@@ -398,11 +398,7 @@ fn groups_for(take shapes: List<Shape>, edit limits: Limits) -> List<Group> {
       none_fit(unclaimed, group.mask) and none_fit(set_aside, group.mask)
     }
 
-    invariant every entry: Entry {
-      times_held(groups, entry) + unclaimed.count_of(entry) + set_aside.count_of(entry)
-        == entries.count_of(entry)
-    }
-
+    invariant are_all_kept(groups, unclaimed, set_aside, entries)
     invariant total_held(groups) + total(unclaimed) + total(set_aside) == total(entries)
 
     // The waiting masks will get enough values for their literals, and miss no more than was paid
@@ -429,6 +425,8 @@ fn groups_for(take shapes: List<Shape>, edit limits: Limits) -> List<Group> {
     Candidate { mask, was_common } = waiting.remove(0)
     members = claim_fitting(mask, edit unclaimed)
     prove total(set_aside) >= 0 and total_held(groups) >= 0 and total(unclaimed) >= 0
+    prove every earlier in groups { none_fit(members, earlier.mask) }
+    prove total(members) <= total(entries)
     count = total_count(members)
     spare = limits.max_masks - groups.size - waiting.size - 1
     var spare_for_words = Int.max_value()
@@ -442,26 +440,70 @@ fn groups_for(take shapes: List<Shape>, edit limits: Limits) -> List<Group> {
       limits.max_outliers -= count
       proof after_drop(later, unclaimed, members, limits.min_distinct)
       unclaimed.append(members)
+      prove are_all_kept(groups, unclaimed, set_aside, entries)
     } else if split_by_keyword(mask, members, limits, spare, edit spare_for_words) is some(split) {
       limits.max_outliers -= split.left_out
       (spelled, rare) = by_fit(split.masks, members)
       proof after_split(mask, split.masks, later, unclaimed, spelled, limits.min_distinct)
+      prove every earlier in groups {
+        none_fit(spelled, earlier.mask) and none_fit(rare, earlier.mask)
+      }
+
       unclaimed.append(spelled)
       set_aside.append(rare)
+      prove are_all_kept(groups, unclaimed, set_aside, entries)
       waiting = split.masks.map(each => Candidate { mask: each, was_common: false }) + waiting
       prove masks_of(waiting) == split.masks + later
       spec was_split = true
     } else {
-      tight = tightened(mask, members, limits)
-      proof none_fit_narrower(unclaimed, mask, tight)
-      fitting_anyway = claim_fitting(tight, edit set_aside)
-      prove total(fitting_anyway) >= 0
-      groups.push(Group { mask: tight, members: members + fitting_anyway, spare_for_words })
+      group = finished_group(mask, members, edit set_aside, spare_for_words, limits)
+      proof none_fit_narrower(unclaimed, mask, group.mask)
+      prove every earlier in groups { none_fit(group.members, earlier.mask) }
+      prove every earlier in groups { none_fit(set_aside, earlier.mask) }
+      groups.push(group)
+      prove are_all_kept(groups, unclaimed, set_aside, entries)
     }
   }
 
   prove missed_by([], unclaimed) == total(unclaimed)
   groups
+}
+
+spec fn are_all_kept(
+  groups: [Group],
+  unclaimed: [Entry],
+  set_aside: [Entry],
+  entries: [Entry],
+) -> Bool {
+  every entry: Entry {
+    times_held(groups, entry) + unclaimed.count_of(entry) + set_aside.count_of(entry)
+      == entries.count_of(entry)
+  }
+}
+
+// Tightens a mask to its members, and then adds the values that were set aside and fit anyway.
+fn finished_group(
+  mask: Mask,
+  take members: List<Entry>,
+  edit set_aside: List<Entry>,
+  spare_for_words: Int,
+  limits: Limits,
+) -> Group {
+  proved require members.size > 0, all_fit(members, mask.parts), has_fixed_literals(mask.parts)
+  proved require has_no_literal(mask.parts) or members.size >= limits.min_distinct
+  claim are_sound([result], limits.min_distinct) and is_within(result.mask.parts, mask.parts)
+  claim none_fit(set_aside, result.mask) and every entry in set_aside { (old set_aside).has(entry) }
+  claim every entry in result.members { (old members).has(entry) or (old set_aside).has(entry) }
+  claim total(result.members) + total(set_aside) == total(old members) + total(old set_aside)
+  claim 0 <= total(set_aside) <= total(old set_aside)
+  claim every entry: Entry {
+    result.members.count_of(entry) + set_aside.count_of(entry)
+      == (old members).count_of(entry) + (old set_aside).count_of(entry)
+  }
+
+  tight = tightened(mask, members, limits)
+  members.append(claim_fitting(tight, edit set_aside))
+  Group { mask: tight, members, spare_for_words }
 }
 
 // The entries that fit any of the masks, and those that fit none.
