@@ -91,7 +91,8 @@ pub fn markers_shape_no_masks(values: [Str], options: Options) -> Bool {
     plain = Options { ..options, markers: [] }
     prove if masks_around(kept, plain) returns found { known == found }
     prove if learn_masks(kept, limits) returns found { known == found }
-    prove if present.is_empty() { summary == wanted }
+    prove limits == Limits.new(plain, counting.filled_count(kept))
+    prove if masks_around(entries, options) returns found { known == found }
   }
 
   summary == wanted

@@ -5,7 +5,7 @@
 
 import ./classes { Kind }
 import ./counting { Entry, are_countable, all_fit, total, total_count }
-import ./grouping { Likeness, in_common_piles, key_of, piles_of, times_among, total_in }
+import ./grouping { Likeness, in_common_piles, key_of, piles_of, total_in }
 import ./masks { Mask, Part, fits_chars }
 import ./options { Limits }
 import ./tightening { narrowed }
@@ -54,18 +54,11 @@ pub fn one_of_each_shape(values: [Entry]) -> List<Entry> {
       any entry in values { entry.value == shape.value }
     }
 
-    proof in_some_pile(piles, at, pile[0])
-    prove values.has(pile[0])
     prove 0 <= total(pile) <= total_in(piles)
     shapes.push(Entry { value: pile[0].value, count: total_count(pile) })
   }
 
   shapes
-}
-
-proof fn in_some_pile(piles: [List<Entry>], at: Int, entry: Entry) {
-  require 0 <= at < piles.size, piles[at].has(entry)
-  claim times_among(piles, entry) > 0
 }
 
 // Whether no shape is common, and all have the same lengths of fields. No pile could stand apart

@@ -160,12 +160,7 @@ proof fn sum_of_some(chosen: [Entry], entries: [Entry], amount: fn(Entry) -> Int
 
 // Masks that were learned from some of the entries take as many from all of them, and at worst miss
 // all the others.
-pub proof fn among_more(
-  found: [Mask],
-  entries: [Entry],
-  test: fn(Entry) -> Bool,
-  min_distinct: Int,
-) {
+proof fn among_more(found: [Mask], entries: [Entry], test: fn(Entry) -> Bool, min_distinct: Int) {
   spec chosen = entries.filter(test)
 
   require are_supported(found, chosen, min_distinct)

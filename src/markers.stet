@@ -4,7 +4,7 @@ import ./counting {
   Entry, Summary, are_countable, are_supported, filled_count, is_count_of, missed_by, stand_for,
   total, total_filled,
 }
-import ./learning { among_more, learn_masks }
+import ./learning { learn_masks }
 import ./masks { Mask }
 import ./options { Limits, Options }
 
@@ -37,9 +37,7 @@ pub fn masks_around(entries: [Entry], options: Options) -> List<Mask> {
   }
 
   kept = without(entries, present)
-  found = learn_masks(kept, Limits.new(options, filled_count(kept)))
-  proof among_more(found, entries, entry => not present.has(entry.value), options.min_distinct)
-  found
+  learn_masks(kept, Limits.new(options, filled_count(kept)))
 }
 
 // The markers that are in the column, in the order of its entries and not of the caller's list.

@@ -19,8 +19,6 @@ fn separate_formats(
   // A round divides each mask at most once.
   var is_changed = false
   for _ in 0..limits.max_masks {
-    invariant are_allowed(groups, entries, limits)
-
     if not divide_each(edit groups, entries, id_length, limits) { break }
     drop_chance_patterns(edit groups, proof_only(limits.min_distinct))
     is_changed = true
@@ -41,8 +39,6 @@ fn divide_each(
 
   var is_changed = false
   for at in reverse 0..groups.size {
-    invariant at <= groups.size and are_allowed(groups, entries, limits)
-
     if is_one_shape(groups[at].mask) or holds_ids(groups[at], id_length) { continue }
     has_spare = groups.size < limits.max_masks
     left = with_room_left(limits, groups, entries)
