@@ -1,5 +1,10 @@
 # Notes
 
+## Open questions
+1. **Should a second format's mask be divided?** You asked for one mask for a second format, and
+   later that two common formats not share one while masks go unused. I let the later rule win, so
+   MD5 and SHA-1 hashes beside codes get a mask each, and not `[a9]{32,40}`.
+
 ## Rules that always hold
 1. Every value is counted under exactly one mask that it fits, or is listed as an outlier.
 2. An outlier fits none of the masks.
@@ -18,8 +23,8 @@
 13. The order of my markers, and repeats among them, never change the result.
 14. Whatever my limits, I get the masks that the column would get without its markers, in the same
     order, and the same outliers apart from markers.
-15. A mask never comes directly after one with a smaller count, unless it fits a value that's counted
-    under that one. Markers are left out of this comparison.
+15. A mask never comes directly after one with a smaller count, unless it fits a value that's
+    counted under that one. Markers are left out of this comparison.
 
 ## Other rules
 - A shape is rare if it has fewer than `min_count` values. Rare shapes become outliers only if they
@@ -37,13 +42,13 @@
   doesn't count toward `max_outliers`.
 - A symbol outside ASCII needs `min_distinct` values to be literal, as a letter does. An invisible
   character is never made a literal.
-- While there are over 100 more shapes than `max_masks`, those with under 1% of the values that
-  aren't empty are merged in bulk: by the lengths of their fields, then by their classes, and then
-  by their separators.
+- While there are over 100 more shapes than `max_masks`, those with under 1% of the values that are
+  neither empty nor markers are merged in bulk: by the lengths of their fields, then by their
+  classes, and then by their separators.
 - Masks that are unused at the end go to second formats, then to formats that share a mask, from the
   last mask back, and then to words, from the first mask on.
-- A format that's divided from another gets the mask of all its values merged into one shape. If that
-  would take values from a later mask, it gets the shared mask, narrowed to its values.
+- A format that's divided from another gets the mask of all its values merged into one shape. If
+  that would take values from a later mask, it gets the shared mask, narrowed to its values.
 - When a mask is divided, its values with rare shapes are listed, if they're rare even between them,
   are at most a tenth of its values, and there's room.
 - A word gets no unused mask if that would take values from a later one, or if its mask's values all

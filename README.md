@@ -151,8 +151,8 @@ Your limits on masks and outliers outrank all of these rules.
 **Mostly empty columns.** Every percentage of the column, in the defaults and in bulk merging, is of
 the values that are neither empty nor markers, and is rounded up. Empty values are counted or listed
 as any others are, so if they're common they take up one of your masks. A value such as `n/a` or a
-space isn't empty, so a column that's mostly those can still have all its other values listed, unless
-you name them as markers.
+space isn't empty, so a column that's mostly those can still have all its other values listed,
+unless you name them as markers.
 
 **Second formats.** A value's layout is its spaces and ASCII punctuation, in order, with each stretch
 of other characters counting as one word. So `AB-1234` and `x-9z` have the same layout. While a mask
@@ -174,14 +174,14 @@ count as formats, and so do values of fixed width whose separators no other has.
 
 That's tried for the values with one shape, with the same lengths of fields, or with the same
 separators, if they're at least 1% of the mask's. They and the rest each need `min_count` values.
-It's first tried for any that a later mask of fixed width fits, and those go to that mask, unless more
-of them have one shape than it has values. So a hash that happens to be all digits is counted with
-the other hashes.
+It's first tried for any that a later mask of fixed width fits, and those go to that mask, unless
+more of them have one shape than it has values. So a hash that happens to be all digits is counted
+with the other hashes.
 
-The rule can't find a format that's inside another, such as numbers of eight digits among hashes of
-eight, or hashes in capitals among hashes in small letters. It takes four or more lengths in a row
-for one format, so names can keep `Aa{2,9}`, and numbers of four to seven digits `9{4,7}`. It takes
-two or three lengths for as many formats, so it may divide `9{1,2}/99/9999`.
+The rule can't tell apart formats that overlap, such as numbers of eight digits and hashes of eight,
+or hashes in capitals and hashes in small letters. It takes four or more lengths in a row for one
+format, so names can keep `Aa{2,9}`, and numbers of four to seven digits `9{4,7}`. It takes two or
+three lengths for as many formats, so it may divide `9{1,2}/99/9999`.
 
 **Random ids.** Take a column's different values that aren't empty. If at least 90% of them, and at
 least 10, have one length and each has a shape that no other has, the column holds random ids. The
@@ -254,7 +254,9 @@ Proved, for every column and all options:
 
 The rule on repairs relies on a check at run time. The search for a change of case isn't proved, so
 its repair is checked on every call, and a value whose repair failed would get a later reason.
-The proofs say nothing about how much time or memory a call takes, and it can still run out of memory.
+Dividing a mask isn't proved either, so the limits on masks, literals and outliers are checked each
+time, and a division that broke one wouldn't be made. The proofs say nothing about how much time or
+memory a call takes, and it can still run out of memory.
 
 The proved rules always hold. These further ones are only tested, on examples and generated columns:
 

@@ -1,5 +1,5 @@
-// Explains very long values and a very long column, and summarizes that column with many markers.
-// Each would take minutes in quadratic time.
+// Explains very long values and a very long column, and summarizes that column with many markers,
+// and another whose masks have to be divided. Each would take minutes in quadratic time.
 
 import shapes { Explanation, Mask, Options }
 
@@ -71,5 +71,22 @@ fn main() {
   timed("the same, with room for only 40,000 other outliers", () => {
     summary = shapes.summarize(codes, Options { markers, max_outliers: 40_000 })
     summary.formats.map(format => format.count) == [950_000] and summary.outliers.size == 50_000
+  }, limit: 30s)
+
+  mixed = List.filled_by(1_000_000, at => match at % 50 {
+    0 => "INV-{(at / 50).zero_pad(5)}"
+    1 => "ORD-{(at / 50).zero_pad(5)}"
+    2 => codes[at]
+    else => "#{(at * 2654435761 % (1 << 24)).hex(6)}"
+  })
+
+  timed("a million colors, codes and words", () => {
+    summary = shapes.summarize(mixed)
+    summary.formats
+        .filter(format => format.count == 20_000)
+        .map(format => format.mask.text())
+        .sorted()
+        .join(" ")
+      == `'INV'-9{5} 'ORD'-9{5} AA-9999`
   }, limit: 30s)
 }
