@@ -93,6 +93,10 @@ pub fn markers_shape_no_masks(values: [Str], options: Options) -> Bool {
     prove if learn_masks(kept, limits) returns found { known == found }
     prove limits == Limits.new(plain, counting.filled_count(kept))
     prove if masks_around(entries, options) returns found { known == found }
+
+    // These spare the prover a long search.
+    prove summary == counting.count_under(known, entries)
+    prove wanted == counting.count_under(known, entries)
   }
 
   summary == wanted
