@@ -144,6 +144,19 @@ A million codes with 50,000 outliers took under a second to explain. A million d
 were all outliers of five masks took up to 10 seconds and 550 MB. For one value, the time and memory
 grow at worst with its length times the number of runs and literal characters in the mask.
 
+## Known limits
+
+- A wrong letter in a random id can widen the ids' mask and go unlisted. One Cyrillic letter among
+  2,000 MD5 hashes gives `[a9u]{32}`.
+- The rule on random ids misses ids that are under 90% of the different values, as ids of two common
+  lengths are. It also misses ids that are short enough to repeat their shapes, such as hashes of
+  eight digits, or 50,000 tokens of 11 characters. The larger the column, the longer they have to be.
+- Short ids can keep masks for their chance patterns, and have good values listed. For example, take
+  `i` × 2654435761 modulo 2^32 as eight hexadecimal digits, for `i` from 1 to 44. Those hashes give
+  `9{1,7}a{1,5}9{0,5}` (9) and `[a9]{8}` (35).
+- A very large `max_outliers` can list many good values of a varied format.
+- When every mask is used, free text can have several while small real formats share one.
+
 ## Columns with rules of their own
 
 Your limits on masks and outliers outrank all of these rules.
@@ -190,9 +203,8 @@ among them, such as a UUID with a space for a hyphen, may still be an outlier, o
 another format's mask if it fits that.
 
 Values of other lengths get masks or are listed as usual. They only widen the ids' mask if
-`max_masks` is 1 and there are more of them than `max_outliers`. The rule misses ids that are short
-enough to repeat their shapes, such as hashes of eight digits, and ids of two common lengths. It can
-also hide a real pattern: ids that begin with `live` or `test` share one mask.
+`max_masks` is 1 and there are more of them than `max_outliers`. One mask can hide a real
+pattern: ids that begin with `live` or `test` share it.
 
 ## Reading a mask
 
