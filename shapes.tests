@@ -1,4 +1,5 @@
 import random
+import ./tests/helpers { column, drawn, hashes, outline }
 
 test "a value is counted under the first mask that it fits" {
   known = ["'AB'-99", "AA-99", "a"].map(text => Mask.parse(text))
@@ -15,36 +16,6 @@ test "with no masks, every value is an outlier" {
   expect apply([], ["b", "a"]).outliers.map(outlier => outlier.value) == ["a", "b"]
 }
 
-// Makes different values from a template, with a capital for each @, a small letter for each ~ and
-// a digit for each #. Neighboring values differ in all of those places.
-fn column(template: Str, count: Size) -> List<Text> {
-  List.filled_by(count, row => {
-    var value = "", left = row
-    for at, c in template.char_list() {
-      choices = match c {
-        '@' => "ABCDEFGHIJKLMNOPQRSTUVWXYZ"
-        '~' => "abcdefghijklmnopqrstuvwxyz"
-        '#' => "0123456789"
-        else => {
-          value.push_char(c)
-          continue
-        }
-      }
-
-      value.push_char(Char(choices[(row + left / choices.size + at) % choices.size]))
-      left /= choices.size
-    }
-
-    value
-  })
-}
-
-fn outline(values: [Str], options: Options = Options {}) -> Text {
-  summary = summarize(values, options)
-  lines = summary.formats.map(format => "{format.mask} x{format.count}")
-  (lines + summary.outliers.map(outlier => "not {outlier.value}")).join(", ")
-}
-
 test "shapes are merged only until the requested number remain, closest first" {
   values = column("@@-####", 50) + column("@@-#####", 30) + column("##/##", 20)
   expect outline(values) == "AA-9999 x50, AA-9\{5} x30, 99/99 x20"
@@ -54,7 +25,7 @@ test "shapes are merged only until the requested number remain, closest first" {
 
 test "rare values are listed, and don't widen a mask" {
   values = column("@@-####", 50) + ["AB-123", "n/a", ""]
-  expect outline(values) == "AA-9999 x50, not , not AB-123, not n/a"
+  expect outline(values) == "AA-9999 x50, <> x1, <AB-123> x1, <n/a> x1"
   expect outline(values, Options { max_masks: 1 }) == outline(values)
 }
 
@@ -97,18 +68,12 @@ test "a narrow mask stays ahead of a commoner one that its values also fit" {
   expect outline(values, Options { max_masks: 2 }) == "999 x80, [A9]\{3} x90"
 }
 
-// Makes values from a template, with a random hexadecimal digit for each #.
-fn hashes(template: Str, count: Size) -> List<Text> {
-  var rng = random.new(7)
-  List.filled_by(count, _ => {
-    template.char_list().map(c => if c == '#' { rng.below(16).hex(1) } else { "{c}" }).join("")
-  })
-}
-
 test "values that nearly all have different shapes can still be one format" {
-  values = hashes("########-####-4###-############", 500) + ["0a1b2c3d-0a1b-40a1-0a1b2c3d4e5"]
+  var rng = random.new(7)
+  values =
+    drawn(edit rng, "%%%%%%%%-%%%%-4%%%-%%%%%%%%%%%%", 500) + ["0a1b2c3d-0a1b-40a1-0a1b2c3d4e5"]
   expect outline(values)
-    == "[a9]\{8}-[a9]\{4}-'4'[a9]\{3}-[a9]\{12} x500, not 0a1b2c3d-0a1b-40a1-0a1b2c3d4e5"
+    == "[a9]\{8}-[a9]\{4}-'4'[a9]\{3}-[a9]\{12} x500, <0a1b2c3d-0a1b-40a1-0a1b2c3d4e5> x1"
 }
 
 test "merging in bulk keeps common shapes, and the runs inside words" {
@@ -130,8 +95,9 @@ test "values with too many layouts keep the fields that they begin with" {
 }
 
 test "patterns that hashes have by chance don't get masks" {
-  expect outline(hashes("########", 60)) == "[a9]\{8} x60"
-  expect outline(hashes("########", 2000)) == "[a9]\{8} x2000"
+  var rng = random.new(7)
+  count = each(60, 2000)
+  expect outline(hashes(edit rng, 8, count)) == "[a9]\{8} x{count}"
 }
 
 test "a few common words each get a mask, if there are masks to spare" {
@@ -144,7 +110,7 @@ test "a few common words each get a mask, if there are masks to spare" {
 
 test "one mistyped prefix is an outlier, and doesn't cost the others their literal" {
   values = column("Inv-###", 60) + ["Imv-123"]
-  expect outline(values, Options { max_masks: 1 }) == "'Inv'-999 x60, not Imv-123"
+  expect outline(values, Options { max_masks: 1 }) == "'Inv'-999 x60, <Imv-123> x1"
   expect outline(values, Options { max_masks: 1, max_outliers: 0 }) == "'I'a'v'-999 x61"
 }
 
@@ -154,7 +120,8 @@ test "a word that few of the values have doesn't split a mask" {
 
 test "with no real limit on masks, no time goes into comparing shapes" {
   // These have two lengths, since random ids would get just one mask.
-  values = hashes("#".repeat(32), 200) + hashes("#".repeat(33), 200)
+  var first = random.new(7), second = random.new(7)
+  values = hashes(edit first, 32, 200) + hashes(edit second, 33, 200)
   summary = summarize(values, Options { max_masks: Int.max_value(), max_outliers: 0 })
   expect summary.formats.size == 400
 }
@@ -211,20 +178,22 @@ test "a long shared text is literal for just 100 characters at each end" {
 test "the outliers from every step share one allowance" {
   values = column("INV-###", 60) + ["IMV-123", "n/a"]
   expect outline(values, Options { max_masks: 1, max_outliers: 2 })
-    == "'INV'-999 x60, not IMV-123, not n/a"
-  expect outline(values, Options { max_masks: 1, max_outliers: 1 }) == "'I'A'V'-999 x61, not n/a"
+    == "'INV'-999 x60, <IMV-123> x1, <n/a> x1"
+  expect outline(values, Options { max_masks: 1, max_outliers: 1 }) == "'I'A'V'-999 x61, <n/a> x1"
 }
 
 test "hashes of two lengths get a mask each, whichever of them sort first" {
   // These two have digits and then letters, but they change over in different places.
   alike = [6, 20].map(zeros => "0".repeat(zeros) + "a".repeat(32 - zeros))
-  values = alike + hashes("#".repeat(32), 138) + hashes("#".repeat(40), 60)
+  var first = random.new(7), second = random.new(7)
+  values = alike + hashes(edit first, 32, 138) + hashes(edit second, 40, 60)
   expect outline(values) == "[a9]\{32} x140, [a9]\{40} x60"
 }
 
 test "a hash that's cut short is listed, even if it fits a chance pattern" {
   short = each("92b7b37", "9200b37", "a200b37", "920037b")
-  expect outline(hashes("########", 1000) + [short]) == "[a9]\{8} x1000, not {short}"
+  var rng = random.new(7)
+  expect outline(hashes(edit rng, 8, 1000) + [short]) == "[a9]\{8} x1000, <{short}> x1"
 }
 
 // Checks that a value with a rare shape, which there's just room to list, changes no mask.
@@ -261,8 +230,9 @@ fn notes(edit rng: random.Rng, count: Size) -> List<Text> {
 }
 
 test "a common format keeps its mask beside free text, whose mask it also fits" {
-  var rng = random.new(1)
-  values = hashes("########-####-####-####-############", 600) + notes(edit rng, 400)
+  var for_ids = random.new(7), for_notes = random.new(1)
+  values =
+    drawn(edit for_ids, "%%%%%%%%-%%%%-%%%%-%%%%-%%%%%%%%%%%%", 600) + notes(edit for_notes, 400)
   expect outline(values, Options { max_masks: 2, max_outliers: 0 })
     .starts_with("[a9]\{8}-[a9]\{4}-[a9]\{4}-[a9]\{4}-[a9]\{12} x600, ")
 }

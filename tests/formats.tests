@@ -2,7 +2,7 @@
 
 import random
 import shapes { Options, Positive }
-import ./columns { code, colors, counts, drawn, hashes }
+import ./helpers { code, colors, drawn, hashes, outline }
 
 // Hashes of eight digits, which are too short to count as random ids.
 fn short_hashes(count: Size) -> List<Text> {
@@ -11,27 +11,27 @@ fn short_hashes(count: Size) -> List<Text> {
 
 test "codes don't share a mask with the colors that have only digits" {
   var rng = random.new(1)
-  expect counts(colors(5000) + drawn(edit rng, code, 150)) == `#[a9]{6} x5000, AA-9999 x150`
+  expect outline(colors(5000) + drawn(edit rng, code, 150)) == `#[a9]{6} x5000, AA-9999 x150`
 }
 
 test "numbers don't share a mask with the hashes that have only digits" {
   var rng = random.new(1)
   digits = each(5, 7)
-  expect counts(short_hashes(2000) + drawn(edit rng, "#".repeat(digits), 100))
+  expect outline(short_hashes(2000) + drawn(edit rng, "#".repeat(digits), 100))
     == "[a9]\{8} x2000, 9\{{digits}} x100"
 }
 
 test "two fixed formats get a mask each, if there's one to spare" {
   var rng = random.new(1)
   values = colors(300) + drawn(edit rng, code, 30) + drawn(edit rng, "~~-####", 20)
-  expect counts(values, Options { max_masks: 3 }) == `#[a9]{6} x300, AA-9999 x30, aa-9999 x20`
-  expect counts(values, Options { max_masks: 2 }) == `#[a9]{6} x300, [Aa]{2}-9999 x50`
+  expect outline(values, Options { max_masks: 3 }) == `#[a9]{6} x300, AA-9999 x30, aa-9999 x20`
+  expect outline(values, Options { max_masks: 2 }) == `#[a9]{6} x300, [Aa]{2}-9999 x50`
 }
 
 test "a rare value that fitted the shared mask is listed, and widens neither format" {
   var rng = random.new(1)
   values = colors(5000) + drawn(edit rng, code, 150) + ["K-4821", "KD#4821"]
-  expect counts(values) == `#[a9]{6} x5000, AA-9999 x150, <K-4821> x1, <KD#4821> x1`
+  expect outline(values) == `#[a9]{6} x5000, AA-9999 x150, <K-4821> x1, <KD#4821> x1`
 }
 
 test "dividing a mask doesn't list over a tenth of its values" {
@@ -45,21 +45,21 @@ test "dividing a mask doesn't list over a tenth of its values" {
 test "a format that varies in length keeps its one mask" {
   var rng = random.new(1)
   words = List.filled_by(64, at => drawn(edit rng, "~".repeat(at % 8 + 1), 1)[0])
-  expect counts(colors(1000) + words) == `a{1,8} x64, #9{6} x59, #[a9]{6} x941`
+  expect outline(colors(1000) + words) == `a{1,8} x64, #9{6} x59, #[a9]{6} x941`
 }
 
 test "two kinds of id that were found as one second format get a mask each" {
   var rng = random.new(1)
   values = drawn(edit rng, code, 1000) + hashes(edit rng, 32, 40) + hashes(edit rng, 40, 30)
-  expect counts(values) == `AA-9999 x1000, [a9]{32} x40, [a9]{40} x30`
-  expect counts(values, Options { max_masks: 2 }) == `AA-9999 x1000, [a9]{32,40} x70`
+  expect outline(values) == `AA-9999 x1000, [a9]{32} x40, [a9]{40} x30`
+  expect outline(values, Options { max_masks: 2 }) == `AA-9999 x1000, [a9]{32,40} x70`
 }
 
 test "random ids keep their one mask, even if their separators are in two places" {
   var rng = random.new(1)
   (shorter, longer) = ("%".repeat(16), "%".repeat(24))
   values = drawn(edit rng, "{shorter}-{longer}", 30) + drawn(edit rng, "{longer}-{shorter}", 30)
-  expect counts(values) == `[a9-]{41} x60`
+  expect outline(values) == `[a9-]{41} x60`
 }
 
 const fixed_formats: List<Text> = [

@@ -2,8 +2,7 @@
 
 import random
 import shapes { Group }
-import ./columns { drawn }
-import ./reasons { brief, parsed }
+import ./helpers { brief, drawn, parsed }
 
 fn heading(group: Group) -> Text {
   position = group.position.map(at => " #{at}") else ""

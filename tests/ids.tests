@@ -2,12 +2,12 @@
 
 import random
 import shapes { Options }
-import ./columns { blanks, drawn, hashes, outline, uuid, uuid_mask }
+import ./helpers { blanks, drawn, hashes, outline, uuid, uuid_mask }
 
 test "a few hashes get one mask, and one that's cut short is listed" {
   var rng = random.new(each(0..10))
   short = hashes(edit rng, 31, 1)[0]
-  expect outline(hashes(edit rng, 32, 50) + [short]) == "[a9]\{32} x50, not {short}"
+  expect outline(hashes(edit rng, 32, 50) + [short]) == "[a9]\{32} x50, <{short}> x1"
 }
 
 test "a short hash widens the mask if it can have no mask and can't be listed" {
@@ -21,13 +21,13 @@ test "tokens get one mask, however many are allowed" {
   short = drawn(edit rng, "*".repeat(21), 1)[0]
   values = drawn(edit rng, "*".repeat(22), 5000) + [short]
   expect outline(values, Options { max_masks: each(1, 5, 400) })
-    == "[Aa9_-]\{22} x5000, not {short}"
+    == "[Aa9_-]\{22} x5000, <{short}> x1"
 }
 
 test "a UUID with a space for a hyphen is listed" {
   var rng = random.new(1)
   spaced = drawn(edit rng, "{uuid[..8]} {uuid[9..]}", 1)[0]
-  expect outline(drawn(edit rng, uuid, 500) + [spaced]) == "{uuid_mask} x500, not {spaced}"
+  expect outline(drawn(edit rng, uuid, 500) + [spaced]) == "{uuid_mask} x500, <{spaced}> x1"
 }
 
 // A template for ids with a few fields, which are long enough that two seldom have the same shape.
@@ -74,7 +74,7 @@ test "the parts of an id that aren't random keep their runs and their text" {
 
   mistyped = drawn(edit rng, "cvs_{"%".repeat(24)}", 1)[0]
   expect outline(drawn(edit rng, "cus_{"%".repeat(24)}", 30) + [mistyped])
-    == "'cus'_[a9]\{24} x30, not {mistyped}"
+    == "'cus'_[a9]\{24} x30, <{mistyped}> x1"
 }
 
 test "a common word doesn't split the ids' mask" {
@@ -87,7 +87,7 @@ test "a token with a rare separator is listed" {
   var rng = random.new(1)
   spaced = drawn(edit rng, "********** ***********", 1)[0]
   expect outline(drawn(edit rng, "*".repeat(22), 2000) + [spaced])
-    == "[Aa9_-]\{22} x2000, not {spaced}"
+    == "[Aa9_-]\{22} x2000, <{spaced}> x1"
 }
 
 test "one token that fills most of the column doesn't make outliers of the others" {
@@ -99,15 +99,15 @@ test "one token that fills most of the column doesn't make outliers of the other
 test "many longer hashes still get a mask of their own, and a few are listed" {
   var rng = random.new(1)
   values = hashes(edit rng, 32, 500) + hashes(edit rng, 40, 40) + ["n/a"]
-  expect outline(values) == "[a9]\{32} x500, [a9]\{40} x40, not n/a"
-  expect outline(values + blanks(900)) == "'' x900, [a9]\{32} x500, [a9]\{40} x40, not n/a"
+  expect outline(values) == "[a9]\{32} x500, [a9]\{40} x40, <n/a> x1"
+  expect outline(values + blanks(900)) == "'' x900, [a9]\{32} x500, [a9]\{40} x40, <n/a> x1"
 }
 
 test "with one mask, a common value of another length is listed if there's room" {
   var rng = random.new(1)
   values = hashes(edit rng, 32, 50) + drawn(edit rng, "n/a", 5)
   expect outline(values) == "[a9]\{32} x50, a/a x5"
-  expect outline(values, Options { max_masks: 1, max_outliers: 5 }) == "[a9]\{32} x50, not n/a"
+  expect outline(values, Options { max_masks: 1, max_outliers: 5 }) == "[a9]\{32} x50, <n/a> x5"
   expect shapes.summarize(values, Options { max_masks: 1, max_outliers: 4 }).formats[0].count == 55
 }
 
@@ -115,9 +115,9 @@ test "rare ids and other lengths share one allowance" {
   var rng = random.new(1)
   spaced = drawn(edit rng, "{uuid[..8]} {uuid[9..]}", 1)[0]
   values = drawn(edit rng, uuid, 50) + [spaced, "n/a"]
-  expect outline(values, Options { max_outliers: 1 }) == "{uuid_mask} x50, a/a x1, not {spaced}"
+  expect outline(values, Options { max_outliers: 1 }) == "{uuid_mask} x50, a/a x1, <{spaced}> x1"
   expect outline(values, Options { max_masks: 1, max_outliers: 1 })
-    == "[a9]\{8}[ -][a9]\{4}-'4'[a9]\{3}-[a9]\{4}-[a9]\{12} x51, not n/a"
+    == "[a9]\{8}[ -][a9]\{4}-'4'[a9]\{3}-[a9]\{4}-[a9]\{12} x51, <n/a> x1"
 }
 
 test "the ids' mask only has a literal that enough different values share" {

@@ -2,14 +2,14 @@
 
 import random
 import shapes { Mask, Options, Positive }
-import ./columns { code, drawn, hashes, outline, uuid, uuid_mask }
+import ./helpers { code, drawn, hashes, outline, uuid, uuid_mask }
 
 test "a second format gets a mask, and the bad values are all that's listed" {
   var rng = random.new(1)
   short = drawn(edit rng, uuid[..35], 1)[0]
   values = drawn(edit rng, code, 9100) + drawn(edit rng, uuid, 900) + [short, "AB-123", "n/a"]
-  listed = [short[..], "AB-123", "n/a"].sorted().join(", not ")
-  expect outline(values) == "AA-9999 x9100, {uuid_mask} x900, not {listed}"
+  listed = [short[..], "AB-123", "n/a"].sorted().map(value => "<{value}> x1").join(", ")
+  expect outline(values) == "AA-9999 x9100, {uuid_mask} x900, {listed}"
 
   one = shapes.summarize(values, Options { max_masks: 1 })
   expect one.masks().map(mask => mask.text()) == ["AA-9999"] and one.outliers.size == 903
@@ -32,7 +32,7 @@ test "mistyped codes stay listed, since they have the codes' layout" {
   var rng = random.new(1)
   slips = ["@@-###", "@@-#####", "~~-####", "@@-##@#", "@-####", "@@@-####"]
   values = drawn(edit rng, code, 2000) + slips.flat_map(slip => drawn(edit rng, slip, 10))
-  expect outline(values).starts_with("AA-9999 x2000, not ") and counts(values) == ([2000], 60)
+  expect outline(values).starts_with("AA-9999 x2000, <") and counts(values) == ([2000], 60)
 }
 
 // Values with a word on each side of each separator. Their lengths vary, so every shape is rare.

@@ -1,28 +1,7 @@
 // Examples of each reason why a single value fits no mask.
 
-import shapes { Allowed, Explanation, Mask }
-
-pub fn parsed(masks: [Str]) -> List<Mask> { masks.map(text => Mask.parse(text)) }
-
-// Writes out an explanation's fields, as in "length #0 at 7 [9 end]".
-pub fn brief(explanation: Explanation) -> Text {
-  var text = "{explanation.reason.name}"
-  if explanation.mismatch is some(mismatch) {
-    allowed = mismatch.departure.allowed.map(brief_allowed).join(" ")
-    text.add(" #{mismatch.position} at {mismatch.departure.place} [{allowed}]")
-  }
-
-  if explanation.repair is some(repair) { text.add(" try {repair}") }
-  text
-}
-
-fn brief_allowed(allowed: Allowed) -> Text {
-  match allowed {
-    :class(c) | :punctuation(c) => "{c}"
-    :literal(c) => "'{c}'"
-    :end => "end"
-  }
-}
+import shapes
+import ./helpers { brief, parsed }
 
 fn among(masks: [Str], value: Str) -> Text {
   brief(shapes.explain_value(parsed(masks), value) else return "fits")

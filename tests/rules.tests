@@ -2,7 +2,7 @@
 
 import random
 import shapes { Mask, Options, Positive }
-import ./columns { drawn }
+import ./helpers { drawn }
 
 type Few = Int where 1 <= it <= 4
 type Allowance = Int where 0 <= it <= 30

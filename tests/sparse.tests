@@ -2,12 +2,12 @@
 
 import random
 import shapes { Options }
-import ./columns { addresses, blanks, code, drawn, outline }
+import ./helpers { addresses, blanks, code, drawn, outline }
 
 test "a mostly empty column's formats get their masks" {
   var rng = random.new(1)
   values = blanks(9900) + drawn(edit rng, code, 60) + drawn(edit rng, "##/##", 39) + ["n/a"]
-  expect outline(values) == "'' x9900, AA-9999 x60, 99/99 x39, not n/a"
+  expect outline(values) == "'' x9900, AA-9999 x60, 99/99 x39, <n/a> x1"
 }
 
 test "addresses among empty values get masks" {

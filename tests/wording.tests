@@ -1,7 +1,7 @@
 // How explanations read.
 
 import shapes
-import ./reasons { parsed }
+import ./helpers { parsed }
 
 fn line(mask: Str, value: Str) -> Text {
   "{shapes.explain_value(parsed([mask]), value) else return "fits"}"

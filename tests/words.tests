@@ -2,7 +2,7 @@
 
 import random
 import shapes { Options, Positive }
-import ./columns { colors, counts, drawn, uuid, uuid_mask }
+import ./helpers { colors, drawn, outline, uuid, uuid_mask }
 
 test "a mistyped word is listed, and doesn't widen another format's mask" {
   var rng = random.new(1)
@@ -11,9 +11,9 @@ test "a mistyped word is listed, and doesn't widen another format's mask" {
     + drawn(edit rng, "CRED-####", 30)
     + ["IMV-1234"]
 
-  expect counts(values, Options { max_masks: 2 })
+  expect outline(values, Options { max_masks: 2 })
     == `'INV'-9999 x1000, 'CR'A{0,2}-9999 x60, <IMV-1234> x1`
-  expect counts(values, Options { max_masks: 2, max_outliers: 0 })
+  expect outline(values, Options { max_masks: 2, max_outliers: 0 })
     == `'I'A'V'-9999 x1001, 'CR'A{0,2}-9999 x60`
 }
 
@@ -42,9 +42,9 @@ test "common words get a mask each beside colors, if there are masks to spare" {
   var rng = random.new(1)
   values = drawn(edit rng, "INV-####", 150) + drawn(edit rng, "ORD-####", 150) + colors(100)
   expected = `'INV'-9999 x150, 'ORD'-9999 x150, #[a9]{6} x100`
-  expect counts(values) == expected
-  expect counts(values, Options { max_masks: 3 }) == expected
-  expect counts(values, Options { max_masks: 2 }) == `AAA-9999 x300, #[a9]{6} x100`
+  expect outline(values) == expected
+  expect outline(values, Options { max_masks: 3 }) == expected
+  expect outline(values, Options { max_masks: 2 }) == `AAA-9999 x300, #[a9]{6} x100`
 }
 
 test "while there are masks for them all, common words have one each" (seed: u32) {
@@ -74,7 +74,7 @@ test "while there are masks for them all, common words have one each" (seed: u32
 test "a word that only gets its mask at the end still has its slips listed" {
   var rng = random.new(1)
   values = drawn(edit rng, "INV-####", 150) + drawn(edit rng, "ORD-####", 140) + ["IMV-1234"]
-  expect counts(values + colors(100))
+  expect outline(values + colors(100))
     == `'INV'-9999 x150, 'ORD'-9999 x140, #[a9]{6} x100, <IMV-1234> x1`
 }
 
@@ -84,6 +84,6 @@ test "words don't take the mask that a second format needs" {
     + drawn(edit rng, "ORD-####", 1400)
     + colors(1000)
     + drawn(edit rng, uuid, 50)
-  expect counts(values, Options { max_masks: 3 })
+  expect outline(values, Options { max_masks: 3 })
     == "AAA-9999 x2900, #[a9]\{6} x1000, {uuid_mask} x50"
 }
