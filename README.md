@@ -293,3 +293,17 @@ The proved rules always hold. These further ones are only tested, on examples an
 `stet prove deps` proves that it ends. To rely on that in your own proofs, put `claim never panics`
 and `claim terminates` on your function that calls the package, as test/importer.sh does. Stet
 doesn't accept these proofs for a `must not panic` or `must terminate` line in your program.
+
+## Working on the package
+
+| Place | What's there |
+|-|-|
+| shapes.stet | The public calls and types, with their claims. |
+| proved.stet | The proved laws that compare several calls. |
+| src/ | The code. Each `.tests` file there tests the private functions of the module beside it. |
+| shapes.tests | Tests of the basics of counting, merging and literals. |
+| tests/ | Tests through the public calls, with a file for each topic. They share tests/helpers.tests. |
+| test/ | Scripts and programs that use the package from outside, which only run with `--scripts`. |
+| slow/ | A script that takes too long for CI. Run it by hand after you change code or proofs in src/. |
+
+A change has to pass `stet prove --thorough` and `stet test --thorough --scripts`.

@@ -1,4 +1,4 @@
-// Columns of random ids.
+// Columns of hashes and other random ids.
 
 import random
 import shapes { Options }
@@ -134,4 +134,40 @@ test "a rare value of the ids' length is counted under another format's mask if 
   values = hashes(edit rng, 30, 400) + names + drawn(edit rng, "~~.{"~".repeat(27)}", 1)
   expect outline(values, Options { max_masks: 2, min_count: 2 })
     == "[a9]\{30} x400, aa.a\{3,29} x33"
+}
+
+test "values that nearly all have different shapes can still be one format" {
+  var rng = random.new(7)
+  values =
+    drawn(edit rng, "%%%%%%%%-%%%%-4%%%-%%%%%%%%%%%%", 500) + ["0a1b2c3d-0a1b-40a1-0a1b2c3d4e5"]
+  expect outline(values)
+    == "[a9]\{8}-[a9]\{4}-'4'[a9]\{3}-[a9]\{12} x500, <0a1b2c3d-0a1b-40a1-0a1b2c3d4e5> x1"
+}
+
+test "patterns that hashes have by chance don't get masks" {
+  var rng = random.new(7)
+  count = each(60, 2000)
+  expect outline(hashes(edit rng, 8, count)) == "[a9]\{8} x{count}"
+}
+
+test "hashes of two lengths get a mask each, whichever of them sort first" {
+  // These two have digits and then letters, but they change over in different places.
+  alike = [6, 20].map(zeros => "0".repeat(zeros) + "a".repeat(32 - zeros))
+  var first = random.new(7), second = random.new(7)
+  values = alike + hashes(edit first, 32, 138) + hashes(edit second, 40, 60)
+  expect outline(values) == "[a9]\{32} x140, [a9]\{40} x60"
+}
+
+test "a hash that's cut short is listed, even if it fits a chance pattern" {
+  short = each("92b7b37", "9200b37", "a200b37", "920037b")
+  var rng = random.new(7)
+  expect outline(hashes(edit rng, 8, 1000) + [short]) == "[a9]\{8} x1000, <{short}> x1"
+}
+
+test "with no real limit on masks, no time goes into comparing shapes" {
+  // These have two lengths, since random ids would get just one mask.
+  var first = random.new(7), second = random.new(7)
+  values = hashes(edit first, 32, 200) + hashes(edit second, 33, 200)
+  summary = shapes.summarize(values, Options { max_masks: Int.max_value(), max_outliers: 0 })
+  expect summary.formats.size == 400
 }

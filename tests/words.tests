@@ -2,7 +2,49 @@
 
 import random
 import shapes { Options, Positive }
-import ./helpers { colors, drawn, outline, uuid, uuid_mask }
+import ./helpers { colors, column, drawn, outline, uuid, uuid_mask }
+
+test "a few common words each get a mask, if there are masks to spare" {
+  values = column("INV-###", 60) + column("ORD-###", 40)
+  expect outline(values) == "'INV'-999 x60, 'ORD'-999 x40"
+  expect outline(values, Options { max_masks: 1 }) == "AAA-999 x100"
+  expect outline(values, Options { min_distinct: 41 }) == "'INV'-999 x60, AAA-999 x40"
+  expect outline(values, Options { min_distinct: 101 }) == "AAA-999 x100"
+}
+
+test "one mistyped prefix is an outlier, and doesn't cost the others their literal" {
+  values = column("Inv-###", 60) + ["Imv-123"]
+  expect outline(values, Options { max_masks: 1 }) == "'Inv'-999 x60, <Imv-123> x1"
+  expect outline(values, Options { max_masks: 1, max_outliers: 0 }) == "'I'a'v'-999 x61"
+}
+
+test "a word that few of the values have doesn't split a mask" {
+  expect outline(column("@@-####", 100) + column("AB-####", 10)) == "AA-9999 x110"
+}
+
+test "splitting by a second word doesn't leave the first with too few values" {
+  values = column("INV-eu-##", 20)
+    + column("INV-us-##", 20)
+    + column("INV-uk-01", 5)
+    + column("ORD-~~-##", 30)
+  expect outline(values, Options { min_count: 4 }) == "'INV'-aa-99 x45, 'ORD'-aa-99 x30"
+}
+
+test "a word only splits a mask if its common spellings cover more than half" {
+  others = column("@@@-###", 20)
+  expect outline(column("INV-###", 20) + others) == "AAA-999 x40"
+  expect outline(column("INV-###", 21) + others) == "'INV'-999 x21, AAA-999 x20"
+}
+
+test "digits never split a mask" {
+  expect outline(column("1999/@@", 30) + column("2026/@@", 30)) == "9999/AA x60"
+}
+
+test "a word of over 100 letters doesn't split a mask" {
+  length = each(100, 101)
+  values = ["x", "y"].flat_map(letter => column("{letter.repeat(length)}-###", 20))
+  expect shapes.summarize(values).formats.size == if length == 100 { 2 } else { 1 }
+}
 
 test "a mistyped word is listed, and doesn't widen another format's mask" {
   var rng = random.new(1)
