@@ -2,12 +2,7 @@
 
 import random
 import shapes { Options, Positive }
-import ./helpers { code, colors, drawn, hashes, outline }
-
-// Hashes of eight digits, which are too short to count as random ids.
-fn short_hashes(count: Size) -> List<Text> {
-  List.filled_by(count, at => (at * 2654435761 % (1 << 32)).hex(8))
-}
+import ./helpers { code, colors, copies, drawn, hashes, outline, short_hashes }
 
 test "codes don't share a mask with the colors that have only digits" {
   var rng = random.new(1)
@@ -19,6 +14,12 @@ test "numbers don't share a mask with the hashes that have only digits" {
   digits = each(5, 7)
   expect outline(short_hashes(2000) + drawn(edit rng, "#".repeat(digits), 100))
     == "[a9]\{8} x2000, 9\{{digits}} x100"
+}
+
+test "two statuses beside hashes get a mask each, if there's one to spare" {
+  values = short_hashes(1500) + copies("active", 50) + copies("pending", 25)
+  expect outline(values) == `[a9]{8} x1500, a{6} x50, a{7} x25`
+  expect outline(values, Options { max_masks: 2 }) == `[a9]{8} x1500, a{6,7} x75`
 }
 
 test "two fixed formats get a mask each, if there's one to spare" {

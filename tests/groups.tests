@@ -60,6 +60,23 @@ test "a reason has a group for each mask, in order" {
   ]
 }
 
+test "of two equal masks, the first has the values and is the one that's named" {
+  (masks, values) = (["99", "99"], ["12", "12", "1"])
+  summary = shapes.apply(parsed(masks), values)
+  expect summary.formats.map(format => format.count) == [2, 0]
+  expect summary.outliers == [shapes.Entry { value: "1", count: 1 }]
+  expect report(masks, values) == ["length #0 x1", "  (1) in [3]: length #0 at 2 [9]"]
+}
+
+test "a letter and its accent aren't joined into one character" {
+  values = ["\u{e9}", "e\u{301}"]
+  summary = shapes.apply(parsed(["u"]), values)
+  expect summary.formats.map(format => format.count) == [1]
+  expect summary.outliers == [shapes.Entry { value: "e\u{301}", count: 1 }]
+  expect report(["u"], values) == ["typo #0 x1", "  (e\u{301}) in [2]: typo #0 at 1 [u]"]
+  expect shapes.explain_value(parsed(["u"]), values[1])?.mismatch?.departure.found == 'e'
+}
+
 test "with no masks, every value is blank or unlike" {
   expect report([], ["a", "", " "]) == [
     "blank x2",

@@ -50,6 +50,11 @@ pub fn hashes(edit rng: random.Rng, length: Size, count: Size) -> List<Text> {
   drawn(edit rng, "%".repeat(length), count)
 }
 
+// Evenly spread hashes of eight digits, which are too short to count as random ids.
+pub fn short_hashes(count: Size) -> List<Text> {
+  List.filled_by(count, at => (at * 2654435761 % (1 << 32)).hex(8))
+}
+
 // Colors that are evenly spread, as `i * step` is for each `i` below the count.
 pub fn colors(count: Size, step: Int = 2654435761) -> List<Text> {
   List.filled_by(count, at => "#{(at * step % (1 << 24)).hex(6)}")
@@ -67,7 +72,8 @@ pub fn addresses(edit rng: random.Rng, count: Size) -> List<Text> {
   })
 }
 
-pub fn blanks(count: Size) -> List<Text> { List.filled(count, "") }
+pub fn copies(value: Text, count: Size) -> List<Text> { List.filled(count, value) }
+pub fn blanks(count: Size) -> List<Text> { copies("", count) }
 
 // The masks and then the outliers, each with its count.
 pub fn outline(values: [Str], options: Options = Options {}) -> Text {

@@ -2,14 +2,12 @@
 
 import random
 import shapes { Options }
-import ./helpers { blanks, code, drawn, outline }
+import ./helpers { blanks, code, colors, copies, drawn, outline }
 
 fn codes(count: Size) -> List<Text> {
   var rng = random.new(1)
   drawn(edit rng, code, count)
 }
-
-fn copies(value: Text, count: Size) -> List<Text> { List.filled(count, value) }
 
 test "markers are listed with their counts, and take up no masks" {
   values = codes(2000) + copies("N/A", 40) + copies("NULL", 30)
@@ -38,6 +36,17 @@ test "the empty value is only a marker if it's named" {
   expect outline(values, Options { markers: ["N/A", ""] }) == "AA-9999 x2000, <> x50, <N/A> x40"
 }
 
+test "a column of empty values has the empty mask, unless they're markers" {
+  expect outline(blanks(5)) == "'' x5"
+  expect outline(blanks(5), Options { markers: [""] }) == "<> x5"
+}
+
+test "a marker doesn't count among the values that share a literal" {
+  values = ["ID-1", "ID-2", "ID-3"]
+  expect outline(values) == "'ID'-9 x3"
+  expect outline(values, Options { markers: ["ID-3"] }) == "AA-9 x3"
+}
+
 test "markers don't make other values rare" {
   numbers = List.filled_by(20, at => "{104_729 + at * 43_517}")
   values = codes(1980) + numbers + copies("N/A", 100)
@@ -53,6 +62,12 @@ test "markers don't make other formats share a mask" {
   expect outline(values, Options { markers: ["unknown"], max_masks: 2 })
     == `'INV'/9{5} x1500, AA-9999 x500, <unknown> x60`
   expect outline(values, Options { max_masks: 2 }) == `A{2,3}[/-]9{4,5} x2000, a{7} x60`
+}
+
+test "markers don't keep a shared mask from being divided" {
+  values = colors(5000) + codes(150) + copies("N/A", 6000)
+  expect outline(values, Options { markers: ["N/A"] })
+    == `#[a9]{6} x5000, AA-9999 x150, <N/A> x6000`
 }
 
 test "an empty column has no masks or outliers, whatever its markers" {

@@ -120,6 +120,14 @@ test "a word that only gets its mask at the end still has its slips listed" {
     == `'INV'-9999 x150, 'ORD'-9999 x140, #[a9]{6} x100, <IMV-1234> x1`
 }
 
+test "a word that only gets its mask at the end still needs enough different values" {
+  numbers = List.filled_by(150, at => (at * 67).zero_pad(4))
+  values = colors(100) + ["INV", "ORD"].flat_map(word => numbers.map(number => "{word}-{number}"))
+  expect outline(values, Options { min_distinct: 150 })
+    == `'INV'-9999 x150, 'ORD'-9999 x150, #[a9]{6} x100`
+  expect outline(values, Options { min_distinct: 151 }) == `AAA-9999 x300, #[a9]{6} x100`
+}
+
 test "words don't take the mask that a second format needs" {
   var rng = random.new(1)
   values = drawn(edit rng, "INV-####", 1500)
