@@ -3,7 +3,7 @@
 import ./shapes { Mask, Options, apply, explain, summarize }
 import ./src/counting
 import ./src/learning { learn_masks }
-import ./src/markers { markers_among, masks_around }
+import ./src/markers { masks_without_markers }
 import ./src/options { Limits }
 import ./src/reporting { differ_only_in_rows, groups_of }
 
@@ -53,9 +53,8 @@ pub proof fn absent_markers_agree(values: [Str], options: Options) {
   entries = counting.entries_of(values)
   counting.have_the_same_values(entries, values)
 
-  // These spare the prover a long search.
+  // This spares the prover a long search.
   prove every entry in entries { not options.markers.has(entry.value) }
-  prove markers_among(entries, options.markers).is_empty()
 }
 
 // It only matters which values are markers, and not their order or their repeats.
@@ -65,7 +64,19 @@ pub proof fn marker_lists_agree(values: [Str], options: Options, markers: List<T
   claim summarize(values, options) == summarize(values, Options { ..options, markers })
 
   entries = counting.entries_of(values)
-  prove markers_among(entries, options.markers) == markers_among(entries, markers)
+  filter_same(
+    entries,
+    entry => not options.markers.has(entry.value),
+    entry => not markers.has(entry.value),
+  )
+
+  kept = entries.filter(entry => not markers.has(entry.value))
+  if learn_masks(kept, Limits.new(options, counting.filled_count(kept))) returns learned {
+    prove if masks_without_markers(entries, options) returns found { found == learned }
+    prove if masks_without_markers(entries, Options { ..options, markers }) returns found {
+      found == learned
+    }
+  }
 }
 
 // Whatever the limits, a column is counted under the masks that it would get without its markers.
@@ -82,17 +93,12 @@ pub fn markers_shape_no_masks(values: [Str], options: Options) -> Bool {
     kept = counting.entries_of(others)
     counting.filtering_agrees(entries, kept, values, value => not options.markers.has(value))
 
-    present = entries.filter(entry => options.markers.has(entry.value)).map(entry => entry.value)
-    prove every entry in entries { present.has(entry.value) == options.markers.has(entry.value) }
-    prove kept == entries.filter(entry => not present.has(entry.value))
-    prove if present.is_empty() { kept == entries }
-
     limits = Limits.new(options, counting.filled_count(kept))
     plain = Options { ..options, markers: [] }
-    prove if masks_around(kept, plain) returns found { known == found }
+    prove if masks_without_markers(kept, plain) returns found { known == found }
     prove if learn_masks(kept, limits) returns found { known == found }
     prove limits == Limits.new(plain, counting.filled_count(kept))
-    prove if masks_around(entries, options) returns found { known == found }
+    prove if masks_without_markers(entries, options) returns found { known == found }
 
     // These spare the prover a long search.
     prove summary == counting.count_under(known, entries)

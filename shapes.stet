@@ -41,7 +41,7 @@ pub fn summarize(values: [Str], options: Options = Options {}) -> Summary {
   claim counting.share_their_literals(result, values, options.min_distinct)
 
   entries = counting.entries_of(values)
-  found = markers.masks_around(entries, options)
+  found = markers.masks_without_markers(entries, options)
   summary = counting.count_under(found, entries)
   proof {
     counting.count_accounts_for(summary, found, entries, values)

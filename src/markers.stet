@@ -22,38 +22,28 @@ spec fn miss_few_others(found: [Mask], entries: [Entry], options: Options) -> Bo
 }
 
 // The masks of the column without its markers.
-pub fn masks_around(entries: [Entry], options: Options) -> List<Mask> {
+pub fn masks_without_markers(entries: [Entry], options: Options) -> List<Mask> {
   proved require are_countable(entries)
   claim result.size <= options.max_masks
   claim are_supported(result, entries, options.min_distinct)
   claim miss_few_others(result, entries, options)
 
-  present = markers_among(entries, options.markers)
-  prove every entry in entries { present.has(entry.value) == options.markers.has(entry.value) }
-  prove entries.filter(entry => not options.markers.has(entry.value))
-    == entries.filter(entry => not present.has(entry.value))
-  if present.is_empty() {
-    return learn_masks(entries, Limits.new(options, filled_count(entries)))
+  spec kept = entries.filter(entry => not options.markers.has(entry.value))
+  claim if learn_masks(kept, Limits.new(options, filled_count(kept))) returns found {
+    result == found
   }
 
-  kept = without(entries, present)
-  learn_masks(kept, Limits.new(options, filled_count(kept)))
-}
+  // Most columns have no markers, and looking for one first spares them a copy of every value.
+  named = Set.of(options.markers)
+  has_markers = not named.is_empty() and entries.any(entry => named.has(entry.value))
+  others: [Entry] = if has_markers {
+    entries.filter(entry => not named.has(entry.value))
+  } else {
+    entries
+  }
 
-// The markers that are in the column, in the order of its entries and not of the caller's list.
-pub fn markers_among(entries: [Entry], markers: [Text]) -> List<Text> {
-  claim result == entries.filter(entry => markers.has(entry.value)).map(entry => entry.value)
-
-  if markers.is_empty() { return [] }
-  named = Set.of(markers)
-  entries.filter(entry => named.has(entry.value)).map(entry => entry.value)
-}
-
-fn without(entries: [Entry], markers: [Text]) -> List<Entry> {
-  claim result == entries.filter(entry => not markers.has(entry.value))
-
-  named = Set.of(markers)
-  entries.filter(entry => not named.has(entry.value))
+  prove others == kept
+  learn_masks(others, Limits.new(options, filled_count(others)))
 }
 
 pub proof fn few_are_listed(

@@ -64,12 +64,7 @@ fn main() {
 
   markers = codes.filter(code => code.has('/'))
   timed("a million codes, of which 50,000 are markers", () => {
-    summary = shapes.summarize(codes, Options { markers })
-    summary.formats.map(format => format.count) == [950_000] and summary.outliers.size == 50_000
-  }, limit: 30s)
-
-  timed("the same, with room for only 40,000 other outliers", () => {
-    summary = shapes.summarize(codes, Options { markers, max_outliers: 40_000 })
+    summary = shapes.summarize(codes, Options { markers, max_outliers: 0 })
     summary.formats.map(format => format.count) == [950_000] and summary.outliers.size == 50_000
   }, limit: 30s)
 

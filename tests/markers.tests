@@ -86,18 +86,14 @@ test "a marker that's counted under a mask doesn't change the masks' order" {
 }
 
 test "a marker is listed however little room there is" {
-  markers: List<Text> = ["N/A"]
-  expect outline(codes(180) + copies("N/A", 20), Options { markers }) == "AA-9999 x180, <N/A> x20"
-  expect outline(codes(179) + copies("N/A", 21), Options { markers }) == "AA-9999 x179, <N/A> x21"
-
-  options = Options { markers, max_outliers: each(50, 49, 0) }
+  options = Options { markers: ["N/A"], max_outliers: each(none, 50, 49, 0) }
   expect outline(codes(200) + copies("N/A", 50), options) == "AA-9999 x200, <N/A> x50"
 }
 
 test "a column of markers has no masks" {
-  values = copies("N/A", 30)
-  expect outline(values, Options { markers: ["N/A"], max_outliers: 30 }) == "<N/A> x30"
-  expect outline(values, Options { markers: ["N/A"] }) == "<N/A> x30"
+  count = each(30, 9901)
+  options = Options { markers: ["N/A"], max_outliers: each(none, 30) }
+  expect outline(copies("N/A", count), options) == "<N/A> x{count}"
 }
 
 test "every marker that fits no mask is listed" {
@@ -128,7 +124,6 @@ test "a marker that fills the column leaves the mask to the real values" {
   expected = "AA-9999 x99, <N/A> x9901"
   expect outline(values, Options { markers }) == expected
   expect outline(values, Options { markers, max_masks: 1, max_outliers: 0 }) == expected
-  expect outline(copies("N/A", 9901), Options { markers }) == "<N/A> x9901"
 }
 
 test "markers leave the room among the outliers to mistyped values" {
