@@ -34,11 +34,12 @@ pub fn summarize(values: [Str], options: Options = Options {}) -> Summary {
   claim counting.accounts_for(result, values)
   claim result.formats.size <= options.max_masks
   claim markers.lists_few_others(result, values, options)
-  claim result.formats.all(format => counting.shares_literals(format, options.min_distinct))
-  claim counting.hold_their_literals(result, values)
 
-  // A literal that too few values share could give one of them away.
-  claim counting.share_their_literals(result, values, options.min_distinct)
+  // A literal that too few values share could give one of them away. The first claim goes by the
+  // summary's numbers, the second ties those to the column, and the third goes by the column alone.
+  claim result.formats.all(format => counting.has_enough_distinct(format, options.min_distinct))
+  claim counting.values_have_the_literals(result, values)
+  claim counting.shows_only_shared_literals(result, values, options.min_distinct)
 
   entries = counting.entries_of(values)
   found = markers.masks_without_markers(entries, options)
@@ -60,7 +61,7 @@ pub fn apply(known: [Mask], values: [Str]) -> Summary {
   claim counting.accounts_for(result, values)
   claim result.formats.map(format => format.mask) == known
   claim counting.are_countable(result.outliers)
-  claim counting.hold_their_literals(result, values)
+  claim counting.values_have_the_literals(result, values)
 
   entries = counting.entries_of(values)
   summary = counting.count_under(known, entries)

@@ -96,10 +96,10 @@ test "only the ends of a very long shared text are literal" {
 
 test "the rule on literals refuses one that's optional, or that too few values share" {
   format = apply([Mask.parse("'ID'-9")], ["ID-1", "ID-1", "ID-2"]).formats[0]
-  expect counting.shares_literals(format, 2) and not counting.shares_literals(format, 3)
+  expect counting.has_enough_distinct(format, 2) and not counting.has_enough_distinct(format, 3)
 
   optional = apply([Mask.parse("'X'\{0,1}9")], ["X1", "2", "3"]).formats[0]
-  expect not counting.shares_literals(optional, 2)
+  expect not counting.has_enough_distinct(optional, 2)
 }
 
 test "a symbol outside ASCII needs enough different values, as a letter does" {

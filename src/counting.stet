@@ -72,8 +72,8 @@ pub fn claim_fitting(mask: Mask, edit entries: List<Entry>) -> List<Entry> {
 // A mask, with how many values were counted under it, and how many of those were different.
 pub data Format { mask: Mask, count: Size, distinct: Size }
 
-// Whether each literal in the format's mask is in at least this many different values.
-pub fn shares_literals(format: Format, min_distinct: Int) -> Bool {
+// Whether the format counts enough different values for its literals, none of which is optional.
+pub fn has_enough_distinct(format: Format, min_distinct: Int) -> Bool {
   format.mask.parts.all(part => {
     part.symbol is not :literal(_) or (part.min > 0 and format.distinct >= min_distinct)
   })
@@ -227,7 +227,7 @@ pub spec fn accounts_for(summary: Summary, values: [Str]) -> Bool {
 }
 
 // Each of a format's distinct values has every literal that its mask requires.
-pub spec fn hold_their_literals(summary: Summary, values: [Str]) -> Bool {
+pub spec fn values_have_the_literals(summary: Summary, values: [Str]) -> Bool {
   masks = summary.formats.map(format => format.mask)
 
   every at, format in summary.formats {
@@ -241,7 +241,7 @@ pub spec fn hold_their_literals(summary: Summary, values: [Str]) -> Bool {
 
 // Each literal that a mask shows is in enough different values of those counted under it. This
 // looks at the column itself, and not at the summary's numbers.
-pub spec fn share_their_literals(summary: Summary, values: [Str], min_distinct: Int) -> Bool {
+pub spec fn shows_only_shared_literals(summary: Summary, values: [Str], min_distinct: Int) -> Bool {
   masks = summary.formats.map(format => format.mask)
 
   every at, mask in masks {

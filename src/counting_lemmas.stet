@@ -33,7 +33,7 @@ pub proof fn count_accounts_for(summary: Summary, masks: [Mask], entries: [Entry
 
 pub proof fn literals_are_held(summary: Summary, masks: [Mask], entries: [Entry], values: [Str]) {
   require stand_for(entries, values), is_count_of(summary, masks, entries)
-  claim hold_their_literals(summary, values)
+  claim values_have_the_literals(summary, values)
 
   prove every at, mask in masks {
     every part in mask.parts {

@@ -119,13 +119,13 @@ pub fn stand_apart(values: [Entry], others: [Entry], mask: Mask) -> Bool {
   proved require all_fit(others, mask.parts)
 
   if others.is_empty() { return false }
-  parts = narrowed(mask, others).parts.map(stretched)
+  parts = narrowed(mask, others).parts.map(with_next_lengths)
   not values.any(entry => fits_chars(parts, entry.value.char_list()))
 }
 
 // A run that allows three or more lengths also gets the next at each end, so that the shortest and
 // longest names aren't taken for formats.
-fn stretched(part: Part) -> Part {
+fn with_next_lengths(part: Part) -> Part {
   if part.max - part.min < 2 { return part }
   Part { ..part, min: max(part.min - 1, 0), max: part.max.plus_capped(1) }
 }

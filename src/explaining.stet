@@ -80,7 +80,8 @@ pub fn explanation_of(known: [Frozen<Mask>], value: Str) -> Explanation {
     return Explanation { reason: :case, mismatch, repair: text_of(repair) }
   }
 
-  if closest(known, chars, parts => fits_chars(parts.map(stretched), chars)) is some(mismatch) {
+  if closest(known, chars, parts => fits_chars(parts.map(with_any_length), chars))
+      is some(mismatch) {
     return Explanation { reason: :length, mismatch }
   }
 
@@ -132,7 +133,7 @@ fn text_of(chars: [Char]) -> Text {
 }
 
 // Lets a run that allows letters or digits have any length. It's only empty if it was optional.
-fn stretched(part: Part) -> Part {
+fn with_any_length(part: Part) -> Part {
   if part.symbol is :one_of(class) and not class.is_separator() {
     Part { symbol: part.symbol, min: min(part.min, 1), max: Size.largest() }
   } else {

@@ -138,7 +138,7 @@ fn set_aside_rare(
 
   prove every pile in piles { are_countable(pile) }
   pile_counts = piles.map(pile => total_count(pile))
-  proof options.without_rare(shapes, shape => shape.count, limits)
+  proof options.total_without_rare(shapes, shape => shape.count, limits)
   if not limits.set_aside_rare(shapes.map(shape => shape.count) + pile_counts, has_mask) { return }
 
   shapes.retain(shape => not limits.is_rare(shape.count))

@@ -4,7 +4,7 @@ part learning_lemmas, spare_masks
 
 import ./counting {
   Entry, Summary, are_countable, all_fit, are_supported, claim_fitting, count_under, filled_count,
-  first_fit, missed_by, shares_literals, taken_by, total, total_count,
+  first_fit, missed_by, has_enough_distinct, taken_by, total, total_count,
 }
 import ./dividing { one_of_each_shape, stand_apart, two_formats, without_strays }
 import ./grouping { piles_of, starting_shapes }

@@ -25,7 +25,7 @@ pub fn merge_closest(take shapes: List<Shape>, edit limits: Limits) -> List<Shap
     invariant limits.max_outliers <= old limits.max_outliers
     decreases pool.shapes.size
 
-    proof options.without_rare(pool.shapes, shape => shape.count, limits)
+    proof options.total_without_rare(pool.shapes, shape => shape.count, limits)
     if limits.set_aside_rare(pool.shapes.map(shape => shape.count)) { pool.remove_rare(limits) }
     prove every entry: Entry { times_in(pool.shapes, entry) <= times_in(old shapes, entry) }
     if pool.shapes.size <= limits.max_masks { return pool.shapes }

@@ -71,9 +71,11 @@ pub spec fn rare_total(counts: [Size], min_count: Int) -> Int {
 }
 
 // What's left of a total, once the rare items are gone.
-pub proof fn without_rare<T: Exact>(items: [T], count_of: fn(T) -> Size, limits: Limits) {
+pub proof fn total_without_rare<T: Exact>(items: [T], count_of: fn(T) -> Size, limits: Limits) {
   claim items.filter(item => not limits.is_rare(count_of(item))).sum(item => Int(count_of(item)))
     == items.sum(item => Int(count_of(item))) - rare_total(items.map(count_of), limits.min_count)
 
-  if items.size > 0 { without_rare(items[..items.size - 1], count_of, limits) }
+  if items.size > 0 {
+    total_without_rare(items[..items.size - 1], count_of, limits)
+  }
 }

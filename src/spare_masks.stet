@@ -212,5 +212,5 @@ fn keeps_limits(summary: Summary, limits: Limits) -> Bool {
 
   summary.formats.size <= limits.max_masks
     and total_count(summary.outliers) <= limits.max_outliers
-    and summary.formats.all(format => shares_literals(format, limits.min_distinct))
+    and summary.formats.all(format => has_enough_distinct(format, limits.min_distinct))
 }
