@@ -5,16 +5,16 @@
 
 import ./classes { Kind }
 import ./counting { Entry, are_countable, all_fit, total, total_count }
-import ./grouping { Likeness, in_common_piles, key_of, piles_of, total_in }
+import ./grouping { Likeness, key_of, piles_of, same_separators, total_in }
 import ./masks { Mask, Part, fits_chars }
 import ./options { Limits }
+import ./strays { without_strays }
 import ./tightening { narrowed }
 
 // What the values of one format can have in common.
-const separators = Likeness.first_fields(Size.max_items())
-const likenesses: List<Likeness> = [:field_lengths, :exact_shape, separators]
+const likenesses: List<Likeness> = [:field_lengths, :exact_shape, same_separators]
 
-pub spec fn are_some_of(chosen: [Entry], values: [Entry]) -> Bool {
+spec fn are_some_of(chosen: [Entry], values: [Entry]) -> Bool {
   total(chosen) <= total(values) and every entry in chosen { values.has(entry) }
 }
 
@@ -90,7 +90,8 @@ fn key_apart(likeness: Likeness, mask: Mask, samples: [Entry], limits: Limits) -
     (pile, others) = by_key(samples, likeness, key)
 
     // Narrowing can't divide a run such as [A9]{4} or [9-]{7,10}, so it misses some plain cases.
-    is_plain = samples.size == 2 or (likeness != separators and has_own_separators(pile, others))
+    is_plain =
+      samples.size == 2 or (likeness != same_separators and has_own_separators(pile, others))
     if is_plain or stand_apart(pile, others, mask) { return key }
   }
 
@@ -110,8 +111,8 @@ fn by_key(values: [Entry], likeness: Likeness, key: [Kind]) -> (List<Entry>, Lis
 // Whether none of the others has the separators of this pile's values.
 fn has_own_separators(pile: [Entry], others: [Entry]) -> Bool {
   first = pile.first() else return false
-  own = key_of(first.value, separators)
-  not others.any(other => key_of(other.value, separators) == own)
+  own = key_of(first.value, same_separators)
+  not others.any(other => key_of(other.value, same_separators) == own)
 }
 
 // Whether none of the values fits the mask once it's narrowed to the others.
@@ -128,20 +129,4 @@ pub fn stand_apart(values: [Entry], others: [Entry], mask: Mask) -> Bool {
 fn with_next_lengths(part: Part) -> Part {
   if part.max - part.min < 2 { return part }
   Part { ..part, min: max(part.min - 1, 0), max: part.max.plus_capped(1) }
-}
-
-// Leaves out the values whose shapes are rare, or else those whose fields have rare lengths. They
-// have to be rare even between them and at most a tenth, with room to list them.
-pub fn without_strays(values: [Entry], limits: Limits) -> List<Entry> {
-  proved require are_countable(values)
-  claim are_some_of(result, values)
-
-  all = total_count(values)
-  for likeness in [Likeness.exact_shape, :field_lengths] {
-    kept = in_common_piles(piles_of(values, likeness), limits)
-    strays = all - total_count(kept)
-    if limits.can_list(strays) and strays <= all / 10 { return kept }
-  }
-
-  values.list()
 }

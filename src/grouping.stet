@@ -16,9 +16,13 @@ const max_surplus = 100
 // What the values in a pile have in common. A field is a word or a run of one separator.
 pub type Likeness = exact_shape | field_lengths | run_classes | first_fields(Size)
 
+// With no limit on the fields, values are alike if they have the same separators in the same order,
+// whatever the words between them.
+pub const same_separators = Likeness.first_fields(Size.max_items())
+
 // The last of these puts everything in one pile, so no value is left over.
-const loosening: List<Likeness> = [:exact_shape, :field_lengths, :run_classes]
-  + [Size.max_items(), 16, 8, 4, 2, 1, 0].map(count => Likeness.first_fields(count))
+const loosening: List<Likeness> = [:exact_shape, :field_lengths, :run_classes, same_separators]
+  + [16, 8, 4, 2, 1, 0].map(count => Likeness.first_fields(count))
 
 // `ids` are the rest of the column, if it has random ids. They have their mask already, but they
 // count as they would if they were here: at first as a rare shape each, and then as a common one.
@@ -101,21 +105,6 @@ pub fn piles_of(entries: [Entry], likeness: Likeness) -> List<List<Entry>> {
   }
 
   groups.values()
-}
-
-pub fn in_common_piles(take piles: List<List<Entry>>, limits: Limits) -> List<Entry> {
-  proved require total_in(piles) <= Size.max_items()
-  claim total(result) <= total_in(old piles)
-  claim every entry: Entry { result.count_of(entry) <= times_among(old piles, entry) }
-
-  var kept = List<Entry>()
-  for at, pile in take piles {
-    invariant total(kept) <= total_in((old piles)[..at])
-
-    if not limits.is_rare(total_count(pile)) { kept.append(pile) }
-  }
-
-  kept
 }
 
 fn set_aside_rare(

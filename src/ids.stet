@@ -3,10 +3,11 @@
 
 import ./classes { Class, Kind }
 import ./counting { Entry, are_countable, total, total_count }
-import ./grouping { Likeness, in_common_piles, key_of, piles_of }
+import ./grouping { key_of }
 import ./masks { has_parts }
 import ./options { Limits }
 import ./runs { Shape, parts_of, runs_for, singles_of }
+import ./strays { without_rare_ids }
 
 const min_ids = 10
 
@@ -46,7 +47,7 @@ pub fn id_shape(ids: [Entry], length: Size, edit limits: Limits) -> Shape {
   claim every entry: Entry { result.members.count_of(entry) <= ids.count_of(entry) }
   claim 0 <= total(ids) - result.count == old limits.max_outliers - limits.max_outliers
 
-  members = without_rare(ids, limits)
+  members = without_rare_ids(ids, limits)
   count = total_count(members)
   limits.max_outliers -= total_count(ids) - count
 
@@ -58,23 +59,6 @@ pub fn id_shape(ids: [Entry], length: Size, edit limits: Limits) -> Shape {
   }
 
   Shape.new(runs, members)
-}
-
-// Leaves out the ids whose separators are in rare places, or else those whose separators are rare.
-// If over a tenth of the different ids would go, that's just how they vary, as it is with tokens.
-fn without_rare(ids: [Entry], limits: Limits) -> List<Entry> {
-  proved require are_countable(ids)
-  claim every entry: Entry { result.count_of(entry) <= ids.count_of(entry) }
-  claim 0 <= total(ids) - total(result) <= limits.max_outliers
-  claim if ids.size > 0 { result.size > 0 }
-
-  for likeness in [Likeness.field_lengths, :first_fields(Size.max_items())] {
-    kept = in_common_piles(piles_of(ids, likeness), limits)
-    are_few = kept.size > 0 and ids.size - kept.size <= ids.size.ceil_div(10)
-    if are_few and total_count(ids) - total_count(kept) <= limits.max_outliers { return kept }
-  }
-
-  ids.list()
 }
 
 // The class of the characters that the ids have in each place.

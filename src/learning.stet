@@ -6,7 +6,7 @@ import ./counting {
   Entry, Summary, are_countable, all_fit, are_supported, claim_fitting, count_under, filled_count,
   first_fit, missed_by, has_enough_distinct, taken_by, total, total_count,
 }
-import ./dividing { one_of_each_shape, stand_apart, two_formats, without_strays }
+import ./dividing { one_of_each_shape, stand_apart, two_formats }
 import ./grouping { piles_of, starting_shapes }
 import ./ids { find_id_length, has_length, id_shape }
 import ./joining { bits }
@@ -19,6 +19,7 @@ import ./masks {
 import ./merging { merge_closest }
 import ./options { Limits, Options, Positive }
 import ./runs { Shape, count_in, into_members, members_in, times_in }
+import ./strays { without_strays }
 import ./tightening { is_tightening, narrowed, with_shared_text }
 
 // A mask, and the values that are counted under it.
