@@ -23,26 +23,26 @@ import ./strays { without_strays }
 import ./tightening { is_tightening, narrowed, with_shared_text }
 
 // A mask, and the values that are counted under it.
-data Group {
+data Bucket {
   mask: Mask,
   members: List<Entry>,
   // No word can split the mask with fewer spare masks than this. Looking for words is slow.
   spare_for_words: Int = 1,
 }
 
-fn Group.count(self) -> Size {
+fn Bucket.count(self) -> Size {
   proved require are_countable(@members)
 
   total_count(@members)
 }
 
-// Each group's members fit its mask and no earlier one, and there are enough for its literals.
-spec fn are_sound(groups: [Group], min_distinct: Int) -> Bool {
-  every at, group in groups {
-    all_fit(group.members, group.mask.parts)
-      and (every i in 0..at { none_fit(group.members, groups[i].mask) })
-      and has_fixed_literals(group.mask.parts)
-      and (has_no_literal(group.mask.parts) or group.members.size >= min_distinct)
+// Each bucket's members fit its mask and no earlier one, and there are enough for its literals.
+spec fn are_sound(buckets: [Bucket], min_distinct: Int) -> Bool {
+  every at, bucket in buckets {
+    all_fit(bucket.members, bucket.mask.parts)
+      and (every i in 0..at { none_fit(bucket.members, buckets[i].mask) })
+      and has_fixed_literals(bucket.mask.parts)
+      and (has_no_literal(bucket.mask.parts) or bucket.members.size >= min_distinct)
   }
 }
 
@@ -50,10 +50,10 @@ spec fn none_fit(entries: [Entry], mask: Mask) -> Bool {
   every entry in entries { not has_format(entry.value, mask) }
 }
 
-spec fn total_held(groups: [Group]) -> Int { groups.sum(group => total(group.members)) }
+spec fn total_held(buckets: [Bucket]) -> Int { buckets.sum(bucket => total(bucket.members)) }
 
-spec fn times_held(groups: [Group], entry: Entry) -> Int {
-  groups.sum(group => group.members.count_of(entry))
+spec fn times_held(buckets: [Bucket], entry: Entry) -> Int {
+  buckets.sum(bucket => bucket.members.count_of(entry))
 }
 
 pub fn learn_masks(entries: [Entry], allowed: Limits) -> List<Mask> {
@@ -63,43 +63,43 @@ pub fn learn_masks(entries: [Entry], allowed: Limits) -> List<Mask> {
   claim missed_by(result, entries) <= allowed.max_outliers
 
   length = find_id_length(entries)
-  var groups = main_groups(entries, length, allowed)
-  if needs_recount(groups, entries, allowed) {
-    groups = recounted(groups, entries, length, allowed)
+  var buckets = main_buckets(entries, length, allowed)
+  if needs_recount(buckets, entries, allowed) {
+    buckets = recounted(buckets, entries, length, allowed)
   }
 
-  if groups.size < allowed.max_masks {
-    by_format = separate_formats(edit groups, entries, length, allowed)
-    by_word = separate_words(edit groups, entries, length, allowed)
-    if by_format or by_word { groups = recounted(groups, entries, length, allowed) }
+  if buckets.size < allowed.max_masks {
+    by_format = separate_formats(edit buckets, entries, length, allowed)
+    by_word = separate_words(edit buckets, entries, length, allowed)
+    if by_format or by_word { buckets = recounted(buckets, entries, length, allowed) }
   }
 
-  masks_for(groups, proof_only(entries), proof_only(allowed))
+  masks_for(buckets, proof_only(entries), proof_only(allowed))
 }
 
-// The groups hold only the column's values, and are within the limits.
-spec fn are_allowed(groups: [Group], entries: [Entry], limits: Limits) -> Bool {
-  groups.size <= limits.max_masks
-    and are_sound(groups, limits.min_distinct)
-    and (every entry: Entry { times_held(groups, entry) <= entries.count_of(entry) })
-    and 0 <= total(entries) - total_held(groups) <= limits.max_outliers
+// The buckets hold only the column's values, and are within the limits.
+spec fn are_allowed(buckets: [Bucket], entries: [Entry], limits: Limits) -> Bool {
+  buckets.size <= limits.max_masks
+    and are_sound(buckets, limits.min_distinct)
+    and (every entry: Entry { times_held(buckets, entry) <= entries.count_of(entry) })
+    and 0 <= total(entries) - total_held(buckets) <= limits.max_outliers
 }
 
 fn masks_for(
-  groups: [Group],
+  buckets: [Bucket],
   entries: ProofOnly<[Entry]>,
   limits: ProofOnly<Limits>,
 ) -> List<Mask> {
-  proved require are_allowed(groups, entries, limits)
-  claim result.size == groups.size
+  proved require are_allowed(buckets, entries, limits)
+  claim result.size == buckets.size
   claim are_supported(result, entries, limits.min_distinct)
-  claim missed_by(result, entries) <= total(entries) - total_held(groups)
+  claim missed_by(result, entries) <= total(entries) - total_held(buckets)
 
-  proof groups_are_counted(groups, entries, limits.min_distinct)
-  groups.map(group => group.mask)
+  proof buckets_are_counted(buckets, entries, limits.min_distinct)
+  buckets.map(bucket => bucket.mask)
 }
 
-fn main_groups(entries: [Entry], id_length: Size?, limits: Limits) -> List<Group> {
+fn main_buckets(entries: [Entry], id_length: Size?, limits: Limits) -> List<Bucket> {
   proved require are_countable(entries)
   proved require if id_length is some(length) {
     any entry in entries { has_length(entry, length) }
@@ -107,17 +107,17 @@ fn main_groups(entries: [Entry], id_length: Size?, limits: Limits) -> List<Group
 
   claim are_allowed(result, entries, limits)
 
-  length = id_length else return merged_groups(entries, limits)
+  length = id_length else return merged_buckets(entries, limits)
   ids = entries.filter(entry => has_length(entry, length))
-  if limits.max_masks > 1 { return groups_with_ids(entries, ids, length, limits) }
+  if limits.max_masks > 1 { return buckets_with_ids(entries, ids, length, limits) }
 
   // With no mask for the other lengths, they have to be listed, even if they're common.
   listed = total_count(entries) - total_count(ids)
-  if listed > limits.max_outliers { return merged_groups(entries, limits) }
-  id_groups(ids, length, Limits { ..limits, max_outliers: limits.max_outliers - listed })
+  if listed > limits.max_outliers { return merged_buckets(entries, limits) }
+  id_buckets(ids, length, Limits { ..limits, max_outliers: limits.max_outliers - listed })
 }
 
-fn merged_groups(entries: [Entry], allowed: Limits, ids: [Entry] = []) -> List<Group> {
+fn merged_buckets(entries: [Entry], allowed: Limits, ids: [Entry] = []) -> List<Bucket> {
   proved require total(entries) + total(ids) <= Size.max_items()
   claim are_allowed(result, entries, allowed)
 
@@ -125,33 +125,33 @@ fn merged_groups(entries: [Entry], allowed: Limits, ids: [Entry] = []) -> List<G
   starting = starting_shapes(entries, edit limits, ids)
   shapes = merge_closest(starting, edit limits)
 
-  var groups = groups_for(shapes, edit limits)
-  drop_chance_patterns(edit groups, proof_only(limits.min_distinct))
-  sort_commonest_first(edit groups, proof_only(limits.min_distinct))
-  groups
+  var buckets = buckets_for(shapes, edit limits)
+  drop_chance_patterns(edit buckets, proof_only(limits.min_distinct))
+  sort_commonest_first(edit buckets, proof_only(limits.min_distinct))
+  buckets
 }
 
-fn id_groups(ids: [Entry], length: Size, allowed: Limits) -> List<Group> {
+fn id_buckets(ids: [Entry], length: Size, allowed: Limits) -> List<Bucket> {
   proved require are_countable(ids), ids.size > 0, every id in ids { has_length(id, length) }
   claim are_allowed(result, ids, allowed)
 
   var limits = allowed
   shape = id_shape(ids, length, edit limits)
-  groups_for([shape], edit limits)
+  buckets_for([shape], edit limits)
 }
 
 // The ids get the first mask, and the values of other lengths share the rest.
-fn groups_with_ids(entries: [Entry], ids: [Entry], length: Size, limits: Limits) -> List<Group> {
+fn buckets_with_ids(entries: [Entry], ids: [Entry], length: Size, limits: Limits) -> List<Bucket> {
   proved require are_countable(entries), limits.max_masks > 1
   proved require ids.size > 0, ids == entries.filter(entry => has_length(entry, length))
   claim are_allowed(result, entries, limits)
 
   spec min_distinct = limits.min_distinct
-  var groups = List<Group>(), unclaimed = entries.list()
+  var buckets = List<Bucket>(), unclaimed = entries.list()
 
   for_ids = Limits { ..limits, max_masks: 1 }
-  id_masks = masks_for(id_groups(ids, length, for_ids), proof_only(ids), proof_only(for_ids))
-  add_groups(edit groups, id_masks, edit unclaimed, proof_only(entries), proof_only(min_distinct))
+  id_masks = masks_for(id_buckets(ids, length, for_ids), proof_only(ids), proof_only(for_ids))
+  add_buckets(edit buckets, id_masks, edit unclaimed, proof_only(entries), proof_only(min_distinct))
 
   others = unclaimed.filter(entry => not has_length(entry, length))
   proof rare_ids_are_missed(id_masks, entries, length)
@@ -163,11 +163,11 @@ fn groups_with_ids(entries: [Entry], ids: [Entry], length: Size, limits: Limits)
     max_outliers: limits.max_outliers - rare_ids,
   }
 
-  merged = merged_groups(others, left, ids)
+  merged = merged_buckets(others, left, ids)
   rest = masks_for(merged, proof_only(others), proof_only(left))
   proof among_more(rest, unclaimed, entry => not has_length(entry, length), min_distinct)
-  add_groups(
-    edit groups,
+  add_buckets(
+    edit buckets,
     rest,
     edit unclaimed,
     proof_only(entries),
@@ -176,161 +176,166 @@ fn groups_with_ids(entries: [Entry], ids: [Entry], length: Size, limits: Limits)
   )
 
   prove 0 <= total(unclaimed) <= limits.max_outliers
-  prove are_allowed(groups, entries, limits)
-  sort_commonest_first(edit groups, proof_only(min_distinct))
-  groups
+  prove are_allowed(buckets, entries, limits)
+  sort_commonest_first(edit buckets, proof_only(min_distinct))
+  buckets
 }
 
-// Whether the values that are in no group could affect how the spare masks are used, or could put
-// the groups out of order if some of them fit a mask. Most columns leave out too few, and this
+// Whether the values that are in no bucket could affect how the spare masks are used, or could put
+// the buckets out of order if some of them fit a mask. Most columns leave out too few, and this
 // spares them from being matched against their masks twice.
-fn needs_recount(groups: [Group], entries: [Entry], limits: Limits) -> Bool {
-  proved require are_countable(entries), total_held(groups) <= total(entries)
+fn needs_recount(buckets: [Bucket], entries: [Entry], limits: Limits) -> Bool {
+  proved require are_countable(entries), total_held(buckets) <= total(entries)
 
-  count = left_out(groups, entries)
+  count = left_out(buckets, entries)
   if count == 0 { return false }
-  if groups.size < limits.max_masks and not limits.is_rare(count) { return true }
+  if buckets.size < limits.max_masks and not limits.is_rare(count) { return true }
 
-  for at in 1..groups.size {
-    if groups[at].count() + count > groups[at - 1].count() { return true }
+  for at in 1..buckets.size {
+    if buckets[at].count() + count > buckets[at - 1].count() { return true }
   }
 
   false
 }
 
-// How many of the values are in no group.
-fn left_out(groups: [Group], entries: [Entry]) -> Size {
-  proved require are_countable(entries), total_held(groups) <= total(entries)
-  claim result == total(entries) - total_held(groups)
+// How many of the values are in no bucket.
+fn left_out(buckets: [Bucket], entries: [Entry]) -> Size {
+  proved require are_countable(entries), total_held(buckets) <= total(entries)
+  claim result == total(entries) - total_held(buckets)
 
   var count = total_count(entries)
-  for at, group in groups {
-    invariant count == total(entries) - total_held(groups[..at])
+  for at, bucket in buckets {
+    invariant count == total(entries) - total_held(buckets[..at])
 
-    count -= group.count()
+    count -= bucket.count()
   }
 
   count
 }
 
-// Groups with all the values that the summary will count, including any that were set aside and fit
-// anyway. They're sorted by those counts.
-fn recounted(before: [Group], entries: [Entry], id_length: Size?, limits: Limits) -> List<Group> {
+// Buckets with all the values that the summary will count, including any that were set aside and
+// fit anyway. They're sorted by those counts.
+fn recounted(before: [Bucket], entries: [Entry], id_length: Size?, limits: Limits) -> List<Bucket> {
   proved require are_countable(entries), are_allowed(before, entries, limits)
   claim are_allowed(result, entries, limits)
 
   spec min_distinct = limits.min_distinct
   found = masks_for(before, proof_only(entries), proof_only(limits))
-  var groups = List<Group>(), outliers = entries.list()
-  add_groups(
-    edit groups,
+  var buckets = List<Bucket>(), outliers = entries.list()
+  add_buckets(
+    edit buckets,
     found,
     edit outliers,
     proof_only(entries),
     proof_only(min_distinct),
     before,
   )
-  add_second_formats(edit groups, outliers, proof_only(entries), id_length, limits)
-  sort_commonest_first(edit groups, proof_only(min_distinct))
-  groups
+  add_second_formats(edit buckets, outliers, proof_only(entries), id_length, limits)
+  sort_commonest_first(edit buckets, proof_only(min_distinct))
+  buckets
 }
 
 // Gives the spare masks to the formats among the outliers.
 fn add_second_formats(
-  edit groups: List<Group>,
+  edit buckets: List<Bucket>,
   take outliers: List<Entry>,
   entries: ProofOnly<[Entry]>,
   id_length: Size?,
   limits: Limits,
 ) {
-  proved require are_countable(entries), groups.size <= limits.max_masks
-  proved require are_divided(groups, outliers, entries, limits.min_distinct)
+  proved require are_countable(entries), buckets.size <= limits.max_masks
+  proved require are_divided(buckets, outliers, entries, limits.min_distinct)
   proved require total(outliers) <= limits.max_outliers
-  claim are_allowed(groups, entries, limits)
+  claim are_allowed(buckets, entries, limits)
 
   spec min_distinct = limits.min_distinct
   layouts = common_layouts(outliers, id_length, limits)
-  if layouts.is_empty() or groups.size == limits.max_masks { return }
+  if layouts.is_empty() or buckets.size == limits.max_masks { return }
 
-  var counted = layouts_in(groups)
+  var counted = layouts_in(buckets)
   for layout in layouts {
-    invariant are_divided(groups, outliers, entries, min_distinct)
+    invariant are_divided(buckets, outliers, entries, min_distinct)
     invariant total(outliers) <= total(old outliers) <= total(entries)
 
-    if groups.size == limits.max_masks { break }
+    if buckets.size == limits.max_masks { break }
 
     // Outliers with a counted value's layout are more likely to be mistakes in that format.
     if counted.has(layout) { continue }
 
     (alone, learned) = mask_alone(layout, outliers, limits.min_distinct)
-    add_groups(edit groups, alone, edit outliers, entries, proof_only(min_distinct), learned)
-    counted.add_all(layouts_in(groups.last_items(alone.size)))
+    add_buckets(edit buckets, alone, edit outliers, entries, proof_only(min_distinct), learned)
+    counted.add_all(layouts_in(buckets.last_items(alone.size)))
   }
 }
 
-fn layouts_in(groups: [Group]) -> Set<Text> {
+fn layouts_in(buckets: [Bucket]) -> Set<Text> {
   var layouts = Set<Text>()
-  for group in groups {
-    for member in group.members { layouts.add(layout_of(member.value)) }
+  for bucket in buckets {
+    for member in bucket.members { layouts.add(layout_of(member.value)) }
   }
 
   layouts
 }
 
-// The one mask that the outliers of this layout would get as a column by themselves, and its group.
-fn mask_alone(layout: Str, outliers: [Entry], min_distinct: Positive) -> (List<Mask>, List<Group>) {
+// The one mask that the outliers of this layout would get as a column by themselves, and its
+// bucket.
+fn mask_alone(
+  layout: Str,
+  outliers: [Entry],
+  min_distinct: Positive,
+) -> (List<Mask>, List<Bucket>) {
   proved require are_countable(outliers)
   claim result.0.size <= 1 and are_supported(result.0, outliers, min_distinct)
 
   column = outliers.filter(entry => layout_of(entry.value) == layout)
   limits = Limits.new(Options { max_masks: 1, min_distinct }, filled_count(column))
-  groups = main_groups(column, find_id_length(column), limits)
-  found = masks_for(groups, proof_only(column), proof_only(limits))
-  (found, groups)
+  buckets = main_buckets(column, find_id_length(column), limits)
+  found = masks_for(buckets, proof_only(column), proof_only(limits))
+  (found, buckets)
 }
 
-// Each entry is in the first group whose mask it fits, or is unclaimed if it fits none.
+// Each entry is in the first bucket whose mask it fits, or is unclaimed if it fits none.
 spec fn are_divided(
-  groups: [Group],
+  buckets: [Bucket],
   unclaimed: [Entry],
   entries: [Entry],
   min_distinct: Int,
 ) -> Bool {
-  are_sound(groups, min_distinct)
-    and (every group in groups { none_fit(unclaimed, group.mask) })
-    and total_held(groups) + total(unclaimed) == total(entries)
+  are_sound(buckets, min_distinct)
+    and (every bucket in buckets { none_fit(unclaimed, bucket.mask) })
+    and total_held(buckets) + total(unclaimed) == total(entries)
     and every entry: Entry {
-      times_held(groups, entry) + unclaimed.count_of(entry) == entries.count_of(entry)
+      times_held(buckets, entry) + unclaimed.count_of(entry) == entries.count_of(entry)
     }
 }
 
 // Gives each of the masks in turn the unclaimed entries that fit it. If the masks came from other
-// groups, passing those as `learned` keeps what's known of their words.
-fn add_groups(
-  edit groups: List<Group>,
+// buckets, passing those as `learned` keeps what's known of their words.
+fn add_buckets(
+  edit buckets: List<Bucket>,
   found: [Mask],
   edit unclaimed: List<Entry>,
   entries: ProofOnly<[Entry]>,
   min_distinct: ProofOnly<Int>,
-  learned: [Group] = [],
+  learned: [Bucket] = [],
 ) {
-  proved require are_divided(groups, unclaimed, entries, min_distinct)
+  proved require are_divided(buckets, unclaimed, entries, min_distinct)
   proved require are_supported(found, unclaimed, min_distinct)
-  claim are_divided(groups, unclaimed, entries, min_distinct)
-  claim groups.size == old groups.size + found.size
+  claim are_divided(buckets, unclaimed, entries, min_distinct)
+  claim buckets.size == old buckets.size + found.size
   claim total(unclaimed) == missed_by(found, old unclaimed)
   claim unclaimed == (old unclaimed).filter(entry => first_fit(found, entry.value) is none)
 
   for at, mask in found {
-    invariant are_divided(groups, unclaimed, entries, min_distinct)
-    invariant groups.size == old groups.size + at
+    invariant are_divided(buckets, unclaimed, entries, min_distinct)
+    invariant buckets.size == old buckets.size + at
     invariant unclaimed
       == (old unclaimed).filter(entry => first_fit(found[..at], entry.value) is none)
 
     proof keywords.next_pick(found, at, old unclaimed)
     members = claim_fitting(mask, edit unclaimed)
     prove members.size == taken_by(found, at, old unclaimed)
-    groups.push(Group { mask, members, spare_for_words: learned.get(at)?.spare_for_words else 1 })
+    buckets.push(Bucket { mask, members, spare_for_words: learned.get(at)?.spare_for_words else 1 })
   }
 
   prove found[..found.size] == found
@@ -378,8 +383,8 @@ fn share_taken(at: Size, shapes: [Shape]) -> F64 {
 }
 
 // This only sees the shapes' own values, so those that were set aside can't affect a mask. Nor can
-// the rare ones that a word leaves out, which only join a group if they fit its finished mask.
-fn groups_for(take shapes: List<Shape>, edit limits: Limits) -> List<Group> {
+// the rare ones that a word leaves out, which only join a bucket if they fit its finished mask.
+fn buckets_for(take shapes: List<Shape>, edit limits: Limits) -> List<Bucket> {
   proved require count_in(shapes) <= Size.max_items()
   proved require shapes.size <= limits.max_masks
   claim limits == Limits { ..old limits, max_outliers: limits.max_outliers }
@@ -390,17 +395,17 @@ fn groups_for(take shapes: List<Shape>, edit limits: Limits) -> List<Group> {
   spec entries = members_in(shapes)
   proof runs.members_add_up(shapes)
   var waiting = candidates_for(shapes, limits)
-  var groups = List<Group>(), unclaimed = into_members(shapes), set_aside = List<Entry>()
+  var buckets = List<Bucket>(), unclaimed = into_members(shapes), set_aside = List<Entry>()
   spec var was_split = false
   while not waiting.is_empty() {
-    invariant groups.size + waiting.size <= limits.max_masks
-    invariant are_sound(groups, limits.min_distinct)
-    invariant every group in groups {
-      none_fit(unclaimed, group.mask) and none_fit(set_aside, group.mask)
+    invariant buckets.size + waiting.size <= limits.max_masks
+    invariant are_sound(buckets, limits.min_distinct)
+    invariant every bucket in buckets {
+      none_fit(unclaimed, bucket.mask) and none_fit(set_aside, bucket.mask)
     }
 
-    invariant are_all_kept(groups, unclaimed, set_aside, entries)
-    invariant total_held(groups) + total(unclaimed) + total(set_aside) == total(entries)
+    invariant are_all_kept(buckets, unclaimed, set_aside, entries)
+    invariant total_held(buckets) + total(unclaimed) + total(set_aside) == total(entries)
 
     // The waiting masks will get enough values for their literals, and miss no more than was paid
     // for.
@@ -416,7 +421,7 @@ fn groups_for(take shapes: List<Shape>, edit limits: Limits) -> List<Group> {
     }
 
     decreases (
-      limits.max_masks - groups.size,
+      limits.max_masks - buckets.size,
       if was_split { 0 } else { waiting.size },
       if waiting.size > 0 { waiting[0].mask.parts.count(is_letters) } else { 0 },
     )
@@ -425,11 +430,11 @@ fn groups_for(take shapes: List<Shape>, edit limits: Limits) -> List<Group> {
     spec queue = masks_of(waiting)
     Candidate { mask, was_common } = waiting.remove(0)
     members = claim_fitting(mask, edit unclaimed)
-    prove total(set_aside) >= 0 and total_held(groups) >= 0 and total(unclaimed) >= 0
-    prove every earlier in groups { none_fit(members, earlier.mask) }
+    prove total(set_aside) >= 0 and total_held(buckets) >= 0 and total(unclaimed) >= 0
+    prove every earlier in buckets { none_fit(members, earlier.mask) }
     prove total(members) <= total(entries)
     count = total_count(members)
-    spare = limits.max_masks - groups.size - waiting.size - 1
+    spare = limits.max_masks - buckets.size - waiting.size - 1
     var spare_for_words = Int.max_value()
     spec later = masks_of(waiting)
     prove queue == [mask] + later
@@ -441,55 +446,55 @@ fn groups_for(take shapes: List<Shape>, edit limits: Limits) -> List<Group> {
       limits.max_outliers -= count
       proof after_drop(later, unclaimed, members, limits.min_distinct)
       unclaimed.append(members)
-      prove are_all_kept(groups, unclaimed, set_aside, entries)
+      prove are_all_kept(buckets, unclaimed, set_aside, entries)
     } else if split_by_keyword(mask, members, limits, spare, edit spare_for_words) is some(split) {
       limits.max_outliers -= split.left_out
       (spelled, rare) = by_fit(split.masks, members)
       proof after_split(mask, split.masks, later, unclaimed, spelled, limits.min_distinct)
-      prove every earlier in groups {
+      prove every earlier in buckets {
         none_fit(spelled, earlier.mask) and none_fit(rare, earlier.mask)
       }
 
       unclaimed.append(spelled)
       set_aside.append(rare)
-      prove are_all_kept(groups, unclaimed, set_aside, entries)
+      prove are_all_kept(buckets, unclaimed, set_aside, entries)
       waiting = split.masks.map(each => Candidate { mask: each, was_common: false }) + waiting
       prove masks_of(waiting) == split.masks + later
       spec was_split = true
     } else {
-      group = finished_group(mask, members, edit set_aside, spare_for_words, limits)
-      proof none_fit_narrower(unclaimed, mask, group.mask)
-      prove every earlier in groups { none_fit(group.members, earlier.mask) }
-      prove every earlier in groups { none_fit(set_aside, earlier.mask) }
-      groups.push(group)
-      prove are_all_kept(groups, unclaimed, set_aside, entries)
+      bucket = finished_bucket(mask, members, edit set_aside, spare_for_words, limits)
+      proof none_fit_narrower(unclaimed, mask, bucket.mask)
+      prove every earlier in buckets { none_fit(bucket.members, earlier.mask) }
+      prove every earlier in buckets { none_fit(set_aside, earlier.mask) }
+      buckets.push(bucket)
+      prove are_all_kept(buckets, unclaimed, set_aside, entries)
     }
   }
 
   prove missed_by([], unclaimed) == total(unclaimed)
-  groups
+  buckets
 }
 
 spec fn are_all_kept(
-  groups: [Group],
+  buckets: [Bucket],
   unclaimed: [Entry],
   set_aside: [Entry],
   entries: [Entry],
 ) -> Bool {
   every entry: Entry {
-    times_held(groups, entry) + unclaimed.count_of(entry) + set_aside.count_of(entry)
+    times_held(buckets, entry) + unclaimed.count_of(entry) + set_aside.count_of(entry)
       == entries.count_of(entry)
   }
 }
 
 // Tightens a mask to its members, and then adds the values that were set aside and fit anyway.
-fn finished_group(
+fn finished_bucket(
   mask: Mask,
   take members: List<Entry>,
   edit set_aside: List<Entry>,
   spare_for_words: Int,
   limits: Limits,
-) -> Group {
+) -> Bucket {
   proved require members.size > 0, all_fit(members, mask.parts), has_fixed_literals(mask.parts)
   proved require has_no_literal(mask.parts) or members.size >= limits.min_distinct
   claim are_sound([result], limits.min_distinct) and is_within(result.mask.parts, mask.parts)
@@ -504,7 +509,7 @@ fn finished_group(
 
   tight = tightened(mask, members, limits)
   members.append(claim_fitting(tight, edit set_aside))
-  Group { mask: tight, members, spare_for_words }
+  Bucket { mask: tight, members, spare_for_words }
 }
 
 // The entries that fit any of the masks, and those that fit none.
@@ -544,83 +549,86 @@ fn tightened(mask: Mask, members: [Entry], limits: Limits) -> Mask {
 
 // Some hashes happen to fit 9{1,6}a9{1,6}, which says nothing that [a9]{8} doesn't. So a mask whose
 // runs vary gives way to a later one of fixed width that fits all its values, and has as many.
-fn drop_chance_patterns(edit groups: List<Group>, min_distinct: ProofOnly<Int>) {
-  proved require total_held(groups) <= Size.max_items()
-  proved require are_sound(groups, min_distinct)
-  claim groups.size <= old groups.size
-    and are_sound(groups, min_distinct)
-    and hold_the_same(groups, old groups)
+fn drop_chance_patterns(edit buckets: List<Bucket>, min_distinct: ProofOnly<Int>) {
+  proved require total_held(buckets) <= Size.max_items()
+  proved require are_sound(buckets, min_distinct)
+  claim buckets.size <= old buckets.size
+    and are_sound(buckets, min_distinct)
+    and hold_the_same(buckets, old buckets)
 
-  for at in reverse 0..groups.size {
-    invariant at <= groups.size <= old groups.size
-    invariant are_sound(groups, min_distinct) and hold_the_same(groups, old groups)
+  for at in reverse 0..buckets.size {
+    invariant at <= buckets.size <= old buckets.size
+    invariant are_sound(buckets, min_distinct) and hold_the_same(buckets, old buckets)
 
-    if groups[at + 1..].any(later => is_chance_pattern(groups[at], later)) {
-      dissolve(edit groups, at, min_distinct)
+    if buckets[at + 1..].any(later => is_chance_pattern(buckets[at], later)) {
+      dissolve(edit buckets, at, min_distinct)
     }
   }
 }
 
-spec fn hold_the_same(groups: [Group], others: [Group]) -> Bool {
-  total_held(groups) == total_held(others)
-    and every entry: Entry { times_held(groups, entry) == times_held(others, entry) }
+spec fn hold_the_same(buckets: [Bucket], others: [Bucket]) -> Bool {
+  total_held(buckets) == total_held(others)
+    and every entry: Entry { times_held(buckets, entry) == times_held(others, entry) }
 }
 
-// Removes a group, and gives each of its members to the first later one that it fits.
-fn dissolve(edit groups: List<Group>, at: Size, min_distinct: ProofOnly<Int>) {
-  proved require at < groups.size, are_sound(groups, min_distinct)
-  proved require any i in at + 1..groups.size { all_fit(groups[at].members, groups[i].mask.parts) }
-  claim groups.size == old groups.size - 1
-    and are_sound(groups, min_distinct)
-    and hold_the_same(groups, old groups)
+// Removes a bucket, and gives each of its members to the first later one that it fits.
+fn dissolve(edit buckets: List<Bucket>, at: Size, min_distinct: ProofOnly<Int>) {
+  proved require at < buckets.size, are_sound(buckets, min_distinct)
+  proved require any i in at + 1..buckets.size {
+    all_fit(buckets[at].members, buckets[i].mask.parts)
+  }
 
-  var unclaimed = groups.remove(at).members
-  for later in at..groups.size {
-    invariant groups.size == old groups.size - 1 and are_sound(groups, min_distinct)
-    invariant every i in 0..later { none_fit(unclaimed, groups[i].mask) }
-    invariant any i in at..groups.size { all_fit(unclaimed, groups[i].mask.parts) }
-    invariant total_held(groups) + total(unclaimed) == total_held(old groups)
+  claim buckets.size == old buckets.size - 1
+    and are_sound(buckets, min_distinct)
+    and hold_the_same(buckets, old buckets)
+
+  var unclaimed = buckets.remove(at).members
+  for later in at..buckets.size {
+    invariant buckets.size == old buckets.size - 1 and are_sound(buckets, min_distinct)
+    invariant every i in 0..later { none_fit(unclaimed, buckets[i].mask) }
+    invariant any i in at..buckets.size { all_fit(unclaimed, buckets[i].mask.parts) }
+    invariant total_held(buckets) + total(unclaimed) == total_held(old buckets)
     invariant every entry: Entry {
-      times_held(groups, entry) + unclaimed.count_of(entry) == times_held(old groups, entry)
+      times_held(buckets, entry) + unclaimed.count_of(entry) == times_held(old buckets, entry)
     }
 
     spec all = unclaimed
-    fitting = claim_fitting(groups[later].mask, edit unclaimed)
-    groups[later].members.append(fitting)
+    fitting = claim_fitting(buckets[later].mask, edit unclaimed)
+    buckets[later].members.append(fitting)
   }
 
   prove unclaimed.is_empty()
 }
 
-fn is_chance_pattern(group: Group, wider: Group) -> Bool {
-  proved require are_countable(group.members), are_countable(wider.members)
+fn is_chance_pattern(bucket: Bucket, wider: Bucket) -> Bool {
+  proved require are_countable(bucket.members), are_countable(wider.members)
 
-  not is_fixed_width(group.mask)
+  not is_fixed_width(bucket.mask)
     and is_fixed_width(wider.mask)
-    and group.count() <= wider.count()
-    and group.members.all(member => wider.mask.fits(member.value))
+    and bucket.count() <= wider.count()
+    and bucket.members.all(member => wider.mask.fits(member.value))
 }
 
 // A mask never moves ahead of one whose values it would take, since that could leave a literal
 // with too few values to support it.
-fn sort_commonest_first(edit groups: [Group], min_distinct: ProofOnly<Int>) {
-  proved require total_held(groups) <= Size.max_items()
-  proved require are_sound(groups, min_distinct)
-  claim are_sound(groups, min_distinct) and hold_the_same(groups, old groups)
+fn sort_commonest_first(edit buckets: [Bucket], min_distinct: ProofOnly<Int>) {
+  proved require total_held(buckets) <= Size.max_items()
+  proved require are_sound(buckets, min_distinct)
+  claim are_sound(buckets, min_distinct) and hold_the_same(buckets, old buckets)
 
-  for next in 1..groups.size {
-    invariant are_sound(groups, min_distinct) and hold_the_same(groups, old groups)
+  for next in 1..buckets.size {
+    invariant are_sound(buckets, min_distinct) and hold_the_same(buckets, old buckets)
 
     var at = next
-    while at > 0 and should_overtake(groups[at], groups[at - 1]) {
-      groups.swap(at - 1, at)
+    while at > 0 and should_overtake(buckets[at], buckets[at - 1]) {
+      buckets.swap(at - 1, at)
       at -= 1
     }
   }
 }
 
-fn should_overtake(group: Group, ahead: Group) -> Bool {
-  proved require are_countable(group.members), are_countable(ahead.members)
+fn should_overtake(bucket: Bucket, ahead: Bucket) -> Bool {
+  proved require are_countable(bucket.members), are_countable(ahead.members)
 
-  group.count() > ahead.count() and not ahead.members.any(member => group.mask.fits(member.value))
+  bucket.count() > ahead.count() and not ahead.members.any(member => bucket.mask.fits(member.value))
 }

@@ -8,19 +8,19 @@ test "a common shape that's left with a rare few is dropped, if they can be outl
   shapes = [shape_of(entries[0]), join(shape_of(entries[1]), shape_of(entries[2]))]
 
   var limits = Limits { max_masks: 2, min_distinct: 3, min_count: 2, max_outliers: 1 }
-  expect groups_for(shapes, edit limits).map(group => group.mask.text()) == ["999"]
+  expect buckets_for(shapes, edit limits).map(bucket => bucket.mask.text()) == ["999"]
   expect limits.max_outliers == 0
-  expect groups_for(shapes, edit limits).map(group => group.mask.text()) == ["999", "A99"]
+  expect buckets_for(shapes, edit limits).map(bucket => bucket.mask.text()) == ["999", "A99"]
 }
 
 // Whether a mask for two values gives way to a later one that has this many.
 fn gives_way(mask: Str, later: Str, count: Size) -> Bool {
   is_chance_pattern(
-    Group {
+    Bucket {
       mask: Mask.parse(mask),
       members: ["1a22", "11a2"].map(value => Entry { value, count: 1 }),
     },
-    Group { mask: Mask.parse(later), members: [Entry { value: "abcd", count }] },
+    Bucket { mask: Mask.parse(later), members: [Entry { value: "abcd", count }] },
   )
 }
 
@@ -35,7 +35,7 @@ test gives_way {
 fn once_each(values: Str) -> List<Entry> { values.words().map(value => Entry { value, count: 1 }) }
 
 test "values belong to a later mask unless one of their shapes is commoner than it is" {
-  later = [Group { mask: Mask.parse(`[a9]{3}`), members: once_each("abc a1c") }]
+  later = [Bucket { mask: Mask.parse(`[a9]{3}`), members: once_each("abc a1c") }]
   expect owners_among(later, once_each("123 456 1a3 12a")).size == 1
   expect owners_among(later, once_each("123 456 789")).is_empty()
 }
@@ -43,7 +43,7 @@ test "values belong to a later mask unless one of their shapes is commoner than 
 test "a format's mask is only merged afresh if that takes no values from a later one" {
   limits = Limits { max_masks: 5, min_distinct: 3, min_count: 1, max_outliers: 0 }
   (values, shared) = (once_each("1a a1"), Mask.parse(`9{0,1}a9{0,1}`))
-  later = [Group { mask: Mask.parse("99"), members: once_each("12") }]
+  later = [Bucket { mask: Mask.parse("99"), members: once_each("12") }]
   expect masks_for_part(values, shared, [], limits) == [Mask.parse(`[a9]{2}`)]
   expect masks_for_part(values, shared, later, limits) == [shared]
 }

@@ -72,23 +72,24 @@ proof fn none_fit_narrower(entries: [Entry], mask: Mask, narrow: Mask) {
   claim none_fit(entries, narrow)
 }
 
-// Counting the column under the groups' masks gives each at least its members.
-proof fn groups_are_counted(groups: [Group], entries: [Entry], min_distinct: Int) {
-  require are_sound(groups, min_distinct)
-  require every entry: Entry { times_held(groups, entry) <= entries.count_of(entry) }
+// Counting the column under the buckets' masks gives each at least its members.
+proof fn buckets_are_counted(buckets: [Bucket], entries: [Entry], min_distinct: Int) {
+  require are_sound(buckets, min_distinct)
+  require every entry: Entry { times_held(buckets, entry) <= entries.count_of(entry) }
 
-  spec found = groups.map(group => group.mask)
+  spec found = buckets.map(bucket => bucket.mask)
   claim are_supported(found, entries, min_distinct)
-  claim missed_by(found, entries) <= total(entries) - total_held(groups)
+  claim missed_by(found, entries) <= total(entries) - total_held(buckets)
 
-  piles = groups.map(group => group.members)
+  piles = buckets.map(bucket => bucket.members)
 
   few_are_missed(found, piles, entries)
 
-  prove every at, group in groups { group.members.size <= taken_by(found, at, entries) } by {
-    prove every member in group.members { first_fit(found, member.value) == at }
-    sum_of_some(group.members, entries, entry => Int(first_fit(found, entry.value) == at))
-    prove group.members.sum(entry => Int(first_fit(found, entry.value) == at)) == group.members.size
+  prove every at, bucket in buckets { bucket.members.size <= taken_by(found, at, entries) } by {
+    prove every member in bucket.members { first_fit(found, member.value) == at }
+    sum_of_some(bucket.members, entries, entry => Int(first_fit(found, entry.value) == at))
+    prove bucket.members.sum(entry => Int(first_fit(found, entry.value) == at))
+      == bucket.members.size
   }
 }
 

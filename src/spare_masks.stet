@@ -8,19 +8,19 @@ part of learning
 
 // Gives each of the formats that share a mask one of its own, and returns whether anything changed.
 fn separate_formats(
-  edit groups: List<Group>,
+  edit buckets: List<Bucket>,
   entries: [Entry],
   id_length: Size?,
   limits: Limits,
 ) -> Bool {
-  proved require are_countable(entries), are_allowed(groups, entries, limits)
-  claim are_allowed(groups, entries, limits)
+  proved require are_countable(entries), are_allowed(buckets, entries, limits)
+  claim are_allowed(buckets, entries, limits)
 
   // A round divides each mask at most once.
   var is_changed = false
   for _ in 0..limits.max_masks {
-    if not divide_each(edit groups, entries, id_length, limits) { break }
-    drop_chance_patterns(edit groups, proof_only(limits.min_distinct))
+    if not divide_each(edit buckets, entries, id_length, limits) { break }
+    drop_chance_patterns(edit buckets, proof_only(limits.min_distinct))
     is_changed = true
   }
 
@@ -29,21 +29,21 @@ fn separate_formats(
 
 // The widest masks are last, and dividing those first lets them take their values from the others.
 fn divide_each(
-  edit groups: List<Group>,
+  edit buckets: List<Bucket>,
   entries: [Entry],
   id_length: Size?,
   limits: Limits,
 ) -> Bool {
-  proved require are_countable(entries), are_allowed(groups, entries, limits)
-  claim are_allowed(groups, entries, limits)
+  proved require are_countable(entries), are_allowed(buckets, entries, limits)
+  claim are_allowed(buckets, entries, limits)
 
   var is_changed = false
-  for at in reverse 0..groups.size {
-    if is_one_shape(groups[at].mask) or holds_ids(groups[at], id_length) { continue }
-    has_spare = groups.size < limits.max_masks
-    left = with_room_left(limits, groups, entries)
-    found = masks_by_format(groups[at], groups[at + 1..], has_spare, left) else continue
-    if replace_mask(edit groups, at, found, entries, limits) { is_changed = true }
+  for at in reverse 0..buckets.size {
+    if is_one_shape(buckets[at].mask) or holds_ids(buckets[at], id_length) { continue }
+    has_spare = buckets.size < limits.max_masks
+    left = with_room_left(limits, buckets, entries)
+    found = masks_by_format(buckets[at], buckets[at + 1..], has_spare, left) else continue
+    if replace_mask(edit buckets, at, found, entries, limits) { is_changed = true }
   }
 
   is_changed
@@ -51,29 +51,29 @@ fn divide_each(
 
 // Splits masks by the words that there's now room for, and returns whether anything changed.
 fn separate_words(
-  edit groups: List<Group>,
+  edit buckets: List<Bucket>,
   entries: [Entry],
   id_length: Size?,
   limits: Limits,
 ) -> Bool {
-  proved require are_countable(entries), are_allowed(groups, entries, limits)
-  claim are_allowed(groups, entries, limits)
+  proved require are_countable(entries), are_allowed(buckets, entries, limits)
+  claim are_allowed(buckets, entries, limits)
 
   var is_changed = false
-  for remaining in reverse 1..groups.size + 1 {
-    invariant remaining <= groups.size + 1 and are_allowed(groups, entries, limits)
+  for remaining in reverse 1..buckets.size + 1 {
+    invariant remaining <= buckets.size + 1 and are_allowed(buckets, entries, limits)
 
-    at = groups.size - remaining
-    spare = limits.max_masks - groups.size
-    if spare < groups[at].spare_for_words or holds_ids(groups[at], id_length) { continue }
+    at = buckets.size - remaining
+    spare = limits.max_masks - buckets.size
+    if spare < buckets[at].spare_for_words or holds_ids(buckets[at], id_length) { continue }
 
     // The letters of a chance pattern aren't words.
-    owners = owners_among(groups[at + 1..], groups[at].members)
-    if groups[at].members.all(member => owners.any(mask => mask.fits(member.value))) { continue }
+    owners = owners_among(buckets[at + 1..], buckets[at].members)
+    if buckets[at].members.all(member => owners.any(mask => mask.fits(member.value))) { continue }
 
     found =
-      masks_of_one_shape(groups[at].members, spare + 1, with_room_left(limits, groups, entries))
-    if found.size > 1 and replace_mask(edit groups, at, found, entries, limits) {
+      masks_of_one_shape(buckets[at].members, spare + 1, with_room_left(limits, buckets, entries))
+    if found.size > 1 and replace_mask(edit buckets, at, found, entries, limits) {
       is_changed = true
     }
   }
@@ -82,27 +82,32 @@ fn separate_words(
 }
 
 // Random ids only get one mask.
-fn holds_ids(group: Group, id_length: Size?) -> Bool {
-  id_length is some(length) and group.members.any(member => has_length(member, length))
+fn holds_ids(bucket: Bucket, id_length: Size?) -> Bool {
+  id_length is some(length) and bucket.members.any(member => has_length(member, length))
 }
 
-fn with_room_left(limits: Limits, groups: [Group], entries: [Entry]) -> Limits {
-  proved require are_countable(entries), are_allowed(groups, entries, limits)
+fn with_room_left(limits: Limits, buckets: [Bucket], entries: [Entry]) -> Limits {
+  proved require are_countable(entries), are_allowed(buckets, entries, limits)
 
-  Limits { ..limits, max_outliers: limits.max_outliers - left_out(groups, entries) }
+  Limits { ..limits, max_outliers: limits.max_outliers - left_out(buckets, entries) }
 }
 
-// The masks to put in place of a group's, if it holds more than one format.
-fn masks_by_format(group: Group, later: [Group], has_spare: Bool, limits: Limits) -> List<Mask>? {
-  proved require total(group.members) + total_held(later) <= Size.max_items()
-  proved require all_fit(group.members, group.mask.parts), has_fixed_literals(group.mask.parts)
+// The masks to put in place of a bucket's, if it holds more than one format.
+fn masks_by_format(
+  bucket: Bucket,
+  later: [Bucket],
+  has_spare: Bool,
+  limits: Limits,
+) -> List<Mask>? {
+  proved require total(bucket.members) + total_held(later) <= Size.max_items()
+  proved require all_fit(bucket.members, bucket.mask.parts), has_fixed_literals(bucket.mask.parts)
   claim if result is some(found) {
     every mask in found { has_fixed_literals(mask.parts) }
   }
 
-  owners = owners_among(later, group.members)
+  owners = owners_among(later, bucket.members)
   if owners.size > 0 {
-    (borrowed, own) = by_fit(owners, group.members)
+    (borrowed, own) = by_fit(owners, bucket.members)
     if own.is_empty() {
       // A chance pattern is only shared if it's in ids of two kinds.
       return if piles_of(borrowed, :field_lengths).size > 1 { [] } else { none }
@@ -110,20 +115,20 @@ fn masks_by_format(group: Group, later: [Group], has_spare: Bool, limits: Limits
 
     if limits.is_rare(total_count(own)) { return none }
     kept = without_strays(own, limits)
-    if stand_apart(borrowed, kept, group.mask) {
-      return masks_for_part(kept, group.mask, later, limits)
+    if stand_apart(borrowed, kept, bucket.mask) {
+      return masks_for_part(kept, bucket.mask, later, limits)
     }
   }
 
   if not has_spare { return none }
-  (first, second) = try two_formats(group.mask, group.members, limits)
-  masks_for_part(first, group.mask, later, limits)
-    + masks_for_part(second, group.mask, later, limits)
+  (first, second) = try two_formats(bucket.mask, bucket.members, limits)
+  masks_for_part(first, bucket.mask, later, limits)
+    + masks_for_part(second, bucket.mask, later, limits)
 }
 
 // A mask for some of the values that had this one. Merging them afresh finds runs that the shared
 // mask had fused, but it can also let in more, and narrowing can't.
-fn masks_for_part(values: [Entry], shared: Mask, later: [Group], limits: Limits) -> List<Mask> {
+fn masks_for_part(values: [Entry], shared: Mask, later: [Bucket], limits: Limits) -> List<Mask> {
   proved require are_countable(values),
     all_fit(values, shared.parts),
     has_fixed_literals(shared.parts)
@@ -137,21 +142,21 @@ fn masks_for_part(values: [Entry], shared: Mask, later: [Group], limits: Limits)
   }
 }
 
-fn take_from(found: [Mask], groups: [Group]) -> Bool {
-  groups.any(group => group.members.any(member => found.any(mask => mask.fits(member.value))))
+fn take_from(found: [Mask], buckets: [Bucket]) -> Bool {
+  buckets.any(bucket => bucket.members.any(member => found.any(mask => mask.fits(member.value))))
 }
 
 // The later masks of fixed width that some of these values belong to, as 12345678 does to [a9]{8}.
 // They don't if more of them have one shape than that mask has values.
-fn owners_among(later: [Group], values: [Entry]) -> List<Mask> {
+fn owners_among(later: [Bucket], values: [Entry]) -> List<Mask> {
   proved require are_countable(values), total_held(later) <= Size.max_items()
 
   var owners = List<Mask>()
-  for group in later {
-    if not is_fixed_width(group.mask) { continue }
-    taken = one_of_each_shape(values.filter(entry => group.mask.fits(entry.value)))
-    count = group.count()
-    if taken.size > 0 and taken.all(shape => shape.count <= count) { owners.push(group.mask) }
+  for bucket in later {
+    if not is_fixed_width(bucket.mask) { continue }
+    taken = one_of_each_shape(values.filter(entry => bucket.mask.fits(entry.value)))
+    count = bucket.count()
+    if taken.size > 0 and taken.all(shape => shape.count <= count) { owners.push(bucket.mask) }
   }
 
   owners
@@ -167,38 +172,38 @@ fn masks_of_one_shape(values: [Entry], max_masks: Positive, limits: Limits) -> L
   shapes = merge_closest(starting, edit for_shape)
 
   var for_words = Limits { ..limits, max_masks }
-  groups_for(shapes, edit for_words).map(group => group.mask)
+  buckets_for(shapes, edit for_words).map(bucket => bucket.mask)
 }
 
 // Puts these masks in place of one, and counts the column again. The guesses that led to them
 // aren't proved, so this changes nothing unless they only share out that mask's values, within the
 // limits.
 fn replace_mask(
-  edit groups: List<Group>,
+  edit buckets: List<Bucket>,
   at: Size,
   found: [Mask],
   entries: [Entry],
   limits: Limits,
 ) -> Bool {
-  proved require are_countable(entries), are_allowed(groups, entries, limits), at < groups.size
+  proved require are_countable(entries), are_allowed(buckets, entries, limits), at < buckets.size
   proved require every mask in found { has_fixed_literals(mask.parts) }
-  claim are_allowed(groups, entries, limits)
-  claim groups.size == old groups.size + if result { found.size - 1 } else { 0 }
+  claim are_allowed(buckets, entries, limits)
+  claim buckets.size == old buckets.size + if result { found.size - 1 } else { 0 }
 
-  known = groups.map(group => group.mask)
+  known = buckets.map(bucket => bucket.mask)
   proposed = known[..at] + found + known[at + 1..]
   summary = count_under(proposed, entries)
 
-  before = groups[at].count()
+  before = buckets[at].count()
   are_smaller = summary.formats[at..at + found.size].all(format => 0 < format.count < before)
-  if not are_smaller or take_from(found, groups[at + 1..]) or not keeps_limits(summary, limits) {
+  if not are_smaller or take_from(found, buckets[at + 1..]) or not keeps_limits(summary, limits) {
     return false
   }
 
   var outliers = entries.list()
-  groups = []
-  add_groups(
-    edit groups,
+  buckets = []
+  add_buckets(
+    edit buckets,
     proposed,
     edit outliers,
     proof_only(entries),

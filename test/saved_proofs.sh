@@ -7,7 +7,7 @@ set -eu
 for file in proofs/found/*.found; do
   name=$(basename "$file")
   case $name in
-    add_groups-* | left_over-* | piles_of-* | '*.found') ;;
+    add_buckets-* | left_over-* | piles_of-* | '*.found') ;;
     summaries_agree-* | markers_shape_no_masks-*) ;;  # No call depends on the laws in proved.stet.
     *) echo "proofs/found/$name is a new long search, which importers can't rely on." >&2; exit 1 ;;
   esac
