@@ -69,6 +69,28 @@ pub fn claim_fitting(mask: Mask, edit entries: List<Entry>) -> List<Entry> {
   fitting
 }
 
+// The entries that fit any of the masks, and those that fit none.
+pub fn by_fit(found: [Mask], take entries: List<Entry>) -> (List<Entry>, List<Entry>) {
+  claim result.0 == (old entries).filter(entry => first_fit(found, entry.value) is not none)
+  claim result.1 == (old entries).filter(entry => first_fit(found, entry.value) is none)
+  claim total(result.0) + total(result.1) == total(old entries)
+  claim total(result.1) == missed_by(found, old entries) and missed_by(found, result.0) == 0
+  claim every at in 0..found.size {
+    taken_by(found, at, result.0) == taken_by(found, at, old entries)
+  }
+
+  claim every entry: Entry {
+    result.0.count_of(entry) + result.1.count_of(entry) == (old entries).count_of(entry)
+  }
+
+  var fitting = List<Entry>(), others = List<Entry>()
+  for entry in take entries {
+    if found.any(mask => mask.fits(entry.value)) { fitting.push(entry) } else { others.push(entry) }
+  }
+
+  (fitting, others)
+}
+
 // A mask, with how many values were counted under it, and how many of those were different.
 pub data Format { mask: Mask, count: Size, distinct: Size }
 

@@ -2,9 +2,13 @@
 
 part learning_lemmas, spare_masks
 
+import ./bucketing {
+  Bucket, add_buckets, are_allowed, are_shared_out, are_sound, hold_the_same, left_out, masks_for,
+  none_fit, times_held, total_held,
+}
 import ./counting {
-  Entry, Summary, are_countable, all_fit, are_supported, claim_fitting, count_under, filled_count,
-  first_fit, missed_by, has_enough_distinct, taken_by, total, total_count,
+  Entry, Summary, all_fit, are_countable, are_supported, by_fit, claim_fitting, count_under,
+  filled_count, first_fit, has_enough_distinct, missed_by, taken_by, total, total_count,
 }
 import ./dividing { one_of_each_shape, stand_apart, two_formats }
 import ./grouping { piles_of, starting_shapes }
@@ -21,40 +25,6 @@ import ./options { Limits, Options, Positive }
 import ./runs { Shape, count_in, into_members, members_in, times_in }
 import ./strays { without_strays }
 import ./tightening { is_tightening, narrowed, with_shared_text }
-
-// A mask, and the values that are counted under it.
-data Bucket {
-  mask: Mask,
-  members: List<Entry>,
-  // No word can split the mask with fewer spare masks than this. Looking for words is slow.
-  spare_for_words: Int = 1,
-}
-
-fn Bucket.count(self) -> Size {
-  proved require are_countable(@members)
-
-  total_count(@members)
-}
-
-// Each bucket's members fit its mask and no earlier one, and there are enough for its literals.
-spec fn are_sound(buckets: [Bucket], min_distinct: Int) -> Bool {
-  every at, bucket in buckets {
-    all_fit(bucket.members, bucket.mask.parts)
-      and (every i in 0..at { none_fit(bucket.members, buckets[i].mask) })
-      and has_fixed_literals(bucket.mask.parts)
-      and (has_no_literal(bucket.mask.parts) or bucket.members.size >= min_distinct)
-  }
-}
-
-spec fn none_fit(entries: [Entry], mask: Mask) -> Bool {
-  every entry in entries { not has_format(entry.value, mask) }
-}
-
-spec fn total_held(buckets: [Bucket]) -> Int { buckets.sum(bucket => total(bucket.members)) }
-
-spec fn times_held(buckets: [Bucket], entry: Entry) -> Int {
-  buckets.sum(bucket => bucket.members.count_of(entry))
-}
 
 pub fn learn_masks(entries: [Entry], allowed: Limits) -> List<Mask> {
   proved require are_countable(entries)
@@ -75,28 +45,6 @@ pub fn learn_masks(entries: [Entry], allowed: Limits) -> List<Mask> {
   }
 
   masks_for(buckets, proof_only(entries), proof_only(allowed))
-}
-
-// The buckets hold only the column's values, and are within the limits.
-spec fn are_allowed(buckets: [Bucket], entries: [Entry], limits: Limits) -> Bool {
-  buckets.size <= limits.max_masks
-    and are_sound(buckets, limits.min_distinct)
-    and (every entry: Entry { times_held(buckets, entry) <= entries.count_of(entry) })
-    and 0 <= total(entries) - total_held(buckets) <= limits.max_outliers
-}
-
-fn masks_for(
-  buckets: [Bucket],
-  entries: ProofOnly<[Entry]>,
-  limits: ProofOnly<Limits>,
-) -> List<Mask> {
-  proved require are_allowed(buckets, entries, limits)
-  claim result.size == buckets.size
-  claim are_supported(result, entries, limits.min_distinct)
-  claim missed_by(result, entries) <= total(entries) - total_held(buckets)
-
-  proof buckets_are_counted(buckets, entries, limits.min_distinct)
-  buckets.map(bucket => bucket.mask)
 }
 
 fn main_buckets(entries: [Entry], id_length: Size?, limits: Limits) -> List<Bucket> {
@@ -198,21 +146,6 @@ fn needs_recount(buckets: [Bucket], entries: [Entry], limits: Limits) -> Bool {
   false
 }
 
-// How many of the values are in no bucket.
-fn left_out(buckets: [Bucket], entries: [Entry]) -> Size {
-  proved require are_countable(entries), total_held(buckets) <= total(entries)
-  claim result == total(entries) - total_held(buckets)
-
-  var count = total_count(entries)
-  for at, bucket in buckets {
-    invariant count == total(entries) - total_held(buckets[..at])
-
-    count -= bucket.count()
-  }
-
-  count
-}
-
 // Buckets with all the values that the summary will count, including any that were set aside and
 // fit anyway. They're sorted by those counts.
 fn recounted(before: [Bucket], entries: [Entry], id_length: Size?, limits: Limits) -> List<Bucket> {
@@ -244,7 +177,7 @@ fn add_second_formats(
   limits: Limits,
 ) {
   proved require are_countable(entries), buckets.size <= limits.max_masks
-  proved require are_divided(buckets, outliers, entries, limits.min_distinct)
+  proved require are_shared_out(buckets, outliers, entries, limits.min_distinct)
   proved require total(outliers) <= limits.max_outliers
   claim are_allowed(buckets, entries, limits)
 
@@ -254,7 +187,7 @@ fn add_second_formats(
 
   var counted = layouts_in(buckets)
   for layout in layouts {
-    invariant are_divided(buckets, outliers, entries, min_distinct)
+    invariant are_shared_out(buckets, outliers, entries, min_distinct)
     invariant total(outliers) <= total(old outliers) <= total(entries)
 
     if buckets.size == limits.max_masks { break }
@@ -292,54 +225,6 @@ fn mask_alone(
   buckets = main_buckets(column, find_id_length(column), limits)
   found = masks_for(buckets, proof_only(column), proof_only(limits))
   (found, buckets)
-}
-
-// Each entry is in the first bucket whose mask it fits, or is unclaimed if it fits none.
-spec fn are_divided(
-  buckets: [Bucket],
-  unclaimed: [Entry],
-  entries: [Entry],
-  min_distinct: Int,
-) -> Bool {
-  are_sound(buckets, min_distinct)
-    and (every bucket in buckets { none_fit(unclaimed, bucket.mask) })
-    and total_held(buckets) + total(unclaimed) == total(entries)
-    and every entry: Entry {
-      times_held(buckets, entry) + unclaimed.count_of(entry) == entries.count_of(entry)
-    }
-}
-
-// Gives each of the masks in turn the unclaimed entries that fit it. If the masks came from other
-// buckets, passing those as `learned` keeps what's known of their words.
-fn add_buckets(
-  edit buckets: List<Bucket>,
-  found: [Mask],
-  edit unclaimed: List<Entry>,
-  entries: ProofOnly<[Entry]>,
-  min_distinct: ProofOnly<Int>,
-  learned: [Bucket] = [],
-) {
-  proved require are_divided(buckets, unclaimed, entries, min_distinct)
-  proved require are_supported(found, unclaimed, min_distinct)
-  claim are_divided(buckets, unclaimed, entries, min_distinct)
-  claim buckets.size == old buckets.size + found.size
-  claim total(unclaimed) == missed_by(found, old unclaimed)
-  claim unclaimed == (old unclaimed).filter(entry => first_fit(found, entry.value) is none)
-
-  for at, mask in found {
-    invariant are_divided(buckets, unclaimed, entries, min_distinct)
-    invariant buckets.size == old buckets.size + at
-    invariant unclaimed
-      == (old unclaimed).filter(entry => first_fit(found[..at], entry.value) is none)
-
-    proof keywords.next_pick(found, at, old unclaimed)
-    members = claim_fitting(mask, edit unclaimed)
-    prove members.size == taken_by(found, at, old unclaimed)
-    buckets.push(Bucket { mask, members, spare_for_words: learned.get(at)?.spare_for_words else 1 })
-  }
-
-  prove found[..found.size] == found
-  proof missed_are_left(found, old unclaimed)
 }
 
 // A mask that's waiting for its pick of the values.
@@ -512,28 +397,6 @@ fn finished_bucket(
   Bucket { mask: tight, members, spare_for_words }
 }
 
-// The entries that fit any of the masks, and those that fit none.
-fn by_fit(found: [Mask], take entries: List<Entry>) -> (List<Entry>, List<Entry>) {
-  claim result.0 == (old entries).filter(entry => first_fit(found, entry.value) is not none)
-  claim result.1 == (old entries).filter(entry => first_fit(found, entry.value) is none)
-  claim total(result.0) + total(result.1) == total(old entries)
-  claim total(result.1) == missed_by(found, old entries) and missed_by(found, result.0) == 0
-  claim every at in 0..found.size {
-    taken_by(found, at, result.0) == taken_by(found, at, old entries)
-  }
-
-  claim every entry: Entry {
-    result.0.count_of(entry) + result.1.count_of(entry) == (old entries).count_of(entry)
-  }
-
-  var fitting = List<Entry>(), others = List<Entry>()
-  for entry in take entries {
-    if found.any(mask => mask.fits(entry.value)) { fitting.push(entry) } else { others.push(entry) }
-  }
-
-  (fitting, others)
-}
-
 fn tightened(mask: Mask, members: [Entry], limits: Limits) -> Mask {
   proved require members.size > 0, all_fit(members, mask.parts)
   claim is_tightening(result, mask, members)
@@ -564,11 +427,6 @@ fn drop_chance_patterns(edit buckets: List<Bucket>, min_distinct: ProofOnly<Int>
       dissolve(edit buckets, at, min_distinct)
     }
   }
-}
-
-spec fn hold_the_same(buckets: [Bucket], others: [Bucket]) -> Bool {
-  total_held(buckets) == total_held(others)
-    and every entry: Entry { times_held(buckets, entry) == times_held(others, entry) }
 }
 
 // Removes a bucket, and gives each of its members to the first later one that it fits.
