@@ -1,14 +1,14 @@
 // Works out a column's masks.
 
-part learning_lemmas, spare_masks
+part id_masks, spare_masks
 
 import ./bucketing {
-  Bucket, add_buckets, are_allowed, are_shared_out, are_sound, hold_the_same, left_out, masks_for,
-  none_fit, times_held, total_held,
+  Bucket, add_buckets, are_allowed, are_shared_out, left_out, masks_for, total_held,
 }
+import ./chance_patterns { drop_chance_patterns }
 import ./counting {
-  Entry, Summary, all_fit, are_countable, are_supported, by_fit, claim_fitting, count_under,
-  filled_count, first_fit, has_enough_distinct, missed_by, total, total_count,
+  Entry, Summary, all_fit, are_countable, are_supported, by_fit, count_under, filled_count,
+  first_fit, has_enough_distinct, missed_by, total, total_count,
 }
 import ./dividing { one_of_each_shape, stand_apart, two_formats }
 import ./grouping { piles_of, starting_shapes }
@@ -17,6 +17,7 @@ import ./layouts { common_layouts, layout_of }
 import ./masks { Mask, has_fixed_literals, is_fixed_width, is_one_shape }
 import ./merging { merge_closest }
 import ./options { Limits, Options, Positive }
+import ./ordering { sort_commonest_first }
 import ./picking { buckets_for, tightened }
 import ./strays { without_strays }
 
@@ -50,13 +51,7 @@ fn main_buckets(entries: [Entry], id_length: Size?, limits: Limits) -> List<Buck
   claim are_allowed(result, entries, limits)
 
   length = id_length else return merged_buckets(entries, limits)
-  ids = entries.filter(entry => has_length(entry, length))
-  if limits.max_masks > 1 { return buckets_with_ids(entries, ids, length, limits) }
-
-  // With no mask for the other lengths, they have to be listed, even if they're common.
-  listed = total_count(entries) - total_count(ids)
-  if listed > limits.max_outliers { return merged_buckets(entries, limits) }
-  id_buckets(ids, length, Limits { ..limits, max_outliers: limits.max_outliers - listed })
+  buckets_with_ids(entries, length, limits)
 }
 
 fn merged_buckets(entries: [Entry], allowed: Limits, ids: [Entry] = []) -> List<Bucket> {
@@ -70,56 +65,6 @@ fn merged_buckets(entries: [Entry], allowed: Limits, ids: [Entry] = []) -> List<
   var buckets = buckets_for(shapes, edit limits)
   drop_chance_patterns(edit buckets, proof_only(limits.min_distinct))
   sort_commonest_first(edit buckets, proof_only(limits.min_distinct))
-  buckets
-}
-
-fn id_buckets(ids: [Entry], length: Size, allowed: Limits) -> List<Bucket> {
-  proved require are_countable(ids), ids.size > 0, every id in ids { has_length(id, length) }
-  claim are_allowed(result, ids, allowed)
-
-  var limits = allowed
-  shape = id_shape(ids, length, edit limits)
-  buckets_for([shape], edit limits)
-}
-
-// The ids get the first mask, and the values of other lengths share the rest.
-fn buckets_with_ids(entries: [Entry], ids: [Entry], length: Size, limits: Limits) -> List<Bucket> {
-  proved require are_countable(entries), limits.max_masks > 1
-  proved require ids.size > 0, ids == entries.filter(entry => has_length(entry, length))
-  claim are_allowed(result, entries, limits)
-
-  spec min_distinct = limits.min_distinct
-  var buckets = List<Bucket>(), unclaimed = entries.list()
-
-  for_ids = Limits { ..limits, max_masks: 1 }
-  id_masks = masks_for(id_buckets(ids, length, for_ids), proof_only(ids), proof_only(for_ids))
-  add_buckets(edit buckets, id_masks, edit unclaimed, proof_only(entries), proof_only(min_distinct))
-
-  others = unclaimed.filter(entry => not has_length(entry, length))
-  proof rare_ids_are_missed(id_masks, entries, length)
-  prove 0 <= total(others) <= total(unclaimed) <= total(entries)
-  rare_ids = total_count(unclaimed) - total_count(others)
-  left = Limits {
-    ..limits,
-    max_masks: limits.max_masks - 1,
-    max_outliers: limits.max_outliers - rare_ids,
-  }
-
-  merged = merged_buckets(others, left, ids)
-  rest = masks_for(merged, proof_only(others), proof_only(left))
-  proof among_more(rest, unclaimed, entry => not has_length(entry, length), min_distinct)
-  add_buckets(
-    edit buckets,
-    rest,
-    edit unclaimed,
-    proof_only(entries),
-    proof_only(min_distinct),
-    merged,
-  )
-
-  prove 0 <= total(unclaimed) <= limits.max_outliers
-  prove are_allowed(buckets, entries, limits)
-  sort_commonest_first(edit buckets, proof_only(min_distinct))
   buckets
 }
 
@@ -219,85 +164,4 @@ fn mask_alone(
   buckets = main_buckets(column, find_id_length(column), limits)
   found = masks_for(buckets, proof_only(column), proof_only(limits))
   (found, buckets)
-}
-
-// Some hashes happen to fit 9{1,6}a9{1,6}, which says nothing that [a9]{8} doesn't. So a mask whose
-// runs vary gives way to a later one of fixed width that fits all its values, and has as many.
-fn drop_chance_patterns(edit buckets: List<Bucket>, min_distinct: ProofOnly<Int>) {
-  proved require total_held(buckets) <= Size.max_items()
-  proved require are_sound(buckets, min_distinct)
-  claim buckets.size <= old buckets.size
-    and are_sound(buckets, min_distinct)
-    and hold_the_same(buckets, old buckets)
-
-  for at in reverse 0..buckets.size {
-    invariant at <= buckets.size <= old buckets.size
-    invariant are_sound(buckets, min_distinct) and hold_the_same(buckets, old buckets)
-
-    if buckets[at + 1..].any(later => is_chance_pattern(buckets[at], later)) {
-      dissolve(edit buckets, at, min_distinct)
-    }
-  }
-}
-
-// Removes a bucket, and gives each of its members to the first later one that it fits.
-fn dissolve(edit buckets: List<Bucket>, at: Size, min_distinct: ProofOnly<Int>) {
-  proved require at < buckets.size, are_sound(buckets, min_distinct)
-  proved require any i in at + 1..buckets.size {
-    all_fit(buckets[at].members, buckets[i].mask.parts)
-  }
-
-  claim buckets.size == old buckets.size - 1
-    and are_sound(buckets, min_distinct)
-    and hold_the_same(buckets, old buckets)
-
-  var unclaimed = buckets.remove(at).members
-  for later in at..buckets.size {
-    invariant buckets.size == old buckets.size - 1 and are_sound(buckets, min_distinct)
-    invariant every i in 0..later { none_fit(unclaimed, buckets[i].mask) }
-    invariant any i in at..buckets.size { all_fit(unclaimed, buckets[i].mask.parts) }
-    invariant total_held(buckets) + total(unclaimed) == total_held(old buckets)
-    invariant every entry: Entry {
-      times_held(buckets, entry) + unclaimed.count_of(entry) == times_held(old buckets, entry)
-    }
-
-    spec all = unclaimed
-    fitting = claim_fitting(buckets[later].mask, edit unclaimed)
-    buckets[later].members.append(fitting)
-  }
-
-  prove unclaimed.is_empty()
-}
-
-fn is_chance_pattern(bucket: Bucket, wider: Bucket) -> Bool {
-  proved require are_countable(bucket.members), are_countable(wider.members)
-
-  not is_fixed_width(bucket.mask)
-    and is_fixed_width(wider.mask)
-    and bucket.count() <= wider.count()
-    and bucket.members.all(member => wider.mask.fits(member.value))
-}
-
-// A mask never moves ahead of one whose values it would take, since that could leave a literal
-// with too few values to support it.
-fn sort_commonest_first(edit buckets: [Bucket], min_distinct: ProofOnly<Int>) {
-  proved require total_held(buckets) <= Size.max_items()
-  proved require are_sound(buckets, min_distinct)
-  claim are_sound(buckets, min_distinct) and hold_the_same(buckets, old buckets)
-
-  for next in 1..buckets.size {
-    invariant are_sound(buckets, min_distinct) and hold_the_same(buckets, old buckets)
-
-    var at = next
-    while at > 0 and should_overtake(buckets[at], buckets[at - 1]) {
-      buckets.swap(at - 1, at)
-      at -= 1
-    }
-  }
-}
-
-fn should_overtake(bucket: Bucket, ahead: Bucket) -> Bool {
-  proved require are_countable(bucket.members), are_countable(ahead.members)
-
-  bucket.count() > ahead.count() and not ahead.members.any(member => bucket.mask.fits(member.value))
 }
