@@ -133,3 +133,28 @@ pub fn add_buckets(
   prove found[..found.size] == found
   proof missed_are_left(found, old unclaimed)
 }
+
+// Fills the buckets with all the values that the summary will count, including any that were set
+// aside and fit anyway. It returns the outliers.
+pub fn recount(
+  edit buckets: List<Bucket>,
+  entries: [Entry],
+  limits: ProofOnly<Limits>,
+) -> List<Entry> {
+  proved require are_allowed(buckets, entries, limits)
+  claim are_shared_out(buckets, result, entries, limits.min_distinct)
+  claim buckets.size == old buckets.size and total(result) <= limits.max_outliers
+
+  before = buckets.take()
+  found = masks_for(before, proof_only(entries), limits)
+  var outliers = entries.list()
+  add_buckets(
+    edit buckets,
+    found,
+    edit outliers,
+    proof_only(entries),
+    proof_only(limits.min_distinct),
+    before,
+  )
+  outliers
+}

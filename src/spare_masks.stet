@@ -1,10 +1,110 @@
-// Uses the masks that are left once all the others are known.
+// Uses the masks that are left once all the others are known: for second formats, then for formats
+// that share a mask, and then for words.
 //
 // Merging stops at `max_masks` shapes, but some of those are dropped later, such as the patterns
 // that hashes have by chance. So formats may have been merged, and words refused their masks, for
 // want of room that's there after all.
 
 part of learning
+
+// Leaves the buckets in their final order, even if there was no mask to spare.
+fn use_spare_masks(edit buckets: List<Bucket>, entries: [Entry], id_length: Size?, limits: Limits) {
+  proved require are_countable(entries), are_allowed(buckets, entries, limits)
+  claim are_allowed(buckets, entries, limits)
+
+  if needs_recount(buckets, entries, limits) {
+    outliers = recount(edit buckets, entries, proof_only(limits))
+    add_second_formats(edit buckets, outliers, proof_only(entries), id_length, limits)
+    sort_commonest_first(edit buckets, proof_only(limits.min_distinct))
+  }
+
+  if buckets.size == limits.max_masks { return }
+  by_format = separate_formats(edit buckets, entries, id_length, limits)
+  by_word = separate_words(edit buckets, entries, id_length, limits)
+
+  // Those can change the counts, list more values and free a mask, so the first part is done again.
+  if by_format or by_word {
+    outliers = recount(edit buckets, entries, proof_only(limits))
+    add_second_formats(edit buckets, outliers, proof_only(entries), id_length, limits)
+    sort_commonest_first(edit buckets, proof_only(limits.min_distinct))
+  }
+}
+
+// Whether the values that are in no bucket could affect how the spare masks are used, or could put
+// the buckets out of order if some of them fit a mask. Most columns leave out too few, and this
+// spares them from being matched against their masks twice.
+fn needs_recount(buckets: [Bucket], entries: [Entry], limits: Limits) -> Bool {
+  proved require are_countable(entries), total_held(buckets) <= total(entries)
+
+  count = left_out(buckets, entries)
+  if count == 0 { return false }
+  if buckets.size < limits.max_masks and not limits.is_rare(count) { return true }
+
+  for at in 1..buckets.size {
+    if buckets[at].count() + count > buckets[at - 1].count() { return true }
+  }
+
+  false
+}
+
+// Gives the spare masks to the formats among the outliers.
+fn add_second_formats(
+  edit buckets: List<Bucket>,
+  take outliers: List<Entry>,
+  entries: ProofOnly<[Entry]>,
+  id_length: Size?,
+  limits: Limits,
+) {
+  proved require are_countable(entries), buckets.size <= limits.max_masks
+  proved require are_shared_out(buckets, outliers, entries, limits.min_distinct)
+  proved require total(outliers) <= limits.max_outliers
+  claim are_allowed(buckets, entries, limits)
+
+  spec min_distinct = limits.min_distinct
+  layouts = common_layouts(outliers, id_length, limits)
+  if layouts.is_empty() or buckets.size == limits.max_masks { return }
+
+  var counted = layouts_in(buckets)
+  for layout in layouts {
+    invariant are_shared_out(buckets, outliers, entries, min_distinct)
+    invariant total(outliers) <= total(old outliers) <= total(entries)
+
+    if buckets.size == limits.max_masks { break }
+
+    // Outliers with a counted value's layout are more likely to be mistakes in that format.
+    if counted.has(layout) { continue }
+
+    (alone, learned) = mask_alone(layout, outliers, limits.min_distinct)
+    add_buckets(edit buckets, alone, edit outliers, entries, proof_only(min_distinct), learned)
+    counted.add_all(layouts_in(buckets.last_items(alone.size)))
+  }
+}
+
+fn layouts_in(buckets: [Bucket]) -> Set<Text> {
+  var layouts = Set<Text>()
+  for bucket in buckets {
+    for member in bucket.members { layouts.add(layout_of(member.value)) }
+  }
+
+  layouts
+}
+
+// The one mask that the outliers of this layout would get as a column by themselves, and its
+// bucket.
+fn mask_alone(
+  layout: Str,
+  outliers: [Entry],
+  min_distinct: Positive,
+) -> (List<Mask>, List<Bucket>) {
+  proved require are_countable(outliers)
+  claim result.0.size <= 1 and are_supported(result.0, outliers, min_distinct)
+
+  column = outliers.filter(entry => layout_of(entry.value) == layout)
+  limits = Limits.new(Options { max_masks: 1, min_distinct }, filled_count(column))
+  buckets = main_buckets(column, find_id_length(column), limits)
+  found = masks_for(buckets, proof_only(column), proof_only(limits))
+  (found, buckets)
+}
 
 // Gives each of the formats that share a mask one of its own, and returns whether anything changed.
 fn separate_formats(
