@@ -6,17 +6,14 @@ import ./counting {
   Entry, all_fit, are_countable, are_supported, claim_fitting, first_fit, missed_by, taken_by,
   total, total_count,
 }
-import ./keywords
+import ./keywords { WordHint }
 import ./masks { Mask, has_fixed_literals, has_format, has_no_literal }
 import ./options { Limits }
 
 // A mask, and the values that are counted under it.
-pub data Bucket {
-  mask: Mask,
-  members: List<Entry>,
-  // No word can split the mask with fewer spare masks than this. Looking for words is slow.
-  spare_for_words: Int = 1,
-}
+pub data Bucket { mask: Mask, members: List<Entry>, word_hint: WordHint = :unknown }
+
+pub spec fn masks_in(buckets: [Bucket]) -> [Mask] { buckets.map(bucket => bucket.mask) }
 
 pub fn Bucket.count(self) -> Size {
   proved require are_countable(@members)
@@ -57,20 +54,6 @@ pub spec fn are_allowed(buckets: [Bucket], entries: [Entry], limits: Limits) -> 
     and 0 <= total(entries) - total_held(buckets) <= limits.max_outliers
 }
 
-pub fn masks_for(
-  buckets: [Bucket],
-  entries: ProofOnly<[Entry]>,
-  limits: ProofOnly<Limits>,
-) -> List<Mask> {
-  proved require are_allowed(buckets, entries, limits)
-  claim result.size == buckets.size
-  claim are_supported(result, entries, limits.min_distinct)
-  claim missed_by(result, entries) <= total(entries) - total_held(buckets)
-
-  proof buckets_are_counted(buckets, entries, limits.min_distinct)
-  buckets.map(bucket => bucket.mask)
-}
-
 // How many of the values are in no bucket.
 pub fn left_out(buckets: [Bucket], entries: [Entry]) -> Size {
   proved require are_countable(entries), total_held(buckets) <= total(entries)
@@ -101,16 +84,16 @@ pub spec fn are_shared_out(
     }
 }
 
-// Gives each of the masks in turn the unclaimed entries that fit it. If the masks came from other
-// buckets, passing those as `learned` keeps what's known of their words.
+// Adds each of `more` in turn, and makes its members the unclaimed entries that fit its mask.
 pub fn add_buckets(
   edit buckets: List<Bucket>,
-  found: [Mask],
+  more: [Bucket],
   edit unclaimed: List<Entry>,
   entries: ProofOnly<[Entry]>,
   min_distinct: ProofOnly<Int>,
-  learned: [Bucket] = [],
 ) {
+  spec found = masks_in(more)
+
   proved require are_shared_out(buckets, unclaimed, entries, min_distinct)
   proved require are_supported(found, unclaimed, min_distinct)
   claim are_shared_out(buckets, unclaimed, entries, min_distinct)
@@ -118,16 +101,16 @@ pub fn add_buckets(
   claim total(unclaimed) == missed_by(found, old unclaimed)
   claim unclaimed == (old unclaimed).filter(entry => first_fit(found, entry.value) is none)
 
-  for at, mask in found {
+  for at, bucket in more {
     invariant are_shared_out(buckets, unclaimed, entries, min_distinct)
     invariant buckets.size == old buckets.size + at
     invariant unclaimed
       == (old unclaimed).filter(entry => first_fit(found[..at], entry.value) is none)
 
     proof keywords.next_pick(found, at, old unclaimed)
-    members = claim_fitting(mask, edit unclaimed)
+    members = claim_fitting(bucket.mask, edit unclaimed)
     prove members.size == taken_by(found, at, old unclaimed)
-    buckets.push(Bucket { mask, members, spare_for_words: learned.get(at)?.spare_for_words else 1 })
+    buckets.push(Bucket { mask: bucket.mask, members, word_hint: bucket.word_hint })
   }
 
   prove found[..found.size] == found
@@ -145,16 +128,15 @@ pub fn recount(
   claim are_shared_out(buckets, result, entries, limits.min_distinct)
   claim buckets.size == old buckets.size and total(result) <= limits.max_outliers
 
+  proof buckets_are_counted(buckets, entries, limits.min_distinct)
   before = buckets.take()
-  found = masks_for(before, proof_only(entries), limits)
   var outliers = entries.list()
   add_buckets(
     edit buckets,
-    found,
+    before,
     edit outliers,
     proof_only(entries),
     proof_only(limits.min_distinct),
-    before,
   )
   outliers
 }

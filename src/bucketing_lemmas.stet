@@ -3,11 +3,11 @@
 part of bucketing
 
 // Counting the column under the buckets' masks gives each at least its members.
-proof fn buckets_are_counted(buckets: [Bucket], entries: [Entry], min_distinct: Int) {
+pub proof fn buckets_are_counted(buckets: [Bucket], entries: [Entry], min_distinct: Int) {
   require are_sound(buckets, min_distinct)
   require every entry: Entry { times_held(buckets, entry) <= entries.count_of(entry) }
 
-  spec found = buckets.map(bucket => bucket.mask)
+  spec found = masks_in(buckets)
   claim are_supported(found, entries, min_distinct)
   claim missed_by(found, entries) <= total(entries) - total_held(buckets)
 

@@ -38,12 +38,12 @@ fn buckets_beside_ids(
   spec min_distinct = limits.min_distinct
   var buckets = List<Bucket>(), unclaimed = entries.list()
 
-  for_ids = Limits { ..limits, max_masks: 1 }
-  id_masks = masks_for(id_buckets(ids, length, for_ids), proof_only(ids), proof_only(for_ids))
-  add_buckets(edit buckets, id_masks, edit unclaimed, proof_only(entries), proof_only(min_distinct))
+  first = id_buckets(ids, length, Limits { ..limits, max_masks: 1 })
+  proof buckets_are_counted(first, ids, min_distinct)
+  add_buckets(edit buckets, first, edit unclaimed, proof_only(entries), proof_only(min_distinct))
 
   others = unclaimed.filter(entry => not has_length(entry, length))
-  proof rare_ids_are_missed(id_masks, entries, length)
+  proof rare_ids_are_missed(masks_in(first), entries, length)
   prove 0 <= total(others) <= total(unclaimed) <= total(entries)
   rare_ids = total_count(unclaimed) - total_count(others)
   left = Limits {
@@ -52,17 +52,13 @@ fn buckets_beside_ids(
     max_outliers: limits.max_outliers - rare_ids,
   }
 
-  merged = merged_buckets(others, left, ids)
-  rest = masks_for(merged, proof_only(others), proof_only(left))
-  proof among_more(rest, unclaimed, entry => not has_length(entry, length), min_distinct)
-  add_buckets(
-    edit buckets,
-    rest,
-    edit unclaimed,
-    proof_only(entries),
-    proof_only(min_distinct),
-    merged,
-  )
+  rest = merged_buckets(others, left, ids)
+  proof {
+    buckets_are_counted(rest, others, min_distinct)
+    among_more(masks_in(rest), unclaimed, entry => not has_length(entry, length), min_distinct)
+  }
+
+  add_buckets(edit buckets, rest, edit unclaimed, proof_only(entries), proof_only(min_distinct))
 
   prove 0 <= total(unclaimed) <= limits.max_outliers
   prove are_allowed(buckets, entries, limits)

@@ -14,19 +14,36 @@ import ./options { Limits, sum_of }
 // The masks that replace one mask, and how many of its values fit none of them.
 pub data Split { masks: List<Mask>, left_out: Size }
 
-// Splits the mask by the first word where that takes at most `spare` more masks. The members all
-// have to fit the mask. If a word needs more, `wanted` is lowered to that many.
-pub fn split_by_keyword(
-  mask: Mask,
-  members: [Entry],
-  limits: Limits,
-  spare: Int,
-  edit wanted: Int,
-) -> Split? {
+pub type WordSearch = split(Split) | unsplit(WordHint)
+
+// What's known of the words of a mask that wasn't split: nothing, that none of them can split it,
+// or the fewest spare masks with which one can.
+//
+// Looking for words is slow, so this decides whether to look again when masks turn out to be spare.
+// A second look merges the mask's values afresh, and now and then finds a word that the first
+// couldn't. So a change to when hints are followed changes a few columns' masks, as well as the
+// time.
+pub type WordHint = unknown | no_word | needs_spare(Int)
+
+pub fn WordHint.is_worth_a_look(self, spare: Int) -> Bool {
+  match self {
+    :unknown => spare > 0
+    :no_word => false
+    :needs_spare(fewest) => spare >= fewest
+  }
+}
+
+// Notes a word that could split the mask with this many spare masks.
+fn WordHint.add_word(edit self, needed: Int) {
+  self = :needs_spare(if self is :needs_spare(fewest) { min(fewest, needed) } else { needed })
+}
+
+// Splits the mask by the first word where that takes at most `spare` more masks.
+pub fn split_by_keyword(mask: Mask, members: [Entry], limits: Limits, spare: Int) -> WordSearch {
   proved require are_countable(members)
   proved require all_fit(members, mask.parts)
   proved require has_fixed_literals(mask.parts)
-  claim if result is some(split) {
+  claim if result is :split(split) {
     1 <= split.masks.size <= spare + 1
       and is_sharper(split.masks[0], mask)
       and taken_by(split.masks, 0, members) > 0
@@ -35,18 +52,19 @@ pub fn split_by_keyword(
       and missed_by(split.masks, members) == split.left_out <= limits.max_outliers
   }
 
+  var hint = WordHint.no_word
   for word in words_of(mask.parts) {
     keywords = keywords_at(word, mask, members, limits)
     if keywords.is_empty() { continue }
     if keywords.size - 1 > spare {
-      wanted = min(wanted, keywords.size - 1)
+      hint.add_word(keywords.size - 1)
       continue
     }
 
     narrow = keywords.map(keyword => with_keyword(mask, word, keyword))
     rest = left_over(narrow, members, limits) else continue
     if rest.count == 0 or limits.can_list(rest.count) {
-      return Split { masks: narrow, left_out: rest.count }
+      return :split(Split { masks: narrow, left_out: rest.count })
     }
 
     // The mask stays for the other values, which have to support any keyword that it already has.
@@ -63,13 +81,13 @@ pub fn split_by_keyword(
         last_takes_the_rest(narrow, mask, members, 0)
       }
 
-      return Split { masks: narrow + [mask], left_out: 0 }
+      return :split(Split { masks: narrow + [mask], left_out: 0 })
     }
 
-    if is_supported { wanted = min(wanted, narrow.size) }
+    if is_supported { hint.add_word(narrow.size) }
   }
 
-  none
+  :unsplit(hint)
 }
 
 proof fn last_takes_the_rest(narrow: [Mask], mask: Mask, members: [Entry], at: Int) {

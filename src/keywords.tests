@@ -6,3 +6,18 @@ test "a keyword is refused if an earlier one takes its values" {
   expect left_over([Mask.parse("'ab'a")], members, limits)?.count == 1
   expect left_over([longer, shorter], members, limits) is none
 }
+
+// What a search with no masks to spare finds out about these values.
+fn hint_for(values: Str) -> WordHint? {
+  members = values.words().map(value => Entry { value, count: 1 })
+  limits = Limits { max_masks: 1, min_distinct: 2, min_count: 2, max_outliers: 0 }
+  :unsplit(hint) = split_by_keyword(Mask.parse("A-a-9"), members, limits, 0) else return none
+  hint
+}
+
+test hint_for {
+  "A-a-1 B-b-2 C-c-3"                   => :no_word
+  "A-a-1 A-b-2 B-c-3 B-d-4"             => :needs_spare(1)
+  "A-a-1 A-b-2 B-c-3 B-d-4 C-e-5 C-f-6" => :needs_spare(2)
+  "A-a-1 A-a-2 B-a-3 B-b-4 C-b-5 C-b-6" => :needs_spare(1)
+}

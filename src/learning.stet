@@ -3,7 +3,8 @@
 part id_masks, spare_masks
 
 import ./bucketing {
-  Bucket, add_buckets, are_allowed, are_shared_out, left_out, masks_for, recount, total_held,
+  Bucket, add_buckets, are_allowed, are_shared_out, buckets_are_counted, left_out, masks_in,
+  recount, total_held,
 }
 import ./chance_patterns { drop_chance_patterns }
 import ./counting {
@@ -34,7 +35,8 @@ pub fn learn_masks(entries: [Entry], limits: Limits) -> List<Mask> {
   // Step 4: spare masks go to second formats, to formats that share a mask, and to words.
   use_spare_masks(edit buckets, entries, id_length, limits)
 
-  masks_for(buckets, proof_only(entries), proof_only(limits))
+  proof buckets_are_counted(buckets, entries, limits.min_distinct)
+  buckets.map(bucket => bucket.mask)
 }
 
 // Steps 1 to 3. Random ids go straight to one shape, and only the values beside them are merged.

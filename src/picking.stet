@@ -108,7 +108,6 @@ pub fn buckets_for(take shapes: List<Shape>, edit limits: Limits) -> List<Bucket
     prove total(members) <= total(entries)
     count = total_count(members)
     spare = limits.max_masks - buckets.size - waiting.size - 1
-    var spare_for_words = Int.max_value()
     spec later = masks_of(waiting)
     prove queue == [mask] + later
     proof after_pick(mask, later, all, limits.min_distinct)
@@ -120,27 +119,34 @@ pub fn buckets_for(take shapes: List<Shape>, edit limits: Limits) -> List<Bucket
       proof after_drop(later, unclaimed, members, limits.min_distinct)
       unclaimed.append(members)
       prove are_all_kept(buckets, unclaimed, set_aside, entries)
-    } else if split_by_keyword(mask, members, limits, spare, edit spare_for_words) is some(split) {
-      limits.max_outliers -= split.left_out
-      (spelled, rare) = by_fit(split.masks, members)
-      proof after_split(mask, split.masks, later, unclaimed, spelled, limits.min_distinct)
-      prove every earlier in buckets {
-        none_fit(spelled, earlier.mask) and none_fit(rare, earlier.mask)
-      }
+      continue
+    }
 
-      unclaimed.append(spelled)
-      set_aside.append(rare)
-      prove are_all_kept(buckets, unclaimed, set_aside, entries)
-      waiting = split.masks.map(each => Candidate { mask: each, was_common: false }) + waiting
-      prove masks_of(waiting) == split.masks + later
-      spec was_split = true
-    } else {
-      bucket = finished_bucket(mask, members, edit set_aside, spare_for_words, limits)
-      proof none_fit_narrower(unclaimed, mask, bucket.mask)
-      prove every earlier in buckets { none_fit(bucket.members, earlier.mask) }
-      prove every earlier in buckets { none_fit(set_aside, earlier.mask) }
-      buckets.push(bucket)
-      prove are_all_kept(buckets, unclaimed, set_aside, entries)
+    match split_by_keyword(mask, members, limits, spare) {
+      :split(split) => {
+        limits.max_outliers -= split.left_out
+        (spelled, rare) = by_fit(split.masks, members)
+        proof after_split(mask, split.masks, later, unclaimed, spelled, limits.min_distinct)
+        prove every earlier in buckets {
+          none_fit(spelled, earlier.mask) and none_fit(rare, earlier.mask)
+        }
+
+        unclaimed.append(spelled)
+        set_aside.append(rare)
+        prove are_all_kept(buckets, unclaimed, set_aside, entries)
+        waiting = split.masks.map(each => Candidate { mask: each, was_common: false }) + waiting
+        prove masks_of(waiting) == split.masks + later
+        spec was_split = true
+      }
+      :unsplit(hint) => {
+        var bucket = finished_bucket(mask, members, edit set_aside, limits)
+        bucket.word_hint = hint
+        proof none_fit_narrower(unclaimed, mask, bucket.mask)
+        prove every earlier in buckets { none_fit(bucket.members, earlier.mask) }
+        prove every earlier in buckets { none_fit(set_aside, earlier.mask) }
+        buckets.push(bucket)
+        prove are_all_kept(buckets, unclaimed, set_aside, entries)
+      }
     }
   }
 
@@ -165,7 +171,6 @@ fn finished_bucket(
   mask: Mask,
   take members: List<Entry>,
   edit set_aside: List<Entry>,
-  spare_for_words: Int,
   limits: Limits,
 ) -> Bucket {
   proved require members.size > 0, all_fit(members, mask.parts), has_fixed_literals(mask.parts)
@@ -182,7 +187,7 @@ fn finished_bucket(
 
   tight = tightened(mask, members, limits)
   members.append(claim_fitting(tight, edit set_aside))
-  Bucket { mask: tight, members, spare_for_words }
+  Bucket { mask: tight, members }
 }
 
 pub fn tightened(mask: Mask, members: [Entry], limits: Limits) -> Mask {

@@ -74,8 +74,8 @@ fn add_second_formats(
     // Outliers with a counted value's layout are more likely to be mistakes in that format.
     if counted.has(layout) { continue }
 
-    (alone, learned) = mask_alone(layout, outliers, limits.min_distinct)
-    add_buckets(edit buckets, alone, edit outliers, entries, proof_only(min_distinct), learned)
+    alone = bucket_alone(layout, outliers, limits.min_distinct)
+    add_buckets(edit buckets, alone, edit outliers, entries, proof_only(min_distinct))
     counted.add_all(layouts_in(buckets.last_items(alone.size)))
   }
 }
@@ -89,21 +89,16 @@ fn layouts_in(buckets: [Bucket]) -> Set<Text> {
   layouts
 }
 
-// The one mask that the outliers of this layout would get as a column by themselves, and its
-// bucket.
-fn mask_alone(
-  layout: Str,
-  outliers: [Entry],
-  min_distinct: Positive,
-) -> (List<Mask>, List<Bucket>) {
+// The bucket that the outliers of this layout would get as a column by themselves, with one mask.
+fn bucket_alone(layout: Str, outliers: [Entry], min_distinct: Positive) -> List<Bucket> {
   proved require are_countable(outliers)
-  claim result.0.size <= 1 and are_supported(result.0, outliers, min_distinct)
+  claim result.size <= 1 and are_supported(masks_in(result), outliers, min_distinct)
 
   column = outliers.filter(entry => layout_of(entry.value) == layout)
   limits = Limits.new(Options { max_masks: 1, min_distinct }, filled_count(column))
   buckets = main_buckets(column, find_id_length(column), limits)
-  found = masks_for(buckets, proof_only(column), proof_only(limits))
-  (found, buckets)
+  proof buckets_are_counted(buckets, column, min_distinct)
+  buckets
 }
 
 // Gives each of the formats that share a mask one of its own, and returns whether anything changed.
@@ -165,7 +160,9 @@ fn separate_words(
 
     at = buckets.size - remaining
     spare = limits.max_masks - buckets.size
-    if spare < buckets[at].spare_for_words or holds_ids(buckets[at], id_length) { continue }
+    if not buckets[at].word_hint.is_worth_a_look(spare) or holds_ids(buckets[at], id_length) {
+      continue
+    }
 
     // The letters of a chance pattern aren't words.
     owners = owners_among(buckets[at + 1..], buckets[at].members)
@@ -300,11 +297,15 @@ fn replace_mask(
     return false
   }
 
+  // Other buckets may gain values, so all the hints about words are forgotten.
+  fresh = proposed.map(mask => Bucket { mask, members: [], word_hint: :unknown })
+  prove masks_in(fresh) == proposed
+
   var outliers = entries.list()
   buckets = []
   add_buckets(
     edit buckets,
-    proposed,
+    fresh,
     edit outliers,
     proof_only(entries),
     proof_only(limits.min_distinct),
