@@ -1,8 +1,13 @@
 // Finds the masks that only show a pattern that some hashes, or other short ids, have by chance.
+//
+// There are two rules for dropping one. `drop_chance_patterns` has the first. The second is
+// `is_shared_chance_pattern`, which only applies while a mask is unused.
 
 import ./bucketing { Bucket, are_sound, hold_the_same, none_fit, times_held, total_held }
 import ./counting { Entry, all_fit, are_countable, claim_fitting, total }
-import ./masks { is_fixed_width }
+import ./dividing { one_of_each_shape }
+import ./grouping { piles_of }
+import ./masks { Mask, is_fixed_width }
 
 // Some hashes happen to fit 9{1,6}a9{1,6}, which says nothing that [a9]{8} doesn't. So a mask whose
 // runs vary gives way to a later one of fixed width that fits all its values, and has as many.
@@ -30,6 +35,28 @@ fn is_chance_pattern(bucket: Bucket, wider: Bucket) -> Bool {
     and is_fixed_width(wider.mask)
     and bucket.count() <= wider.count()
     and bucket.members.all(member => wider.mask.fits(member.value))
+}
+
+// The first rule misses a pattern that's in ids of two kinds, since neither of their masks fits all
+// its values. This is only asked of a bucket whose values all belong to later masks.
+pub fn is_shared_chance_pattern(bucket: Bucket) -> Bool {
+  piles_of(bucket.members, :field_lengths).size > 1
+}
+
+// The later masks of fixed width that some of these values belong to, as 12345678 does to [a9]{8}.
+// They don't if more of them have one shape than that mask has values.
+pub fn owners_among(later: [Bucket], values: [Entry]) -> List<Mask> {
+  proved require are_countable(values), total_held(later) <= Size.max_items()
+
+  var owners = List<Mask>()
+  for bucket in later {
+    if not is_fixed_width(bucket.mask) { continue }
+    taken = one_of_each_shape(values.filter(entry => bucket.mask.fits(entry.value)))
+    count = bucket.count()
+    if taken.size > 0 and taken.all(shape => shape.count <= count) { owners.push(bucket.mask) }
+  }
+
+  owners
 }
 
 // Removes a bucket, and gives each of its members to the first later one that it fits.

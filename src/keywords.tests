@@ -1,3 +1,5 @@
+import ../tests/helpers { once_each }
+
 test "a keyword is refused if an earlier one takes its values" {
   members = ["ab", "abc", "abd"].map(value => Entry { value, count: 1 })
   limits = Limits { max_masks: 5, min_distinct: 2, min_count: 1, max_outliers: 0 }
@@ -9,7 +11,7 @@ test "a keyword is refused if an earlier one takes its values" {
 
 // What a search with no masks to spare finds out about these values.
 fn hint_for(values: Str) -> WordHint? {
-  members = values.words().map(value => Entry { value, count: 1 })
+  members = once_each(values)
   limits = Limits { max_masks: 1, min_distinct: 2, min_count: 2, max_outliers: 0 }
   :unsplit(hint) = split_by_keyword(Mask.parse("A-a-9"), members, limits, 0) else return none
   hint

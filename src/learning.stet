@@ -6,16 +6,16 @@ import ./bucketing {
   Bucket, add_buckets, are_allowed, are_shared_out, buckets_are_counted, left_out, masks_in,
   recount, total_held,
 }
-import ./chance_patterns { drop_chance_patterns }
+import ./chance_patterns { drop_chance_patterns, is_shared_chance_pattern, owners_among }
 import ./counting {
   Entry, Summary, all_fit, are_countable, are_supported, by_fit, count_under, filled_count,
   first_fit, has_enough_distinct, missed_by, total, total_count,
 }
-import ./dividing { one_of_each_shape, stand_apart, two_formats }
-import ./grouping { piles_of, starting_shapes }
+import ./dividing { stand_apart, two_formats }
+import ./grouping { starting_shapes }
 import ./ids { find_id_length, has_length, id_shape }
 import ./layouts { common_layouts, layout_of }
-import ./masks { Mask, has_fixed_literals, is_fixed_width, is_one_shape }
+import ./masks { Mask, fits_one_exact_shape, has_fixed_literals }
 import ./merging { merge_closest }
 import ./options { Limits, Options, Positive }
 import ./ordering { sort_commonest_first }

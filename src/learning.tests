@@ -1,10 +1,4 @@
-fn once_each(values: Str) -> List<Entry> { values.words().map(value => Entry { value, count: 1 }) }
-
-test "values belong to a later mask unless one of their shapes is commoner than it is" {
-  later = [Bucket { mask: Mask.parse(`[a9]{3}`), members: once_each("abc a1c") }]
-  expect owners_among(later, once_each("123 456 1a3 12a")).size == 1
-  expect owners_among(later, once_each("123 456 789")).is_empty()
-}
+import ../tests/helpers { once_each }
 
 test "a format's mask is only merged afresh if that takes no values from a later one" {
   limits = Limits { max_masks: 5, min_distinct: 3, min_count: 1, max_outliers: 0 }

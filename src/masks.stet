@@ -123,7 +123,7 @@ pub fn is_fixed_width(mask: Mask) -> Bool { mask.parts.all(part => part.min == p
 pub fn has_literal(mask: Mask) -> Bool { mask.parts.any(part => part.symbol is :literal(_)) }
 
 // Whether all the values that fit have the same kind of character in each place.
-pub fn is_one_shape(mask: Mask) -> Bool {
+pub fn fits_one_exact_shape(mask: Mask) -> Bool {
   is_fixed_width(mask)
     and not mask.parts.any(part => part.symbol is :one_of(class) and not class.is_one_kind())
 }

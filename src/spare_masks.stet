@@ -134,71 +134,30 @@ fn divide_each(
 
   var is_changed = false
   for at in reverse 0..buckets.size {
-    if is_one_shape(buckets[at].mask) or holds_ids(buckets[at], id_length) { continue }
+    if fits_one_exact_shape(buckets[at].mask) or holds_ids(buckets[at], id_length) { continue }
     has_spare = buckets.size < limits.max_masks
     left = with_room_left(limits, buckets, entries)
-    found = masks_by_format(buckets[at], buckets[at + 1..], has_spare, left) else continue
+    found: List<Mask> = match verdict_on(buckets[at], buckets[at + 1..], has_spare, left) {
+      :keep => continue
+      :drop => []
+      :replace(replacements) => replacements
+    }
+
     if replace_mask(edit buckets, at, found, entries, limits) { is_changed = true }
   }
 
   is_changed
 }
 
-// Splits masks by the words that there's now room for, and returns whether anything changed.
-fn separate_words(
-  edit buckets: List<Bucket>,
-  entries: [Entry],
-  id_length: Size?,
-  limits: Limits,
-) -> Bool {
-  proved require are_countable(entries), are_allowed(buckets, entries, limits)
-  claim are_allowed(buckets, entries, limits)
+// What becomes of a mask that may hold more than one format.
+type Verdict = keep | drop | replace(List<Mask>)
 
-  var is_changed = false
-  for remaining in reverse 1..buckets.size + 1 {
-    invariant remaining <= buckets.size + 1 and are_allowed(buckets, entries, limits)
-
-    at = buckets.size - remaining
-    spare = limits.max_masks - buckets.size
-    if not buckets[at].word_hint.is_worth_a_look(spare) or holds_ids(buckets[at], id_length) {
-      continue
-    }
-
-    // The letters of a chance pattern aren't words.
-    owners = owners_among(buckets[at + 1..], buckets[at].members)
-    if buckets[at].members.all(member => owners.any(mask => mask.fits(member.value))) { continue }
-
-    found =
-      masks_of_one_shape(buckets[at].members, spare + 1, with_room_left(limits, buckets, entries))
-    if found.size > 1 and replace_mask(edit buckets, at, found, entries, limits) {
-      is_changed = true
-    }
-  }
-
-  is_changed
-}
-
-// Random ids only get one mask.
-fn holds_ids(bucket: Bucket, id_length: Size?) -> Bool {
-  id_length is some(length) and bucket.members.any(member => has_length(member, length))
-}
-
-fn with_room_left(limits: Limits, buckets: [Bucket], entries: [Entry]) -> Limits {
-  proved require are_countable(entries), are_allowed(buckets, entries, limits)
-
-  Limits { ..limits, max_outliers: limits.max_outliers - left_out(buckets, entries) }
-}
-
-// The masks to put in place of a bucket's, if it holds more than one format.
-fn masks_by_format(
-  bucket: Bucket,
-  later: [Bucket],
-  has_spare: Bool,
-  limits: Limits,
-) -> List<Mask>? {
+// A bucket first hands over any values that belong to later masks, which takes no spare one. It's
+// only divided if that doesn't settle it.
+fn verdict_on(bucket: Bucket, later: [Bucket], has_spare: Bool, limits: Limits) -> Verdict {
   proved require total(bucket.members) + total_held(later) <= Size.max_items()
   proved require all_fit(bucket.members, bucket.mask.parts), has_fixed_literals(bucket.mask.parts)
-  claim if result is some(found) {
+  claim if result is :replace(found) {
     every mask in found { has_fixed_literals(mask.parts) }
   }
 
@@ -206,18 +165,45 @@ fn masks_by_format(
   if owners.size > 0 {
     (borrowed, own) = by_fit(owners, bucket.members)
     if own.is_empty() {
-      // A chance pattern is only shared if it's in ids of two kinds.
-      return if piles_of(borrowed, :field_lengths).size > 1 { [] } else { none }
+      return if is_shared_chance_pattern(bucket) { :drop } else { :keep }
     }
 
-    if limits.is_rare(total_count(own)) { return none }
-    kept = without_strays(own, limits)
-    if stand_apart(borrowed, kept, bucket.mask) {
-      return masks_for_part(kept, bucket.mask, later, limits)
+    if limits.is_rare(total_count(own)) { return :keep }
+    if handed_over(borrowed, own, bucket.mask, later, limits) is some(found) {
+      return :replace(found)
     }
   }
 
-  if not has_spare { return none }
+  if has_spare and divided(bucket, later, limits) is some(found) { :replace(found) } else { :keep }
+}
+
+// A mask for just a bucket's own values, if the borrowed ones stand apart from those. The borrowed
+// ones then go to the later masks that they fit.
+fn handed_over(
+  borrowed: [Entry],
+  own: [Entry],
+  shared: Mask,
+  later: [Bucket],
+  limits: Limits,
+) -> List<Mask>? {
+  proved require are_countable(own), all_fit(own, shared.parts), has_fixed_literals(shared.parts)
+  claim if result is some(found) {
+    every mask in found { has_fixed_literals(mask.parts) }
+  }
+
+  kept = without_strays(own, limits)
+  if not stand_apart(borrowed, kept, shared) { return none }
+  masks_for_part(kept, shared, later, limits)
+}
+
+// A mask for each of the bucket's two formats, if it has two.
+fn divided(bucket: Bucket, later: [Bucket], limits: Limits) -> List<Mask>? {
+  proved require are_countable(bucket.members)
+  proved require all_fit(bucket.members, bucket.mask.parts), has_fixed_literals(bucket.mask.parts)
+  claim if result is some(found) {
+    every mask in found { has_fixed_literals(mask.parts) }
+  }
+
   (first, second) = try two_formats(bucket.mask, bucket.members, limits)
   masks_for_part(first, bucket.mask, later, limits)
     + masks_for_part(second, bucket.mask, later, limits)
@@ -231,36 +217,86 @@ fn masks_for_part(values: [Entry], shared: Mask, later: [Bucket], limits: Limits
     has_fixed_literals(shared.parts)
   claim every mask in result { has_fixed_literals(mask.parts) }
 
-  found = masks_of_one_shape(values, 1, limits)
-  if values.size > 0 and take_from(found, later) {
+  found = merged_afresh(values, 1, limits)
+  if values.size > 0 and would_take_from(found, later) {
     [tightened(shared, values, limits)]
   } else {
     found
   }
 }
 
-fn take_from(found: [Mask], buckets: [Bucket]) -> Bool {
+// Splits masks by the words that there's now room for, and returns whether anything changed.
+fn separate_words(
+  edit buckets: List<Bucket>,
+  entries: [Entry],
+  id_length: Size?,
+  limits: Limits,
+) -> Bool {
+  proved require are_countable(entries), are_allowed(buckets, entries, limits)
+  claim are_allowed(buckets, entries, limits)
+
+  var is_changed = false, at = 0
+  while at < buckets.size {
+    invariant at >= 0 and are_allowed(buckets, entries, limits)
+    decreases buckets.size - at
+
+    if split_by_words(buckets, at, entries, id_length, limits) is some(found)
+        and replace_mask(edit buckets, at, found, entries, limits) {
+      is_changed = true
+
+      // The new masks have just been searched for words.
+      at += found.size
+    } else {
+      at += 1
+    }
+  }
+
+  is_changed
+}
+
+// The masks for the words of the bucket at this position, if there are enough spare ones.
+fn split_by_words(
+  buckets: [Bucket],
+  at: Size,
+  entries: [Entry],
+  id_length: Size?,
+  limits: Limits,
+) -> List<Mask>? {
+  proved require are_countable(entries), are_allowed(buckets, entries, limits), at < buckets.size
+  claim if result is some(found) {
+    found.size > 1 and every mask in found { has_fixed_literals(mask.parts) }
+  }
+
+  bucket = buckets[at]
+  spare = limits.max_masks - buckets.size
+  if not bucket.word_hint.is_worth_a_look(spare) or holds_ids(bucket, id_length) { return none }
+
+  // The letters of a chance pattern aren't words.
+  owners = owners_among(buckets[at + 1..], bucket.members)
+  if bucket.members.all(member => owners.any(mask => mask.fits(member.value))) { return none }
+
+  found = merged_afresh(bucket.members, spare + 1, with_room_left(limits, buckets, entries))
+  if found.size > 1 { found } else { none }
+}
+
+// Random ids only get one mask.
+fn holds_ids(bucket: Bucket, id_length: Size?) -> Bool {
+  id_length is some(length) and bucket.members.any(member => has_length(member, length))
+}
+
+fn with_room_left(limits: Limits, buckets: [Bucket], entries: [Entry]) -> Limits {
+  proved require are_countable(entries), are_allowed(buckets, entries, limits)
+
+  Limits { ..limits, max_outliers: limits.max_outliers - left_out(buckets, entries) }
+}
+
+// Whether any of these masks fits a value that's in one of the buckets.
+fn would_take_from(found: [Mask], buckets: [Bucket]) -> Bool {
   buckets.any(bucket => bucket.members.any(member => found.any(mask => mask.fits(member.value))))
 }
 
-// The later masks of fixed width that some of these values belong to, as 12345678 does to [a9]{8}.
-// They don't if more of them have one shape than that mask has values.
-fn owners_among(later: [Bucket], values: [Entry]) -> List<Mask> {
-  proved require are_countable(values), total_held(later) <= Size.max_items()
-
-  var owners = List<Mask>()
-  for bucket in later {
-    if not is_fixed_width(bucket.mask) { continue }
-    taken = one_of_each_shape(values.filter(entry => bucket.mask.fits(entry.value)))
-    count = bucket.count()
-    if taken.size > 0 and taken.all(shape => shape.count <= count) { owners.push(bucket.mask) }
-  }
-
-  owners
-}
-
 // Merges all the values into one shape, which words may then split into up to this many masks.
-fn masks_of_one_shape(values: [Entry], max_masks: Positive, limits: Limits) -> List<Mask> {
+fn merged_afresh(values: [Entry], max_masks: Positive, limits: Limits) -> List<Mask> {
   proved require are_countable(values)
   claim every mask in result { has_fixed_literals(mask.parts) }
 
@@ -272,9 +308,9 @@ fn masks_of_one_shape(values: [Entry], max_masks: Positive, limits: Limits) -> L
   buckets_for(shapes, edit for_words).map(bucket => bucket.mask)
 }
 
-// Puts these masks in place of one, and counts the column again. The guesses that led to them
-// aren't proved, so this changes nothing unless they only share out that mask's values, within the
-// limits.
+// Puts any number of masks in place of one, and counts the column again. The guesses that led to
+// them aren't proved, so this changes nothing unless they only share out that mask's values, within
+// the limits.
 fn replace_mask(
   edit buckets: List<Bucket>,
   at: Size,
@@ -293,7 +329,9 @@ fn replace_mask(
 
   before = buckets[at].count()
   are_smaller = summary.formats[at..at + found.size].all(format => 0 < format.count < before)
-  if not are_smaller or take_from(found, buckets[at + 1..]) or not keeps_limits(summary, limits) {
+  if not are_smaller
+      or would_take_from(found, buckets[at + 1..])
+      or not keeps_limits(summary, limits) {
     return false
   }
 

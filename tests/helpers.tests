@@ -1,7 +1,7 @@
 // The helpers that the tests share. They make columns, and write out summaries and explanations.
 
 import random
-import shapes { Allowed, Explanation, Mask, Options }
+import shapes { Allowed, Entry, Explanation, Mask, Options }
 
 pub const code = "@@-####"
 pub const uuid = "%%%%%%%%-%%%%-4%%%-^%%%-%%%%%%%%%%%%"
@@ -74,6 +74,11 @@ pub fn addresses(edit rng: random.Rng, count: Size) -> List<Text> {
 
 pub fn copies(value: Text, count: Size) -> List<Text> { List.filled(count, value) }
 pub fn blanks(count: Size) -> List<Text> { copies("", count) }
+
+// An entry for each word, for the tests in src/.
+pub fn once_each(words: Str) -> List<Entry> {
+  words.words().map(value => Entry { value, count: 1 })
+}
 
 // The masks and then the outliers, each with its count.
 pub fn outline(values: [Str], options: Options = Options {}) -> Text {
