@@ -70,12 +70,9 @@ pub proof fn marker_lists_agree(values: [Str], options: Options, markers: List<T
     entry => not markers.has(entry.value),
   )
 
-  kept = entries.filter(entry => not markers.has(entry.value))
-  if learn_masks(kept, Limits.new(options, counting.filled_count(kept))) returns learned {
-    prove if masks_without_markers(entries, options) returns found { found == learned }
-    prove if masks_without_markers(entries, Options { ..options, markers }) returns found {
-      found == learned
-    }
+  prove if masks_without_markers(entries, options) returns found
+      and masks_without_markers(entries, Options { ..options, markers }) returns other {
+    found == other
   }
 }
 

@@ -107,9 +107,9 @@ pub fn add_buckets(
     invariant unclaimed
       == (old unclaimed).filter(entry => first_fit(found[..at], entry.value) is none)
 
-    proof keywords.next_pick(found, at, old unclaimed)
+    spec before = unclaimed
     members = claim_fitting(bucket.mask, edit unclaimed)
-    prove members.size == taken_by(found, at, old unclaimed)
+    proof after_filling(found, at, old unclaimed, before, members, unclaimed)
     buckets.push(Bucket { mask: bucket.mask, members, word_hint: bucket.word_hint })
   }
 

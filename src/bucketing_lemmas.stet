@@ -82,3 +82,23 @@ proof fn missed_are_left(found: [Mask], entries: [Entry]) {
   claim total(entries.filter(entry => first_fit(found, entry.value) is none))
     == missed_by(found, entries)
 }
+
+// The mask at this position takes its members from what the earlier masks left, and leaves the
+// rest.
+proof fn after_filling(
+  found: [Mask],
+  at: Int,
+  entries: [Entry],
+  before: [Entry],
+  members: [Entry],
+  rest: [Entry],
+) {
+  require 0 <= at < found.size
+  require before == entries.filter(entry => first_fit(found[..at], entry.value) is none)
+  require members == before.filter(entry => has_format(entry.value, found[at]))
+  require rest == before.filter(entry => not has_format(entry.value, found[at]))
+  claim members.size == taken_by(found, at, entries)
+  claim rest == entries.filter(entry => first_fit(found[..at + 1], entry.value) is none)
+
+  keywords.next_pick(found, at, entries)
+}
