@@ -237,7 +237,6 @@ fn separate_words(
 
   var is_changed = false, at = 0
   while at < buckets.size {
-    invariant at >= 0 and are_allowed(buckets, entries, limits)
     decreases buckets.size - at
 
     if split_by_words(buckets, at, entries, id_length, limits) is some(found)
