@@ -235,15 +235,15 @@ fn separate_words(
   proved require are_countable(entries), are_allowed(buckets, entries, limits)
   claim are_allowed(buckets, entries, limits)
 
+  // Each of the original buckets gets one turn. `at` skips any new ones that take its place, since
+  // those have just been searched for words.
   var is_changed = false, at = 0
-  while at < buckets.size {
-    decreases buckets.size - at
+  for turn in 0..buckets.size {
+    invariant at >= 0 and buckets.size - at == old buckets.size - turn
 
     if split_by_words(buckets, at, entries, id_length, limits) is some(found)
         and replace_mask(edit buckets, at, found, entries, limits) {
       is_changed = true
-
-      // The new masks have just been searched for words.
       at += found.size
     } else {
       at += 1
