@@ -1,9 +1,22 @@
 # shapes
 
-A Stet package that turns a column of strings into a few readable format masks. It generalizes only
-as far as it has to, and lists the values that fit none of the masks.
+This Stet package tells you what the values in a column of strings look like. If you're importing
+unfamiliar data, it can tell you that most codes are two capitals, a hyphen and four digits, which it
+writes as the mask `AA-9999`. It finds a few such masks, generalizing only as far as it has to, and
+counts the values under each. It lists the values that fit none of them, which are called outliers.
+You can also check new values against the masks, and ask why an outlier doesn't fit.
 
-Add it to your project with `stet add PATH/TO/THIS/FOLDER local/shapes`, and then:
+## Summarizing a column
+
+Make a project, and add the package to it:
+
+```sh
+stet new orders tool empty
+cd orders
+stet add PATH/TO/THIS/FOLDER local/shapes
+```
+
+Put this program in src/main.stet:
 
 ```stet
 import local/shapes
@@ -19,6 +32,8 @@ fn main() {
 }
 ```
 
+Then `stet run` prints:
+
 ```text
 4 like AA-9999
 4 like 'INV'/9{2,3}
@@ -26,7 +41,20 @@ outlier: ?
 RS-118O fits no mask
 ```
 
-demo/main.stet also saves masks as text, and checks a new column against them.
+The last line is there because that code ends in a capital O, and not a zero. For a longer example,
+see demo/main.stet, which saves masks as text and checks a new column against them.
+
+## Reading a mask
+
+| Written | Stands for |
+|-|-|
+| `A`, `a`, `9` | A to Z, a to z, 0 to 9 |
+| `U`, `u`, `N`, `S` | Outside ASCII: a capital, any other letter or mark, a number, a symbol |
+| `I` | An invisible character, such as a tab or a non-breaking space |
+| `'INV'` | Exactly that text. `''` is the empty value. |
+| A space or ASCII punctuation | Itself. Each of `' [ ] { } \` has a backslash before it. |
+| `[a9.-]` | One character that's any of those. There are no ranges. |
+| `9{5}`, `9{1,3}` | Five digits, and one to three digits |
 
 ## Calls
 
@@ -57,6 +85,81 @@ values it would take.
 
 An outlier is unusual, and needn't be wrong: in a column of names, it may just be the longest. If
 many outliers still look alike, lower `max_outliers` to give them a mask.
+
+## What's proved, and what's tested
+
+These rules are proved for every column and all options. Markers and repairs are described under
+"Missing values" and "Explaining outliers".
+
+- Every value is counted under the first mask that it fits, or else is listed as an outlier, once
+  and with its count. No outlier fits a mask.
+- A format's `distinct` is the number of different values counted under it. Each of them has all
+  the mask's literals, apart from optional ones in a mask that you wrote.
+- A letter or digit is only literal in a mask from `summarize` if at least `min_distinct` different
+  values under that mask have it. Spaces and ASCII punctuation are shown however few have them.
+- `summarize` never returns more than `max_masks` masks, or lists more than `max_outliers` values
+  that aren't markers, counting repeats. By default that's 10% of the values that are neither empty
+  nor markers, rounded up.
+- Merging two shapes loses none of their values. Narrowing a mask to its values, or filling in the
+  text that they all share, loses none either, and lets in nothing new.
+- `fits` is true exactly when the whole value matches the mask's runs and literals, in order.
+- The order of the values never changes the result of `summarize` or `apply`.
+- If none of your markers is in the column, the summary is the one that you get with no markers.
+- The order of your markers, and repeats among them, never change the result.
+- Your column is counted under the masks that it would get without its markers, in the same order.
+  So it has the same outliers, and also each marker that fits none of those masks.
+- Applying a summary's masks to its own column gives the same summary.
+- Any mask that you save with `mask.text()` reads back with `Mask.parse` as the same mask.
+- The groups of `explain` have exactly the outliers that `apply` lists, each once and with all its
+  rows. Reordering the column changes only the rows.
+- `explain_value` gives nothing exactly when the value fits a mask.
+- An outlier whose reason is `padded` or `case` always has a repair. It fits the mask that's named,
+  and differs from the value only in padding and the case of ASCII letters.
+- No call panics. `summarize`, `apply`, `explain`, `explain_value`, `Mask.parse`, `mask.text()` and
+  writing an explanation always finish.
+
+The rule on repairs relies on a check at run time. The search for a change of case isn't proved, so
+its repair is checked on every call, and a value whose repair failed would get a later reason.
+Dividing a mask isn't proved either, so the limits on masks, literals and outliers are checked each
+time, and a division that broke one wouldn't be made. The proofs say nothing about how much time or
+memory a call takes, and it can still run out of memory.
+
+The rest is only tested, on examples and generated columns:
+
+- Tests check that the masks are good ones: the closest shapes merge first, shared text and common
+  words are found, only rare values become outliers (apart from markers, and those beside random ids
+  with `max_masks: 1`), and a column with any values besides markers gets a mask. One mask that fits
+  everything would meet all the proved rules.
+- They check that the commonest masks come first, that free text doesn't take a fixed format's
+  values, and that values set aside don't change the masks of those that are kept.
+- They check the rules on mostly empty columns, second formats, formats that share a mask and random
+  ids.
+- A slow model checks which reason and mask an outlier gets, its place, what's allowed there, and
+  that its repair is the best one. Calling every outlier unlike would meet all the proved rules.
+- Tests check which group an outlier is in, the groups' order and counts, and the wording of an
+  explanation, including that it's on one line.
+- They check which characters are in each class. The proofs take the classes as they are.
+- They check that masks are spelled as "Reading a mask" says, and which texts `Mask.parse` refuses.
+- The defaults, apart from the 10% limit on outliers, and the other rules in NOTES.md are only tested
+  too.
+
+`stet add` mentions one loop that may not terminate, since it doesn't run the full prover.
+`stet prove deps` proves that it ends. To rely on that in your own proofs, put `claim never panics`
+and `claim terminates` on your function that calls the package, as test/importer.sh does. Stet
+doesn't accept these proofs for a `must not panic` or `must terminate` line in your program.
+
+## Known limits
+
+- A wrong letter in a random id can widen the ids' mask and go unlisted. One Cyrillic letter among
+  2,000 MD5 hashes gives `[a9u]{32}`.
+- The rule that gives random ids one mask misses ids that are under 90% of the different values, and
+  ids of two common lengths. It also misses ids that are short enough to repeat their shapes, such as
+  hashes of eight digits, or tokens of 11 characters in a column as large as 50,000.
+- Short ids can keep masks for their chance patterns, and have good values listed. For example, take
+  `i` × 2654435761 modulo 2^32 as eight hexadecimal digits, for `i` from 1 to 44. Those hashes give
+  `9{1,7}a{1,5}9{0,5}` (9) and `[a9]{8}` (35).
+- A very large `max_outliers` can list many good values of a varied format.
+- When every mask is used, free text can have several while small real formats share one.
 
 ## Missing values
 
@@ -144,18 +247,20 @@ A million codes with 50,000 outliers took under a second to explain. A million d
 were all outliers of five masks took up to 10 seconds and 550 MB. For one value, the time and memory
 grow at worst with its length times the number of runs and literal characters in the mask.
 
-## Known limits
+## How it works
 
-- A wrong letter in a random id can widen the ids' mask and go unlisted. One Cyrillic letter among
-  2,000 MD5 hashes gives `[a9u]{32}`.
-- The rule on random ids misses ids that are under 90% of the different values, as ids of two common
-  lengths are. It also misses ids that are short enough to repeat their shapes, such as hashes of
-  eight digits, or 50,000 tokens of 11 characters. The larger the column, the longer they have to be.
-- Short ids can keep masks for their chance patterns, and have good values listed. For example, take
-  `i` × 2654435761 modulo 2^32 as eight hexadecimal digits, for `i` from 1 to 44. Those hashes give
-  `9{1,7}a{1,5}9{0,5}` (9) and `[a9]{8}` (35).
-- A very large `max_outliers` can list many good values of a varied format.
-- When every mask is used, free text can have several while small real formats share one.
+1. Each value becomes a shape: its runs of character classes, with their lengths.
+2. The two closest shapes are merged until `max_masks` remain. Rare shapes are set aside as soon as
+   they all fit within `max_outliers`, so that they don't widen the others. Random ids skip this
+   step, and get one shape.
+3. Each mask is narrowed to its own values, and keeps the text that they all share. A few common
+   words, as in `'INV'-999` and `'ORD'-999`, get a mask each if there are masks to spare.
+4. Any masks that are still spare go to second formats among the outliers, then to formats that
+   share a mask, and then to words that had no room before.
+
+It's all done in memory. A million values took from 1 second (short codes) to about 10 (URLs), and
+up to 650 MB. Long values with many words take longer. The time also grows with `max_masks`,
+which is meant to be small.
 
 ## Columns with rules of their own
 
@@ -203,96 +308,8 @@ among them, such as a UUID with a space for a hyphen, may still be an outlier, o
 another format's mask if it fits that.
 
 Values of other lengths get masks or are listed as usual. They only widen the ids' mask if
-`max_masks` is 1 and there are more of them than `max_outliers`. One mask can hide a real
-pattern: ids that begin with `live` or `test` share it.
-
-## Reading a mask
-
-| Written | Stands for |
-|-|-|
-| `A`, `a`, `9` | A to Z, a to z, 0 to 9 |
-| `U`, `u`, `N`, `S` | Outside ASCII: a capital, any other letter or mark, a number, a symbol |
-| `I` | An invisible character, such as a tab or a non-breaking space |
-| `'INV'` | Exactly that text. `''` is the empty value. |
-| A space or ASCII punctuation | Itself. Each of `' [ ] { } \` has a backslash before it. |
-| `[a9.-]` | One character that's any of those. There are no ranges. |
-| `9{5}`, `9{1,3}` | Five digits, and one to three digits |
-
-## How it works
-
-1. Each value becomes a shape: its runs of character classes, with their lengths.
-2. The two closest shapes are merged until `max_masks` remain. Rare shapes are set aside as soon as
-   they all fit within `max_outliers`, so that they don't widen the others. Random ids skip this
-   step, and get one shape.
-3. Each mask is narrowed to its own values, and keeps the text that they all share. A few common
-   words, as in `'INV'-999` and `'ORD'-999`, get a mask each if there are masks to spare.
-4. Any masks that are still spare go to second formats among the outliers, then to formats that
-   share a mask, and then to words that had no room before.
-
-It's all done in memory. A million values took from 1 second (short codes) to about 10 (URLs), and
-up to 650 MB. Long values with many words take longer. The time also grows with `max_masks`,
-which is meant to be small.
-
-## What's proved, and what's tested
-
-Proved, for every column and all options:
-
-- Every value is counted under the first mask that it fits, or else is listed as an outlier, once
-  and with its count. No outlier fits a mask.
-- A format's `distinct` is the number of different values counted under it. Each of them has all
-  the mask's literals, apart from optional ones in a mask that you wrote.
-- A letter or digit is only literal in a mask from `summarize` if at least `min_distinct` different
-  values under that mask have it. Spaces and ASCII punctuation are shown however few have them.
-- `summarize` never returns more than `max_masks` masks, or lists more than `max_outliers` values
-  that aren't markers, counting repeats. By default that's 10% of the values that are neither empty
-  nor markers, rounded up.
-- Merging two shapes loses none of their values. Narrowing a mask to its values, or filling in the
-  text that they all share, loses none either, and lets in nothing new.
-- `fits` is true exactly when the whole value matches the mask's runs and literals, in order.
-- The order of the values never changes the result of `summarize` or `apply`.
-- If none of your markers is in the column, the summary is the one that you get with no markers.
-- The order of your markers, and repeats among them, never change the result.
-- Your column is counted under the masks that it would get without its markers, in the same order.
-  So it has the same outliers, and also each marker that fits none of those masks.
-- Applying a summary's masks to its own column gives the same summary.
-- Any mask that you save with `mask.text()` reads back with `Mask.parse` as the same mask.
-- The groups of `explain` have exactly the outliers that `apply` lists, each once and with all its
-  rows. Reordering the column changes only the rows.
-- `explain_value` gives nothing exactly when the value fits a mask.
-- An outlier whose reason is `padded` or `case` always has a repair. It fits the mask that's named,
-  and differs from the value only in padding and the case of ASCII letters.
-- No call panics. `summarize`, `apply`, `explain`, `explain_value`, `Mask.parse`, `mask.text()` and
-  writing an explanation always finish.
-
-The rule on repairs relies on a check at run time. The search for a change of case isn't proved, so
-its repair is checked on every call, and a value whose repair failed would get a later reason.
-Dividing a mask isn't proved either, so the limits on masks, literals and outliers are checked each
-time, and a division that broke one wouldn't be made. The proofs say nothing about how much time or
-memory a call takes, and it can still run out of memory.
-
-The proved rules always hold. These further ones are only tested, on examples and generated columns:
-
-- That the masks are good ones: the closest shapes merge first, shared text and common words are
-  found, only rare values become outliers (apart from markers, and those beside random ids with
-  `max_masks: 1`), and a column with any values besides markers gets a mask. One mask that fits
-  everything would meet all the proved rules.
-- That the commonest masks come first.
-- The rules on mostly empty columns, second formats, formats that share a mask and random ids.
-- That free text doesn't take a fixed format's values, and that values set aside don't change the
-  masks of those that are kept.
-- Which reason and mask an outlier gets, its place, what's allowed there, and that its repair is the
-  best one. These are compared with a slow model. Calling every outlier unlike would meet all the
-  proved rules.
-- Which group an outlier is in, the groups' order and counts, and the wording of an explanation,
-  including that it's on one line.
-- Which characters are in each class. The proofs take the classes as they are.
-- That masks are spelled as "Reading a mask" says, and which texts `Mask.parse` refuses.
-- The defaults, apart from the 10% limit on outliers, and the other rules in NOTES.md.
-
-`stet add` mentions one loop that may not terminate, since it doesn't run the full prover.
-`stet prove deps` proves that it ends. To rely on that in your own proofs, put `claim never panics`
-and `claim terminates` on your function that calls the package, as test/importer.sh does. Stet
-doesn't accept these proofs for a `must not panic` or `must terminate` line in your program.
+`max_masks` is 1 and there are more of them than `max_outliers`. Having one mask can hide a
+real pattern. For example, ids that begin with `live` or `test` share it.
 
 ## Working on the package
 
@@ -300,7 +317,7 @@ doesn't accept these proofs for a `must not panic` or `must terminate` line in y
 |-|-|
 | shapes.stet | The public calls and types, with their claims. |
 | proved.stet | The proved laws that compare several calls. |
-| src/ | The code. Each `.tests` file there tests the private functions of the module beside it. |
+| src/ | The code. Start at src/learning.stet, which has the steps in "How it works". Each `.tests` file there tests the private functions of the module beside it. |
 | shapes.tests | Tests of the basics of counting, merging and literals. |
 | tests/ | Tests through the public calls, with a file for each topic. They share tests/helpers.tests. |
 | test/ | Scripts and programs that use the package from outside, which only run with `--scripts`. |
