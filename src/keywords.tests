@@ -17,9 +17,9 @@ fn hint_for(values: Str) -> WordHint? {
   hint
 }
 
-test hint_for {
-  "A-a-1 B-b-2 C-c-3"                   => :no_word
-  "A-a-1 A-b-2 B-c-3 B-d-4"             => :needs_spare(1)
-  "A-a-1 A-b-2 B-c-3 B-d-4 C-e-5 C-f-6" => :needs_spare(2)
-  "A-a-1 A-a-2 B-a-3 B-b-4 C-b-5 C-b-6" => :needs_spare(1)
+test "a search that can't split a mask says how few spare masks would do" {
+  expect hint_for("A-a-1 B-b-2 C-c-3") == :no_word
+  expect hint_for("A-a-1 A-b-2 B-c-3 B-d-4") == :needs_spare(1)
+  expect hint_for("A-a-1 A-b-2 B-c-3 B-d-4 C-e-5 C-f-6") == :needs_spare(2)
+  expect hint_for("A-a-1 A-a-2 B-a-3 B-b-4 C-b-5 C-b-6") == :needs_spare(1)
 }
